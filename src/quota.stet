@@ -1,0 +1,84 @@
+// The server's quota, as the headers of one reply state it.
+import time
+import web
+
+// One thing that the server counts: how much of it is left, and how much a full burst has.
+pub data Allowance { remaining: Int, limit: Int }
+
+// An allowance is none if the server doesn't count that. `reset` runs from the time of the reply.
+pub data Quota { files: Allowance?, bytes: Allowance?, reset: Duration }
+
+// What a request takes from the quota. `bytes` covers its whole body, and not just the files.
+pub data Cost { files: Int, bytes: Int }
+
+pub fn Quota.has_room_for(self, cost: Cost) -> Bool {
+  claim if result and @files is some(files) { cost.files <= files.remaining }
+  claim if result and @bytes is some(bytes) { cost.bytes <= bytes.remaining }
+
+  not (@files is some(files) and cost.files > files.remaining)
+    and not (@bytes is some(bytes) and cost.bytes > bytes.remaining)
+}
+
+// Returns the reason if not even a full burst has room, so that waiting wouldn't help.
+pub fn Quota.why_never(self, cost: Cost) -> Text? {
+  if @files is some(files) and cost.files > files.limit {
+    return "the server's quota is {files.limit.with_noun("file", "files")} at most"
+  }
+
+  if @bytes is some(bytes) and cost.bytes > bytes.limit {
+    return "it takes {cost.bytes} bytes, and the server's quota is {bytes.limit} at most"
+  }
+
+  none
+}
+
+// Returns how many of the first files go in the next request, given the bytes that each takes.
+pub fn Quota.batch_size(self, sizes: [Size]) -> Size {
+  claim result <= sizes.size
+  claim if result > 0 and @files is some(files) { result <= files.remaining }
+  claim if result > 0 and @bytes is some(bytes) { sizes[..result].sum() <= bytes.remaining }
+
+  // The burst isn't wasted: one more file would have been too much.
+  claim if result < sizes.size {
+    (@files is some(files) and result + 1 > files.remaining)
+      or (@bytes is some(bytes) and sizes[..result + 1].sum() > bytes.remaining)
+  }
+
+  var total = 0
+  for count, size in sizes {
+    if not @has_room_for(Cost { files: count + 1, bytes: total + size }) { return count }
+    total += size
+  }
+
+  sizes.size
+}
+
+data Unreadable {}
+
+// Returns none unless the headers state a quota, and all of it can be read.
+pub fn of_headers(headers: web.Headers, now: Moment) -> Quota? {
+  files = allowance(headers, "quota-files") catch _ { return none }
+  bytes = allowance(headers, "quota-bytes") catch _ { return none }
+  if files is none and bytes is none { return none }
+  Quota { files, bytes, reset: try wait_in(headers, "quota-reset", now) }
+}
+
+fn allowance(headers: web.Headers, prefix: Str) -> Allowance? {
+  match (amount(headers, "{prefix}-remaining"), amount(headers, "{prefix}-limit")) {
+    (some(remaining), some(limit)) => Allowance { remaining, limit }
+    (none, none) => none
+    else => fail Unreadable {}
+  }
+}
+
+// If a header is repeated, as when a proxy adds a quota of its own, the strictest one counts.
+fn amount(headers: web.Headers, name: Str) -> Int? {
+  headers.all(name).map(value => value.parse_digits(10) else fail Unreadable {}).min()
+}
+
+// Reads a header that holds seconds or an HTTP date. A date is measured from the reply's own Date,
+// because this machine's clock may be ahead of the server's.
+pub fn wait_in(headers: web.Headers, name: Str, now: Moment) -> Duration? {
+  sent_at = time.parse_http(headers.get("date") else "", now) else now
+  headers.all(name).filter_map(value => time.parse_retry_after(value, sent_at, forever)).max()
+}

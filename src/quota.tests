@@ -1,0 +1,84 @@
+const noon = Moment.from_seconds(1_803_902_400)  // Mon, 01 Mar 2027 12:00:00 GMT
+
+fn quota_in(fields: [(Str, Str)]) -> Quota? { of_headers(web.Headers.of(fields), noon) }
+
+fn left(files: Int, bytes: Int) -> Quota {
+  Quota {
+    files: Allowance { remaining: files, limit: 10 },
+    bytes: Allowance { remaining: bytes, limit: 1000 },
+    reset: 30s,
+  }
+}
+
+test "a quota is read from its five headers" {
+  expect quota_in([
+    ("Quota-Files-Remaining", "3"),
+    ("Quota-Files-Limit", "10"),
+    ("quota-bytes-remaining", "250"),
+    ("quota-bytes-limit", "1000"),
+    ("Quota-Reset", "30"),
+  ]) == left(3, 250)
+}
+
+test "a server may count just one of files and bytes" {
+  expect quota_in([
+    ("quota-bytes-remaining", "0"),
+    ("quota-bytes-limit", "9"),
+    ("quota-reset", "1"),
+  ]) == Quota { files: none, bytes: Allowance { remaining: 0, limit: 9 }, reset: 1s }
+}
+
+test "a header that can't be read isn't taken to mean that there's no limit" {
+  expect quota_in([
+    ("quota-files-remaining", "3"),
+    ("quota-files-limit", "10"),
+    ("quota-bytes-remaining", each("", "-1", "1.5", "many", "é", "99999999999999999999")),
+    ("quota-bytes-limit", "1000"),
+    ("quota-reset", "30"),
+  ]) is none
+}
+
+test "part of a quota isn't a quota" {
+  expect quota_in([]) is none
+  expect quota_in([("quota-reset", "30")]) is none
+  expect quota_in([("quota-files-remaining", "3"), ("quota-reset", "30")]) is none
+  expect quota_in([("quota-files-remaining", "3"), ("quota-files-limit", "10")]) is none
+}
+
+test "the strictest of repeated headers counts" {
+  expect quota_in([
+    ("quota-files-remaining", "7"),
+    ("quota-files-remaining", "3"),
+    ("quota-files-limit", "10"),
+    ("quota-reset", "5"),
+    ("quota-reset", "30"),
+  ]) == Quota { files: Allowance { remaining: 3, limit: 10 }, bytes: none, reset: 30s }
+}
+
+test "a date is measured by the server's clock, if it gave one" {
+  reset: (Str, Str) = ("quota-reset", "Mon, 01 Mar 2027 12:01:00 GMT")
+  date: (Str, Str) = ("date", "Mon, 01 Mar 2027 11:50:00 GMT")
+  expect wait_in(web.Headers.of([reset]), "quota-reset", noon) == 1m
+  expect wait_in(web.Headers.of([reset, date]), "quota-reset", noon) == 11m
+}
+
+test "a wait is never shortened" {
+  expect wait_in(web.Headers.of([("retry-after", "2592000")]), "retry-after", noon) == 720h
+  expect wait_in(web.Headers.of([("retry-after", "1.2")]), "retry-after", noon) == 2s
+}
+
+test "a batch ends at whichever allowance runs out first" {
+  expect left(2, 1000).batch_size([100, 100, 100]) == 2
+  expect left(9, 200).batch_size([100, 100, 1]) == 2
+  expect left(9, 199).batch_size([100, 100, 1]) == 1
+  expect left(0, 1000).batch_size([0]) == 0
+  expect left(9, 1000).batch_size([]) == 0
+}
+
+test "only what's over a full burst can never be sent" {
+  expect left(0, 0).why_never(Cost { files: 10, bytes: 1000 }) is none
+  expect left(0, 0).why_never(Cost { files: 11, bytes: 1 })
+    == "the server's quota is 10 files at most"
+  expect left(0, 0).why_never(Cost { files: 1, bytes: 1001 })
+    == "it takes 1001 bytes, and the server's quota is 1000 at most"
+}
