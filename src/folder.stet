@@ -1,0 +1,45 @@
+// Finds the files to send.
+import io
+import json { Json }
+import system
+
+// The log's name, unless the user chooses another.
+pub const log_name = ".upload-log.jsonl"
+
+// A file as it was when the folder was listed. `name` is its path below the folder.
+pub data File is Json { name: Text, size: Size, modified: system.FileTime }
+
+pub fn File.matches(self, stat: io.Stat) -> Bool {
+  stat.size == @size and stat.modified == @modified
+}
+
+// `unusable` has the name of each entry that can't be sent, and the reason.
+pub data Listing { files: List<File> = [], unusable: Map<Text, Text> = Map() }
+
+// Lists the files in a folder and below it, in order of name. It leaves out this run's log, and
+// those of other runs that have the usual name.
+pub fn list(folder: io.Folder, log: io.Stat?) -> Listing {
+  var listing = Listing {}
+  entries = folder.walk(enter: _ => true, on_failure: (name, e) => {
+    listing.unusable[name] = "can't list the folder: {e.unquoted()}"
+  })
+
+  for entry in entries {
+    if entry.stat.kind is :folder or is_log(entry, log) { continue }
+
+    if entry.stat.kind is :file {
+      file = File { name: entry.name, size: entry.stat.size, modified: entry.stat.modified }
+      listing.files.push(file)
+    } else {
+      listing.unusable[entry.name] = "it isn't a regular file"
+    }
+  }
+
+  listing
+}
+
+fn is_log(entry: io.Entry, log: io.Stat?) -> Bool {
+  entry.name == log_name
+    or entry.name.ends_with("/{log_name}")
+    or (log is some(stat) and stat.is_same_file(entry.stat))
+}

@@ -1,0 +1,28 @@
+import file_details
+import system { FakeDisk }
+
+with Fs, Disk, FileInfo, FileControl = FakeDisk.new()
+
+fn listed(log: io.Stat? = none) -> Listing { list(io.Folder.open_to_read("scans"), log) }
+
+test "files are listed at any depth, in order, with hidden and empty ones" {
+  for name in ["b", "a/z", ".hidden", "a/deep/y"] { Fs.files["scans/{name}"] = [] }
+  Fs.files["scans/b"] = "four".bytes
+  expect listed().files.map(file => "{file.name} {file.size}")
+    == [".hidden 0", "a/deep/y 0", "a/z 0", "b 4"]
+}
+
+test "logs are left out" {
+  for name in ["a", log_name, "old/{log_name}", "my.log"] { Fs.files["scans/{name}"] = [] }
+  expect listed(io.stat("scans/my.log")).files.map(file => file.name) == ["a"]
+}
+
+test "a link isn't followed, and a folder that can't be read isn't passed over in silence" {
+  for name in ["secret", "scans/a", "scans/locked/b"] { Fs.files[name] = [] }
+  file_details.make_symlink("../secret", "scans/link")
+  file_details.chmod("scans/locked", 0)
+
+  listing = listed()
+  expect listing.files.map(file => file.name) == ["a"]
+  expect listing.unusable.keys() == ["locked", "link"]
+}

@@ -1,0 +1,110 @@
+// Turns a batch of files into the body of a request.
+import clock
+import io
+import multipart
+import random
+import uuid
+import ./folder { File }
+
+const field_name = "file"
+const content_type = "application/octet-stream"
+
+// A form streams its last file, and holds the others in memory, which get this much of it.
+const max_buffered_bytes = 32 << 20
+
+pub data UnfitName {}
+
+// The file with this name couldn't be read as it was listed.
+pub data Unreadable { name: Text, reason: Text }
+
+// Returns the size of a form that has only this file. A form with several is a little smaller than
+// the sum of theirs, since it has just one ending.
+pub fn size_alone(file: File) -> Size {
+  form = multipart.encode_streamed([], field_name, file.name, content_type, file.size) catch _ {
+    fail UnfitName {}
+  }
+
+  form.size
+}
+
+// Returns how many of the first files one form can hold.
+pub fn capacity(files: [File]) -> Size {
+  claim result <= files.size and (result > 0 or files.is_empty())
+
+  var buffered = 0
+  for index, file in files {
+    if buffered > max_buffered_bytes { return index }
+    buffered += file.size
+  }
+
+  files.size
+}
+
+// The form's boundary is drawn from the request's key, so that a repeat of the request has the same
+// bytes, as a server that compares them expects.
+type KeyedRandom { rng: random.Rng }
+
+KeyedRandom is clock.Random {
+  fn below(edit self, n: Int) -> Int { @rng.below(n) }
+  fn bytes(edit self, n: Int) -> List<u8> { @rng.bytes(n) }
+}
+
+pub type Form { pub readonly encoded: multipart.StreamedForm, last: File, last_handle: io.File }
+
+// Makes a form with one part for each file, in order. Each has to have passed `size_alone`.
+pub fn open(folder: io.Folder, files: [File], key: uuid.Uuid) -> Form {
+  require not files.is_empty()
+
+  last = files[files.size - 1]
+  contents = files[..files.size - 1].map(file => reading(file, () => read_whole(folder, file)))
+  last_handle = reading(last, () => {
+    handle = folder.open(last.name)
+    check_unchanged(handle, last)
+    handle
+  })
+
+  var parts = List<multipart.Part>()
+  for index, bytes in contents {
+    parts.push(:file(field_name, files[index].name, content_type, bytes))
+  }
+
+  var keyed = KeyedRandom { rng: random.new(key.high ^ key.low) }
+  with Random = edit keyed {
+    encoded = multipart.encode_streamed(
+      parts, field_name, last.name, content_type, last.size,
+    ) catch e {
+      panic("the names were checked, but the form can't be encoded: {e}")
+    }
+
+    Form { encoded, last, last_handle }
+  }
+}
+
+// Returns the next piece of the body. If the streamed file changes, this fails before the form's
+// end, so the server never gets a whole request with a mix of two versions.
+pub fn Form.next(self, edit at: Size) -> List<u8>? {
+  @encoded.next(edit at, (edit file_at) => reading(@last, () => {
+    piece = @last_handle.next_at(edit file_at)
+    check_unchanged(@last_handle, @last)
+    piece
+  }))
+}
+
+fn read_whole(folder: io.Folder, file: File) -> List<u8> {
+  handle = folder.open(file.name)
+  check_unchanged(handle, file)
+  bytes = handle.read_exact(0, file.size) else fail handle.error(:changed)
+  check_unchanged(handle, file)
+  bytes
+}
+
+fn check_unchanged(handle: io.File, file: File) {
+  if not file.matches(handle.stat()) { fail handle.error(:changed) }
+}
+
+fn reading<T: Owned>(file: File, work: fn() -> T fails io.Error) -> T {
+  work() catch e {
+    reason = if e.reason is :changed { "it changed during this run" } else { e.unquoted() }
+    fail Unreadable { name: file.name, reason }
+  }
+}

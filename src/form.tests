@@ -1,0 +1,74 @@
+import system { FakeDisk }
+
+with Fs, Disk, FileInfo, FileControl = FakeDisk.new()
+
+const key = uuid.dns_namespace
+
+fn scans() -> io.Folder { io.Folder.open_or_create("scans") }
+
+fn saved(name: Str, contents: [u8]) -> File {
+  scans().save(name, contents)
+  stat = scans().stat(name) else panic("it was just saved")
+  File { name, size: stat.size, modified: stat.modified }
+}
+
+fn Form.body(self, from: Size = 0) -> List<u8> {
+  var body = List<u8>(), at = from
+  while @next(edit at) is some(piece) { body.append(piece) }
+  body
+}
+
+fn sized(size: Size, name: Str = "a") -> File {
+  File { name, size, modified: system.FileTime.from_seconds(0) }
+}
+
+test "a form's parts are its files, in order, and fit the size that was planned" (
+  first: List<u8>,
+  others: List<List<u8>>,
+) {
+  var contents = copy others
+  contents.insert(0, first)
+  var files = List<File>()
+  for index, bytes in contents { files.push(saved("scan \"é\" {index}", bytes)) }
+
+  form = open(scans(), files, key)
+  body = form.body()
+  parts = multipart.read_with_files(form.encoded.content_type, body).files
+  expect parts.map(part => part.header.client_file_name) == files.map(file => file.name)
+  expect parts.map(part => part.content) == contents
+  expect body.size == form.encoded.size
+  expect body.size <= files.sum(file => size_alone(file))
+}
+
+test "the same key gives the same bytes, and another key another boundary" {
+  files = [saved("a", "one"), saved("b", "two")]
+  expect open(scans(), files, key).body() == open(scans(), files, key).body()
+  expect open(scans(), files, key).body() != open(scans(), files, uuid.max_value).body()
+}
+
+test "a file that has changed or gone since it was listed is named" {
+  files = [saved("a", "one"), saved("b", "two")]
+  name = each("a", "b")
+  _ = saved(name, "longer")
+  expect open(scans(), files, key) fails Unreadable { name, reason: "it changed during this run" }
+  scans().remove(name)
+  expect open(scans(), files, key) fails Unreadable { .. }
+}
+
+test "a form never ends if its last file changes on the way" {
+  form = open(scans(), [saved("a", "one")], key)
+  var at: Size = 0
+  _ = form.next(edit at)
+  scans().append_lines("a", "more\n")
+  expect form.body(from: at) fails Unreadable { name: "a", .. }
+}
+
+test "a name that a server would read differently is refused" {
+  expect size_alone(sized(1, each("a\\", "a%22", "bell\u{7}"))) fails UnfitName {}
+}
+
+test "only the last file of a form may be too large for memory" {
+  expect capacity([sized(1), sized(1 << 40), sized(1)]) == 2
+  expect capacity([sized(1 << 40), sized(1)]) == 1
+  expect capacity([sized(16 << 20), sized(16 << 20), sized(1), sized(1)]) == 3
+}
