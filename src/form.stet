@@ -49,7 +49,12 @@ KeyedRandom is clock.Random {
   fn bytes(edit self, n: Int) -> List<u8> { @rng.bytes(n) }
 }
 
-pub type Form { pub readonly encoded: multipart.StreamedForm, last: File, last_handle: io.File }
+pub type Form {
+  pub readonly encoded: multipart.StreamedForm,
+  pub readonly file_count: Size,
+  last: File,
+  last_handle: io.File,
+}
 
 // Makes a form with one part for each file, in order. Each has to have passed `size_alone`.
 pub fn open(folder: io.Folder, files: [File], key: uuid.Uuid) -> Form {
@@ -76,7 +81,7 @@ pub fn open(folder: io.Folder, files: [File], key: uuid.Uuid) -> Form {
       panic("the names were checked, but the form can't be encoded: {e}")
     }
 
-    Form { encoded, last, last_handle }
+    Form { encoded, file_count: files.size, last, last_handle }
   }
 }
 

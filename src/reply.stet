@@ -1,0 +1,64 @@
+// What the result of a call means for the upload.
+import web
+import ./quota { Quota }
+
+// The rest of a long body, such as an error page, is left out of a reason.
+pub const max_reason_bytes = 1000
+
+pub type Verdict =
+  | accepted  // The server has stored all of the request's files.
+  | refused  // It has stored none, and has said when to come back.
+  | rejected  // It has stored none, because of what the request holds.
+  | denied  // It has stored none, perhaps because of the files, and perhaps without a look at them.
+  | barred  // It takes no files from us at this address.
+  | not_taken  // It has stored none, and another try may work.
+  | unknown  // It may have stored them.
+
+// `wait` is how long the server asked to be left alone.
+pub data Reply { verdict: Verdict, reason: Text, quota: Quota? = none, wait: Duration? = none }
+
+pub fn of(sent: web.SendResult, now: Moment) -> Reply {
+  claim if result.verdict is :accepted { sent.status() is some(status) and 200 <= status <= 299 }
+  claim if result.verdict is :refused { result.wait is not none }
+
+  :response(response) = sent else {
+    verdict = verdict_of(sent.status(), sent.shows_not_done(), names_time: false)
+    return Reply { verdict, reason: sent.describe() }
+  }
+
+  wait = wait_asked(response, now)
+  Reply {
+    verdict: verdict_of(response.status, sent.shows_not_done(), names_time: wait is not none),
+    reason: reason_in(response),
+    quota: quota.of_headers(response.headers, now),
+    wait,
+  }
+}
+
+// Any other 2xx is unknown, since a 207, for one, says that some files may have failed. So is a
+// redirect, which may lead to a page of thanks or to one for signing in.
+table verdict_of(status: u16?, is_not_done: Bool, names_time: Bool = false) -> Verdict {
+  some(200 | 201 | 202 | 204)       | _     | _    => :accepted
+  _                                 | false | _    => :unknown
+  some(403 | 413 | 429 | 503 | 507) | _     | true => :refused
+  some(400 | 413 | 415 | 422)       | _     | _    => :rejected
+  some(401 | 404 | 405 | 410)       | _     | _    => :barred
+  some(429)                         | _     | _    => :not_taken
+  some(400..=499)                   | _     | _    => :denied
+  _                                 | _     | _    => :not_taken
+}
+
+// If a 429 gives two times, the later one counts.
+fn wait_asked(response: web.Response, now: Moment) -> Duration? {
+  if response.status < 400 { return none }
+  retry_after = quota.wait_in(response.headers, "retry-after", now)
+  if response.status != 429 { return retry_after }
+  reset = quota.wait_in(response.headers, "quota-reset", now) else return retry_after
+  max(reset, retry_after else reset)
+}
+
+fn reason_in(response: web.Response) -> Text {
+  body = response.body.trim_partial_char().utf8_lossy()
+  words = body.words().list().join(" ")
+  if words.is_empty() { "HTTP {response.status}" } else { "HTTP {response.status}: {words}" }
+}

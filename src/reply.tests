@@ -1,0 +1,41 @@
+fn reply_to(status: u16, headers: [(Str, Str)] = [], body: Str = "") -> Reply {
+  of(web.reply(status, body, headers), Moment.epoch())
+}
+
+test "what each status means" {
+  for status in [u16(200), 201, 202, 204] { expect reply_to(status).verdict == :accepted }
+  for status in [u16(400), 413, 415, 422] { expect reply_to(status).verdict == :rejected }
+  for status in [u16(207), 303, 307, 408, 500, 502, 503, 504] {
+    expect reply_to(status).verdict == :unknown
+  }
+
+  for status in [u16(401), 404, 405] { expect reply_to(status).verdict == :barred }
+  for status in [u16(403), 409] { expect reply_to(status).verdict == :denied }
+  expect reply_to(429).verdict == :not_taken
+}
+
+test "a refusal waits for the later of its two times" {
+  expect reply_to(429, [("retry-after", "7")]).wait == 7s
+  expect reply_to(429, [("quota-reset", "9")]).wait == 9s
+  expect reply_to(429, [("retry-after", "7"), ("quota-reset", "9")]).wait == 9s
+  expect reply_to(429, [("retry-after", "11"), ("quota-reset", "9")]).wait == 11s
+}
+
+test "a status that says when to come back is a refusal" {
+  expect reply_to(each(403, 413, 429, 503, 507), [("retry-after", "7")]).verdict == :refused
+}
+
+test "the reset that comes with any other reply isn't a wait" {
+  expect reply_to(each(200, 422, 500), [("quota-reset", "9")]).wait is none
+}
+
+test "a call with no reply may have arrived, unless it was never sent" {
+  expect of(:timed_out, Moment.epoch()).verdict == :unknown
+  expect of(:lost(:no_response), Moment.epoch()).verdict == :unknown
+  expect of(:not_sent(:timed_out), Moment.epoch()).verdict == :not_taken
+}
+
+test "the reason is the status and the body, on one line" {
+  expect reply_to(422, body: "not a\r\n  scan\n").reason == "HTTP 422: not a scan"
+  expect reply_to(422).reason == "HTTP 422"
+}

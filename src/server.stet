@@ -1,0 +1,73 @@
+// The only way to the server. Each call waits its turn, and each reply replaces the known quota.
+import rate_limit
+import uuid
+import web
+import ./form { Form }
+import ./quota { Cost, Quota }
+import ./reply { Reply }
+
+pub locked port Pace = rate_limit.Limiter
+
+// A server that names a time that has already come isn't asked again in a tight loop.
+const shortest_wait = 1s
+
+// `quota` is the latest reply's. It's none if that had none, and after any wait, so the tool never
+// guesses what a reset has given back. `replied_at` is when that reply came.
+pub type Server {
+  api: web.Client,
+  pub readonly quota: Quota? = none,
+  replied_at: MonotonicTime = MonotonicTime.distant_past(),
+}
+
+pub fn at(site: web.Site, timeout: Duration) -> Server {
+  Server { api: web.Client { site, timeout } }
+}
+
+// Asks for the quota. This sends no files and no body, so it fits any burst.
+pub fn Server.ask_quota(edit self) -> Reply {
+  rate_limit.wait_for_turn(Pace) catch _ { return interrupted() }
+  @heed(@api.send("/", web.Request { method: "HEAD", truncate_body: true }))
+}
+
+// Sends the form once. If it fails, the server didn't get a whole request.
+pub fn Server.upload(edit self, form: Form, key: uuid.Uuid) -> Reply {
+  require @quota is some(latest)
+    and latest.has_room_for(Cost { files: form.file_count, bytes: form.encoded.size })
+
+  rate_limit.wait_for_turn(Pace) catch _ { return interrupted() }
+  @quota = none  // Even a request that breaks off may have used some of it.
+
+  call = web.Request {
+    method: "POST",
+    headers: [("content-type", form.encoded.content_type), ("idempotency-key", "{key}")],
+    effect: :once,
+    max_body: reply.max_reason_bytes,
+    truncate_body: true,
+  }
+
+  @heed(@api.upload("/", call, form.encoded.size, source: (edit at) => form.next(edit at)))
+}
+
+// Sends nothing for this long.
+pub fn Server.pause(edit self, wait: Duration) {
+  Pace.pause(wait)
+  @quota = none
+}
+
+// Sends nothing until the latest quota is reset. Returns how long that is from now.
+pub fn Server.pause_until_reset(edit self) -> Duration {
+  latest = @quota else return 0s
+  wait = max(@replied_at + max(latest.reset, shortest_wait) - Clock.monotonic(), 0s)
+  @pause(wait)
+  wait
+}
+
+fn Server.heed(edit self, sent: web.SendResult) -> Reply {
+  answer = reply.of(sent, Clock.now())
+  @quota = answer.quota
+  @replied_at = Clock.monotonic()
+  if answer.wait is some(wait) { @pause(max(wait, shortest_wait)) }
+  answer
+}
+
+fn interrupted() -> Reply { Reply { verdict: :not_taken, reason: "interrupted" } }

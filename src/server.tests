@@ -1,0 +1,99 @@
+// These tests script the server's bytes, on a simulated network and clock.
+import client
+import fake_net
+import io
+import system { Disks, FakeDisk }
+import tasks
+import test_peers { with_peers }
+import ./folder
+
+with fake_net,
+  Http = client.new_pool(quiet: true),
+  Fs, Disk, Disks, FileInfo, FileControl = FakeDisk.new()
+
+with Pace = rate_limit.Limiter.new(rate_limit.WindowLimit { n: 100, per: 1s })
+
+fn response(status: Int, headers: [Str]) -> Text {
+  lines = headers.map(header => "{header}\r\n").join("")
+  "HTTP/1.1 {status} X\r\n{lines}content-length: 0\r\nconnection: close\r\n\r\n"
+}
+
+fn files_left(count: Int) -> Text {
+  response(200, ["quota-files-remaining: {count}", "quota-files-limit: 5", "quota-reset: 60"])
+}
+
+fn one_file() -> Form {
+  Fs.files["scans/a"] = "one".bytes
+  scans = io.Folder.open_to_read("scans")
+  form.open(scans, folder.list(scans, none).files, uuid.nil)
+}
+
+// Gives these responses in turn. Returns each request's method, and the second in which it came.
+fn play(
+  responses: [Text],
+  work: concurrent fn(edit Server) fails form.Unreadable | io.Error,
+) -> List<Text> {
+  var heard = List<Text>()
+  run = with_peers(
+    1000h,
+    [test_peers.Server { port: 80 }],
+    [],
+    (event, received) => {
+      request = test_peers.read_http_message(edit received) else return []
+      script = [test_peers.send(0, responses[heard.size]), test_peers.Step { action: :close }]
+      heard.push("{request.cut(' ').0} {event.at_ms / 1000}")
+      copy script
+    },
+    () => {
+      var server = at(web.site("http://archive:80/in"), 10s)
+      work(edit server) catch e { panic("{e}") }
+      true
+    },
+  )
+
+  expect run.result == true and heard.size == responses.size
+  heard
+}
+
+test "after a refusal, the next request goes at the reset time" {
+  seconds = each(1, 37, 200_000)
+  refusal = response(429, ["{each("retry-after", "quota-reset")}: {seconds}"])
+  heard = play([files_left(1), refusal, files_left(5), files_left(4)], (edit server) => {
+    _ = server.ask_quota()
+    expect server.upload(one_file(), uuid.nil).verdict == :refused
+    expect server.quota is none
+    _ = server.ask_quota()
+    expect server.upload(one_file(), uuid.nil).verdict == :accepted
+  })
+
+  expect heard == ["HEAD 0", "POST 0", "HEAD {seconds}", "POST {seconds}"]
+}
+
+test "a refusal whose time has already come is followed by a short wait" {
+  heard = play([response(429, ["retry-after: 0"]), files_left(5)], (edit server) => {
+    expect server.ask_quota().verdict == :refused
+    _ = server.ask_quota()
+  })
+
+  expect heard == ["HEAD 0", "HEAD 1"]
+}
+
+test "a reset is counted from the reply that gave it" {
+  heard = play([files_left(0), files_left(5)], (edit server) => {
+    _ = server.ask_quota()
+    _ = tasks.sleep(20s)
+    expect server.pause_until_reset() == 40s
+    _ = server.ask_quota()
+  })
+
+  expect heard == ["HEAD 0", "HEAD 60"]
+}
+
+test "the quota is forgotten if a reply has none, or is lost" {
+  _ = play([files_left(5), each(response(200, []), "")], (edit server) => {
+    _ = server.ask_quota()
+    expect server.quota is not none
+    _ = server.upload(one_file(), uuid.nil)
+    expect server.quota is none
+  })
+}
