@@ -1,0 +1,102 @@
+// The log's records, and what they add up to.
+import json { Json }
+import uuid { Uuid }
+import ./folder { File }
+
+pub type Record =
+  | request(Request)    // It's about to be sent.
+  | accepted(Ending)    // The server has stored its files.
+  | not_stored(Ending)  // The server has stored none of them.
+  | abandoned(Ending)   // Nobody knows, and the user has chosen to send them afresh.
+  | wait(Wait)          // The server asked to be left alone.
+
+pub data Request { key: Uuid, files: List<File> }
+pub data Ending { key: Uuid, reason: Text }
+pub data Wait { from: Moment, seconds: Int }
+
+pub Record is Json {
+  tag = :member("type")
+  is_saved = true
+}
+
+// A request is open from its record until one that ends it, and its files may have arrived.
+// `key_of` has the open request that each such file is in.
+pub type Ledger {
+  pub readonly accepted: Map<Text, File> = Map(),
+  pub readonly open: Map<Uuid, List<File>> = Map(),
+  key_of: Map<Text, Uuid> = Map(),
+  wait: Wait? = none,
+}
+  // No file is in two open requests, and no accepted file is in any.
+  claim every key, files in @open {
+    every file in files {
+      @key_of.get(file.name) == key and not @accepted.has(file.name)
+    }
+  }
+
+pub fn new() -> Ledger { Ledger {} }
+
+// Whether the file may go in a new request.
+pub fn Ledger.is_unsent(self, name: Str) -> Bool {
+  not @accepted.has(name) and not @key_of.has(name)
+}
+
+pub fn Ledger.allows(self, record: Record) -> Bool {
+  match record {
+    :request(request) =>
+      not @open.has(request.key) and request.files.all(file => @is_unsent(file.name))
+    :accepted(ending) | :not_stored(ending) | :abandoned(ending) => @open.has(ending.key)
+    :wait(_) => true
+  }
+}
+
+pub fn Ledger.apply(edit self, record: Record) {
+  require @allows(record)
+
+  // What has been accepted stays as it is.
+  claim every name, file in old @accepted { @accepted.get(name) == file }
+
+  // Files are only accepted by a record that says so, and they're just those of its request.
+  claim if record is :accepted(ending) {
+    every name: Text {
+      @accepted.has(name)
+        == ((old @accepted).has(name) or (old @open)[ending.key].any(file => file.name == name))
+    }
+  } else {
+    identical(@accepted, old @accepted)
+  }
+
+  match record {
+    :request(request) => {
+      for file in request.files { @key_of[file.name] = request.key }
+      @open[request.key] = request.files
+      @wait = none  // A request is only made once the wait is over.
+    }
+    :accepted(ending) => {
+      files = @close(ending.key)
+      for at, file in files {
+        invariant every name: Text {
+          @accepted.has(name)
+            == ((old @accepted).has(name) or files[..at].any(done => done.name == name))
+        }
+
+        @accepted[file.name] = file
+      }
+    }
+    :not_stored(ending) | :abandoned(ending) => _ = @close(ending.key)
+    :wait(wait) => @wait = wait
+  }
+}
+
+fn Ledger.close(edit self, key: Uuid) -> List<File> {
+  files = @open.swap_remove(key) else panic("only an open request is ended")
+  for file in files { _ = @key_of.swap_remove(file.name) }
+  files
+}
+
+// Returns what's left of the server's latest wait. If the clock has been set back to before it
+// began, that's all of it.
+pub fn Ledger.wait_left(self, now: Moment) -> Duration {
+  wait = @wait else return 0s
+  max(Duration.from_seconds(wait.seconds) - max(now - wait.from, 0s), 0s)
+}
