@@ -1,0 +1,82 @@
+// Keeps the ledger in a file: a heading, and then a line of JSON for each record.
+import codec
+import io
+import json { Json }
+import sha256
+import ./ledger { Ledger, Record }
+
+// An address may have a secret in its query, so the log only has its hash.
+data Heading is Json { upload_log_for: Text }
+
+pub type Problem = not_a_log | other_server | damaged(line: Int)
+
+// Other runs are locked out of the file for as long as this lasts.
+pub unique type Journal { file: io.Appender, pub readonly ledger: Ledger }
+
+// Opens or creates the log of the uploads to `address`.
+pub fn open(path: Path, address: Str) -> Journal {
+  heading = Heading { upload_log_for: codec.hex(sha256.sha256(address)) }
+  first_line = "{json.encode(heading)}\n"
+
+  var file = io.open_appender(path, wait: 0s)
+  bytes = file.file.read_all()
+  if is_unfinished(bytes, first_line) {
+    file.cut_to(0)
+    file.add(first_line)
+    file.sync()
+    return Journal { file, ledger: ledger.new() }
+  }
+
+  (replayed, end) = replay(bytes, heading)
+  file.cut_to(end)
+  file.sync()  // The last run may have been killed before its own sync.
+  Journal { file, ledger: replayed }
+}
+
+// Whether this is what a crash can leave of writing `line` to an empty file.
+fn is_unfinished(bytes: [u8], line: [u8]) -> Bool {
+  if bytes.size > line.size or bytes == line { return false }
+  for at, byte in bytes {
+    if byte != line[at] and byte != 0 { return false }
+  }
+
+  true
+}
+
+// Returns the ledger, and where the last whole record ends. Each record is synced before the next
+// is written, so a crash can only spoil the end, and a bad line before a good one is damage.
+fn replay(bytes: [u8], heading: Heading) -> (Ledger, Size) {
+  (first_line, some(rest)) = bytes.cut('\n') else fail Problem.not_a_log
+  found = decode<Heading>(first_line) else fail Problem.not_a_log
+  if found != heading { fail Problem.other_server }
+
+  var replayed = ledger.new(), end = first_line.size + 1, line_number = 1, bad_line: Int? = none
+  whole_lines = rest[..rest.find_last('\n') else 0]
+  for line in whole_lines.split('\n') {
+    line_number += 1
+    record = decode<Record>(line) else {
+      bad_line = bad_line else line_number
+      continue
+    }
+
+    if bad_line is some(earlier) { fail Problem.damaged(earlier) }
+    if not replayed.allows(record) { fail Problem.damaged(line_number) }
+    replayed.apply(record)
+    end += line.size + 1
+  }
+
+  (replayed, end)
+}
+
+fn decode<T: Json + Owned>(line: [u8]) -> T? { json.try_decode<T>(try line.utf8()) }
+
+// The ledger only takes a record once that's on the disk.
+pub fn Journal.add(edit self, record: Record) {
+  require @ledger.allows(record)
+  claim if succeeds { io.Appender.sync returned _ }
+  claim if fails { identical(@ledger, old @ledger) }
+
+  @file.add("{json.encode(record)}\n")
+  @file.sync()
+  @ledger.apply(record)
+}
