@@ -12,16 +12,14 @@ const content_type = "application/octet-stream"
 // A form streams its last file, and holds the others in memory, which get this much of it.
 const max_buffered_bytes = 32 << 20
 
-pub data UnfitName {}
-
-// The file with this name couldn't be read as it was listed.
-pub data Unreadable { name: Text, reason: Text }
+// The file with this name can't be put in a form, or can't be read as it was listed.
+pub data Unsendable { name: Text, reason: Text }
 
 // Returns the size of a form that has only this file. A form with several is a little smaller than
 // the sum of theirs, since it has just one ending.
 pub fn size_alone(file: File) -> Size {
   form = multipart.encode_streamed([], field_name, file.name, content_type, file.size) catch _ {
-    fail UnfitName {}
+    fail Unsendable { name: file.name, reason: "a form can't carry its name" }
   }
 
   form.size
@@ -56,9 +54,11 @@ pub type Form {
   last_handle: io.File,
 }
 
-// Makes a form with one part for each file, in order. Each has to have passed `size_alone`.
+// Makes a form with one part for each file, in order.
 pub fn open(folder: io.Folder, files: [File], key: uuid.Uuid) -> Form {
   require not files.is_empty()
+
+  for file in files { _ = size_alone(file) }  // This says which name is at fault.
 
   last = files[files.size - 1]
   contents = files[..files.size - 1].map(file => reading(file, () => read_whole(folder, file)))
@@ -109,7 +109,7 @@ fn check_unchanged(handle: io.File, file: File) {
 
 fn reading<T: Owned>(file: File, work: fn() -> T fails io.Error) -> T {
   work() catch e {
-    reason = if e.reason is :changed { "it changed during this run" } else { e.unquoted() }
-    fail Unreadable { name: file.name, reason }
+    reason = if e.reason is :changed { "it changed after it was listed" } else { e.unquoted() }
+    fail Unsendable { name: file.name, reason }
   }
 }

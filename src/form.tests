@@ -50,9 +50,13 @@ test "a file that has changed or gone since it was listed is named" {
   files = [saved("a", "one"), saved("b", "two")]
   name = each("a", "b")
   _ = saved(name, "longer")
-  expect open(scans(), files, key) fails Unreadable { name, reason: "it changed during this run" }
+  expect open(scans(), files, key) fails Unsendable {
+    name,
+    reason: "it changed after it was listed",
+  }
+
   scans().remove(name)
-  expect open(scans(), files, key) fails Unreadable { .. }
+  expect open(scans(), files, key) fails Unsendable { .. }
 }
 
 test "a form never ends if its last file changes on the way" {
@@ -60,11 +64,11 @@ test "a form never ends if its last file changes on the way" {
   var at: Size = 0
   _ = form.next(edit at)
   scans().append_lines("a", "more\n")
-  expect form.body(from: at) fails Unreadable { name: "a", .. }
+  expect form.body(from: at) fails Unsendable { name: "a", .. }
 }
 
 test "a name that a server would read differently is refused" {
-  expect size_alone(sized(1, each("a\\", "a%22", "bell\u{7}"))) fails UnfitName {}
+  expect size_alone(sized(1, each("a\\", "a%22", "bell\u{7}"))) fails Unsendable { .. }
 }
 
 test "only the last file of a form may be too large for memory" {

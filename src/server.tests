@@ -31,7 +31,7 @@ fn one_file() -> Form {
 // Gives these responses in turn. Returns each request's method, and the second in which it came.
 fn play(
   responses: [Text],
-  work: concurrent fn(edit Server) fails form.Unreadable | io.Error,
+  work: concurrent fn(edit Server) fails form.Unsendable | io.Error,
 ) -> List<Text> {
   var heard = List<Text>()
   run = with_peers(
