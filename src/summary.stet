@@ -1,0 +1,47 @@
+// What became of each file. It's read off the ledger, so it can't disagree with the log.
+import printf
+import ./ledger { Ledger }
+
+// An unconfirmed file is in a request whose outcome the server never gave.
+pub data Failure { name: Text, reason: Text, is_unconfirmed: Bool }
+
+pub data Summary { sent: Size = 0, skipped: Size = 0, failed: List<Failure> = [] }
+
+// `earlier` has the files that had been accepted when the run began.
+pub fn of(
+  names: [Text],
+  earlier: Set<Text>,
+  ledger: Ledger,
+  reason_for: fn(Str) -> Text,
+) -> Summary {
+  claim result.sent + result.skipped + result.failed.size == names.size
+  claim result.sent == names.count(name => ledger.accepted.has(name) and not earlier.has(name))
+  claim result.failed.map(failure => failure.name)
+    == names.filter(name => not ledger.accepted.has(name))
+
+  var summary = Summary {}
+  for name in names {
+    if not ledger.accepted.has(name) {
+      is_unconfirmed = not ledger.is_unsent(name)
+      summary.failed.push(Failure { name, reason: reason_for(name), is_unconfirmed })
+    } else if earlier.has(name) {
+      summary.skipped += 1
+    } else {
+      summary.sent += 1
+    }
+  }
+
+  summary
+}
+
+// Names and reasons come from other people, so they're kept from forging a line.
+pub fn Summary.text(self) -> Text {
+  var text = ""
+  for failure in @failed {
+    doubt = if failure.is_unconfirmed { " (it may have arrived)" } else { "" }
+    text.add(printf.replace_control_chars("failed {failure.name}: {failure.reason}{doubt}"))
+    text.add("\n")
+  }
+
+  text + "{@sent} sent, {@skipped} skipped, {@failed.size} failed\n"
+}

@@ -1,0 +1,28 @@
+import system
+import uuid
+import ./folder { File }
+
+fn request(key: uuid.Uuid, names: [Str]) -> ledger.Record {
+  modified = system.FileTime.from_seconds(0)
+  :request(ledger.Request { key, files: names.map(name => File { name, size: 1, modified }) })
+}
+
+test "each file is sent, skipped or failed" {
+  var log = ledger.new()
+  log.apply(request(uuid.nil, ["old", "new"]))
+  log.apply(:accepted(ledger.Ending { key: uuid.nil, reason: "HTTP 200" }))
+  log.apply(request(uuid.max_value, ["lost"]))
+
+  summary = of(["bad", "lost", "new", "old"], Set.of<Text>(["old"]), log, name => "why {name}")
+  expect summary.text() == """
+    failed bad: why bad
+    failed lost: why lost (it may have arrived)
+    1 sent, 1 skipped, 2 failed
+
+    """
+}
+
+test "a name or a reason can't add a line or reach the terminal" {
+  summary = of(["a\n9 sent"], Set(), ledger.new(), _ => "\u{1b}[2J")
+  expect summary.text() == "failed a\u{fffd}9 sent: \u{fffd}[2J\n0 sent, 0 skipped, 1 failed\n"
+}
