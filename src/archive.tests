@@ -1,0 +1,74 @@
+// A fake collection server, written from the protocol in README.md. It fails the test if the tool
+// breaks its quota.
+import multipart
+import server/scenarios { FakeResponse, PeerRequest, Peers }
+
+pub shared data Archive {
+  file_limit: Int = 5,
+  byte_limit: Int = 100_000,
+  window: Duration = 60s,
+
+  // Each item is for one upload. If it's true, another client has just used up the quota.
+  crowding: List<Bool> = [],
+
+  // The names and contents that were stored, and each upload's key and names.
+  stored: List<(Text, List<u8>)> = [],
+  uploads: List<(Text, List<Text>)> = [],
+
+  files_left: Int = 0,
+  bytes_left: Int = 0,
+  resets_at: Moment = Moment.epoch(),
+  told: (Int, Int) = (0, 0),
+  quiet_until: Moment = Moment.epoch(),
+}
+
+pub Archive is Peers {
+  fn respond(edit self, request: PeerRequest) -> FakeResponse {
+    expect request.at >= @quiet_until
+    if request.at >= @resets_at {
+      (@files_left, @bytes_left, @resets_at) = (@file_limit, @byte_limit, request.at + @window)
+    }
+
+    var response = if request.route[0] == "POST" { @receive(request) } else { FakeResponse {} }
+    reset = (@resets_at - request.at).round_up(1s)
+    if response.status == 429 { @quiet_until = request.at + reset }
+
+    @told = (@files_left, @bytes_left)
+    response.headers = [
+      ("quota-files-remaining", "{@files_left}"),
+      ("quota-files-limit", "{@file_limit}"),
+      ("quota-bytes-remaining", "{@bytes_left}"),
+      ("quota-bytes-limit", "{@byte_limit}"),
+      ("quota-reset", "{reset.seconds()}"),
+    ]
+    response
+  }
+}
+
+fn Archive.receive(edit self, request: PeerRequest) -> FakeResponse {
+  body = request.binary_body else copy request.body.bytes
+  form = multipart.read_with_files(request.header("content-type"), body) catch e { panic("{e}") }
+  names = form.files.map(file => file.header.client_file_name)
+  key = request.header("idempotency-key") else panic("every upload has a key")
+  @uploads.push((key, names))
+  expect 1 <= names.size <= @told.0 and body.size <= @told.1
+
+  if not @crowding.is_empty() and @crowding.remove(0) { @files_left = 0 }
+  if names.size > @files_left or body.size > @bytes_left {
+    return FakeResponse { status: 429, body: "over quota" }
+  }
+
+  @files_left -= names.size
+  @bytes_left -= body.size
+  if form.files.any(file => file.content.starts_with("bad")) {
+    return FakeResponse { status: 422, body: "not a scan" }
+  }
+
+  for file in form.files { @stored.push((file.header.client_file_name, file.content)) }
+  FakeResponse { status: 201, body: "" }
+}
+
+pub fn Archive.stored_names(self) -> List<Text> { @stored.map(file => file.0) }
+
+// Returns each upload's names, as in "a b".
+pub fn Archive.batches(self) -> List<Text> { @uploads.map(upload => upload.1.join(" ")) }

@@ -1,0 +1,185 @@
+// Sends a folder's files, a batch at a time, and logs each request before it's sent.
+import backoff { Backoff }
+import io
+import printf
+import uuid { Uuid }
+import ./folder { File, Listing }
+import ./form
+import ./journal { Journal }
+import ./ledger { Ending, Request }
+import ./quota { Cost, Quota }
+import ./reply { Reply }
+import ./server { Server }
+import ./summary { Summary }
+
+pub type Count = Int where it >= 1
+
+pub data Choices { max_batch: Count, max_tries: Count }
+
+// `reasons` says why each file failed, for those whose turn came.
+unique type Run {
+  folder: io.Folder,
+  server: Server,
+  journal: Journal,
+  choices: Choices,
+  reasons: Map<Text, Text>,
+}
+
+// Nothing more can be sent in this run.
+data Stopped { reason: Text }
+
+// Not even a full burst has room for the request.
+data OverQuota { reason: Text }
+
+pub fn upload(
+  take folder: io.Folder,
+  listing: Listing,
+  take server: Server,
+  take journal: Journal,
+  choices: Choices,
+) -> Summary {
+  earlier = Set.of(journal.ledger.accepted.keys())
+  var run = Run { folder, server, journal, choices, reasons: listing.unusable }
+
+  var why_stopped: Text? = none
+  run.send_listed(listing.files) catch e {
+    why_stopped = match e {
+      Stopped(stopped) => stopped.reason
+      io.Error(error) => "can't write the log: {error.unquoted()}"
+    }
+  }
+
+  names = (listing.files.map(file => file.name) + listing.unusable.keys()).sorted()
+  summary.of(names, earlier, run.journal.ledger, name => {
+    run.reasons.get(name) else why_stopped else "an earlier run got no answer"
+  })
+}
+
+fn Run.send_listed(edit self, files: [File]) {
+  for file in files {
+    if @journal.ledger.accepted.get(file.name) is some(accepted) and accepted != file {
+      tell("{file.name} has changed since it was accepted, and won't be sent again")
+    }
+  }
+
+  @send_new(files.filter(file => @journal.ledger.is_unsent(file.name)))
+}
+
+// Sends the files in order, in batches that are as large as the quota allows.
+fn Run.send_new(edit self, files: [File]) {
+  var rest = files, tries = @new_tries()
+  while not rest.is_empty() {
+    size = @next_batch_size(rest) catch e {
+      match e {
+        OverQuota(over) => @mark_failed(rest[..1], over.reason)
+        form.Unsendable(unsendable) => @mark_failed(rest[..1], unsendable.reason)
+        else => fail e
+      }
+
+      rest = rest[1..]
+      continue
+    }
+
+    if @send_batch(rest[..size], edit tries) {
+      rest = rest[size..]
+      tries.reset()
+    }
+  }
+}
+
+// Waits until there's room for the first file, and returns how many there's room for.
+fn Run.next_batch_size(edit self, files: [File]) -> Size {
+  latest = @wait_for_room(cost_of(files[..1]))
+
+  candidates = files.first_items(@choices.max_batch)
+  var sizes = List<Size>()
+  for file in candidates[..form.capacity(candidates)] {
+    sizes.push(form.size_alone(file) catch _ { break })  // It fails once it comes first.
+  }
+
+  latest.batch_size(sizes)
+}
+
+// Returns false if the files have to be batched again, by a quota that may have changed.
+fn Run.send_batch(edit self, files: [File], edit tries: Backoff) -> Bool {
+  key = uuid.v4(Random.bytes(16))
+  @journal.add(:request(Request { key, files }))
+
+  answer = @post(key) catch form.Unsendable(unsendable) {
+    @journal.add(:not_stored(Ending { key, reason: "{unsendable.name}: {unsendable.reason}" }))
+    @reasons[unsendable.name] = unsendable.reason
+    @send_new(files.filter(file => file.name != unsendable.name))
+    return true
+  }
+
+  ending = Ending { key, reason: answer.reason }
+  match answer.verdict {
+    :accepted => @journal.add(:accepted(ending))
+    :unknown => @mark_failed(files, answer.reason)
+    :rejected | :denied => {
+      @journal.add(:not_stored(ending))
+      @mark_failed(files, answer.reason)
+    }
+    :refused | :not_taken | :barred => {
+      @journal.add(:not_stored(ending))
+      can_go_on = answer.verdict is :refused or (answer.verdict is :not_taken and tries.wait())
+      if not can_go_on { fail Stopped { reason: answer.reason } }
+      return false
+    }
+  }
+
+  true
+}
+
+// Sends an open request once. Its parts are read off the log, so the two can't differ.
+fn Run.post(edit self, key: Uuid) -> Reply {
+  files = @journal.ledger.open.get(key) else panic("a request is logged before it's sent")
+  answer = @server.upload(form.open(@folder, files, key), key)
+  @note_wait(answer)
+  answer
+}
+
+// Returns the latest quota once it has room, however many resets that takes.
+fn Run.wait_for_room(edit self, cost: Cost) -> Quota {
+  loop {
+    latest = @current_quota()
+    if latest.has_room_for(cost) { return latest }
+    if latest.why_never(cost) is some(reason) { fail OverQuota { reason } }
+    tell_of_wait(@server.pause_until_reset(), "the quota to reset")
+  }
+}
+
+fn Run.current_quota(edit self) -> Quota {
+  var tries = @new_tries()
+  loop {
+    if @server.quota is some(latest) { return latest }
+
+    answer = @server.ask_quota()
+    @note_wait(answer)
+    if @server.quota is not none or answer.verdict is :refused { continue }
+
+    if answer.verdict is not (:unknown | :not_taken) or not tries.wait() {
+      fail Stopped { reason: "the server gave no quota: {answer.reason}" }
+    }
+  }
+}
+
+fn Run.note_wait(edit self, answer: Reply) {
+  if answer.wait is some(wait) { tell_of_wait(wait, "the server ({answer.reason})") }
+}
+
+fn Run.new_tries(self) -> Backoff { Backoff.new(@choices.max_tries, 1s, 1m) }
+
+fn Run.mark_failed(edit self, files: [File], reason: Str) {
+  for file in files { @reasons[file.name] = reason }
+}
+
+fn cost_of(files: [File]) -> Cost {
+  Cost { files: files.size, bytes: files.map(file => form.size_alone(file)).sum() }
+}
+
+fn tell_of_wait(wait: Duration, what: Str) {
+  if wait > 0s { tell("waiting {wait.round_up(1s)} for {what}") }
+}
+
+fn tell(news: Str) { io.print_error(printf.replace_control_chars(news)) }
