@@ -1,9 +1,11 @@
 // These tests run the real main against a fake server, on a simulated disk, network and clock.
+import json
 import server/scenarios {
   Behavior, CommandResult, Peers, peer_address, read_file, run_command, set_peer, set_peer_behavior,
   write_file,
 }
 import ./archive { Archive }
+import ./ledger
 
 with scenarios, Peers = Archive {}
 
@@ -124,5 +126,70 @@ test "a run that can't start exits with 2" {
     }
 
     expect upload("--batch 0").exit_code == 2 and upload("--log scans/a").exit_code == 2
+  })
+}
+
+test "a rejected file fails with the server's reason, and the rest of its batch is sent" {
+  with_scans("a bad c d", () => {
+    Peers.file_limit = 100
+    expect upload() == CommandResult {
+      exit_code: 1,
+      stdout: "failed bad: HTTP 422: not a scan\n3 sent, 0 skipped, 1 failed\n",
+    }
+
+    expect Peers.batches() == ["a bad c d", "a bad", "a", "bad", "c d"]
+
+    write_file("scans/bad", "mended")
+    expect upload().stdout == "1 sent, 3 skipped, 0 failed\n"
+  })
+}
+
+fn logged_records() -> List<ledger.Record> {
+  text = read_file("scans/.upload-log.jsonl") else panic("there's no log")
+  text.lines()[1..].map(line => json.try_decode<ledger.Record>(line) else panic("a bad record"))
+}
+
+// Returns the key and the names of each request in the log, as the fake keeps them.
+fn logged_requests() -> List<(Text, List<Text>)> {
+  logged_records().filter_map(record => {
+    :request(request) = record else return none
+    ("{request.key}", request.files.map(file => file.name))
+  })
+}
+
+data Scan { padding: u8, is_bad: Bool, is_huge: Bool }
+type FileLimit = Int where 1 <= it <= 6
+type ByteLimit = Int where 500 <= it <= 2000
+
+test "under any quota, good files are stored once, and the log lists each request's parts" (
+  scans: List<Scan>,
+  file_limit: FileLimit,
+  byte_limit: ByteLimit,
+  batch: FileLimit,
+  crowding: List<Bool>,
+) {
+  with_scans("", () => {
+    (Peers.file_limit, Peers.byte_limit, Peers.crowding) = (file_limit, byte_limit, crowding)
+    write_file("scans/.upload-log.jsonl", "")  // This makes the folder.
+    var good = List<(Text, List<u8>)>(), failed = List<Text>()
+    for index, scan in scans {
+      name = index.zero_pad(4)
+      padding = "x".repeat(if scan.is_huge { byte_limit } else { scan.padding })
+      contents = if scan.is_bad { "bad{padding}" } else { padding }
+      write_file("scans/{name}", contents)
+      if scan.is_bad or scan.is_huge {
+        failed.push("failed {name}")
+      } else {
+        good.push((name, contents.into_bytes()))
+      }
+    }
+
+    run = upload("--batch {batch}")
+    expect Peers.stored == good
+    expect run.stdout.lines().map(line => "{line.cut(':').0}")
+      == failed + ["{good.size} sent, 0 skipped, {failed.size} failed"]
+    expect run.exit_code == if failed.is_empty() { 0 } else { 1 }
+    expect Peers.uploads == logged_requests()
+    expect Peers.uploads.all(request => request.1.size <= batch)
   })
 }

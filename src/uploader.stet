@@ -118,7 +118,7 @@ fn Run.send_batch(edit self, files: [File], edit tries: Backoff) -> Bool {
     :unknown => @mark_failed(files, answer.reason)
     :rejected | :denied => {
       @journal.add(:not_stored(ending))
-      @mark_failed(files, answer.reason)
+      @narrow_down(files, answer.reason)
     }
     :refused | :not_taken | :barred => {
       @journal.add(:not_stored(ending))
@@ -129,6 +129,13 @@ fn Run.send_batch(edit self, files: [File], edit tries: Backoff) -> Bool {
   }
 
   true
+}
+
+// The server turns a request down whole, so halve it until the files at fault are alone.
+fn Run.narrow_down(edit self, files: [File], reason: Str) {
+  if files.size == 1 { return @mark_failed(files, reason) }
+  @send_new(files[..files.size / 2])
+  @send_new(files[files.size / 2..])
 }
 
 // Sends an open request once. Its parts are read off the log, so the two can't differ.
