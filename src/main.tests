@@ -2,7 +2,7 @@
 import json
 import server/scenarios {
   Behavior, CommandResult, Peers, peer_address, read_file, run_command, set_peer, set_peer_behavior,
-  write_file,
+  start_command, wait, write_file,
 }
 import ./archive { Archive }
 import ./ledger
@@ -67,6 +67,32 @@ test "a refused batch is sent after the reset" {
     }
 
     expect Peers.batches() == ["a b", "a b"] and Peers.stored_names() == ["a", "b"]
+  })
+}
+
+test "a rerun waits out the refusal that a killed run got" {
+  with_scans("a", () => {
+    Peers.crowding = [true]
+    first = start_command(command())
+    wait(20s)
+    first.signal(:kill)
+    _ = first.wait_for_exit(1s)
+
+    expect upload().stdout == "1 sent, 0 skipped, 0 failed\n"
+    expect Peers.resets_at - Peers.window < Peers.quiet_until + 1s  // It wasn't late either.
+  })
+}
+
+test "a file that changes while the run waits fails, and the rest of its batch is sent" {
+  with_scans("a b c", () => {
+    Peers.crowding = [true]
+    run = start_command(command())
+    wait(20s)
+    write_file("scans/b", "longer")
+
+    expect run.wait_for_exit(1m) == 1
+    expect run.stdout() == "failed b: it changed after it was listed\n2 sent, 0 skipped, 1 failed\n"
+    expect Peers.stored_names() == ["a", "c"]
   })
 }
 

@@ -6,7 +6,7 @@ import uuid { Uuid }
 import ./folder { File, Listing }
 import ./form
 import ./journal { Journal }
-import ./ledger { Ending, Request }
+import ./ledger { Ending, Request, Wait }
 import ./quota { Cost, Quota }
 import ./reply { Reply }
 import ./server { Server }
@@ -61,6 +61,10 @@ fn Run.send_listed(edit self, files: [File]) {
       tell("{file.name} has changed since it was accepted, and won't be sent again")
     }
   }
+
+  wait = @journal.ledger.wait_left(Clock.now())
+  @server.pause(wait)
+  tell_of_wait(wait, "the server, as it asked an earlier run to")
 
   @send_new(files.filter(file => @journal.ledger.is_unsent(file.name)))
 }
@@ -171,8 +175,11 @@ fn Run.current_quota(edit self) -> Quota {
   }
 }
 
+// The server's module has already paused. This makes the next run wait too, if this one is killed.
 fn Run.note_wait(edit self, answer: Reply) {
-  if answer.wait is some(wait) { tell_of_wait(wait, "the server ({answer.reason})") }
+  wait = answer.wait else return
+  @journal.add(:wait(Wait { from: Clock.now(), seconds: wait.round_up(1s).seconds() }))
+  tell_of_wait(wait, "the server ({answer.reason})")
 }
 
 fn Run.new_tries(self) -> Backoff { Backoff.new(@choices.max_tries, 1s, 1m) }
