@@ -11,10 +11,18 @@ pub shared data Archive {
   // Each item is for one upload. If it's true, another client has just used up the quota.
   crowding: List<Bool> = [],
 
+  // This many uploads are carried out, and then get no reply.
+  replies_to_lose: Int = 0,
+
+  // If calls may be lost or late, the fake can't tell what the tool has heard.
+  is_heard: Bool = true,
+
   // The names and contents that were stored, and each upload's key and names.
   stored: List<(Text, List<u8>)> = [],
   uploads: List<(Text, List<Text>)> = [],
 
+  bodies: Map<Text, List<u8>> = Map(),
+  stored_keys: Set<Text> = Set(),
   files_left: Int = 0,
   bytes_left: Int = 0,
   resets_at: Moment = Moment.epoch(),
@@ -24,7 +32,7 @@ pub shared data Archive {
 
 pub Archive is Peers {
   fn respond(edit self, request: PeerRequest) -> FakeResponse {
-    expect request.at >= @quiet_until
+    if @is_heard { expect request.at >= @quiet_until }
     if request.at >= @resets_at {
       (@files_left, @bytes_left, @resets_at) = (@file_limit, @byte_limit, request.at + @window)
     }
@@ -51,7 +59,8 @@ fn Archive.receive(edit self, request: PeerRequest) -> FakeResponse {
   names = form.files.map(file => file.header.client_file_name)
   key = request.header("idempotency-key") else panic("every upload has a key")
   @uploads.push((key, names))
-  expect 1 <= names.size <= @told.0 and body.size <= @told.1
+  if @is_heard { expect 1 <= names.size <= @told.0 and body.size <= @told.1 }
+  expect @bodies.get_or_insert(key, body) == body  // A repeat has the same bytes.
 
   if not @crowding.is_empty() and @crowding.remove(0) { @files_left = 0 }
   if names.size > @files_left or body.size > @bytes_left {
@@ -64,7 +73,16 @@ fn Archive.receive(edit self, request: PeerRequest) -> FakeResponse {
     return FakeResponse { status: 422, body: "not a scan" }
   }
 
-  for file in form.files { @stored.push((file.header.client_file_name, file.content)) }
+  if not @stored_keys.has(key) {
+    @stored_keys.add(key)
+    for file in form.files { @stored.push((file.header.client_file_name, file.content)) }
+  }
+
+  if @replies_to_lose > 0 {
+    @replies_to_lose -= 1
+    return FakeResponse { status: 0 }
+  }
+
   FakeResponse { status: 201, body: "" }
 }
 

@@ -10,7 +10,7 @@ pub type Record =
   | abandoned(Ending)   // Nobody knows, and the user has chosen to send them afresh.
   | wait(Wait)          // The server asked to be left alone.
 
-pub data Request { key: Uuid, files: List<File> }
+pub data Request { key: Uuid, files: List<File> } where not files.is_empty()
 pub data Ending { key: Uuid, reason: Text }
 pub data Wait { from: Moment, seconds: Int }
 

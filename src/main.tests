@@ -1,8 +1,9 @@
 // These tests run the real main against a fake server, on a simulated disk, network and clock.
 import json
+import tasks
 import server/scenarios {
   Behavior, CommandResult, Peers, peer_address, read_file, run_command, set_peer, set_peer_behavior,
-  start_command, wait, write_file,
+  power_loss, remove_file, start_command, wait, write_file,
 }
 import ./archive { Archive }
 import ./ledger
@@ -217,5 +218,79 @@ test "under any quota, good files are stored once, and the log lists each reques
     expect run.exit_code == if failed.is_empty() { 0 } else { 1 }
     expect Peers.uploads == logged_requests()
     expect Peers.uploads.all(request => request.1.size <= batch)
+  })
+}
+
+test "a request whose reply is lost is repeated under its key, even after a refusal" {
+  with_scans("a b", () => {
+    (Peers.replies_to_lose, Peers.crowding) = (1, [false, true])
+    expect upload().stdout == "2 sent, 0 skipped, 0 failed\n"
+    expect Peers.batches() == ["a b", "a b", "a b"] and Peers.stored_names() == ["a", "b"]
+    expect logged_requests().size == 1
+  })
+}
+
+test "a request that's never answered fails, and the next run repeats it" {
+  with_scans("a b c", () => {
+    Peers.replies_to_lose = 2
+    run = upload("--batch 2 --tries 2")
+    expect run.exit_code == 1 and run.stdout.count("(it may have arrived)") == 2
+    expect run.stdout.ends_with("1 sent, 0 skipped, 2 failed\n")
+
+    expect upload("--batch 1").stdout == "2 sent, 1 skipped, 0 failed\n"
+    expect Peers.batches() == ["a b", "a b", "c", "a b"]
+    expect Peers.stored_names() == ["a", "b", "c"]
+  })
+}
+
+test "files that may have arrived aren't put in a new request if theirs can't be repeated" {
+  with_scans("a b", () => {
+    Peers.replies_to_lose = 1
+    _ = upload("--tries 1")
+    match each(0..3) {
+      0 => write_file("scans/b", "longer")
+      1 => remove_file("scans/b")
+      else => Peers.file_limit = 1
+    }
+
+    wait(Peers.window)  // A new limit applies from the next reset.
+    expect upload().stdout.starts_with("failed a: its request can't be repeated: ")
+    expect Peers.uploads.size == 1
+  })
+}
+
+test "a server that's down is given up on" {
+  with_scans("a", () => {
+    set_peer("archive", :down)
+    run = upload()
+    expect run.exit_code == 1 and run.stdout.starts_with("failed a: the server gave no quota: ")
+  })
+}
+
+fn expect_each_stored_once(names: [Str]) {
+  expect Peers.stored_names().sorted().join(" ") == names.join(" ")
+  expect logged_requests().size > 0 and Peers.uploads.all(sent => logged_requests().has(sent))
+}
+
+test "whatever fails, a rerun ends with each good file stored once" {
+  with_scans("a b bad c", () => {
+    (Peers.is_heard, Peers.file_limit) = (false, 3)
+    _ = simulate(() => upload("--batch 2"))
+
+    expect upload().stdout.starts_with("failed bad: HTTP 422: not a scan\n")
+    power_loss()
+    expect upload().stdout == "failed bad: HTTP 422: not a scan\n0 sent, 3 skipped, 1 failed\n"
+    expect_each_stored_once(["a", "b", "c"])
+  })
+}
+
+test "two runs at once don't send a file twice" {
+  with_scans("a b c", () => {
+    runs = simulate(only: [], () => tasks.map_index(2, _ => upload("--batch 1")))
+    expect runs.any(run => run.exit_code == 0)
+    expect runs.all(
+      run => run.exit_code == 0 or run.stderr.contains("another run is using the log")
+    )
+    expect_each_stored_once(["a", "b", "c"])
   })
 }

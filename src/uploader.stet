@@ -51,7 +51,7 @@ pub fn upload(
 
   names = (listing.files.map(file => file.name) + listing.unusable.keys()).sorted()
   summary.of(names, earlier, run.journal.ledger, name => {
-    run.reasons.get(name) else why_stopped else "an earlier run got no answer"
+    run.reasons.get(name) else why_stopped else panic("a file failed for no reason")
   })
 }
 
@@ -65,6 +65,10 @@ fn Run.send_listed(edit self, files: [File]) {
   wait = @journal.ledger.wait_left(Clock.now())
   @server.pause(wait)
   tell_of_wait(wait, "the server, as it asked an earlier run to")
+
+  for key in @journal.ledger.open.keys() {
+    if @repeat(key) is some(answer) { @settle(key, answer) }
+  }
 
   @send_new(files.filter(file => @journal.ledger.is_unsent(file.name)))
 }
@@ -119,7 +123,7 @@ fn Run.send_batch(edit self, files: [File], edit tries: Backoff) -> Bool {
   ending = Ending { key, reason: answer.reason }
   match answer.verdict {
     :accepted => @journal.add(:accepted(ending))
-    :unknown => @mark_failed(files, answer.reason)
+    :unknown => @settle(key, answer)
     :rejected | :denied => {
       @journal.add(:not_stored(ending))
       @narrow_down(files, answer.reason)
@@ -135,6 +139,49 @@ fn Run.send_batch(edit self, files: [File], edit tries: Backoff) -> Bool {
   true
 }
 
+// Repeats a request that may have arrived, until the server says what became of it. A reply such as
+// a 429 or a 401 says nothing of the earlier tries, so the request stays open after one.
+fn Run.settle(edit self, key: Uuid, take first_answer: Reply) {
+  files = copy @files_of(key)
+  var answer = first_answer, tries = @new_tries()
+  loop {
+    ending = Ending { key, reason: answer.reason }
+    match answer.verdict {
+      :accepted => return @journal.add(:accepted(ending))
+      :rejected => {
+        @journal.add(:not_stored(ending))
+        return @narrow_down(files, answer.reason)
+      }
+      :refused => {}
+      :barred => fail Stopped { reason: answer.reason }
+      :unknown | :denied | :not_taken => if not tries.wait() {
+        return @mark_failed(files, answer.reason)
+      }
+    }
+
+    answer = @repeat(key) else return
+  }
+}
+
+// Sends an open request again, once there's room for all of it. If it can't be sent as it was, its
+// files fail and this returns none.
+fn Run.repeat(edit self, key: Uuid) -> Reply? {
+  files = copy @files_of(key)
+  {
+    _ = @wait_for_room(cost_of(files))
+    some(@post(key))
+  } catch e {
+    obstacle = match e {
+      OverQuota(over) => over.reason
+      form.Unsendable(unsendable) => "{unsendable.name}: {unsendable.reason}"
+      else => fail e
+    }
+
+    @mark_failed(files, "its request can't be repeated: {obstacle}")
+    none
+  }
+}
+
 // The server turns a request down whole, so halve it until the files at fault are alone.
 fn Run.narrow_down(edit self, files: [File], reason: Str) {
   if files.size == 1 { return @mark_failed(files, reason) }
@@ -144,10 +191,13 @@ fn Run.narrow_down(edit self, files: [File], reason: Str) {
 
 // Sends an open request once. Its parts are read off the log, so the two can't differ.
 fn Run.post(edit self, key: Uuid) -> Reply {
-  files = @journal.ledger.open.get(key) else panic("a request is logged before it's sent")
-  answer = @server.upload(form.open(@folder, files, key), key)
+  answer = @server.upload(form.open(@folder, @files_of(key), key), key)
   @note_wait(answer)
   answer
+}
+
+fn Run.files_of(self, key: Uuid) -> [File] {
+  @journal.ledger.open.get(key) else panic("the request isn't open")
 }
 
 // Returns the latest quota once it has room, however many resets that takes.
