@@ -23,6 +23,7 @@ data Options {
   rate: Rate = 50,         // the most requests in a second
   tries: Count = 6,        // how often to try a request that fails
   timeout: Timeout = 60s,  // how long the server may be silent
+  resend: Bool,            // send files that may have arrived as if they hadn't
 }
 
 Options is cli.Cli {
@@ -37,6 +38,11 @@ type Timeout = Duration where it > 0s, "must be more than 0s"
 data CannotStart { message: Text }
 
 const bad_url = "URL has to be an http:// or https:// address"
+
+const unconfirmed_advice = """
+  Some files may have arrived. A rerun repeats their requests, which is safe. If that doesn't help,
+  --resend sends them afresh, and the server may then have them twice.
+  """
 
 fn open_journal(path: Path, address: Str) -> journal.Journal {
   journal.open(path, address) catch e {
@@ -61,7 +67,12 @@ fn run(options: Options) -> Summary {
   log = open_journal(log_path, options.url.text())
   listing = folder.list(top, io.stat(log_path))
 
-  choices = uploader.Choices { max_batch: options.batch, max_tries: options.tries }
+  choices = uploader.Choices {
+    max_batch: options.batch,
+    max_tries: options.tries,
+    resends: options.resend,
+  }
+
   limiter = rate_limit.Limiter.new(rate_limit.WindowLimit { n: options.rate, per: 1s })
   with Pace = take limiter, Http = client.new_pool(quiet: true) {
     uploader.upload(top, listing, server.at(site, options.timeout), log, choices)
@@ -83,5 +94,6 @@ fn main() -> u8 {
     return io.report(3, "bulk-upload: the summary was lost: {e}")
   }
 
+  if outcome.failed.any(failure => failure.is_unconfirmed) { io.print_error(unconfirmed_advice) }
   if outcome.failed.is_empty() { 0 } else { 1 }
 }

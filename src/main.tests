@@ -259,6 +259,16 @@ test "files that may have arrived aren't put in a new request if theirs can't be
   })
 }
 
+test "--resend sends files that may have arrived in new requests, and no others" {
+  with_scans("a b c", () => {
+    Peers.replies_to_lose = 1
+    expect upload("--tries 1 --batch 2").stderr.contains("--resend")
+    remove_file("scans/b")
+    expect upload("--resend") == CommandResult { stdout: "1 sent, 1 skipped, 0 failed\n" }
+    expect Peers.batches() == ["a b", "c", "a"] and Peers.uploads == logged_requests()
+  })
+}
+
 test "a server that's down is given up on" {
   with_scans("a", () => {
     set_peer("archive", :down)

@@ -14,7 +14,9 @@ import ./summary { Summary }
 
 pub type Count = Int where it >= 1
 
-pub data Choices { max_batch: Count, max_tries: Count }
+// With `resends`, the requests that earlier runs left open are given up, in place of being
+// repeated.
+pub data Choices { max_batch: Count, max_tries: Count, resends: Bool }
 
 // `reasons` says why each file failed, for those whose turn came.
 unique type Run {
@@ -67,7 +69,11 @@ fn Run.send_listed(edit self, files: [File]) {
   tell_of_wait(wait, "the server, as it asked an earlier run to")
 
   for key in @journal.ledger.open.keys() {
-    if @repeat(key) is some(answer) { @settle(key, answer) }
+    if @choices.resends {
+      @journal.add(:abandoned(Ending { key, reason: "--resend" }))
+    } else if @repeat(key) is some(answer) {
+      @settle(key, answer)
+    }
   }
 
   @send_new(files.filter(file => @journal.ledger.is_unsent(file.name)))
