@@ -76,7 +76,11 @@ pub fn Journal.add(edit self, record: Record) {
   claim if succeeds { io.Appender.sync returned _ }
   claim if fails { identical(@ledger, old @ledger) }
 
-  @file.add("{json.encode(record)}\n")
-  @file.sync()
+  // Even a run that has been interrupted records what became of its last request.
+  as_cleanup(() => {
+    @file.add("{json.encode(record)}\n")
+    @file.sync()
+  })
+
   @ledger.apply(record)
 }

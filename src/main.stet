@@ -6,6 +6,7 @@ import client
 import io
 import rate_limit
 import settings
+import sockets
 import system
 import web
 import ./folder
@@ -79,8 +80,7 @@ fn run(options: Options) -> Summary {
   }
 }
 
-fn main() -> u8 {
-  options = cli.read<Options>("bulk-upload") catch e { return cli.report(e) }
+fn run_and_report(options: Options) -> u8 {
   outcome = run(options) catch e {
     message = match e {
       CannotStart(cannot) => cannot.message
@@ -90,10 +90,18 @@ fn main() -> u8 {
     return io.report(2, "bulk-upload: {system.unquoted_line(message)}")
   }
 
-  io.write_stdout(outcome.text()) catch e {
+  as_cleanup(() => io.write_stdout(outcome.text())) catch e {
     return io.report(3, "bulk-upload: the summary was lost: {e}")
   }
 
   if outcome.failed.any(failure => failure.is_unconfirmed) { io.print_error(unconfirmed_advice) }
   if outcome.failed.is_empty() { 0 } else { 1 }
+}
+
+// A wait may last hours, so Ctrl-C ends the run early, and still gets its summary.
+fn main() -> u8 {
+  options = cli.read<Options>("bulk-upload") catch e { return cli.report(e) }
+  (exit_code, received) = sockets.until_signal([:int, :term], 5s, () => run_and_report(options))
+  if received is some(signal) { Signals.exit_with_signal(signal) }
+  exit_code
 }

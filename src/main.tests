@@ -277,6 +277,28 @@ test "a server that's down is given up on" {
   })
 }
 
+test "Ctrl-C during a wait prints the summary" {
+  with_scans("a b", () => {
+    Peers.file_limit = 1
+    run = start_command(command())
+    wait(20s)
+    run.signal(:int)
+    expect run.wait_for_exit(1s) == 130
+    expect run.stdout() == "failed b: interrupted\n1 sent, 0 skipped, 1 failed\n"
+  })
+}
+
+test "Ctrl-C while a request waits its turn doesn't leave it in doubt" {
+  with_scans("a", () => {
+    run = start_command(command("--rate 1"))
+    wait(500ms)
+    run.signal(:int)
+    expect run.wait_for_exit(1s) == 130
+    expect run.stdout() == "failed a: interrupted\n0 sent, 0 skipped, 1 failed\n"
+    expect logged_records().last() is some(:not_stored(_))
+  })
+}
+
 fn expect_each_stored_once(names: [Str]) {
   expect Peers.stored_names().sorted().join(" ") == names.join(" ")
   expect logged_requests().size > 0 and Peers.uploads.all(sent => logged_requests().has(sent))

@@ -2,6 +2,7 @@
 import backoff { Backoff }
 import io
 import printf
+import tasks
 import uuid { Uuid }
 import ./folder { File, Listing }
 import ./form
@@ -46,7 +47,7 @@ pub fn upload(
   var why_stopped: Text? = none
   run.send_listed(listing.files) catch e {
     why_stopped = match e {
-      Stopped(stopped) => stopped.reason
+      Stopped(stopped) => if tasks.is_canceled() { "interrupted" } else { stopped.reason }
       io.Error(error) => "can't write the log: {error.unquoted()}"
     }
   }
@@ -219,6 +220,7 @@ fn Run.wait_for_room(edit self, cost: Cost) -> Quota {
 fn Run.current_quota(edit self) -> Quota {
   var tries = @new_tries()
   loop {
+    if tasks.is_canceled() { fail Stopped { reason: "interrupted" } }
     if @server.quota is some(latest) { return latest }
 
     answer = @server.ask_quota()
