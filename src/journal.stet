@@ -72,9 +72,10 @@ fn decode<T: Json + Owned>(line: [u8]) -> T? { json.try_decode<T>(try line.utf8(
 
 // The ledger only takes a record once that's on the disk.
 pub fn Journal.add(edit self, record: Record) {
-  require @ledger.allows(record)
   claim if succeeds { io.Appender.sync returned _ }
   claim if fails { identical(@ledger, old @ledger) }
+
+  if not @ledger.allows(record) { panic("the record contradicts the log") }
 
   // Even a run that has been interrupted records what became of its last request.
   as_cleanup(() => {

@@ -2,8 +2,8 @@
 import json
 import tasks
 import server/scenarios {
-  Behavior, CommandResult, Peers, peer_address, read_file, run_command, set_peer, set_peer_behavior,
-  power_loss, remove_file, start_command, wait, write_file,
+  Behavior, CommandResult, Peers, checkpoint, peer_address, power_loss, read_file, remove_file,
+  run_command, set_disk_fault, set_peer, set_peer_behavior, start_command, wait, write_file,
 }
 import ./archive { Archive }
 import ./ledger
@@ -324,5 +324,38 @@ test "two runs at once don't send a file twice" {
       run => run.exit_code == 0 or run.stderr.contains("another run is using the log")
     )
     expect_each_stored_once(["a", "b", "c"])
+  })
+}
+
+test "a reset that's ages away is still obeyed, by a rerun too" {
+  with_scans("a", () => {
+    seconds = each("9007199255", "9223372036854775807", "99999999999999999999999")
+    set_peer_behavior("archive", Behavior {
+      response: :status(429),
+      headers: [("retry-after", seconds)],
+    })
+
+    since = checkpoint()
+    for _ in 0..2 {
+      run = start_command(command())
+      wait(48h)
+      run.signal(:int)
+      expect run.wait_for_exit(1s) == 130
+    }
+
+    expect since.outgoing_calls("").size == 1
+  })
+}
+
+test "nothing is sent that can't be logged" {
+  with_scans("a", () => {
+    Peers.crowding = [true]
+    run = start_command(command())
+    wait(20s)
+    set_disk_fault(:full)
+    expect run.wait_for_exit(1m) == 1
+    expect run.stdout().starts_with("failed a: can't write the log: ")
+    expect Peers.uploads.size == 1
+    set_disk_fault(:ok)
   })
 }

@@ -25,6 +25,11 @@ pub fn at(site: web.Site, timeout: Duration) -> Server {
 
 // Asks for the quota. This sends no files and no body, so it fits any burst.
 pub fn Server.ask_quota(edit self) -> Reply {
+  claim before web.Client.send(_, _, _) { rate_limit.wait_for_turn returned _ }
+  claim if result.wait is some(wait) {
+    any Pace.pause(duration) returned _ { duration >= wait }
+  }
+
   rate_limit.wait_for_turn(Pace) catch _ { return interrupted() }
   @heed(@api.send("/", web.Request { method: "HEAD", truncate_body: true }))
 }
@@ -33,6 +38,10 @@ pub fn Server.ask_quota(edit self) -> Reply {
 pub fn Server.upload(edit self, form: Form, key: uuid.Uuid) -> Reply {
   require @quota is some(latest)
     and latest.has_room_for(Cost { files: form.file_count, bytes: form.encoded.size })
+  claim before web.Client.upload(_, _, _, _, _, _) { rate_limit.wait_for_turn returned _ }
+  claim if succeeds and result.wait is some(wait) {
+    any Pace.pause(duration) returned _ { duration >= wait }
+  }
 
   rate_limit.wait_for_turn(Pace) catch _ { return interrupted() }
   @quota = none  // Even a request that breaks off may have used some of it.

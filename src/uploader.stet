@@ -41,6 +41,15 @@ pub fn upload(
   take journal: Journal,
   choices: Choices,
 ) -> Summary {
+  claim never uses Server.upload except [Run.post]
+
+  // A request is only recorded as accepted on the server's word.
+  claim before Journal.add(_, record) {
+    if record is :accepted(ending) {
+      last Server.upload(_, _, ending.key) returned answer and answer.verdict is :accepted
+    }
+  }
+
   earlier = Set.of(journal.ledger.accepted.keys())
   var run = Run { folder, server, journal, choices, reasons: listing.unusable }
 
@@ -129,7 +138,7 @@ fn Run.send_batch(edit self, files: [File], edit tries: Backoff) -> Bool {
 
   ending = Ending { key, reason: answer.reason }
   match answer.verdict {
-    :accepted => @journal.add(:accepted(ending))
+    :accepted => {}  // `post` has recorded it.
     :unknown => @settle(key, answer)
     :rejected | :denied => {
       @journal.add(:not_stored(ending))
@@ -149,20 +158,19 @@ fn Run.send_batch(edit self, files: [File], edit tries: Backoff) -> Bool {
 // Repeats a request that may have arrived, until the server says what became of it. A reply such as
 // a 429 or a 401 says nothing of the earlier tries, so the request stays open after one.
 fn Run.settle(edit self, key: Uuid, take first_answer: Reply) {
-  files = copy @files_of(key)
   var answer = first_answer, tries = @new_tries()
   loop {
-    ending = Ending { key, reason: answer.reason }
     match answer.verdict {
-      :accepted => return @journal.add(:accepted(ending))
+      :accepted => return
       :rejected => {
-        @journal.add(:not_stored(ending))
+        files = copy @files_of(key)
+        @journal.add(:not_stored(Ending { key, reason: answer.reason }))
         return @narrow_down(files, answer.reason)
       }
       :refused => {}
       :barred => fail Stopped { reason: answer.reason }
       :unknown | :denied | :not_taken => if not tries.wait() {
-        return @mark_failed(files, answer.reason)
+        return @mark_failed(copy @files_of(key), answer.reason)
       }
     }
 
@@ -196,9 +204,20 @@ fn Run.narrow_down(edit self, files: [File], reason: Str) {
   @send_new(files[files.size / 2..])
 }
 
-// Sends an open request once. Its parts are read off the log, so the two can't differ.
+// Sends an open request once, and records it if it's accepted. Its parts are read off the log, so
+// the two can't differ.
 fn Run.post(edit self, key: Uuid) -> Reply {
+  claim before Server.upload(_, _, sent_key) {
+    sent_key == key
+      and last form.open(_, files, _) returned _
+      and (old @journal.ledger.open).get(key) == files
+  }
+
   answer = @server.upload(form.open(@folder, @files_of(key), key), key)
+  if answer.verdict is :accepted {
+    @journal.add(:accepted(Ending { key, reason: answer.reason }))
+  }
+
   @note_wait(answer)
   answer
 }
