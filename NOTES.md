@@ -22,3 +22,25 @@
 5. A request's parts are exactly the files that the log lists for it, in that order.
 6. A file that may have arrived is only sent again in the same request, under the same key, unless
    the user says otherwise.
+
+## Other rules
+- After a wait, or a reply with no quota, the tool asks for the quota again before it sends a file.
+- A request's size is its whole body, so a file needs about 200 bytes more than its own size.
+- A file that's over a full burst fails without being sent. Any other is waited for as long as the
+  server says, however many refusals that takes, and later files don't pass it.
+- If a 429 gives two times, the later counts. A wait is rounded up to a second, and is at least one.
+- A date is measured against the reply's `Date`. Of repeated quota headers, the strictest counts.
+- A rerun only knows of a refusal that reached the log, and measures what's left by this machine's
+  clock. To cancel a wait that the server gave by mistake, delete the log's last `wait` line.
+- Files go in order of name, from subfolders too, and hidden ones are included. The log, and any
+  file named .upload-log.jsonl, is left out of the upload and the summary.
+- A link, a device, a subfolder that can't be read, or a name that a form can't carry counts as a
+  failed file. So does a file whose size or time changes after the folder is listed.
+- A batch ends with the file that takes it past 32 MiB, since only its last file is streamed.
+- A failed file is tried again by the next run. A server's reason is cut to 1,000 bytes.
+- Only a success, 400, 413, 415 or 422 settles a repeated request. Any other reply may have been
+  given without a look at the key.
+- A log belongs to one URL, as it's spelled, and to one run at a time. Files are known by their path
+  below the folder, so each folder needs its own.
+- A torn end of the log is dropped. Damage before that, or a file that isn't a log, is refused.
+- The tool follows no redirect, and sends no credential but what's in the URL's query.
