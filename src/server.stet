@@ -39,6 +39,10 @@ pub fn Server.upload(edit self, form: Form, key: uuid.Uuid) -> Reply {
   require @quota is some(latest)
     and latest.has_room_for(Cost { files: form.file_count, bytes: form.encoded.size })
   claim before web.Client.upload(_, _, _, _, _, _) { rate_limit.wait_for_turn returned _ }
+  claim if succeeds and result.verdict is :accepted {
+    last web.Client.upload returned sent and sent.status() is some(status) and 200 <= status <= 299
+  }
+
   claim if succeeds and result.wait is some(wait) {
     any Pace.pause(duration) returned _ { duration >= wait }
   }
