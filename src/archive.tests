@@ -3,6 +3,23 @@
 import multipart
 import server/scenarios { FakeResponse, PeerRequest, Peers }
 
+// What a gateway in front of the server may do with an upload. It never looks at the key, and it
+// gives its own reply even if it passed the upload on. A status of 0 is no reply.
+pub table Mishap | is_passed_on: Bool | status: Int {
+  lost_reply     | true               | 0
+  partial        | true               | 207
+  see_other      | true               | 303
+  bad_gateway    | true               | 502
+  lost_request   | false              | 0
+  unauthorized   | false              | 401
+  forbidden      | false              | 403
+  not_found      | false              | 404
+  too_slow       | false              | 408
+  conflict       | false              | 409
+  too_many       | false              | 429
+  unavailable    | false              | 503
+}
+
 pub shared data Archive {
   file_limit: Int = 5,
   byte_limit: Int = 100_000,
@@ -13,6 +30,9 @@ pub shared data Archive {
 
   // This many uploads are carried out, and then get no reply.
   replies_to_lose: Int = 0,
+
+  // Each item is for one upload.
+  mishaps: List<Mishap?> = [],
 
   // If calls may be lost or late, the fake can't tell what the tool has heard.
   is_heard: Bool = true,
@@ -62,13 +82,20 @@ fn Archive.receive(edit self, request: PeerRequest) -> FakeResponse {
   if @is_heard { expect 1 <= names.size <= @told.0 and body.size <= @told.1 }
   expect @bodies.get_or_insert(key, body) == body  // A repeat has the same bytes.
 
+  upcoming = if @mishaps.is_empty() { none } else { @mishaps.remove(0) }
+  mishap = upcoming else return @store(key, form, body.size)
+  if mishap.is_passed_on { _ = @store(key, form, body.size) }
+  FakeResponse { status: mishap.status, body: mishap.name }
+}
+
+fn Archive.store(edit self, key: Str, form: multipart.Form, body_size: Int) -> FakeResponse {
   if not @crowding.is_empty() and @crowding.remove(0) { @files_left = 0 }
-  if names.size > @files_left or body.size > @bytes_left {
+  if form.files.size > @files_left or body_size > @bytes_left {
     return FakeResponse { status: 429, body: "over quota" }
   }
 
-  @files_left -= names.size
-  @bytes_left -= body.size
+  @files_left -= form.files.size
+  @bytes_left -= body_size
   if form.files.any(file => file.content.starts_with("bad")) {
     return FakeResponse { status: 422, body: "not a scan" }
   }

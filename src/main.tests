@@ -5,7 +5,7 @@ import server/scenarios {
   Behavior, CommandResult, Peers, checkpoint, peer_address, power_loss, read_file, remove_file,
   run_command, set_disk_fault, set_peer, set_peer_behavior, start_command, wait, write_file,
 }
-import ./archive { Archive }
+import ./archive { Archive, Mishap }
 import ./ledger
 
 with scenarios, Peers = Archive {}
@@ -240,6 +240,75 @@ test "a request that's never answered fails, and the next run repeats it" {
     expect upload("--batch 1").stdout == "2 sent, 1 skipped, 0 failed\n"
     expect Peers.batches() == ["a b", "a b", "c", "a b"]
     expect Peers.stored_names() == ["a", "b", "c"]
+  })
+}
+
+test "no reply that was given without a look at the key settles a repeat" {
+  with_scans("a b", () => {
+    mishap = each(Mishap.all)
+    Peers.mishaps = [:lost_reply, mishap]
+
+    // The repeat is made by the same run, or by the next.
+    tries = each(2, 1)
+    for _ in 0..2 { _ = upload("--tries {tries}") }
+
+    expect upload().exit_code == 0
+    expect Peers.batches() == ["a b", "a b", "a b"] and Peers.stored_names() == ["a", "b"]
+    expect logged_requests().size == 1
+  })
+}
+
+test "a repeat that's barred stops the run, and its files are still in doubt" {
+  with_scans("a b c", () => {
+    Peers.mishaps = [:lost_reply, :unauthorized]
+    expect upload("--batch 2").stdout == """
+      failed a: HTTP 401: unauthorized (it may have arrived)
+      failed b: HTTP 401: unauthorized (it may have arrived)
+      failed c: HTTP 401: unauthorized
+      0 sent, 0 skipped, 3 failed
+
+      """
+  })
+}
+
+test "a repeat that's rejected is settled, and its good files are sent" {
+  with_scans("a bad", () => {
+    Peers.mishaps = [:lost_reply]
+    expect upload().stdout == "failed bad: HTTP 422: not a scan\n1 sent, 0 skipped, 1 failed\n"
+    expect Peers.batches() == ["a bad", "a bad", "a", "bad"]
+  })
+}
+
+// The summary has to agree with what the server holds, for each file that it doesn't put in doubt.
+fn expect_true_summary(run: CommandResult, names: Str) {
+  lines = run.stdout.lines()
+  for name in names.words() {
+    copies = Peers.stored_names().count(stored => stored == name)
+    match lines.first_where(line => line.starts_with("failed {name}: ")) {
+      none => expect copies == 1
+      some(line) => expect copies == 0 or (copies == 1 and line.ends_with("(it may have arrived)"))
+    }
+  }
+}
+
+data Attempt { mishaps: Mishaps, batch: FileLimit, tries: Tries }
+type Mishaps = List<Mishap?> where it.size <= 6
+type Tries = Int where 1 <= it <= 3
+type Attempts = List<Attempt> where it.size <= 3
+
+test "whatever a gateway answers, each summary is true, and no file is stored twice" (
+  attempts: Attempts,
+) {
+  names = "a b bad c d"
+  with_scans(names, () => {
+    for attempt in attempts {
+      Peers.mishaps = attempt.mishaps
+      expect_true_summary(upload("--batch {attempt.batch} --tries {attempt.tries}"), names)
+    }
+
+    Peers.mishaps = []
+    expect_true_summary(upload(), names)
+    expect_each_stored_once(["a", "b", "c", "d"])
   })
 }
 
