@@ -66,6 +66,15 @@ pub fn Ledger.apply(edit self, record: Record) {
     identical(@accepted, old @accepted)
   }
 
+  // A request stays open, with the files that its record lists, until a record ends it.
+  claim every key: Uuid {
+    @open.get(key) == match record {
+      :request(request) if request.key == key => some(request.files)
+      :accepted(ending) | :not_stored(ending) | :abandoned(ending) if ending.key == key => none
+      else => (old @open).get(key)
+    }
+  }
+
   match record {
     :request(request) => {
       for file in request.files { @key_of[file.name] = request.key }

@@ -15,6 +15,13 @@ import ./server { Pace }
 import ./summary { Summary }
 import ./uploader { Count }
 
+// No code goes around the functions whose claims say what may be sent and logged.
+claim never uses network except [server.Server.upload, server.Server.ask_quota]
+claim never uses web.Client.upload except [server.Server.upload]
+claim never uses server.Server.upload except [uploader.upload]
+claim never uses server.Server.ask_quota except [uploader.upload]
+claim never uses journal.Journal.add except [uploader.upload]
+
 // Uploads the files in FOLDER to URL, within the server's quota.
 data Options {
   folder: cli.File,

@@ -258,6 +258,13 @@ test "no reply that was given without a look at the key settles a repeat" {
   })
 }
 
+test "a refusal of a repeat doesn't use up a try" {
+  with_scans("a", () => {
+    Peers.mishaps = [:lost_reply, :too_many, :too_many]
+    expect upload("--tries 2").stdout == "1 sent, 0 skipped, 0 failed\n"
+  })
+}
+
 test "a repeat that's barred stops the run, and its files are still in doubt" {
   with_scans("a b c", () => {
     Peers.mishaps = [:lost_reply, :unauthorized]

@@ -17,8 +17,19 @@ pub type Verdict =
 // `wait` is how long the server asked to be left alone.
 pub data Reply { verdict: Verdict, reason: Text, quota: Quota? = none, wait: Duration? = none }
 
+// Whether a call's result rules out that the server stored its files.
+pub spec fn is_turned_down(sent: web.SendResult) -> Bool {
+  sent is :not_sent(_) | :invalid(_)
+    or sent.status() is some(400..=407 | 409..=499)
+    or (sent is :response(response)
+      and response.status is 503 | 507
+      and response.headers.has("retry-after"))
+}
+
 pub fn of(sent: web.SendResult, now: Moment) -> Reply {
   claim if result.verdict is :accepted { sent.status() is some(status) and 200 <= status <= 299 }
+  claim if result.verdict is :rejected { sent.status() is some(400 | 413 | 415 | 422) }
+  claim if result.verdict is not (:accepted | :unknown) { is_turned_down(sent) }
   claim if result.verdict is :refused { result.wait is not none }
 
   :response(response) = sent else {

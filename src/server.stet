@@ -43,6 +43,21 @@ pub fn Server.upload(edit self, form: Form, key: uuid.Uuid) -> Reply {
     last web.Client.upload returned sent and sent.status() is some(status) and 200 <= status <= 299
   }
 
+  claim if succeeds and result.verdict is :rejected {
+    last web.Client.upload returned sent and sent.status() is some(400 | 413 | 415 | 422)
+  }
+
+  claim if succeeds and result.verdict is not (:accepted | :unknown) {
+    every web.Client.upload returned sent { reply.is_turned_down(sent) }
+  }
+
+  // It only fails if the body broke off, so that the server can't have got all of it.
+  claim if fails { web.Client.upload failed _ }
+  claim web.Client.upload.calls.size <= 1
+  claim before web.Client.upload(_, _, call, _, _, _) {
+    any header in call.headers { header.0 == "idempotency-key" and header.1 == "{key}" }
+  }
+
   claim if succeeds and result.wait is some(wait) {
     any Pace.pause(duration) returned _ { duration >= wait }
   }

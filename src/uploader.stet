@@ -34,6 +34,19 @@ data Stopped { reason: Text }
 // Not even a full burst has room for the request.
 data OverQuota { reason: Text }
 
+spec fn is_rejected(key: Uuid) -> Bool {
+  last Server.upload(_, _, key) returned answer and answer.verdict is :rejected
+}
+
+// It's this run's newest request, and each upload that may have arrived came before it was logged.
+spec fn has_never_arrived(key: Uuid) -> Bool {
+  last Run.log_request returned newest
+    and newest == key
+    and after Server.upload returned answer {
+      answer.verdict is not (:accepted | :unknown) or Run.log_request called
+    }
+}
+
 pub fn upload(
   take folder: io.Folder,
   listing: Listing,
@@ -48,6 +61,17 @@ pub fn upload(
     if record is :accepted(ending) {
       last Server.upload(_, _, ending.key) returned answer and answer.verdict is :accepted
     }
+  }
+
+  // A request is only recorded as not stored if the server has just rejected it, or if no try of it
+  // can have arrived.
+  claim before Journal.add(_, record) {
+    if record is :not_stored(ending) { is_rejected(ending.key) or has_never_arrived(ending.key) }
+  }
+
+  // Only the user gives up on a request.
+  claim before Journal.add(_, record) {
+    if record is :abandoned(_) { choices.resends }
   }
 
   earlier = Set.of(journal.ledger.accepted.keys())
@@ -81,8 +105,8 @@ fn Run.send_listed(edit self, files: [File]) {
   for key in @journal.ledger.open.keys() {
     if @choices.resends {
       @journal.add(:abandoned(Ending { key, reason: "--resend" }))
-    } else if @repeat(key) is some(answer) {
-      @settle(key, answer)
+    } else {
+      @settle(key, first_failure: none)
     }
   }
 
@@ -126,9 +150,7 @@ fn Run.next_batch_size(edit self, files: [File]) -> Size {
 
 // Returns false if the files have to be batched again, by a quota that may have changed.
 fn Run.send_batch(edit self, files: [File], edit tries: Backoff) -> Bool {
-  key = uuid.v4(Random.bytes(16))
-  @journal.add(:request(Request { key, files }))
-
+  key = @log_request(files)
   answer = @post(key) catch form.Unsendable(unsendable) {
     @journal.add(:not_stored(Ending { key, reason: "{unsendable.name}: {unsendable.reason}" }))
     @reasons[unsendable.name] = unsendable.reason
@@ -139,7 +161,7 @@ fn Run.send_batch(edit self, files: [File], edit tries: Backoff) -> Bool {
   ending = Ending { key, reason: answer.reason }
   match answer.verdict {
     :accepted => {}  // `post` has recorded it.
-    :unknown => @settle(key, answer)
+    :unknown => @settle(key, first_failure: answer.reason)
     :rejected | :denied => {
       @journal.add(:not_stored(ending))
       @narrow_down(files, answer.reason)
@@ -155,11 +177,27 @@ fn Run.send_batch(edit self, files: [File], edit tries: Backoff) -> Bool {
   true
 }
 
+// Opens a request for the files, and returns its key.
+fn Run.log_request(edit self, files: [File]) -> Uuid {
+  claim if succeeds { not (old @journal.ledger.open).has(result) }
+  claim if succeeds { @journal.ledger.open.get(result) == files }
+
+  key = uuid.v4(Random.bytes(16))
+  @journal.add(:request(Request { key, files }))
+  key
+}
+
 // Repeats a request that may have arrived, until the server says what became of it. A reply such as
 // a 429 or a 401 says nothing of the earlier tries, so the request stays open after one.
-fn Run.settle(edit self, key: Uuid, take first_answer: Reply) {
-  var answer = first_answer, tries = @new_tries()
+// `first_failure` is why this run's first try failed, or none if an earlier run made the request.
+fn Run.settle(edit self, key: Uuid, take first_failure: Text?) {
+  var failure = first_failure, tries = @new_tries()
   loop {
+    if failure is some(reason) and not tries.wait() {
+      return @mark_failed(copy @files_of(key), reason)
+    }
+
+    answer = @repeat(key) else return
     match answer.verdict {
       :accepted => return
       :rejected => {
@@ -167,14 +205,10 @@ fn Run.settle(edit self, key: Uuid, take first_answer: Reply) {
         @journal.add(:not_stored(Ending { key, reason: answer.reason }))
         return @narrow_down(files, answer.reason)
       }
-      :refused => {}
+      :refused => failure = none
       :barred => fail Stopped { reason: answer.reason }
-      :unknown | :denied | :not_taken => if not tries.wait() {
-        return @mark_failed(copy @files_of(key), answer.reason)
-      }
+      :unknown | :denied | :not_taken => failure = answer.reason
     }
-
-    answer = @repeat(key) else return
   }
 }
 
