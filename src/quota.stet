@@ -76,9 +76,29 @@ fn amount(headers: web.Headers, name: Str) -> Int? {
   headers.all(name).map(value => value.parse_digits(10) else fail Unreadable {}).min()
 }
 
+// The wait that one header's value gives, with no upper limit.
+pub spec fn time_given(value: Str, headers: web.Headers, now: Moment) -> Duration? {
+  server_now = time.parse_http(headers.get("date") else "", now) else now
+  time.parse_retry_after(value, server_now, forever)
+}
+
+// Whether `wait` is as long as each time that a header with this name gives.
+pub spec fn covers_times(wait: Duration?, headers: web.Headers, name: Str, now: Moment) -> Bool {
+  every value in headers.all(name) {
+    if time_given(value, headers, now) is some(given) { wait is some(length) and length >= given }
+  }
+}
+
 // Reads a header that holds seconds or an HTTP date. A date is measured from the reply's own Date,
 // because this machine's clock may be ahead of the server's.
 pub fn wait_in(headers: web.Headers, name: Str, now: Moment) -> Duration? {
+  claim covers_times(result, headers, name, now)
+
+  // The wait is no longer than the server asked for.
+  claim if result is some(wait) {
+    any value in headers.all(name) { time_given(value, headers, now) == wait }
+  }
+
   sent_at = time.parse_http(headers.get("date") else "", now) else now
   headers.all(name).filter_map(value => time.parse_retry_after(value, sent_at, forever)).max()
 }

@@ -26,11 +26,25 @@ pub spec fn is_turned_down(sent: web.SendResult) -> Bool {
       and response.headers.has("retry-after"))
 }
 
+// Whether `wait` is as long as an error's Retry-After, and as a 429's Quota-Reset.
+pub spec fn covers_refusal(wait: Duration?, sent: web.SendResult, now: Moment) -> Bool {
+  if sent is :response(response) and response.status >= 400 {
+    quota.covers_times(wait, response.headers, "retry-after", now)
+      and (response.status != 429 or quota.covers_times(wait, response.headers, "quota-reset", now))
+  } else {
+    true
+  }
+}
+
 pub fn of(sent: web.SendResult, now: Moment) -> Reply {
   claim if result.verdict is :accepted { sent.status() is some(status) and 200 <= status <= 299 }
   claim if result.verdict is :rejected { sent.status() is some(400 | 413 | 415 | 422) }
   claim if result.verdict is not (:accepted | :unknown) { is_turned_down(sent) }
   claim if result.verdict is :refused { result.wait is not none }
+  claim covers_refusal(result.wait, sent, now)
+  claim if sent.status() == 429 and sent.shows_not_done() and result.wait is not none {
+    result.verdict is :refused
+  }
 
   :response(response) = sent else {
     verdict = verdict_of(sent.status(), sent.shows_not_done(), names_time: false)

@@ -23,9 +23,15 @@ pub fn at(site: web.Site, timeout: Duration) -> Server {
   Server { api: web.Client { site, timeout } }
 }
 
+// Whether `answer` is what a call's result means, so that the claims of `reply.of` hold of it.
+spec fn is_read_from(answer: Reply, sent: web.SendResult) -> Bool {
+  any Clock.now returned now { answer == reply.of(sent, now) }
+}
+
 // Asks for the quota. This sends no files and no body, so it fits any burst.
 pub fn Server.ask_quota(edit self) -> Reply {
   claim before web.Client.send(_, _, _) { rate_limit.wait_for_turn returned _ }
+  claim after web.Client.send returned sent { is_read_from(result, sent) }
   claim if result.wait is some(wait) {
     any Pace.pause(duration) returned _ { duration >= wait }
   }
@@ -56,6 +62,10 @@ pub fn Server.upload(edit self, form: Form, key: uuid.Uuid) -> Reply {
   claim web.Client.upload.calls.size <= 1
   claim before web.Client.upload(_, _, call, _, _, _) {
     any header in call.headers { header.0 == "idempotency-key" and header.1 == "{key}" }
+  }
+
+  claim if succeeds {
+    after web.Client.upload returned sent { is_read_from(result, sent) }
   }
 
   claim if succeeds and result.wait is some(wait) {
