@@ -25,7 +25,7 @@ pub type Ledger {
   pub readonly accepted: Map<Text, File> = Map(),
   pub readonly open: Map<Uuid, List<File>> = Map(),
   key_of: Map<Text, Uuid> = Map(),
-  wait: Wait? = none,
+  pub readonly wait: Wait? = none,
 }
   // No file is in two open requests, and no accepted file is in any.
   claim every key, files in @open {
@@ -75,6 +75,13 @@ pub fn Ledger.apply(edit self, record: Record) {
     }
   }
 
+  // A wait stands until the next wait or new request.
+  claim @wait == match record {
+    :wait(wait) => some(wait)
+    :request(_) => none
+    else => old @wait
+  }
+
   match record {
     :request(request) => {
       for file in request.files { @key_of[file.name] = request.key }
@@ -106,6 +113,12 @@ fn Ledger.close(edit self, key: Uuid) -> List<File> {
 // Returns what's left of the server's latest wait. If the clock has been set back to before it
 // began, that's all of it.
 pub fn Ledger.wait_left(self, now: Moment) -> Duration {
+  claim if @wait is some(wait) and now >= wait.from {
+    result + (now - wait.from) >= Duration.from_seconds(wait.seconds)
+  }
+
+  claim if @wait is some(wait) and now < wait.from { result >= Duration.from_seconds(wait.seconds) }
+
   wait = @wait else return 0s
   max(Duration.from_seconds(wait.seconds) - max(now - wait.from, 0s), 0s)
 }

@@ -30,6 +30,12 @@ test "a file in an open request can't go in another until that ends" {
   expect ledger.allows(request(2, ["a"])) and ledger.accepted.is_empty()
 }
 
+test "a wait outlasts the end of any request" {
+  wait = Record.wait(Wait { from: Moment.epoch(), seconds: 60 })
+  end = each(Record.accepted(ending(1)), Record.not_stored(ending(1)), Record.abandoned(ending(1)))
+  expect after([request(1, ["a"]), wait, end]).wait_left(Moment.epoch()) == 60s
+}
+
 test "a wait runs down, and a clock that's set back doesn't lengthen it" {
   from = Moment.from_seconds(1_800_000_000)
   ledger = after([:wait(Wait { from, seconds: 60 })])

@@ -84,6 +84,23 @@ test "a rerun waits out the refusal that a killed run got" {
   })
 }
 
+test "a refusal outlasts any number of runs that are stopped during it, with --resend or not" {
+  with_scans("a", () => {
+    Peers.mishaps = [:lost_reply, :too_many]
+    options = each("", "--resend")
+    for run_options in ["", options, options] {
+      run = start_command(command(run_options))
+      wait(10s)
+      run.signal(each(:kill, :int))
+      _ = run.wait_for_exit(1s)
+      power_loss()
+    }
+
+    expect Peers.uploads.size == 2 and Peers.quiet_until > Clock.now()
+    expect upload().stdout == "1 sent, 0 skipped, 0 failed\n"
+  })
+}
+
 test "a file that changes while the run waits fails, and the rest of its batch is sent" {
   with_scans("a b c", () => {
     Peers.crowding = [true]

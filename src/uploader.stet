@@ -7,10 +7,10 @@ import uuid { Uuid }
 import ./folder { File, Listing }
 import ./form
 import ./journal { Journal }
-import ./ledger { Ending, Request, Wait }
+import ./ledger { Ending, Ledger, Request, Wait }
 import ./quota { Cost, Quota }
 import ./reply { Reply }
-import ./server { Server }
+import ./server { Pace, Server }
 import ./summary { Summary }
 
 pub type Count = Int where it >= 1
@@ -47,6 +47,23 @@ spec fn has_never_arrived(key: Uuid) -> Bool {
     }
 }
 
+spec fn has_paused_for(earlier: Ledger) -> Bool {
+  any Pace.pause(duration) returned _ {
+    any Clock.now returned now { duration >= earlier.wait_left(now) }
+  }
+}
+
+// Whether all of a reply's wait is in the log. Under `after`, it starts no sooner than the reply.
+spec fn is_wait_logged(answer: Reply) -> Bool {
+  answer.wait is none
+    or any Journal.add(_, record) returned _ {
+      record is :wait(logged)
+        and answer.wait is some(wait)
+        and Duration.from_seconds(logged.seconds) >= wait
+        and Clock.now returned logged.from
+    }
+}
+
 pub fn upload(
   take folder: io.Folder,
   listing: Listing,
@@ -55,6 +72,7 @@ pub fn upload(
   choices: Choices,
 ) -> Summary {
   claim never uses Server.upload except [Run.post]
+  claim never uses Server.ask_quota except [Run.ask_quota]
 
   // A request is only recorded as accepted on the server's word.
   claim before Journal.add(_, record) {
@@ -73,6 +91,10 @@ pub fn upload(
   claim before Journal.add(_, record) {
     if record is :abandoned(_) { choices.resends }
   }
+
+  // A wait that an earlier run logged is taken up before the first call.
+  claim before Server.ask_quota(_) { has_paused_for(journal.ledger) }
+  claim before Server.upload(_, _, _) { has_paused_for(journal.ledger) }
 
   earlier = Set.of(journal.ledger.accepted.keys())
   var run = Run { folder, server, journal, choices, reasons: listing.unusable }
@@ -247,6 +269,9 @@ fn Run.post(edit self, key: Uuid) -> Reply {
       and (old @journal.ledger.open).get(key) == files
   }
 
+  claim Server.upload.calls.size <= 1
+  claim Journal.add failed _ or after Server.upload returned answer { is_wait_logged(answer) }
+
   answer = @server.upload(form.open(@folder, @files_of(key), key), key)
   if answer.verdict is :accepted {
     @journal.add(:accepted(Ending { key, reason: answer.reason }))
@@ -276,8 +301,7 @@ fn Run.current_quota(edit self) -> Quota {
     if tasks.is_canceled() { fail Stopped { reason: "interrupted" } }
     if @server.quota is some(latest) { return latest }
 
-    answer = @server.ask_quota()
-    @note_wait(answer)
+    answer = @ask_quota()
     if @server.quota is not none or answer.verdict is :refused { continue }
 
     if answer.verdict is not (:unknown | :not_taken) or not tries.wait() {
@@ -286,10 +310,19 @@ fn Run.current_quota(edit self) -> Quota {
   }
 }
 
+fn Run.ask_quota(edit self) -> Reply {
+  claim Server.ask_quota.calls.size <= 1
+  claim Journal.add failed _ or after Server.ask_quota returned answer { is_wait_logged(answer) }
+
+  answer = @server.ask_quota()
+  @note_wait(answer)
+  answer
+}
+
 // The server's module has already paused. This makes the next run wait too, if this one is killed.
 fn Run.note_wait(edit self, answer: Reply) {
   wait = answer.wait else return
-  @journal.add(:wait(Wait { from: Clock.now(), seconds: wait.round_up(1s).seconds() }))
+  @journal.add(:wait(Wait { from: Clock.now(), seconds: wait.micros().ceil_div(1_000_000) }))
   tell_of_wait(wait, "the server ({answer.reason})")
 }
 
