@@ -49,7 +49,7 @@ KeyedRandom is clock.Random {
 
 pub type Form {
   pub readonly encoded: multipart.StreamedForm,
-  pub readonly file_count: Size,
+  pub readonly files: List<File>,
   last: File,
   last_handle: io.File,
 }
@@ -57,6 +57,7 @@ pub type Form {
 // Makes a form with one part for each file, in order.
 pub fn open(folder: io.Folder, files: [File], key: uuid.Uuid) -> Form {
   require not files.is_empty()
+  claim if succeeds { result.files == files }
 
   for file in files { _ = size_alone(file) }  // This says which name is at fault.
 
@@ -81,7 +82,7 @@ pub fn open(folder: io.Folder, files: [File], key: uuid.Uuid) -> Form {
       panic("the names were checked, but the form can't be encoded: {e}")
     }
 
-    Form { encoded, file_count: files.size, last, last_handle }
+    Form { encoded, files, last, last_handle }
   }
 }
 

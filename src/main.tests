@@ -282,6 +282,19 @@ test "a refusal of a repeat doesn't use up a try" {
   })
 }
 
+test "a repeat only waits for as many bytes as it really takes" {
+  with_scans("a b", () => {
+    Peers.mishaps = [:lost_request]
+    _ = upload("--tries 1")
+    fits = each(true, false)
+    Peers.byte_limit = Peers.bodies.values()[0].size - if fits { 0 } else { 1 }
+
+    wait(Peers.window)
+    expect upload().exit_code == if fits { 0 } else { 1 }
+    expect Peers.uploads.size == if fits { 2 } else { 1 }
+  })
+}
+
 test "a repeat that's barred stops the run, and its files are still in doubt" {
   with_scans("a b c", () => {
     Peers.mishaps = [:lost_reply, :unauthorized]

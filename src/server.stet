@@ -40,10 +40,15 @@ pub fn Server.ask_quota(edit self) -> Reply {
   @heed(@api.send("/", web.Request { method: "HEAD", truncate_body: true }))
 }
 
+pub spec fn Server.has_room_for(self, form: Form) -> Bool {
+  @quota is some(latest)
+    and latest.has_room_for(Cost { files: form.files.size, bytes: form.encoded.size })
+}
+
 // Sends the form once. If it fails, the server didn't get a whole request.
 pub fn Server.upload(edit self, form: Form, key: uuid.Uuid) -> Reply {
-  require @quota is some(latest)
-    and latest.has_room_for(Cost { files: form.file_count, bytes: form.encoded.size })
+  proved require @has_room_for(form)
+  claim before web.Client.upload(_, _, _, size, _, _) { size == form.encoded.size }
   claim before web.Client.upload(_, _, _, _, _, _) { rate_limit.wait_for_turn returned _ }
   claim if succeeds and result.verdict is :accepted {
     last web.Client.upload returned sent and sent.status() is some(status) and 200 <= status <= 299

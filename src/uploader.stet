@@ -5,9 +5,9 @@ import printf
 import tasks
 import uuid { Uuid }
 import ./folder { File, Listing }
-import ./form
+import ./form { Form }
 import ./journal { Journal }
-import ./ledger { Ending, Ledger, Request, Wait }
+import ./ledger { Ending, Request, Wait }
 import ./quota { Cost, Quota }
 import ./reply { Reply }
 import ./server { Pace, Server }
@@ -40,17 +40,11 @@ spec fn is_rejected(key: Uuid) -> Bool {
 
 // It's this run's newest request, and each upload that may have arrived came before it was logged.
 spec fn has_never_arrived(key: Uuid) -> Bool {
-  last Run.log_request returned newest
+  last Run.log_request(_, newest, _) returned _
     and newest == key
     and after Server.upload returned answer {
       answer.verdict is not (:accepted | :unknown) or Run.log_request called
     }
-}
-
-spec fn has_paused_for(earlier: Ledger) -> Bool {
-  any Pace.pause(duration) returned _ {
-    any Clock.now returned now { duration >= earlier.wait_left(now) }
-  }
 }
 
 // Whether all of a reply's wait is in the log. Under `after`, it starts no sooner than the reply.
@@ -92,9 +86,10 @@ pub fn upload(
     if record is :abandoned(_) { choices.resends }
   }
 
-  // A wait that an earlier run logged is taken up before the first call.
-  claim before Server.ask_quota(_) { has_paused_for(journal.ledger) }
-  claim before Server.upload(_, _, _) { has_paused_for(journal.ledger) }
+  // A wait that an earlier run logged is taken up before any call, or any change to the log.
+  claim before Server.ask_quota(_) { Run.resume_wait returned _ }
+  claim before Server.upload(_, _, _) { Run.resume_wait returned _ }
+  claim before Journal.add(_, _) { Run.resume_wait returned _ }
 
   earlier = Set.of(journal.ledger.accepted.keys())
   var run = Run { folder, server, journal, choices, reasons: listing.unusable }
@@ -120,10 +115,7 @@ fn Run.send_listed(edit self, files: [File]) {
     }
   }
 
-  wait = @journal.ledger.wait_left(Clock.now())
-  @server.pause(wait)
-  tell_of_wait(wait, "the server, as it asked an earlier run to")
-
+  @resume_wait()
   for key in @journal.ledger.open.keys() {
     if @choices.resends {
       @journal.add(:abandoned(Ending { key, reason: "--resend" }))
@@ -133,6 +125,16 @@ fn Run.send_listed(edit self, files: [File]) {
   }
 
   @send_new(files.filter(file => @journal.ledger.is_unsent(file.name)))
+}
+
+fn Run.resume_wait(edit self) {
+  claim any Pace.pause(duration) returned _ {
+    any Clock.now returned now { duration >= @journal.ledger.wait_left(now) }
+  }
+
+  wait = @journal.ledger.wait_left(Clock.now())
+  @server.pause(wait)
+  tell_of_wait(wait, "the server, as it asked an earlier run to")
 }
 
 // Sends the files in order, in batches that are as large as the quota allows.
@@ -159,7 +161,7 @@ fn Run.send_new(edit self, files: [File]) {
 
 // Waits until there's room for the first file, and returns how many there's room for.
 fn Run.next_batch_size(edit self, files: [File]) -> Size {
-  latest = @wait_for_room(cost_of(files[..1]))
+  latest = @wait_for_room(Cost { files: 1, bytes: form.size_alone(files[0]) })
 
   candidates = files.first_items(@choices.max_batch)
   var sizes = List<Size>()
@@ -172,11 +174,17 @@ fn Run.next_batch_size(edit self, files: [File]) -> Size {
 
 // Returns false if the files have to be batched again, by a quota that may have changed.
 fn Run.send_batch(edit self, files: [File], edit tries: Backoff) -> Bool {
-  key = @log_request(files)
-  answer = @post(key) catch form.Unsendable(unsendable) {
-    @journal.add(:not_stored(Ending { key, reason: "{unsendable.name}: {unsendable.reason}" }))
-    @reasons[unsendable.name] = unsendable.reason
-    @send_new(files.filter(file => file.name != unsendable.name))
+  key = uuid.v4(Random.bytes(16))
+  answer = @post_new(key, files) catch e {
+    match e {
+      OverQuota(over) => @mark_failed(files, over.reason)
+      form.Unsendable(unsendable) => {
+        @reasons[unsendable.name] = unsendable.reason
+        @send_new(files.filter(file => file.name != unsendable.name))
+      }
+      else => fail e
+    }
+
     return true
   }
 
@@ -199,14 +207,23 @@ fn Run.send_batch(edit self, files: [File], edit tries: Backoff) -> Bool {
   true
 }
 
-// Opens a request for the files, and returns its key.
-fn Run.log_request(edit self, files: [File]) -> Uuid {
-  claim if succeeds { not (old @journal.ledger.open).has(result) }
-  claim if succeeds { @journal.ledger.open.get(result) == files }
+// Logs a new request, and sends it once. If its body breaks off, it's recorded as not stored.
+fn Run.post_new(edit self, key: Uuid, files: [File]) -> Reply {
+  body = @form_with_room(key, files)
+  @log_request(key, files)
+  @post(key, body) catch form.Unsendable(unsendable) {
+    @journal.add(:not_stored(Ending { key, reason: "{unsendable.name}: {unsendable.reason}" }))
+    fail unsendable
+  }
+}
 
-  key = uuid.v4(Random.bytes(16))
+fn Run.log_request(edit self, key: Uuid, files: [File]) {
+  // This record clears the log's wait, and the quota is only known while there's none.
+  proved require @server.quota is not none
+  claim if succeeds { not (old @journal.ledger.open).has(key) }
+  claim if succeeds { @journal.ledger.open.get(key) == files }
+
   @journal.add(:request(Request { key, files }))
-  key
 }
 
 // Repeats a request that may have arrived, until the server says what became of it. A reply such as
@@ -239,8 +256,8 @@ fn Run.settle(edit self, key: Uuid, take first_failure: Text?) {
 fn Run.repeat(edit self, key: Uuid) -> Reply? {
   files = copy @files_of(key)
   {
-    _ = @wait_for_room(cost_of(files))
-    some(@post(key))
+    body = @form_with_room(key, files)
+    some(@post(key, body))
   } catch e {
     obstacle = match e {
       OverQuota(over) => over.reason
@@ -260,19 +277,26 @@ fn Run.narrow_down(edit self, files: [File], reason: Str) {
   @send_new(files[files.size / 2..])
 }
 
-// Sends an open request once, and records it if it's accepted. Its parts are read off the log, so
-// the two can't differ.
-fn Run.post(edit self, key: Uuid) -> Reply {
-  claim before Server.upload(_, _, sent_key) {
-    sent_key == key
-      and last form.open(_, files, _) returned _
-      and (old @journal.ledger.open).get(key) == files
-  }
+// Makes a request's form, and waits until the quota has room for its real size. A new batch was
+// planned to fit, so only a repeat should have to wait here.
+fn Run.form_with_room(edit self, key: Uuid, files: [File]) -> Form {
+  claim if succeeds { @server.has_room_for(result) and result.files == files }
+  claim @journal.ledger.open == old @journal.ledger.open
 
+  body = form.open(@folder, files, key)
+  _ = @wait_for_room(Cost { files: files.size, bytes: body.encoded.size })
+  body
+}
+
+// Sends an open request once, and records it if it's accepted.
+fn Run.post(edit self, key: Uuid, body: Form) -> Reply {
+  proved require @server.has_room_for(body)
+  proved require @journal.ledger.open.get(key) == body.files
+  claim before Server.upload(_, sent, sent_key) { sent_key == key and sent.files == body.files }
   claim Server.upload.calls.size <= 1
   claim Journal.add failed _ or after Server.upload returned answer { is_wait_logged(answer) }
 
-  answer = @server.upload(form.open(@folder, @files_of(key), key), key)
+  answer = @server.upload(body, key)
   if answer.verdict is :accepted {
     @journal.add(:accepted(Ending { key, reason: answer.reason }))
   }
@@ -287,7 +311,12 @@ fn Run.files_of(self, key: Uuid) -> [File] {
 
 // Returns the latest quota once it has room, however many resets that takes.
 fn Run.wait_for_room(edit self, cost: Cost) -> Quota {
+  claim if succeeds { @server.quota == result and result.has_room_for(cost) }
+  claim @journal.ledger.open == old @journal.ledger.open
+
   loop {
+    invariant @journal.ledger.open == old @journal.ledger.open
+
     latest = @current_quota()
     if latest.has_room_for(cost) { return latest }
     if latest.why_never(cost) is some(reason) { fail OverQuota { reason } }
@@ -296,8 +325,13 @@ fn Run.wait_for_room(edit self, cost: Cost) -> Quota {
 }
 
 fn Run.current_quota(edit self) -> Quota {
+  claim if succeeds { @server.quota == result }
+  claim @journal.ledger.open == old @journal.ledger.open
+
   var tries = @new_tries()
   loop {
+    invariant @journal.ledger.open == old @journal.ledger.open
+
     if tasks.is_canceled() { fail Stopped { reason: "interrupted" } }
     if @server.quota is some(latest) { return latest }
 
@@ -330,10 +364,6 @@ fn Run.new_tries(self) -> Backoff { Backoff.new(@choices.max_tries, 1s, 1m) }
 
 fn Run.mark_failed(edit self, files: [File], reason: Str) {
   for file in files { @reasons[file.name] = reason }
-}
-
-fn cost_of(files: [File]) -> Cost {
-  Cost { files: files.size, bytes: files.map(file => form.size_alone(file)).sum() }
 }
 
 fn tell_of_wait(wait: Duration, what: Str) {
