@@ -40,6 +40,7 @@ pub shared data Archive {
   // The names and contents that were stored, and each upload's key and names.
   stored: List<(Text, List<u8>)> = [],
   uploads: List<(Text, List<Text>)> = [],
+  quota_requests: Int = 0,
 
   bodies: Map<Text, List<u8>> = Map(),
   stored_keys: Set<Text> = Set(),
@@ -57,6 +58,7 @@ pub Archive is Peers {
       (@files_left, @bytes_left, @resets_at) = (@file_limit, @byte_limit, request.at + @window)
     }
 
+    if request.route[0] == "HEAD" { @quota_requests += 1 }
     var response = if request.route[0] == "POST" { @receive(request) } else { FakeResponse {} }
     reset = (@resets_at - request.at).round_up(1s)
     if response.status == 429 { @quiet_until = request.at + reset }

@@ -114,6 +114,19 @@ test "a file that changes while the run waits fails, and the rest of its batch i
   })
 }
 
+test "if a body breaks off, the quota is asked for again, and the other files are sent" {
+  with_scans("a b", () => {
+    run = start_command(command("--rate 1"))
+    wait(500ms)  // The form has been made, and is waiting its turn.
+    write_file("scans/b", "longer")
+
+    expect run.wait_for_exit(1m) == 1
+    expect run.stdout() == "failed b: it changed after it was listed\n1 sent, 0 skipped, 1 failed\n"
+    expect logged_requests().map(request => request.1.join(" ")) == ["a b", "a"]
+    expect Peers.quota_requests == 2 and Peers.batches() == ["a"]
+  })
+}
+
 test "a file that can't be put in a form doesn't hold up the others" {
   with_scans("a b%22 c", () => {
     expect upload().stdout

@@ -55,8 +55,21 @@ pub fn Quota.batch_size(self, sizes: [Size]) -> Size {
 
 data Unreadable {}
 
+// Whether each header with this name can be read, and has at least this much.
+spec fn each_has(headers: web.Headers, name: Str, needed: Int) -> Bool {
+  every value in headers.all(name) { value.parse_digits(10) is some(stated) and needed <= stated }
+}
+
 // Returns none unless the headers state a quota, and all of it can be read.
 pub fn of_headers(headers: web.Headers, now: Moment) -> Quota? {
+  // Whatever the quota has room for is within all that the headers say is left.
+  claim every cost: Cost {
+    if result is some(found) and found.has_room_for(cost) {
+      each_has(headers, "quota-files-remaining", cost.files)
+        and each_has(headers, "quota-bytes-remaining", cost.bytes)
+    }
+  }
+
   files = allowance(headers, "quota-files") catch _ { return none }
   bytes = allowance(headers, "quota-bytes") catch _ { return none }
   if files is none and bytes is none { return none }

@@ -41,6 +41,8 @@ pub fn of(sent: web.SendResult, now: Moment) -> Reply {
   claim if result.verdict is :rejected { sent.status() is some(400 | 413 | 415 | 422) }
   claim if result.verdict is not (:accepted | :unknown) { is_turned_down(sent) }
   claim if result.verdict is :refused { result.wait is not none }
+  claim result.quota
+    == if sent is :response(response) { quota.of_headers(response.headers, now) } else { none }
   claim covers_refusal(result.wait, sent, now)
   claim if sent.status() == 429 and sent.shows_not_done() and result.wait is not none {
     result.verdict is :refused

@@ -18,8 +18,19 @@ pub type Server {
   pub readonly quota: Quota? = none,
   replied_at: MonotonicTime = MonotonicTime.distant_past(),
 }
+  // No quota outlasts a later call or a pause.
+  claim every method {
+    @quota is none
+      or (Pace.pause never called
+        and ((@quota == old @quota
+            and web.Client.send never called
+            and web.Client.upload never called)
+          or (last reply.of returned answer and answer.quota == @quota)))
+  }
 
 pub fn at(site: web.Site, timeout: Duration) -> Server {
+  claim result.quota is none
+
   Server { api: web.Client { site, timeout } }
 }
 
@@ -30,6 +41,8 @@ spec fn is_read_from(answer: Reply, sent: web.SendResult) -> Bool {
 
 // Asks for the quota. This sends no files and no body, so it fits any burst.
 pub fn Server.ask_quota(edit self) -> Reply {
+  claim before web.Client.send(_, _, call) { call.method == "HEAD" and call.body is :empty }
+  claim web.Client.send.calls.size <= 1
   claim before web.Client.send(_, _, _) { rate_limit.wait_for_turn returned _ }
   claim after web.Client.send returned sent { is_read_from(result, sent) }
   claim if result.wait is some(wait) {
@@ -106,6 +119,10 @@ pub fn Server.pause_until_reset(edit self) -> Duration {
 }
 
 fn Server.heed(edit self, sent: web.SendResult) -> Reply {
+  claim if result.wait is some(wait) {
+    any Pace.pause(duration) returned _ { duration >= wait }
+  }
+
   answer = reply.of(sent, Clock.now())
   @quota = answer.quota
   @replied_at = Clock.monotonic()

@@ -97,3 +97,13 @@ test "the quota is forgotten if a reply has none, or is lost" {
     expect server.quota is none
   })
 }
+
+test "the quota is forgotten if an upload breaks off" {
+  _ = play([files_left(5)], (edit server) => {
+    _ = server.ask_quota()
+    body = one_file()
+    io.append_lines("scans/a", "more\n")
+    expect server.upload(body, uuid.nil) fails form.Unsendable { .. }
+    expect server.quota is none
+  })
+}
