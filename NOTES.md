@@ -34,8 +34,9 @@
   clock. To cancel a wait that the server gave by mistake, delete the log's last `wait` line.
 - Files go in order of name, from subfolders too, and hidden ones are included. The log, and any
   file named .upload-log.jsonl, is left out of the upload and the summary.
-- A link, a device, a subfolder that can't be read, or a name that a form can't carry counts as a
-  failed file. So does a file whose size or time changes after the folder is listed.
+- A link, a device, a subfolder that can't be read, or a name that a form can't carry, such as one
+  with a line break, counts as a failed file. So does a file whose size or time changes after the
+  folder is listed and before it has been read.
 - A batch ends with the file that takes it past 32 MiB, since only its last file is streamed.
 - A failed file is tried again by the next run. A server's reason is cut to 1,000 bytes.
 - Only a success, 400, 413, 415 or 422 settles a repeated request. Any other reply may have been

@@ -18,11 +18,18 @@ pub data Unsendable { name: Text, reason: Text }
 // Returns the size of a form that has only this file. A form with several is a little smaller than
 // the sum of theirs, since it has just one ending.
 pub fn size_alone(file: File) -> Size {
+  // A line break would be sent as %0A or %0D, which can't be told from a name that has those.
+  if file.name.has('\n') or file.name.has('\r') { fail bad_name(file) }
+
   form = multipart.encode_streamed([], field_name, file.name, content_type, file.size) catch _ {
-    fail Unsendable { name: file.name, reason: "a form can't carry its name" }
+    fail bad_name(file)
   }
 
   form.size
+}
+
+fn bad_name(file: File) -> Unsendable {
+  Unsendable { name: file.name, reason: "a form can't carry its name" }
 }
 
 // Returns how many of the first files one form can hold.

@@ -68,7 +68,39 @@ test "a form never ends if its last file changes on the way" {
 }
 
 test "a name that a server would read differently is refused" {
-  expect size_alone(sized(1, each("a\\", "a%22", "bell\u{7}"))) fails Unsendable { .. }
+  name = each("a\\", "a%22", "bell\u{7}", "a\nb", "Icon\r")
+  expect size_alone(sized(1, name)) fails Unsendable { .. }
+}
+
+table NamePiece   | text: Str {
+  letter          | "a"
+  accent          | "é"
+  space           | " "
+  tab             | "\t"
+  quote           | "\""
+  backslash       | "\\"
+  semicolon       | ";"
+  percent         | "%"
+  quote_code      | "22"
+  newline_code    | "0A"
+  newline         | "\n"
+  carriage_return | "\r"
+}
+
+test "a part has its file's name, whatever that is, or else the file is refused" (
+  pieces: List<NamePiece>,
+) {
+  name = "x" + pieces.first_items(6).map(piece => piece.text).join("")
+  files = [saved(name, "one"), saved("{name}.", "two")]
+  form = open(scans(), files, key) catch _ {
+    expect ["\\", "%22", "\n", "\r"].any(piece => name.contains(piece))
+    return
+  }
+
+  body = form.body()
+  parts = multipart.read_with_files(form.encoded.content_type, body).files
+  expect parts.map(part => part.header.client_file_name) == files.map(file => file.name)
+  expect body.size <= files.sum(file => size_alone(file))
 }
 
 test "only the last file of a form may be too large for memory" {
