@@ -61,15 +61,34 @@ pub type Form {
   last_handle: io.File,
 }
 
+// Whether each part has the name and the size of the file at its position.
+spec fn are_parts_for(parts: [multipart.Part], files: [File]) -> Bool {
+  parts.size <= files.size and every at, part in parts {
+    part is :file(_, name, _, bytes) and name == files[at].name and bytes.size == files[at].size
+  }
+}
+
 // Makes a form with one part for each file, in order.
 pub fn open(folder: io.Folder, files: [File], key: uuid.Uuid) -> Form {
   require not files.is_empty()
   claim if succeeds { result.files == files }
 
+  // The form is what the encoder made of a part for each file, with its name and size, in order.
+  claim if succeeds {
+    last multipart.encode_streamed(parts, _, last_name, _, last_size) returned encoded
+      and encoded == result.encoded
+      and parts.size == files.size - 1
+      and are_parts_for(parts, files)
+      and last_name == files[parts.size].name
+      and last_size == files[parts.size].size
+  }
+
   for file in files { _ = size_alone(file) }  // This says which name is at fault.
 
   last = files[files.size - 1]
   contents = files[..files.size - 1].map(file => reading(file, () => read_whole(folder, file)))
+  prove every at, bytes in contents { bytes.size == files[at].size }
+
   last_handle = reading(last, () => {
     handle = folder.open(last.name)
     check_unchanged(handle, last)
@@ -78,6 +97,8 @@ pub fn open(folder: io.Folder, files: [File], key: uuid.Uuid) -> Form {
 
   var parts = List<multipart.Part>()
   for index, bytes in contents {
+    invariant parts.size == index and are_parts_for(parts, files)
+
     parts.push(:file(field_name, files[index].name, content_type, bytes))
   }
 
@@ -96,6 +117,10 @@ pub fn open(folder: io.Folder, files: [File], key: uuid.Uuid) -> Form {
 // Returns the next piece of the body. If the streamed file changes, this fails before the form's
 // end, so the server never gets a whole request with a mix of two versions.
 pub fn Form.next(self, edit at: Size) -> List<u8>? {
+  claim if succeeds {
+    after io.File.next_at returned _ { is_seen_unchanged(@last) }
+  }
+
   @encoded.next(edit at, (edit file_at) => reading(@last, () => {
     piece = @last_handle.next_at(edit file_at)
     check_unchanged(@last_handle, @last)
@@ -103,7 +128,18 @@ pub fn Form.next(self, edit at: Size) -> List<u8>? {
   }))
 }
 
+// Whether a look at an open file has shown the size and the time that were listed.
+spec fn is_seen_unchanged(file: File) -> Bool {
+  any io.File.stat returned stat { stat.size == file.size and stat.modified == file.modified }
+}
+
 fn read_whole(folder: io.Folder, file: File) -> List<u8> {
+  claim if succeeds {
+    after io.File.read_exact returned _ { is_seen_unchanged(file) }
+  }
+
+  claim if succeeds { result.size == file.size }
+
   handle = folder.open(file.name)
   check_unchanged(handle, file)
   bytes = handle.read_exact(0, file.size) else fail handle.error(:changed)

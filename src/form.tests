@@ -59,6 +59,42 @@ test "a file that has changed or gone since it was listed is named" {
   expect open(scans(), files, key) fails Unsendable { .. }
 }
 
+// A disk on which another program resizes a file during each read.
+type BusyDisk { writer: io.File, new_size: Size }
+
+BusyDisk is Disk {
+  fn read_at(self, file: system.OpenFile, at: Int, edit into: [u8]) -> Disk.read_at {
+    @writer.resize(@new_size) catch e { panic("{e}") }
+    Disk.read_at(file, at, edit into)
+  }
+
+  forward open, open_like, open_to_change, open_above, save_target, draft, draft_in_turn
+  forward draft_like, create_to_replace, publish, copy_range, read_at_yielding, write_at, sync
+  forward sync_yielding, resize, reserve, truncate_and_reopen, size, stat_file, lock, is_locked
+  forward sync_parent, unlink, keep_open, free_space, close, real_path
+}
+
+test "a buffered file that grows or shrinks while it's read is named" {
+  files = [saved("a", "one"), saved("b", "two")]
+  with Disk = BusyDisk { writer: io.open_to_write("scans/a"), new_size: each(2, 4) } {
+    expect open(scans(), files, key) fails Unsendable {
+      name: "a",
+      reason: "it changed after it was listed",
+    }
+  }
+}
+
+test "a file that's rewritten at the same size has changed too" {
+  files = [saved("a", "one"), saved("b", "two")]
+  name = each("a", "b")
+  Fs.time += 1_000_000_000
+  _ = saved(name, "six")
+  expect open(scans(), files, key) fails Unsendable {
+    name,
+    reason: "it changed after it was listed",
+  }
+}
+
 test "a form never ends if its last file changes on the way" {
   form = open(scans(), [saved("a", "one")], key)
   var at: Size = 0
