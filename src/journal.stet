@@ -72,7 +72,15 @@ fn decode<T: Json + Owned>(line: [u8]) -> T? { json.try_decode<T>(try line.utf8(
 
 // The ledger only takes a record once that's on the disk.
 pub fn Journal.add(edit self, record: Record) {
-  claim if succeeds { io.Appender.sync returned _ }
+  claim before io.Appender.add(_, line) { line == "{json.encode(record)}\n".bytes }
+  claim if succeeds {
+    io.Appender.add.calls.size == 1 and io.Appender.add never failed
+  }
+
+  claim if succeeds {
+    after io.Appender.add returned _ { io.Appender.sync returned _ }
+  }
+
   claim if fails { identical(@ledger, old @ledger) }
 
   if not @ledger.allows(record) { panic("the record contradicts the log") }

@@ -22,6 +22,39 @@ test "a log is read back, and doesn't give the address away" {
   expect reopened().accepted.keys() == ["a"]
 }
 
+// A system only gives times whose nanoseconds are within a second.
+type Nanos = Int where 0 <= it < 1_000_000_000
+data Listed { name: Text, size: Size, seconds: Int, nanos: Nanos }
+type Step = request(Listed, List<Listed>) | accept | reject | abandon | wait(ledger.Wait)
+
+fn Listed.file(self) -> File {
+  modified = system.FileTime { seconds: @seconds, subsecond_nanos: @nanos }
+  File { name: @name, size: @size, modified }
+}
+
+test "any records that are added read back as the same ledger" (steps: List<Step>, reason: Text) {
+  var journal = open("log", address)
+  for step in steps {
+    oldest = ledger.Ending { key: journal.ledger.open.keys().first() else uuid.nil, reason }
+    record: Record = match step {
+      :request(first, others) => :request(ledger.Request {
+        key: uuid.v4(Random.bytes(16)),
+        files: [first.file()] + others.map(other => other.file()),
+      })
+      :accept => :accepted(oldest)
+      :reject => :not_stored(oldest)
+      :abandon => :abandoned(oldest)
+      :wait(wait) => :wait(wait)
+    }
+
+    if journal.ledger.allows(record) { journal.add(record) }
+  }
+
+  written = copy journal.ledger
+  _ = take journal
+  expect reopened() == written
+}
+
 test "a log that's cut anywhere keeps its whole records, and can be added to" {
   lines = write_log()
   whole = lines.join("")

@@ -1,14 +1,22 @@
 // These tests run the real main against a fake server, on a simulated disk, network and clock.
+import file_details
 import json
 import tasks
 import server/scenarios {
-  Behavior, CommandResult, Peers, checkpoint, peer_address, power_loss, read_file, remove_file,
-  run_command, set_disk_fault, set_peer, set_peer_behavior, start_command, wait, write_file,
+  Behavior, CommandResult, Peers, checkpoint, main_host, peer_address, power_loss, read_file,
+  remove_file, run_command, set_disk_fault, set_peer, set_peer_behavior, start_command, wait,
+  write_file,
 }
 import ./archive { Archive, Mishap }
 import ./ledger
 
 with scenarios, Peers = Archive {}
+
+const ample_quota: List<(Text, Text)> = [
+  ("quota-files-remaining", "9"),
+  ("quota-files-limit", "9"),
+  ("quota-reset", "9"),
+]
 
 // Runs a story in which scans/ has a file for each of the names, which holds its own name.
 fn with_scans(names: Str, story: fn()) {
@@ -134,6 +142,62 @@ test "a file that can't be put in a form doesn't hold up the others" {
   })
 }
 
+test "an entry that isn't a file is counted as failed" {
+  with_scans("a c", () => {
+    main_host().edit_disk((edit disk) => {
+      with Fs, Disk, FileInfo, FileControl = edit disk {
+        file_details.make_symlink("a", "scans/b") catch e { panic("{e}") }
+      }
+    })
+
+    expect upload() == CommandResult {
+      exit_code: 1,
+      stdout: "failed b: it isn't a regular file\n2 sent, 0 skipped, 1 failed\n",
+    }
+  })
+}
+
+test "a file fails with the reason of the last reply that it got" {
+  with_scans("a", () => {
+    mishap = each(Mishap.bad_gateway, Mishap.too_slow, Mishap.forbidden, Mishap.not_found)
+    Peers.mishaps = [:lost_reply, mishap]
+    is_repeat = each(true, false)
+    if not is_repeat { _ = Peers.mishaps.remove(0) }
+
+    doubt = if is_repeat or mishap is :bad_gateway | :too_slow {
+      " (it may have arrived)"
+    } else {
+      ""
+    }
+
+    expect upload("--tries {Peers.mishaps.size}").stdout
+      == "failed a: HTTP {mishap.status}: {mishap.name}{doubt}\n0 sent, 0 skipped, 1 failed\n"
+  })
+}
+
+test "a long reason is cut" {
+  with_scans("a", () => {
+    set_peer_behavior("archive", Behavior {
+      response: :status(422),
+      headers: ample_quota,
+      body: "x".repeat(999) + "é".repeat(5000),
+    })
+
+    expect upload().stdout.lines()[0] == "failed a: HTTP 422: {"x".repeat(999)}"
+  })
+}
+
+test "nothing is sent if the log is damaged" {
+  with_scans("a", () => {
+    _ = upload()
+    log = read_file("scans/.upload-log.jsonl") else panic("there's no log")
+    write_file("scans/.upload-log.jsonl", log.replace(`"request"`, `"requesT"`))
+    expect upload()
+      == CommandResult { exit_code: 2, stderr: "bulk-upload: the log is damaged at line 2\n" }
+    expect Peers.uploads.size == 1
+  })
+}
+
 test "a file that has changed since it was accepted is skipped, with a warning" {
   with_scans("a", () => {
     _ = upload()
@@ -157,12 +221,12 @@ test "no file goes to a server that states no quota" {
 
 test "a server that takes nothing from us stops the run" {
   with_scans("a b", () => {
-    headers: List<(Text, Text)> = [
-      ("quota-files-remaining", "9"),
-      ("quota-files-limit", "9"),
-      ("quota-reset", "9"),
-    ]
-    set_peer_behavior("archive", Behavior { response: :status(401), headers, body: "who?" })
+    set_peer_behavior("archive", Behavior {
+      response: :status(401),
+      headers: ample_quota,
+      body: "who?",
+    })
+
     expect upload("--batch 1").stdout
       == "failed a: HTTP 401: who?\nfailed b: HTTP 401: who?\n0 sent, 0 skipped, 2 failed\n"
   })

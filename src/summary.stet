@@ -19,6 +19,11 @@ pub fn of(
   claim result.failed.map(failure => failure.name)
     == names.filter(name => not ledger.accepted.has(name))
 
+  // A file that may have arrived is never reported as if it hadn't.
+  claim every failure in result.failed {
+    if not ledger.is_unsent(failure.name) { failure.is_unconfirmed }
+  }
+
   var summary = Summary {}
   for name in names {
     if not ledger.accepted.has(name) {

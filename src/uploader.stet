@@ -68,6 +68,9 @@ pub fn upload(
   claim never uses Server.upload except [Run.post]
   claim never uses Server.ask_quota except [Run.ask_quota]
 
+  claim result.sent + result.skipped + result.failed.size
+    == listing.files.size + listing.unusable.size
+
   // A request is only recorded as accepted on the server's word.
   claim before Journal.add(_, record) {
     if record is :accepted(ending) {
@@ -295,6 +298,9 @@ fn Run.post(edit self, key: Uuid, body: Form) -> Reply {
   claim before Server.upload(_, sent, sent_key) { sent_key == key and sent.files == body.files }
   claim Server.upload.calls.size <= 1
   claim Journal.add failed _ or after Server.upload returned answer { is_wait_logged(answer) }
+  claim if succeeds and result.verdict is :accepted {
+    every file in body.files { @journal.ledger.accepted.has(file.name) }
+  }
 
   answer = @server.upload(body, key)
   if answer.verdict is :accepted {
