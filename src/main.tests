@@ -388,6 +388,7 @@ test "a repeat that's barred stops the run, and its files are still in doubt" {
 test "a repeat that's rejected is settled, and its good files are sent" {
   with_scans("a bad", () => {
     Peers.mishaps = [:lost_reply]
+    if each(false, true) { _ = upload("--tries 1") }  // Then it's the next run that repeats it.
     expect upload().stdout == "failed bad: HTTP 422: not a scan\n1 sent, 0 skipped, 1 failed\n"
     expect Peers.batches() == ["a bad", "a bad", "a", "bad"]
   })

@@ -127,7 +127,10 @@ fn Run.send_listed(edit self, files: [File]) {
     }
   }
 
-  @send_new(files.filter(file => @journal.ledger.is_unsent(file.name)))
+  // A file that has just failed in a repeat isn't tried again until the next run.
+  @send_new(
+    files.filter(file => @journal.ledger.is_unsent(file.name) and not @reasons.has(file.name))
+  )
 }
 
 fn Run.resume_wait(edit self) {
