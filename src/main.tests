@@ -511,6 +511,44 @@ test "two runs at once don't send a file twice" {
   })
 }
 
+test "each way to give a refusal's time is obeyed to the second, by a rerun too" {
+  with_scans("a", () => {
+    // The server's clock is years behind.
+    date: (Text, Text) = ("date", "Mon, 01 Mar 2021 12:00:00 GMT")
+    time: Text = each("90", "89.5", "Mon, 01 Mar 2021 12:01:30 GMT")
+    (status, header) = each((429, "quota-reset"), (429, "retry-after"), (503, "retry-after"))
+    set_peer_behavior("archive", Behavior {
+      response: :status(status),
+      headers: [date, (header, time)],
+    })
+
+    since = checkpoint()
+    var run = start_command(command())
+    wait(30s)
+    if each(false, true) {
+      run.signal(:kill)
+      _ = run.wait_for_exit(1s)
+      run = start_command(command())
+    }
+
+    wait(59900ms)
+    expect since.outgoing_calls("").size == 1
+    wait(200ms)
+    expect since.outgoing_calls("").size == 2
+    run.signal(:int)
+    expect run.wait_for_exit(1s) == 130
+  })
+}
+
+test "a 429 that gives no time is backed off from, and given up on" {
+  with_scans("a", () => {
+    set_peer_behavior("archive", Behavior { response: :status(429) })
+    since = checkpoint()
+    expect upload("--tries 3").stdout.starts_with("failed a: the server gave no quota: HTTP 429\n")
+    expect since.outgoing_calls("").size == 3
+  })
+}
+
 test "a reset that's ages away is still obeyed, by a rerun too" {
   with_scans("a", () => {
     seconds = each("9007199255", "9223372036854775807", "99999999999999999999999")

@@ -69,6 +69,17 @@ test "after a refusal, the next request goes at the reset time" {
   expect heard == ["HEAD 0", "POST 0", "HEAD {seconds}", "POST {seconds}"]
 }
 
+test "a refusal's time is kept if its body is too long, or breaks off" {
+  head = "HTTP/1.1 429 X\r\nretry-after: 37\r\ncontent-length: 5000\r\nconnection: close\r\n\r\n"
+  heard = play([files_left(1), head + "x".repeat(each(5000, 10)), files_left(5)], (edit server) => {
+    _ = server.ask_quota()
+    expect server.upload(one_file(), uuid.nil).verdict == :refused
+    _ = server.ask_quota()
+  })
+
+  expect heard == ["HEAD 0", "POST 0", "HEAD 37"]
+}
+
 test "a refusal whose time has already come is followed by a short wait" {
   heard = play([response(429, ["retry-after: 0"]), files_left(5)], (edit server) => {
     expect server.ask_quota().verdict == :refused
