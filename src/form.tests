@@ -103,6 +103,15 @@ test "a form never ends if its last file changes on the way" {
   expect form.body(from: at) fails Unsendable { name: "a", .. }
 }
 
+// A failure is taken to mean that the server didn't get the whole request.
+test "a form doesn't fail once all of it has been given out" {
+  form = open(scans(), [saved("a", each("", "one"))], key)
+  var at: Size = 0
+  while at < form.encoded.size { expect form.next(edit at) is not none }
+  scans().append_lines("a", "more\n")
+  expect form.next(edit at) is none
+}
+
 test "a name that a server would read differently is refused" {
   name = each("a\\", "a%22", "bell\u{7}", "a\nb", "Icon\r")
   expect size_alone(sized(1, name)) fails Unsendable { .. }
