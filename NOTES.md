@@ -37,6 +37,7 @@
 - A link, a device, a subfolder that can't be read, or a name that a form can't carry, such as one
   with a line break, counts as a failed file. So does a file whose size or time changes after the
   folder is listed and before it has been read.
+- In a name that isn't UTF-8, each stray byte is sent as a private-use character.
 - A batch ends with the file that takes it past 32 MiB, since only its last file is streamed.
 - A failed file is tried again by the next run. A server's reason is cut to 1,000 bytes.
 - Only a success, 400, 413, 415 or 422 settles a repeated request. Any other reply may have been

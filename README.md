@@ -47,24 +47,44 @@ its files afresh. The server may then have them twice.
 
 ## What's proved, checked and tested
 
-Proved:
-- A batch is given no more files or bytes than a quota has left, and as many of those offered as
-  fit. Reading the quota from the headers, and working out each file's bytes, are only tested.
-- When a reply is read as asking for a wait, the rate limiter is paused for at least that long, and
-  every call first waits for its turn there. Reading the time, and waiting for it in a rerun, are
-  only tested.
-- A request is only recorded as accepted when the latest upload had its key and was judged
-  accepted, which takes a 2xx.
-- In the log's ledger, that record accepts just the request's files. An accepted file stays so, and
-  is in no open request, and no file is in two. Writing and reading the log are only tested.
-- The summary counts each listed file once, and names as failed just those that aren't accepted.
-  Listing the folder, and the reasons, are only tested.
-- Before each upload, a form is made from the files that the ledger has for its key, in order. That
-  the request's parts are those files is only tested.
+These are proved, in the order of the rules in NOTES.md. Each says where its proof stops.
 
-Checked as it runs: each upload's file count and real size fit the latest quota, and each new record
-agrees with the log. Otherwise the program stops before it sends or writes.
+1. **The quota.** An upload only starts when the latest reply's `-Remaining` headers have room for
+   its files and for the real size of its body. That holds because the tool measures each form, and
+   waits until it fits. A quota is forgotten after a pause, or a call that gets no new one. A batch
+   takes as many of the files offered as fit by their planned sizes. That a form is never larger
+   than was planned, which would hold it up or fail it needlessly, is only tested.
+2. **Refusals.** A reply's wait is at least each time in an error's `Retry-After` and in a 429's
+   `Quota-Reset`. The rate limiter is paused for that long, and every call first waits for its turn
+   there. The wait is added to the log before the next call, unless that write fails, and only a
+   later wait or a new request replaces it. A run pauses for what's left of it before any call.
+   Parsing a time, and the limiter's keeping to a pause, are libraries' jobs, and only tested here.
+3. **Accepted once.** A request is only recorded as accepted when the latest upload had its key and
+   got a 2xx, and an upload that's judged accepted is recorded, unless that write fails. The record
+   accepts just the request's files. An accepted file stays so, and is in no later upload. Which
+   2xx statuses count is only tested.
+4. **The summary.** It counts each listed file once, names as failed just those that aren't
+   accepted, and marks each that's in an open request as in doubt. Listing the folder, the reasons
+   and the printed text are only tested.
+5. **The parts.** An upload's form is for just the files that the log's ledger has under its key.
+   The encoder is given a part for each, in order, with its name and size. Each read of a file is
+   followed by a check that its size and time are as listed. The parts' contents, and the bytes
+   that go out, are only tested.
+6. **Files that may have arrived.** A request stays open, with the same files, until a record ends
+   it. No file is in two open requests, and each upload has its request's key in `Idempotency-Key`.
+   It's only abandoned if the run was told to resend. It's only recorded as not stored if its latest
+   upload got a 400, 413, 415 or 422, or if this run made it and no try can have been stored. Such a
+   try was never sent, broke off, or got a 4xx other than 408, or a 503 or 507 with `Retry-After`.
+   That a body which broke off can't have been whole is only tested.
+
+Each record is written as a line of JSON and synced before the ledger takes it. Reading the log back
+is only tested, so all that a rerun knows rests on tests. So do reading the options, and that a run
+gets its files sent at all.
+
+Checked as it runs: each new record agrees with the log, so a new request can't take a file that's
+accepted or in doubt. Otherwise the program stops before it writes or sends.
 
 Tested: whole runs against a fake server that enforces its quota, with generated folders and quotas,
-lost replies, kills, power cuts, a failing disk and two runs at once. test/run.py sends 5,000 files,
-and one of 1 GiB, over a real socket. No test uses https.
+a gateway that answers without looking at the key, lost replies, files that change, kills, power
+cuts, a failing disk and two runs at once. test/run.py sends 5,000 files, and one of 1 GiB, over a
+real socket. No test uses https.
