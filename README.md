@@ -54,11 +54,12 @@ These are proved, in the order of the rules in NOTES.md. Each says where its pro
    waits until it fits. A quota is forgotten after a pause, or a call that gets no new one. A batch
    takes as many of the files offered as fit by their planned sizes. That a form is never larger
    than was planned, which would hold it up or fail it needlessly, is only tested.
-2. **Refusals.** A reply's wait is at least each time in an error's `Retry-After` and in a 429's
-   `Quota-Reset`. The rate limiter is paused for that long, and every call first waits for its turn
-   there. The wait is added to the log before the next call, unless that write fails, and only a
-   later wait or a new request replaces it. A run pauses for what's left of it before any call.
-   Parsing a time, and the limiter's keeping to a pause, are libraries' jobs, and only tested here.
+2. **Refusals.** If a reply's headers arrive, its wait is at least each time in an error's
+   `Retry-After` and in a 429's `Quota-Reset`. The rate limiter is paused for that long, and every
+   call first waits for its turn there. The wait is added to the log before the next call, unless
+   that write fails, and only a later wait or a new request replaces it. A run pauses for what's
+   left of it before any call. Parsing a time, and the limiter's keeping to a pause, are libraries'
+   jobs, and only tested here.
 3. **Accepted once.** A request is only recorded as accepted when the latest upload had its key and
    got a 2xx, and an upload that's judged accepted is recorded, unless that write fails. The record
    accepts just the request's files. An accepted file stays so, and is in no later upload. Which

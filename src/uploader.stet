@@ -299,9 +299,9 @@ fn Run.post(edit self, key: Uuid, body: Form) -> Reply {
   proved require @server.has_room_for(body)
   proved require @journal.ledger.open.get(key) == body.files
   claim before Server.upload(_, sent, sent_key) { sent_key == key and sent.files == body.files }
-  claim Server.upload.calls.size <= 1
+  claim Server.upload.calls.size <= 1 and Server.ask_quota never called
   claim Journal.add failed _ or after Server.upload returned answer { is_wait_logged(answer) }
-  claim if succeeds and result.verdict is :accepted {
+  claim if succeeds and (any Server.upload returned answer { answer.verdict is :accepted }) {
     every file in body.files { @journal.ledger.accepted.has(file.name) }
   }
 
@@ -354,7 +354,7 @@ fn Run.current_quota(edit self) -> Quota {
 }
 
 fn Run.ask_quota(edit self) -> Reply {
-  claim Server.ask_quota.calls.size <= 1
+  claim Server.ask_quota.calls.size <= 1 and Server.upload never called
   claim Journal.add failed _ or after Server.ask_quota returned answer { is_wait_logged(answer) }
 
   answer = @server.ask_quota()
