@@ -198,6 +198,30 @@ test "nothing is sent if the log is damaged" {
   })
 }
 
+test "nothing is sent or erased if the log's last lines are all damaged" {
+  with_scans("a", () => {
+    _ = upload()
+    log = read_file("scans/.upload-log.jsonl") else panic("there's no log")
+    damaged = log.replace(`"key"`, `"keY"`)
+    write_file("scans/.upload-log.jsonl", damaged)
+    expect upload()
+      == CommandResult { exit_code: 2, stderr: "bulk-upload: the log is damaged at line 2\n" }
+    expect Peers.uploads.size == 1 and read_file("scans/.upload-log.jsonl") == damaged
+  })
+}
+
+test "a request isn't forgotten if an editor drops the log's last line break" {
+  with_scans("a", () => {
+    Peers.mishaps = [:lost_reply]
+    _ = upload("--tries 1")
+    log = read_file("scans/.upload-log.jsonl") else panic("there's no log")
+    write_file("scans/.upload-log.jsonl", log.trim_end())
+    expect upload().stdout == "1 sent, 0 skipped, 0 failed\n"
+    expect upload().stdout == "0 sent, 1 skipped, 0 failed\n"
+    expect Peers.stored_names() == ["a"]
+  })
+}
+
 test "a file that has changed since it was accepted is skipped, with a warning" {
   with_scans("a", () => {
     _ = upload()
