@@ -32,8 +32,10 @@ fn Listed.file(self) -> File {
   File { name: @name, size: @size, modified }
 }
 
-test "any records that are added read back as the same ledger" (steps: List<Step>, reason: Text) {
-  var journal = open("log", address)
+// Writes a log with those of the steps that it allows. Returns its ledger before any record, and
+// after each.
+fn write_steps(steps: [Step], reason: Str) -> List<Ledger> {
+  var journal = open("log", address), history: List<Ledger> = [ledger.new()]
   for step in steps {
     oldest = ledger.Ending { key: journal.ledger.open.keys().first() else uuid.nil, reason }
     record: Record = match step {
@@ -47,12 +49,43 @@ test "any records that are added read back as the same ledger" (steps: List<Step
       :wait(wait) => :wait(wait)
     }
 
-    if journal.ledger.allows(record) { journal.add(record) }
+    if not journal.ledger.allows(record) { continue }
+    journal.add(record)
+    history.push(journal.ledger)
   }
 
-  written = copy journal.ledger
-  _ = take journal
-  expect reopened() == written
+  history
+}
+
+test "any records that are added read back as the same ledger" (steps: List<Step>, reason: Text) {
+  history = write_steps(steps, reason)
+  expect reopened() == history.last()
+}
+
+// Each item of `spoils` is for one record, counting back from the last.
+test "a log loses no record but a spoiled last one, or else it's refused and left alone" (
+  steps: List<Step>,
+  spoils: List<Bool>,
+  has_last_break: Bool,
+) {
+  history = write_steps(steps, "")
+  var lines: List<Text> = io.read_text("log").lines().map(line => "{line}")
+  var whole_records = lines.size - 1
+  for back, is_spoiled in spoils.first_items(lines.size - 1) {
+    if not is_spoiled { continue }
+    lines[lines.size - 1 - back].insert(1, "?")
+    whole_records = lines.size - 2 - back
+  }
+
+  text = lines.join("\n") + if has_last_break { "\n" } else { "" }
+  io.save("log", text)
+  if whole_records < lines.size - 2 {
+    expect reopened() fails Problem.damaged(whole_records + 2)
+    expect io.read_text("log") == text
+  } else {
+    expect reopened() == history[whole_records]
+    expect io.read_text("log") == lines[..whole_records + 1].join("\n") + "\n"
+  }
 }
 
 test "a log that's cut anywhere keeps its whole records, and can be added to" {
