@@ -44,5 +44,6 @@
   given without a look at the key.
 - A log belongs to one URL, as it's spelled, and to one run at a time. Files are known by their path
   below the folder, so each folder needs its own.
-- A torn end of the log is dropped. Damage before that, or a file that isn't a log, is refused.
+- The log's last line is dropped if it can't be read, as after a crash. A log with any other such
+  line, or a file that isn't a log, is refused and left alone.
 - The tool follows no redirect, and sends no credential but what's in the URL's query.

@@ -29,6 +29,7 @@ pub fn open(path: Path, address: Str) -> Journal {
 
   (replayed, end) = replay(bytes, heading)
   file.cut_to(end)
+  if not bytes[..end].ends_with("\n") { file.add("\n") }  // An editor or a crash left it out.
   file.sync()  // The last run may have been killed before its own sync.
   Journal { file, ledger: replayed }
 }
@@ -44,28 +45,28 @@ fn is_unfinished(bytes: [u8], line: [u8]) -> Bool {
 }
 
 // Returns the ledger, and where the last whole record ends. Each record is synced before the next
-// is written, so a crash can only spoil the end, and a bad line before a good one is damage.
+// is written, so a crash can only spoil the last line, and any other bad line is damage.
 fn replay(bytes: [u8], heading: Heading) -> (Ledger, Size) {
-  (first_line, some(rest)) = bytes.cut('\n') else fail Problem.not_a_log
+  (first_line, some(records)) = bytes.cut('\n') else fail Problem.not_a_log
   found = decode<Heading>(first_line) else fail Problem.not_a_log
   if found != heading { fail Problem.other_server }
 
-  var replayed = ledger.new(), end = first_line.size + 1, line_number = 1, bad_line: Int? = none
-  whole_lines = rest[..rest.find_last('\n') else 0]
-  for line in whole_lines.split('\n') {
+  var replayed = ledger.new(), rest = records, line_number = 1
+  while not rest.is_empty() {
     line_number += 1
+    (line, after) = rest.cut('\n')
+    later_lines = after else []
     record = decode<Record>(line) else {
-      bad_line = bad_line else line_number
-      continue
+      if later_lines.trim().is_empty() { break }
+      fail Problem.damaged(line_number)
     }
 
-    if bad_line is some(earlier) { fail Problem.damaged(earlier) }
     if not replayed.allows(record) { fail Problem.damaged(line_number) }
     replayed.apply(record)
-    end += line.size + 1
+    rest = later_lines
   }
 
-  (replayed, end)
+  (replayed, bytes.size - rest.size)
 }
 
 fn decode<T: Json + Owned>(line: [u8]) -> T? { json.try_decode<T>(try line.utf8()) }

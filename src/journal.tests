@@ -93,8 +93,12 @@ test "a log that's cut anywhere keeps its whole records, and can be added to" {
   whole = lines.join("")
   for size in 0..whole.size {
     io.save("log", whole.bytes[..size])
-    expect reopened().accepted.is_empty()
-    expect reopened().open.size == if size >= lines[0].size + lines[1].size { 1 } else { 0 }
+
+    // A record is whole without its line break.
+    has_request = size >= lines[0].size + lines[1].size - 1
+    is_accepted = size == whole.size - 1
+    expect reopened().accepted.size == if is_accepted { 1 } else { 0 }
+    expect reopened().open.size == if has_request and not is_accepted { 1 } else { 0 }
     var journal = open("log", address)
     journal.add(:wait(ledger.Wait { from: Moment.epoch(), seconds: 9 }))
     _ = take journal
