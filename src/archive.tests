@@ -34,6 +34,9 @@ pub shared data Archive {
   // Each item is for one upload.
   mishaps: List<Mishap?> = [],
 
+  // If it's set, only this many more replies state the quota, as when the server then goes down.
+  quotas_to_state: Int? = none,
+
   // If calls may be lost or late, the fake can't tell what the tool has heard.
   is_heard: Bool = true,
 
@@ -60,6 +63,11 @@ pub Archive is Peers {
 
     if request.route[0] == "HEAD" { @quota_requests += 1 }
     var response = if request.route[0] == "POST" { @receive(request) } else { FakeResponse {} }
+    if @quotas_to_state is some(count) {
+      if count == 0 { return response }
+      @quotas_to_state = count - 1
+    }
+
     reset = (@resets_at - request.at).round_up(1s)
     if response.status == 429 { @quiet_until = request.at + reset }
 

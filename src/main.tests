@@ -175,6 +175,24 @@ test "a file fails with the reason of the last reply that it got" {
   })
 }
 
+test "the server's reason isn't lost if it then gives no quota" {
+  with_scans("a b", () => {
+    (Peers.mishaps, Peers.quotas_to_state) = ([:forbidden], 1)
+    reason = "the server gave no quota: HTTP 200, after HTTP 403: forbidden"
+    expect upload().stdout
+      == "failed a: {reason}\nfailed b: {reason}\n0 sent, 0 skipped, 2 failed\n"
+  })
+}
+
+test "the server's reason isn't lost if the last try gets no reply" {
+  with_scans("a", () => {
+    Peers.mishaps = [:unavailable, :lost_request]
+    expect upload("--tries 2").stdout
+      .lines()[0]
+      .ends_with("without a response, after HTTP 503: unavailable (it may have arrived)")
+  })
+}
+
 test "a long reason is cut" {
   with_scans("a", () => {
     set_peer_behavior("archive", Behavior {
