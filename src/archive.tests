@@ -45,6 +45,9 @@ pub shared data Archive {
   uploads: List<(Text, List<Text>)> = [],
   quota_requests: Int = 0,
 
+  // For each name, the latest reply to an upload of it, other than one that says when to come back.
+  last_words: Map<Text, Text> = Map(),
+
   bodies: Map<Text, List<u8>> = Map(),
   stored_keys: Set<Text> = Set(),
   files_left: Int = 0,
@@ -93,9 +96,20 @@ fn Archive.receive(edit self, request: PeerRequest) -> FakeResponse {
   expect @bodies.get_or_insert(key, body) == body  // A repeat has the same bytes.
 
   upcoming = if @mishaps.is_empty() { none } else { @mishaps.remove(0) }
-  mishap = upcoming else return @store(key, form, body.size)
-  if mishap.is_passed_on { _ = @store(key, form, body.size) }
-  FakeResponse { status: mishap.status, body: mishap.name }
+  response = if upcoming is some(mishap) {
+    if mishap.is_passed_on { _ = @store(key, form, body.size) }
+    FakeResponse { status: mishap.status, body: mishap.name }
+  } else {
+    @store(key, form, body.size)
+  }
+
+  if response.status != 0 and (response.status != 429 or @quotas_to_state == 0) {
+    for name in names {
+      @last_words[name] = "HTTP {response.status}: {response.body}"
+    }
+  }
+
+  response
 }
 
 fn Archive.store(edit self, key: Str, form: multipart.Form, body_size: Int) -> FakeResponse {

@@ -437,18 +437,22 @@ test "a repeat that's rejected is settled, and its good files are sent" {
 }
 
 // The summary has to agree with what the server holds, for each file that it doesn't put in doubt.
+// A failed file has the last thing that the server said of it.
 fn expect_true_summary(run: CommandResult, names: Str) {
   lines = run.stdout.lines()
   for name in names.words() {
     copies = Peers.stored_names().count(stored => stored == name)
     match lines.first_where(line => line.starts_with("failed {name}: ")) {
       none => expect copies == 1
-      some(line) => expect copies == 0 or (copies == 1 and line.ends_with("(it may have arrived)"))
+      some(line) => {
+        expect copies == 0 or (copies == 1 and line.ends_with("(it may have arrived)"))
+        if Peers.last_words.get(name) is some(words) { expect line.contains(words) }
+      }
     }
   }
 }
 
-data Attempt { mishaps: Mishaps, batch: FileLimit, tries: Tries }
+data Attempt { mishaps: Mishaps, batch: FileLimit, tries: Tries, quotas_to_state: FileLimit? }
 type Mishaps = List<Mishap?> where it.size <= 6
 type Tries = Int where 1 <= it <= 3
 type Attempts = List<Attempt> where it.size <= 3
@@ -459,11 +463,12 @@ test "whatever a gateway answers, each summary is true, and no file is stored tw
   names = "a b bad c d"
   with_scans(names, () => {
     for attempt in attempts {
-      Peers.mishaps = attempt.mishaps
+      (Peers.mishaps, Peers.quotas_to_state) = (attempt.mishaps, attempt.quotas_to_state)
+      Peers.last_words = Map()
       expect_true_summary(upload("--batch {attempt.batch} --tries {attempt.tries}"), names)
     }
 
-    Peers.mishaps = []
+    (Peers.mishaps, Peers.quotas_to_state, Peers.last_words) = ([], none, Map())
     expect_true_summary(upload(), names)
     expect_each_stored_once(["a", "b", "c", "d"])
   })
