@@ -14,8 +14,14 @@ pub type Verdict =
   | not_taken  // It has stored none, and another try may work.
   | unknown  // It may have stored them.
 
-// `wait` is how long the server asked to be left alone.
-pub data Reply { verdict: Verdict, reason: Text, quota: Quota? = none, wait: Duration? = none }
+// `status` is none if the server didn't answer. `wait` is how long it asked to be left alone.
+pub data Reply {
+  verdict: Verdict,
+  reason: Text,
+  status: u16? = none,
+  quota: Quota? = none,
+  wait: Duration? = none,
+}
 
 // Whether a call's result rules out that the server stored its files.
 pub spec fn is_turned_down(sent: web.SendResult) -> Bool {
@@ -50,13 +56,14 @@ pub fn of(sent: web.SendResult, now: Moment) -> Reply {
 
   :response(response) = sent else {
     verdict = verdict_of(sent.status(), sent.shows_not_done(), names_time: false)
-    return Reply { verdict, reason: sent.describe() }
+    return Reply { verdict, reason: sent.describe(), status: sent.status() }
   }
 
   wait = wait_asked(response, now)
   Reply {
     verdict: verdict_of(response.status, sent.shows_not_done(), names_time: wait is not none),
     reason: reason_in(response),
+    status: response.status,
     quota: quota.of_headers(response.headers, now),
     wait,
   }

@@ -19,13 +19,15 @@ pub type Count = Int where it >= 1
 // repeated.
 pub data Choices { max_batch: Count, max_tries: Count, resends: Bool }
 
-// `reasons` says why each file failed, for those whose turn came.
+// `reasons` says why each file failed, for those whose turn came. `last_errors` has the server's
+// latest reply to a failed upload of each file, other than a refusal, which is just waited out.
 unique type Run {
   folder: io.Folder,
   server: Server,
   journal: Journal,
   choices: Choices,
   reasons: Map<Text, Text>,
+  last_errors: Map<Text, Text> = Map(),
 }
 
 // Nothing more can be sent in this run.
@@ -106,9 +108,14 @@ pub fn upload(
   }
 
   names = (listing.files.map(file => file.name) + listing.unusable.keys()).sorted()
-  summary.of(names, earlier, run.journal.ledger, name => {
-    run.reasons.get(name) else why_stopped else panic("a file failed for no reason")
-  })
+  summary.of(names, earlier, run.journal.ledger, name => run.reason_for(name, why_stopped))
+}
+
+// Whatever made a file fail in the end, the user is told what the server said of it.
+fn Run.reason_for(self, name: Str, why_stopped: Text?) -> Text {
+  reason = @reasons.get(name) else why_stopped else panic("a file failed for no reason")
+  error = @last_errors.get(name) else return reason
+  if error == reason { reason } else { "{reason}, after {error}" }
 }
 
 fn Run.send_listed(edit self, files: [File]) {
@@ -308,6 +315,8 @@ fn Run.post(edit self, key: Uuid, body: Form) -> Reply {
   answer = @server.upload(body, key)
   if answer.verdict is :accepted {
     @journal.add(:accepted(Ending { key, reason: answer.reason }))
+  } else if answer.status is not none and answer.verdict is not :refused {
+    for file in body.files { @last_errors[file.name] = answer.reason }
   }
 
   @note_wait(answer)
