@@ -23,6 +23,9 @@ class Archive(http.server.BaseHTTPRequestHandler):
 
     def do_HEAD(self):
         self.begin()
+        if self.path == "/eject":  # The folder has been listed by now.
+            for path in pathlib.Path("card").glob("*.tif"):
+                path.unlink()
         if time.monotonic() >= Archive.resets_at:
             Archive.files_left, Archive.bytes_left = FILE_LIMIT, BYTE_LIMIT
             Archive.resets_at = time.monotonic() + WINDOW
@@ -107,6 +110,15 @@ assert resource.getrusage(resource.RUSAGE_CHILDREN).ru_maxrss < 200 * 1024
 
 # A server's early answer is heard, even though it stops reading.
 expect(upload("video", "/small", "--log", "small.log"), (1, "failed huge: HTTP 413: too large\n0 sent, 0 skipped, 1 failed\n"))
+
+# If all of a large batch vanishes, the memory that it takes isn't the square of its size.
+os.mkdir("card")
+for i in range(FILE_LIMIT):
+    pathlib.Path("card", f"{i:0200}.tif").touch()
+time.sleep(WINDOW)  # The batch gets a full burst.
+code, summary = upload("card", "/eject", "--batch", str(FILE_LIMIT))
+expect((code, summary.splitlines()[-1]), (1, f"0 sent, 0 skipped, {FILE_LIMIT} failed"))
+assert resource.getrusage(resource.RUSAGE_CHILDREN).ru_maxrss < 200 * 1024
 
 # Thousands of files take several bursts, and meet a refusal and a rejection.
 Archive.stored, Archive.uploads, Archive.refusals = [], [], 1
