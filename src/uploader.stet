@@ -187,6 +187,9 @@ fn Run.next_batch_size(edit self, files: [File]) -> Size {
 
 // Returns false if the files have to be batched again, by a quota that may have changed.
 fn Run.send_batch(edit self, files: [File], edit tries: Backoff) -> Bool {
+  // A batch is only taken up again by halves, so the recursion is shallow however many files fail.
+  claim never uses Run.send_new except [Run.narrow_down]
+
   key = uuid.v4(Random.bytes(16))
   answer = @post_new(key, files) catch e {
     match e {
