@@ -194,10 +194,7 @@ fn Run.send_batch(edit self, files: [File], edit tries: Backoff) -> Bool {
   answer = @post_new(key, files) catch e {
     match e {
       OverQuota(over) => @mark_failed(files, over.reason)
-      form.Unsendable(unsendable) => {
-        @reasons[unsendable.name] = unsendable.reason
-        @send_new(files.filter(file => file.name != unsendable.name))
-      }
+      form.Unsendable(unsendable) => @narrow_down(files, unsendable.reason)
       else => fail e
     }
 
@@ -286,7 +283,7 @@ fn Run.repeat(edit self, key: Uuid) -> Reply? {
   }
 }
 
-// The server turns a request down whole, so halve it until the files at fault are alone.
+// A batch fails whole, so halve it until the files at fault are alone.
 fn Run.narrow_down(edit self, files: [File], reason: Str) {
   if files.size == 1 { return @mark_failed(files, reason) }
   @send_new(files[..files.size / 2])
