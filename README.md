@@ -88,4 +88,4 @@ accepted or in doubt. Otherwise the program stops before it writes or sends.
 Tested: whole runs against a fake server that enforces its quota, with generated folders and quotas,
 a gateway that answers without looking at the key, lost replies, files that change, kills, power
 cuts, a failing disk and two runs at once. test/run.py sends 5,000 files, and one of 1 GiB, over a
-real socket. No test uses https.
+real socket, and test/https.py, which needs `openssl`, sends a few over https.

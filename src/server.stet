@@ -99,6 +99,7 @@ pub fn Server.upload(edit self, form: Form, key: uuid.Uuid) -> Reply {
     effect: :once,
     max_body: reply.max_reason_bytes,
     truncate_body: true,
+    allow_close_delimited: true,  // The body is only a reason, so even part of one is of use.
   }
 
   @heed(@api.upload("/", call, form.encoded.size, source: (edit at) => form.next(edit at)))
