@@ -142,14 +142,27 @@ test "a file that can't be put in a form doesn't hold up the others" {
   })
 }
 
+fn make_link(target: Path, link: Path) {
+  main_host().edit_disk((edit disk) => {
+    with Fs, Disk, FileInfo, FileControl = edit disk {
+      file_details.make_symlink(target, link) catch e { panic("{e}") }
+    }
+  })
+}
+
+test "a link that was planted as the log doesn't lead a write out of the folder" {
+  with_scans("a", () => {
+    write_file("profile", "")
+    make_link("../profile", "scans/.upload-log.jsonl")
+    run = upload()
+    expect read_file("profile") == ""
+    expect run.exit_code == 2 and run.stderr.starts_with("bulk-upload: can't open the log: ")
+  })
+}
+
 test "an entry that isn't a file is counted as failed" {
   with_scans("a c", () => {
-    main_host().edit_disk((edit disk) => {
-      with Fs, Disk, FileInfo, FileControl = edit disk {
-        file_details.make_symlink("a", "scans/b") catch e { panic("{e}") }
-      }
-    })
-
+    make_link("a", "scans/b")
     expect upload() == CommandResult {
       exit_code: 1,
       stdout: "failed b: it isn't a regular file\n2 sent, 0 skipped, 1 failed\n",
