@@ -71,7 +71,10 @@ fn run(options: Options) -> Summary {
   site = web.site(url) catch _ { fail CannotStart { message: bad_url } }
   top = io.Folder.open_to_read(options.folder.path())
 
-  log_path: Path = options.log?.path() else "{options.folder.path()}/.upload-log.jsonl"
+  // Someone else may have filled the folder, so a link there mustn't lead the log out of it.
+  log_path = options.log?.path()
+    else options.folder.path().inside(folder.log_name)
+    else panic("the log's name is a plain one")
   log = open_journal(log_path, options.url.text())
   listing = folder.list(top, io.stat(log_path))
 
