@@ -16,6 +16,7 @@ pub table Mishap | is_passed_on: Bool | status: Int {
   not_found      | false              | 404
   too_slow       | false              | 408
   conflict       | false              | 409
+  too_large      | false              | 413
   too_many       | false              | 429
   unavailable    | false              | 503
 }
