@@ -82,6 +82,13 @@ table verdict_of(status: u16?, is_not_done: Bool, names_time: Bool = false) -> V
   _                                 | _     | _    => :not_taken
 }
 
+// A rejection settles a repeat, so it can't have a status that may only mean "not now".
+claim every status: u16? {
+  if verdict_of(status, true, names_time: true) is :refused {
+    verdict_of(status, true, names_time: false) is not :rejected
+  }
+}
+
 // If a 429 gives two times, the later one counts.
 fn wait_asked(response: web.Response, now: Moment) -> Duration? {
   if response.status < 400 { return none }
