@@ -42,8 +42,8 @@
 - A failed file is tried again by the next run. A server's reason is cut to 1,000 bytes.
 - If a file fails for some other cause after the server has answered its request with an error, its
   reason has both, as in "interrupted, after HTTP 500: disk full". A refusal isn't such an error.
-- Only a success, 400, 413, 415 or 422 settles a repeated request. Any other reply may have been
-  given without a look at the key.
+- Only a success, 400, 415 or 422 settles a repeated request. Any other reply may have been given
+  without a look at the key.
 - A log belongs to one URL, as it's spelled, and to one run at a time. Files are known by their path
   below the folder, so each folder needs its own.
 - If FOLDER/.upload-log.jsonl is a link that leads out of the folder, the run doesn't start.

@@ -74,7 +74,7 @@ These are proved, in the order of the rules in NOTES.md. Each says where its pro
 6. **Files that may have arrived.** A request stays open, with the same files, until a record ends
    it. No file is in two open requests, and each upload has its request's key in `Idempotency-Key`.
    It's only abandoned if the run was told to resend. It's only recorded as not stored if its latest
-   upload got a 400, 413, 415 or 422, or if this run made it and no try can have been stored. Such a
+   upload got a 400, 415 or 422, or if this run made it and no try can have been stored. Such a
    try was never sent, broke off, or got a 4xx other than 408, or a 503 or 507 with `Retry-After`.
    That a body which broke off can't have been whole is only tested.
 

@@ -44,7 +44,7 @@ pub spec fn covers_refusal(wait: Duration?, sent: web.SendResult, now: Moment) -
 
 pub fn of(sent: web.SendResult, now: Moment) -> Reply {
   claim if result.verdict is :accepted { sent.status() is some(status) and 200 <= status <= 299 }
-  claim if result.verdict is :rejected { sent.status() is some(400 | 413 | 415 | 422) }
+  claim if result.verdict is :rejected { sent.status() is some(400 | 415 | 422) }
   claim if result.verdict is not (:accepted | :unknown) { is_turned_down(sent) }
   claim if result.verdict is :refused { result.wait is not none }
   claim result.quota
@@ -75,7 +75,7 @@ table verdict_of(status: u16?, is_not_done: Bool, names_time: Bool = false) -> V
   some(200 | 201 | 202 | 204)       | _     | _    => :accepted
   _                                 | false | _    => :unknown
   some(403 | 413 | 429 | 503 | 507) | _     | true => :refused
-  some(400 | 413 | 415 | 422)       | _     | _    => :rejected
+  some(400 | 415 | 422)             | _     | _    => :rejected
   some(401 | 404 | 405 | 410)       | _     | _    => :barred
   some(429)                         | _     | _    => :not_taken
   some(400..=499)                   | _     | _    => :denied

@@ -4,13 +4,13 @@ fn reply_to(status: u16, headers: [(Str, Str)] = [], body: Str = "") -> Reply {
 
 test "what each status means" {
   for status in [u16(200), 201, 202, 204] { expect reply_to(status).verdict == :accepted }
-  for status in [u16(400), 413, 415, 422] { expect reply_to(status).verdict == :rejected }
+  for status in [u16(400), 415, 422] { expect reply_to(status).verdict == :rejected }
   for status in [u16(207), 303, 307, 408, 500, 502, 503, 504] {
     expect reply_to(status).verdict == :unknown
   }
 
   for status in [u16(401), 404, 405] { expect reply_to(status).verdict == :barred }
-  for status in [u16(403), 409] { expect reply_to(status).verdict == :denied }
+  for status in [u16(403), 409, 413] { expect reply_to(status).verdict == :denied }
   expect reply_to(429).verdict == :not_taken
 }
 

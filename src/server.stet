@@ -68,7 +68,7 @@ pub fn Server.upload(edit self, form: Form, key: uuid.Uuid) -> Reply {
   }
 
   claim if succeeds and result.verdict is :rejected {
-    last web.Client.upload returned sent and sent.status() is some(400 | 413 | 415 | 422)
+    last web.Client.upload returned sent and sent.status() is some(400 | 415 | 422)
   }
 
   claim if succeeds and result.verdict is not (:accepted | :unknown) {
