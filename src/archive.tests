@@ -26,8 +26,13 @@ pub shared data Archive {
   byte_limit: Int = 100_000,
   window: Duration = 60s,
 
-  // Each item is for one upload. If it's true, another client has just used up the quota.
+  // Each item is for one upload. If it's true, another client has just used up the quota, but
+  // for `left_by_crowd` files.
   crowding: List<Bool> = [],
+  left_by_crowd: Int = 0,
+
+  // The status for an upload that's over the quota.
+  refusal_status: Int = 429,
 
   // This many uploads are carried out, and then get no reply.
   replies_to_lose: Int = 0,
@@ -73,7 +78,9 @@ pub Archive is Peers {
     }
 
     reset = (@resets_at - request.at).round_up(1s)
-    if response.status == 429 { @quiet_until = request.at + reset }
+    if response.status == 429 or response.status == @refusal_status {
+      @quiet_until = request.at + reset
+    }
 
     @told = (@files_left, @bytes_left)
     response.headers = [
@@ -114,9 +121,9 @@ fn Archive.receive(edit self, request: PeerRequest) -> FakeResponse {
 }
 
 fn Archive.store(edit self, key: Str, form: multipart.Form, body_size: Int) -> FakeResponse {
-  if not @crowding.is_empty() and @crowding.remove(0) { @files_left = 0 }
+  if not @crowding.is_empty() and @crowding.remove(0) { @files_left = @left_by_crowd }
   if form.files.size > @files_left or body_size > @bytes_left {
-    return FakeResponse { status: 429, body: "over quota" }
+    return FakeResponse { status: @refusal_status, body: "over quota" }
   }
 
   @files_left -= form.files.size

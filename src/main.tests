@@ -92,6 +92,22 @@ test "a rerun waits out the refusal that a killed run got" {
   })
 }
 
+test "a refusal for quota is waited out whatever its status, by a rerun too" {
+  with_scans("a b", () => {
+    (Peers.crowding, Peers.left_by_crowd) = ([true], 1)
+    Peers.refusal_status = each(403, 413, 503, 507)
+    if each(false, true) {
+      first = start_command(command())
+      wait(20s)
+      first.signal(:kill)
+      _ = first.wait_for_exit(1s)
+    }
+
+    expect upload().stdout == "2 sent, 0 skipped, 0 failed\n"
+    expect Peers.resets_at - Peers.window < Peers.quiet_until + 1s
+  })
+}
+
 test "a refusal outlasts any number of runs that are stopped during it, with --resend or not" {
   with_scans("a", () => {
     Peers.mishaps = [:lost_reply, :too_many]
