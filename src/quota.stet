@@ -70,6 +70,8 @@ pub fn of_headers(headers: web.Headers, now: Moment) -> Quota? {
     }
   }
 
+  claim if result is some(found) { covers_times(found.reset, headers, "quota-reset", now) }
+
   files = allowance(headers, "quota-files") catch _ { return none }
   bytes = allowance(headers, "quota-bytes") catch _ { return none }
   if files is none and bytes is none { return none }

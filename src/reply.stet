@@ -1,6 +1,6 @@
 // What the result of a call means for the upload.
 import web
-import ./quota { Quota }
+import ./quota { Cost, Quota }
 
 // The rest of a long body, such as an error page, is left out of a reason.
 pub const max_reason_bytes = 1000
@@ -42,7 +42,19 @@ pub spec fn covers_refusal(wait: Duration?, sent: web.SendResult, now: Moment) -
   }
 }
 
+// Whether a request that was turned away by a quota with no room for it waits for that to reset.
+pub spec fn Reply.covers_reset(self, cost: Cost) -> Bool {
+  if @status is some(403 | 413 | 429 | 503 | 507)
+      and @quota is some(stated)
+      and not stated.has_room_for(cost) {
+    @wait is some(wait) and wait >= stated.reset
+  } else {
+    true
+  }
+}
+
 pub fn of(sent: web.SendResult, now: Moment) -> Reply {
+  claim result.status == sent.status()
   claim if result.verdict is :accepted { sent.status() is some(status) and 200 <= status <= 299 }
   claim if result.verdict is :rejected { sent.status() is some(400 | 415 | 422) }
   claim if result.verdict is not (:accepted | :unknown) { is_turned_down(sent) }

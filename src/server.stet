@@ -86,6 +86,10 @@ pub fn Server.upload(edit self, form: Form, key: uuid.Uuid) -> Reply {
     after web.Client.upload returned sent { is_read_from(result, sent) }
   }
 
+  claim if succeeds {
+    result.covers_reset(Cost { files: form.files.size, bytes: form.encoded.size })
+  }
+
   claim if succeeds and result.wait is some(wait) {
     any Pace.pause(duration) returned _ { duration >= wait }
   }
