@@ -28,7 +28,7 @@
 - A request's size is its whole body, so a file needs about 200 bytes more than its own size.
 - A file that's over a full burst fails without being sent. Any other is waited for as long as the
   server says, however many refusals that takes, and later files don't pass it.
-- If a 429 gives two times, the later counts. A wait is rounded up to a second, and is at least one.
+- If a refusal gives two times, the later counts. A wait is rounded up to a second, and is at least one.
 - A date is measured against the reply's `Date`. Of repeated quota headers, the strictest counts.
 - A rerun only knows of a refusal that reached the log, and measures what's left by this machine's
   clock. To cancel a wait that the server gave by mistake, delete the log's last `wait` line.

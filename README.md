@@ -37,7 +37,8 @@ Either of the pairs may be left out.
 |-|-|
 | 200, 201, 202, 204 | Records the files as accepted |
 | 429 with `Retry-After` or `Quota-Reset`; 403, 413, 503 or 507 with `Retry-After` | Sends nothing until then, asks for the quota, and goes on |
-| 429 with neither | Backs off, and stops after `--tries` |
+| 403, 413, 503 or 507 to an upload, with a quota that has no room for it | Sends nothing until the reset, and then goes on as its other row says |
+| 429 with neither time | Backs off, and stops after `--tries` |
 | 401, 404, 405, 410 | Stops, and reports the files that are left as failed |
 | Any other 4xx but 408 | Halves the batch until the files at fault are alone, and reports those with the reply's text |
 | Anything else, or none | Repeats the request under its key. After `--tries`, its files fail with "it may have arrived", and the next run repeats it |
@@ -55,7 +56,8 @@ These are proved, in the order of the rules in NOTES.md. Each says where its pro
    takes as many of the files offered as fit by their planned sizes. That a form is never larger
    than was planned, which would hold it up or fail it needlessly, is only tested.
 2. **Refusals.** If a reply's headers arrive, its wait is at least each time in an error's
-   `Retry-After` and in a 429's `Quota-Reset`. The rate limiter is paused for that long, and every
+   `Retry-After`, in a 429's `Quota-Reset`, and in that of an upload's 403, 413, 503 or 507 whose
+   quota has no room for it. The rate limiter is paused for that long, and every
    call first waits for its turn there. The wait is added to the log before the next call, unless
    that write fails, and only a later wait or a new request replaces it. A run pauses for what's
    left of it before any call. Parsing a time, and the limiter's keeping to a pause, are libraries'

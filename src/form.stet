@@ -5,6 +5,7 @@ import multipart
 import random
 import uuid
 import ./folder { File }
+import ./quota { Cost }
 
 const field_name = "file"
 const content_type = "application/octet-stream"
@@ -60,6 +61,8 @@ pub type Form {
   last: File,
   last_handle: io.File,
 }
+
+pub fn Form.cost(self) -> Cost { Cost { files: @files.size, bytes: @encoded.size } }
 
 // Whether each part has the name and the size of the file at its position.
 spec fn are_parts_for(parts: [multipart.Part], files: [File]) -> Bool {

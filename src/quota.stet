@@ -11,6 +11,8 @@ pub data Quota { files: Allowance?, bytes: Allowance?, reset: Duration }
 // What a request takes from the quota. `bytes` covers its whole body, and not just the files.
 pub data Cost { files: Int, bytes: Int }
 
+pub const no_cost = Cost { files: 0, bytes: 0 }
+
 pub fn Quota.has_room_for(self, cost: Cost) -> Bool {
   claim if result and @files is some(files) { cost.files <= files.remaining }
   claim if result and @bytes is some(bytes) { cost.bytes <= bytes.remaining }
@@ -70,7 +72,7 @@ pub fn of_headers(headers: web.Headers, now: Moment) -> Quota? {
     }
   }
 
-  claim if result is some(found) { covers_times(found.reset, headers, "quota-reset", now) }
+  claim if result is some(found) { wait_in(headers, "quota-reset", now) == found.reset }
 
   files = allowance(headers, "quota-files") catch _ { return none }
   bytes = allowance(headers, "quota-bytes") catch _ { return none }

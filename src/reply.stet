@@ -53,7 +53,8 @@ pub spec fn Reply.covers_reset(self, cost: Cost) -> Bool {
   }
 }
 
-pub fn of(sent: web.SendResult, now: Moment) -> Reply {
+// `cost` is what the request would take from the quota.
+pub fn of(sent: web.SendResult, cost: Cost, now: Moment) -> Reply {
   claim result.status == sent.status()
   claim if result.verdict is :accepted { sent.status() is some(status) and 200 <= status <= 299 }
   claim if result.verdict is :rejected { sent.status() is some(400 | 415 | 422) }
@@ -61,7 +62,7 @@ pub fn of(sent: web.SendResult, now: Moment) -> Reply {
   claim if result.verdict is :refused { result.wait is not none }
   claim result.quota
     == if sent is :response(response) { quota.of_headers(response.headers, now) } else { none }
-  claim covers_refusal(result.wait, sent, now)
+  claim covers_refusal(result.wait, sent, now) and result.covers_reset(cost)
   claim if sent.status() == 429 and sent.shows_not_done() and result.wait is not none {
     result.verdict is :refused
   }
@@ -71,12 +72,23 @@ pub fn of(sent: web.SendResult, now: Moment) -> Reply {
     return Reply { verdict, reason: sent.describe(), status: sent.status() }
   }
 
-  wait = wait_asked(response, now)
+  stated = quota.of_headers(response.headers, now)
+  asked = wait_asked(response, now)
+
+  // These statuses have other causes too, and a request that was turned down may itself have used
+  // up the quota. So the reset is waited for, but the request isn't tried without end.
+  var wait = asked
+  if response.status is 403 | 413 | 503 | 507
+      and stated is some(left)
+      and not left.has_room_for(cost) {
+    wait = max(left.reset, asked else left.reset)
+  }
+
   Reply {
-    verdict: verdict_of(response.status, sent.shows_not_done(), names_time: wait is not none),
+    verdict: verdict_of(response.status, sent.shows_not_done(), names_time: asked is not none),
     reason: reason_in(response),
     status: response.status,
-    quota: quota.of_headers(response.headers, now),
+    quota: stated,
     wait,
   }
 }

@@ -1,5 +1,7 @@
+const one_file = Cost { files: 1, bytes: 200 }
+
 fn reply_to(status: u16, headers: [(Str, Str)] = [], body: Str = "") -> Reply {
-  of(web.reply(status, body, headers), Moment.epoch())
+  of(web.reply(status, body, headers), one_file, Moment.epoch())
 }
 
 test "what each status means" {
@@ -29,10 +31,22 @@ test "the reset that comes with any other reply isn't a wait" {
   expect reply_to(each(200, 422, 500), [("quota-reset", "9")]).wait is none
 }
 
+test "another status only waits for the reset if its quota has no room, and isn't tried for ever" {
+  (status, left) = (each(u16(403), 413, 422, 500, 503, 507), each("199", "200"))
+  answer = reply_to(status, [
+    ("quota-bytes-remaining", left),
+    ("quota-bytes-limit", "900"),
+    ("quota-reset", "9"),
+  ])
+
+  expect answer.wait == if left == "200" or status is 422 | 500 { none } else { some(9s) }
+  expect answer.verdict == reply_to(status).verdict
+}
+
 test "a call with no reply may have arrived, unless it was never sent" {
-  expect of(:timed_out, Moment.epoch()).verdict == :unknown
-  expect of(:lost(:no_response), Moment.epoch()).verdict == :unknown
-  expect of(:not_sent(:timed_out), Moment.epoch()).verdict == :not_taken
+  expect of(:timed_out, one_file, Moment.epoch()).verdict == :unknown
+  expect of(:lost(:no_response), one_file, Moment.epoch()).verdict == :unknown
+  expect of(:not_sent(:timed_out), one_file, Moment.epoch()).verdict == :not_taken
 }
 
 test "the reason is the status and the body, on one line" {

@@ -35,8 +35,8 @@ pub fn at(site: web.Site, timeout: Duration) -> Server {
 }
 
 // Whether `answer` is what a call's result means, so that the claims of `reply.of` hold of it.
-spec fn is_read_from(answer: Reply, sent: web.SendResult) -> Bool {
-  any Clock.now returned now { answer == reply.of(sent, now) }
+spec fn is_read_from(answer: Reply, sent: web.SendResult, cost: Cost) -> Bool {
+  any Clock.now returned now { answer == reply.of(sent, cost, now) }
 }
 
 // Asks for the quota. This sends no files and no body, so it fits any burst.
@@ -44,13 +44,13 @@ pub fn Server.ask_quota(edit self) -> Reply {
   claim before web.Client.send(_, _, call) { call.method == "HEAD" and call.body is :empty }
   claim web.Client.send.calls.size <= 1
   claim before web.Client.send(_, _, _) { rate_limit.wait_for_turn returned _ }
-  claim after web.Client.send returned sent { is_read_from(result, sent) }
+  claim after web.Client.send returned sent { is_read_from(result, sent, quota.no_cost) }
   claim if result.wait is some(wait) {
     any Pace.pause(duration) returned _ { duration >= wait }
   }
 
   rate_limit.wait_for_turn(Pace) catch _ { return interrupted() }
-  @heed(@api.send("/", web.Request { method: "HEAD", truncate_body: true }))
+  @heed(@api.send("/", web.Request { method: "HEAD", truncate_body: true }), quota.no_cost)
 }
 
 pub spec fn Server.has_room_for(self, form: Form) -> Bool {
@@ -83,7 +83,7 @@ pub fn Server.upload(edit self, form: Form, key: uuid.Uuid) -> Reply {
   }
 
   claim if succeeds {
-    after web.Client.upload returned sent { is_read_from(result, sent) }
+    after web.Client.upload returned sent { is_read_from(result, sent, form.cost()) }
   }
 
   claim if succeeds {
@@ -106,7 +106,8 @@ pub fn Server.upload(edit self, form: Form, key: uuid.Uuid) -> Reply {
     allow_close_delimited: true,  // The body is only a reason, so even part of one is of use.
   }
 
-  @heed(@api.upload("/", call, form.encoded.size, source: (edit at) => form.next(edit at)))
+  sent = @api.upload("/", call, form.encoded.size, source: (edit at) => form.next(edit at))
+  @heed(sent, form.cost())
 }
 
 // Sends nothing for this long.
@@ -123,12 +124,12 @@ pub fn Server.pause_until_reset(edit self) -> Duration {
   wait
 }
 
-fn Server.heed(edit self, sent: web.SendResult) -> Reply {
+fn Server.heed(edit self, sent: web.SendResult, cost: Cost) -> Reply {
   claim if result.wait is some(wait) {
     any Pace.pause(duration) returned _ { duration >= wait }
   }
 
-  answer = reply.of(sent, Clock.now())
+  answer = reply.of(sent, cost, Clock.now())
   @quota = answer.quota
   @replied_at = Clock.monotonic()
   if answer.wait is some(wait) { @pause(max(wait, shortest_wait)) }

@@ -297,7 +297,7 @@ fn Run.form_with_room(edit self, key: Uuid, files: [File]) -> Form {
   claim @journal.ledger.open == old @journal.ledger.open
 
   body = form.open(@folder, files, key)
-  _ = @wait_for_room(Cost { files: files.size, bytes: body.encoded.size })
+  _ = @wait_for_room(body.cost())
   body
 }
 
