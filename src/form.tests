@@ -153,3 +153,16 @@ test "only the last file of a form may be too large for memory" {
   expect capacity([sized(1 << 40), sized(1)]) == 1
   expect capacity([sized(16 << 20), sized(16 << 20), sized(1), sized(1)]) == 3
 }
+
+// Lists a folder whose one file has this size, as a sparse file on a large file system can.
+fn listed_with_size(size: Int) -> folder.Listing {
+  _ = saved("a", "")
+  stat = scans().stat("a") else panic("it was just saved")
+  Fs.list_with_stat.answer_next(:ok([io.Entry { name: "a", stat: io.Stat { ..stat, size } }]))
+  folder.list(scans(), none)
+}
+
+test "a file that's too large for any form is counted as failed" {
+  listing = listed_with_size(each((1 << 56) + 1, 1 << 56))
+  expect listing.files.is_empty() and listing.unusable.get("a") == "it's too large for a form"
+}
