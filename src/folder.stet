@@ -1,4 +1,6 @@
 // Finds the files to send.
+must only panic explicitly
+
 import io
 import json { Json }
 import system

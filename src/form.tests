@@ -166,3 +166,20 @@ test "a file that's too large for any form is counted as failed" {
   listing = listed_with_size(each((1 << 56) + 1, 1 << 56))
   expect listing.files.is_empty() and listing.unusable.get("a") == "it's too large for a form"
 }
+
+type SizeBits = Int where 48 <= it <= 63
+
+test "a file of any size is either counted as failed, or can go in a form behind another" (
+  bits: SizeBits,
+  shortfall: u8,
+) {
+  listing = listed_with_size(Int((i128(1) << bits) - 1 - i128(shortfall)))
+  [file] = listing.files else {
+    expect listing.unusable.has("a") and bits > 50
+    return
+  }
+
+  expect size_alone(file) > file.size
+  parts: [multipart.Part] = [:file(field_name, "first", content_type, [0; 1000])]
+  expect multipart.encode_streamed(parts, field_name, "a", content_type, file.size).size > file.size
+}
