@@ -34,9 +34,9 @@
   clock. To cancel a wait that the server gave by mistake, delete the log's last `wait` line.
 - Files go in order of name, from subfolders too, and hidden ones are included. The log, and any
   file named .upload-log.jsonl, is left out of the upload and the summary.
-- A link, a device, a subfolder that can't be read, or a name that a form can't carry, such as one
-  with a line break, counts as a failed file. So does a file whose size or time changes after the
-  folder is listed and before it has been read. Its batch is halved until it's alone.
+- A link, a device, a subfolder that can't be read, a file over 32 PiB, or a name that a form can't
+  carry, such as one with a line break, counts as a failed file. So does a file whose size or time
+  changes after the folder is listed and before it has been read, once halving has left it alone.
 - In a name that isn't UTF-8, each stray byte is sent as a private-use character.
 - A batch ends with the file that takes it past 32 MiB, since only its last file is streamed.
 - A failed file is tried again by the next run. A server's reason is cut to 1,000 bytes.

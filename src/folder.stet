@@ -8,6 +8,9 @@ import system
 // The log's name, unless the user chooses another.
 pub const log_name = ".upload-log.jsonl"
 
+// A sparse file can be larger than a Size, which has to hold a form's other parts too.
+type SendableSize = Int where 0 <= it <= 1 << 55
+
 // A file as it was when the folder was listed. `name` is its path below the folder.
 pub data File is Json { name: Text, size: Size, modified: system.FileTime }
 
@@ -29,11 +32,12 @@ pub fn list(folder: io.Folder, log: io.Stat?) -> Listing {
   for entry in entries {
     if entry.stat.kind is :folder or is_log(entry, log) { continue }
 
-    if entry.stat.kind is :file {
-      file = File { name: entry.name, size: entry.stat.size, modified: entry.stat.modified }
-      listing.files.push(file)
-    } else {
+    if entry.stat.kind is not :file {
       listing.unusable[entry.name] = "it isn't a regular file"
+    } else if SendableSize.of(entry.stat.size) is some(size) {
+      listing.files.push(File { name: entry.name, size, modified: entry.stat.modified })
+    } else {
+      listing.unusable[entry.name] = "it's too large for a form"
     }
   }
 
