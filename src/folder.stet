@@ -21,6 +21,15 @@ pub fn File.matches(self, stat: io.Stat) -> Bool {
 // `unusable` has the name of each entry that can't be sent, and the reason.
 pub data Listing { files: List<File> = [], unusable: Map<Text, Text> = Map() }
 
+// Returns the name of each file and each unusable entry, in order.
+pub fn Listing.names(self) -> List<Text> {
+  claim result.size == @files.size + @unusable.size
+  claim every file in @files { result.has(file.name) }
+  claim every name, _ in @unusable { result.has(name) }
+
+  (@files.map(file => file.name) + @unusable.keys()).sorted()
+}
+
 // Lists the files in a folder and below it, in order of name. It leaves out this run's log, and
 // those of other runs that have the usual name.
 pub fn list(folder: io.Folder, log: io.Stat?) -> Listing {

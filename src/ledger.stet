@@ -119,6 +119,11 @@ pub fn Ledger.wait_left(self, now: Moment) -> Duration {
 
   claim if @wait is some(wait) and now < wait.from { result >= Duration.from_seconds(wait.seconds) }
 
+  // A rerun waits no longer than it has to.
+  claim if result > 0s {
+    @wait is some(wait) and result + max(now - wait.from, 0s) <= Duration.from_seconds(wait.seconds)
+  }
+
   wait = @wait else return 0s
   max(Duration.from_seconds(wait.seconds) - max(now - wait.from, 0s), 0s)
 }

@@ -16,6 +16,10 @@ pub const no_cost = Cost { files: 0, bytes: 0 }
 pub fn Quota.has_room_for(self, cost: Cost) -> Bool {
   claim if result and @files is some(files) { cost.files <= files.remaining }
   claim if result and @bytes is some(bytes) { cost.bytes <= bytes.remaining }
+  claim if not result {
+    (@files is some(files) and files.remaining < cost.files)
+      or (@bytes is some(bytes) and bytes.remaining < cost.bytes)
+  }
 
   not (@files is some(files) and cost.files > files.remaining)
     and not (@bytes is some(bytes) and cost.bytes > bytes.remaining)

@@ -107,8 +107,12 @@ pub fn upload(
     }
   }
 
-  names = (listing.files.map(file => file.name) + listing.unusable.keys()).sorted()
-  summary.of(names, earlier, run.journal.ledger, name => run.reason_for(name, why_stopped))
+  summary.of(
+    listing.names(),
+    earlier,
+    run.journal.ledger,
+    name => run.reason_for(name, why_stopped),
+  )
 }
 
 // Whatever made a file fail in the end, the user is told what the server said of it.
@@ -142,7 +146,7 @@ fn Run.send_listed(edit self, files: [File]) {
 
 fn Run.resume_wait(edit self) {
   claim any Pace.pause(duration) returned _ {
-    any Clock.now returned now { duration >= @journal.ledger.wait_left(now) }
+    any Clock.now returned now { duration == @journal.ledger.wait_left(now) }
   }
 
   wait = @journal.ledger.wait_left(Clock.now())
