@@ -5,13 +5,28 @@
   `Quota-Files-Remaining`, `Quota-Files-Limit`, `Quota-Bytes-Remaining`, `Quota-Bytes-Limit`,
   `Quota-Reset` and `Retry-After`, and asks for them by `HEAD`. It sends no file to a server that
   gives no quota, since it may just be misreading that server. The names are in src/quota.stet.
+- **Does each reply state the whole quota?** The tool supposes so. If a reply has only the headers
+  for files, it takes bytes to be unlimited, even if an earlier reply limited them. It could ask
+  again in that case, at the cost of a `HEAD` for each such upload.
+- **Is a 200 with no quota headers the server's word?** It's taken to be, so a network's sign-in
+  page that answers an upload over plain http gets its files recorded as accepted. The alternative
+  is to leave them in doubt, which would stall on a server that only states its quota for `HEAD`.
 - **Does the server take a request whole or not at all?** The tool supposes so, and reads no
   results for single files from a reply's body.
 - **Does the server honor `Idempotency-Key`?** If a reply is lost, the request is repeated under
   its key. The log counts its files once either way, but a server that ignores the key may store
   them twice.
+- **Can a 400, 415 or 422 come without a look at the key?** The tool supposes not, so one settles a
+  repeat as not stored. If a gateway gives one after the server stored the first try, the files are
+  stored twice. The alternative is what a 413 gets: the request stays in doubt until `--resend`.
 - **Should a file that has changed since it was accepted be sent again?** "Exactly once" is read as
-  once for each path, so it's skipped with a warning.
+  once for each path, so it's skipped with a warning, and the run still exits with 0. That's also
+  what becomes of a second card's files, if they have the first one's names and share its `--log`.
+  The alternatives are to count such a file as failed, or to send it.
+- **Should a file that's in doubt be reported once it has left the folder?** The summary only has
+  what's in the folder, so it isn't, and its request stays open in the log.
+- **Should a log outlive a change to the URL's query?** It doesn't, so a new token there needs a new
+  log, and all the files are sent again. Ignoring the query could mix up two collections.
 
 ## Rules that must always hold
 1. No request has more files or more bytes than the latest quota headers have left.
@@ -30,8 +45,12 @@
   server says, however many refusals that takes, and later files don't pass it.
 - If a refusal gives two times, the later counts. A wait is rounded up to a second, and is at least one.
 - A date is measured against the reply's `Date`. Of repeated quota headers, the strictest counts.
-- A rerun only knows of a refusal that reached the log, and measures what's left by this machine's
-  clock. To cancel a wait that the server gave by mistake, delete the log's last `wait` line.
+  A time that can't be read, such as two that are joined by a comma, counts as no time.
+- A rerun only knows of a refusal that reached the log, which one doesn't if the run is stopped
+  while its body is arriving. It measures what's left by this machine's clock. To cancel a wait that
+  the server gave by mistake, delete the log's last `wait` line.
+- A `HEAD` only counts as refused if it gets a 429 or a `Retry-After`. If its reply just has a quota
+  with no room, the run waits for the reset, but a rerun asks again at once.
 - Files go in order of name, from subfolders too, and hidden ones are included. The log, and any
   file named .upload-log.jsonl, is left out of the upload and the summary.
 - A link, a device, a subfolder that can't be read, a file over 32 PiB, or a name that a form can't

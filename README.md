@@ -55,20 +55,20 @@ These are proved, in the order of the rules in NOTES.md. Each says where its pro
    waits until it fits. A quota is forgotten after a pause, or a call that gets no new one. A batch
    takes as many of the files offered as fit by their planned sizes. That a form is never larger
    than was planned, which would hold it up or fail it needlessly, is only tested.
-2. **Refusals.** If a reply's headers arrive, its wait is at least each time in an error's
-   `Retry-After`, in a 429's `Quota-Reset`, and in that of an upload's 403, 413, 503 or 507 whose
-   quota has no room for it. The rate limiter is paused for that long, and every
-   call first waits for its turn there. The wait is added to the log before the next call, unless
-   that write fails, and only a later wait or a new request replaces it. A run pauses for what's
-   left of it before any call. Parsing a time, and the limiter's keeping to a pause, are libraries'
-   jobs, and only tested here.
+2. **Refusals.** If the HTTP client returns a reply's headers, its wait is at least each time in an
+   error's `Retry-After`, in a 429's `Quota-Reset`, and in that of an upload's 403, 413, 503 or 507
+   whose quota has no room for it. The rate limiter is paused for that long, and every call first
+   waits for its turn there. The wait is added to the log before the next call, unless that write
+   fails, and only a later wait or a new request replaces it. A run pauses for just what's left of
+   it before any call. That the run which was refused waits no longer than it has to is only tested.
+   So are parsing a time and the limiter's keeping to a pause, which are libraries' jobs.
 3. **Accepted once.** A request is only recorded as accepted when the latest upload had its key and
    got a 2xx, and an upload that's judged accepted is recorded, unless that write fails. The record
    accepts just the request's files. An accepted file stays so, and is in no later upload. Which
    2xx statuses count is only tested.
-4. **The summary.** It counts each listed file once, names as failed just those that aren't
-   accepted, and marks each that's in an open request as in doubt. Listing the folder, the reasons
-   and the printed text are only tested.
+4. **The summary.** Given a listing's names and a ledger, it counts each file once, names as failed
+   just those that aren't accepted, and marks each that's in an open request as in doubt. Listing
+   the folder, that the run hands over those two, the reasons and the printed text are only tested.
 5. **The parts.** An upload's form is for just the files that the log's ledger has under its key.
    The encoder is given a part for each, in order, with its name and size. Each read of a file is
    followed by a check that its size and time are as listed. The parts' contents, and the bytes
@@ -88,6 +88,6 @@ Checked as it runs: each new record agrees with the log, so a new request can't 
 accepted or in doubt. Otherwise the program stops before it writes or sends.
 
 Tested: whole runs against a fake server that enforces its quota, with generated folders and quotas,
-a gateway that answers without looking at the key, lost replies, files that change, kills, power
-cuts, a failing disk and two runs at once. test/run.py sends 5,000 files, and one of 1 GiB, over a
-real socket, and test/https.py, which needs `openssl`, sends a few over https.
+a gateway that answers without looking at the key, lost replies, files that change, damaged logs,
+kills, power cuts, a failing disk and two runs at once. test/run.py sends 5,000 files, and one of
+1 GiB, over a real socket. test/https.py, which needs `openssl`, sends a few over https.
