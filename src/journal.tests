@@ -131,3 +131,22 @@ test "only one run has a log at a time" {
   expect reopened() fails io.Error { reason: :busy, .. }
   _ = take first
 }
+
+// Leaves the log as a run does that's killed just after the sync of `line` has failed. The line
+// reads back until the power is cut, but no later sync saves it.
+fn add_with_failed_sync(line: Str) {
+  file = io.open_to_write("log")
+  file.add(line)
+  Fs.failing_syncs = 1
+  expect file.sync() fails io.Error { .. }
+  Fs.lose_added_bytes()
+}
+
+test "a log whose heading failed to sync survives a power cut" {
+  lines = write_log()
+  io.save("log", "")
+  add_with_failed_sync(lines[0])
+  _ = write_log()
+  Fs.restart(0)
+  expect reopened().accepted.keys() == ["a"]
+}
