@@ -150,3 +150,18 @@ test "a log whose heading failed to sync survives a power cut" {
   Fs.restart(0)
   expect reopened().accepted.keys() == ["a"]
 }
+
+test "whichever line failed to sync, a power cut loses nothing that the next run knew or added" (
+  steps: List<Step>,
+  power_cut: u8,
+) {
+  _ = write_steps(steps, "")
+  var lines = io.read_text("log").lines().map(line => "{line}\n")
+  last = lines.pop() else panic("a log has a heading")
+  io.save("log", lines.join(""))
+  add_with_failed_sync(last)
+
+  history = write_steps([:wait(ledger.Wait { from: Moment.epoch(), seconds: 9 })], "")
+  Fs.restart(power_cut)
+  expect reopened() == history.last()
+}
