@@ -65,7 +65,8 @@
   without a look at the key.
 - A log belongs to one URL, as it's spelled, and to one run at a time. Files are known by their path
   below the folder, so each folder needs its own.
-- If FOLDER/.upload-log.jsonl is a link that leads out of the folder, the run doesn't start.
+- Each run begins by replacing the log with a copy, so it needs room for that in the log's folder.
+  If FOLDER/.upload-log.jsonl is a link, the run doesn't start.
 - The log's last line is dropped if it can't be read, as after a crash. A log with any other such
   line, or a file that isn't a log, is refused and left alone.
 - The tool follows no redirect, and sends no credential but what's in the URL's query.

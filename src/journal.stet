@@ -18,19 +18,20 @@ pub fn open(path: Path, address: Str) -> Journal {
   heading = Heading { upload_log_for: codec.hex(sha256.sha256(address)) }
   first_line = "{json.encode(heading)}\n"
 
-  var file = io.open_appender(path, wait: 0s)
-  bytes = file.file.read_all()
-  if is_unfinished(bytes, first_line) {
-    file.cut_to(0)
-    file.add(first_line)
-    file.sync()
-    return Journal { file, ledger: ledger.new() }
-  }
+  old_file = io.open_appender(path, wait: 0s)
+  bytes = old_file.file.read_all()
+  whole = if is_unfinished(bytes, first_line) { first_line.bytes } else { bytes[..] }
+  (replayed, end) = replay(whole, heading)
 
-  (replayed, end) = replay(bytes, heading)
-  file.cut_to(end)
-  if not bytes[..end].ends_with("\n") { file.add("\n") }  // An editor or a crash left it out.
-  file.sync()  // The last run may have been killed before its own sync.
+  // An editor or a crash may have left out the last line break.
+  kept = concat([whole[..end].trim_end(), "\n"])
+
+  // A line whose sync failed in an earlier run may read back and yet never reach the disk, so the
+  // log is written afresh. Another run may take its turn at the new file before this one does.
+  io.save(path, kept)
+  file = io.open_appender(path, wait: 0s)
+  if file.file.read_all() != kept { fail file.file.error(:busy) }
+
   Journal { file, ledger: replayed }
 }
 
