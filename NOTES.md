@@ -43,7 +43,7 @@
 - A request's size is its whole body, so a file needs about 200 bytes more than its own size.
 - A file that's over a full burst fails without being sent. Any other is waited for as long as the
   server says, however many refusals that takes, and later files don't pass it.
-- If a refusal gives two times, the later counts. A wait is rounded up to a second, and is at least one.
+- Of a refusal's two times, the later counts. A wait is rounded up to a second, and is at least one.
 - A date is measured against the reply's `Date`. Of repeated quota headers, the strictest counts.
   A time that can't be read, such as two that are joined by a comma, counts as no time.
 - A rerun only knows of a refusal that reached the log, which one doesn't if the run is stopped
