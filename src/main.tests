@@ -269,14 +269,94 @@ test "a request isn't forgotten if an editor drops the log's last line break" {
   })
 }
 
-test "a file that has changed since it was accepted is skipped, with a warning" {
-  with_scans("a", () => {
+const changed = "it has changed since it was accepted"
+
+fn write_one_and_two() {
+  write_file("scans/a.txt", "one")
+  write_file("scans/b.txt", "two")
+}
+
+test "an accepted file fails while its contents differ, and is skipped if only its time does" {
+  with_scans("", () => {
+    write_one_and_two()
     _ = upload()
-    write_file("scans/a", "longer")
+    wait(1s)
+    write_file("scans/a.txt", each("uno", "one more"))
+    write_file("scans/b.txt", "two")
+    since = checkpoint()
     expect upload() == CommandResult {
-      stdout: "0 sent, 1 skipped, 0 failed\n",
-      stderr: "a has changed since it was accepted, and won't be sent again\n",
+      exit_code: 1,
+      stdout: "failed a.txt: {changed}\n0 sent, 1 skipped, 1 failed\n",
     }
+
+    write_file("scans/a.txt", "one")
+    expect upload() == CommandResult { stdout: "0 sent, 2 skipped, 0 failed\n" }
+    expect since.outgoing_calls("").is_empty()
+  })
+}
+
+test "a second card with the first one's names and log isn't taken to have been sent" {
+  with_scans("a b", () => {
+    _ = upload("--log card.log")
+    wait(1s)
+    for name in ["a", "b", "c"] { write_file("second/{name}", "2") }
+    expect run_command("second {peer_address("archive")}/in --log card.log") == CommandResult {
+      exit_code: 1,
+      stdout: "failed a: {changed}\nfailed b: {changed}\n1 sent, 0 skipped, 2 failed\n",
+    }
+  })
+}
+
+test "a link in place of an accepted file isn't skipped" {
+  with_scans("a b", () => {
+    _ = upload()
+    remove_file("scans/b")
+    make_link("a", "scans/b")
+    expect upload() == CommandResult {
+      exit_code: 1,
+      stdout: "failed b: it isn't a regular file\n0 sent, 1 skipped, 1 failed\n",
+    }
+  })
+}
+
+// These are lines of a log from before logs had digests. Nothing listens at its URL.
+const old_url = "http://localhost:9/upload"
+
+const old_heading =
+  `{"upload_log_for":"169ee8aeab4fbad7954d4994abb3a33a3a0d8f2d6f4003f54aceeaf404850499"}`
+
+const old_request = `{"type":"request","key":"87bd1825-2f88-4a36-8737-5b538c75ff63",`
+  + `"files":[{"name":"a.txt","size":3,"modified":"1700000000000000000"}]}`
+
+const old_acceptance =
+  `{"type":"accepted","key":"87bd1825-2f88-4a36-8737-5b538c75ff63","reason":"HTTP 201"}`
+
+fn write_log(lines: [Str]) {
+  write_file("scans/.upload-log.jsonl", lines.join("\n") + "\n")
+}
+
+fn set_time(path: Path, seconds: Int) {
+  time = system.FileTime.from_seconds(seconds)
+  main_host().edit_disk((edit disk) => {
+    with Fs, Disk, FileInfo, FileControl = edit disk {
+      file_details.set_times(path, time, time) catch e { panic("{e}") }
+    }
+  })
+}
+
+test "a file that an old log accepted has changed if its size or its time has" {
+  with_scans("", () => {
+    write_log([old_heading, old_request, old_acceptance])
+    write_file("scans/a.txt", each("one more", "uno", "one"))
+    expect run_command("{each("", "--resend")} scans {old_url}") == CommandResult {
+      exit_code: 1,
+      stdout: "failed a.txt: {changed}\n0 sent, 0 skipped, 1 failed\n",
+    }
+
+    write_file("scans/a.txt", "one")
+    set_time("scans/a.txt", 1_700_000_000)
+    expect run_command("scans {old_url}")
+      == CommandResult { stdout: "0 sent, 1 skipped, 0 failed\n" }
   })
 }
 
