@@ -360,6 +360,57 @@ test "a file that an old log accepted has changed if its size or its time has" {
   })
 }
 
+// What may have become of a file since the last run. `write` always gives it a new time.
+type Change = keep | write(Contents) | remove | link
+data Round { changes: [Change; 3], mishaps: Mishaps }
+type Rounds = List<Round> where it.size <= 4
+
+table Contents | text: Str {
+  one          | "one"
+  uno          | "uno"
+  longer       | "one more"
+  empty        | ""
+}
+
+test "however files change between runs, just those that the server has as they are pass" (
+  rounds: Rounds,
+) {
+  with_scans("a b c", () => {
+    // A link has no contents.
+    var on_card = Map.of_pairs<Text, Text?>([("a", "a"), ("b", "b"), ("c", "c")])
+    for round in rounds {
+      Peers.mishaps = round.mishaps
+      _ = upload("--tries 1")
+      wait(1s)
+      for at, name in ["a", "b", "c"] {
+        if round.changes[at] is :keep { continue }
+        if on_card.swap_remove(name) is not none { remove_file("scans/{name}") }
+        if round.changes[at] is :write(contents) {
+          write_file("scans/{name}", contents.text)
+          on_card[name] = contents.text
+        } else if round.changes[at] is :link {
+          make_link("elsewhere", "scans/{name}")
+          on_card[name] = none
+        }
+      }
+
+      Peers.mishaps = []
+      run = upload()
+      for name, contents in on_card {
+        is_stored = contents is some(text) and Peers.stored.has((name, copy text.bytes))
+        match run.stdout.lines().first_where(line => line.starts_with("failed {name}: ")) {
+          none => expect is_stored
+          some(line) => expect not is_stored or line.ends_with("(it may have arrived)")
+        }
+      }
+
+      expect (run.exit_code == 0) == not run.stdout.starts_with("failed")
+    }
+
+    expect Set.of(Peers.stored_names()).size == Peers.stored.size
+  })
+}
+
 test "no file goes to a server that states no quota" {
   with_scans("a", () => {
     set_peer("archive", :status(404))
