@@ -19,10 +19,9 @@
 - **Can a 400, 415 or 422 come without a look at the key?** The tool supposes not, so one settles a
   repeat as not stored. If a gateway gives one after the server stored the first try, the files are
   stored twice. The alternative is what a 413 gets: the request stays in doubt until `--resend`.
-- **Should a file that has changed since it was accepted be sent again?** "Exactly once" is read as
-  once for each path, so it's skipped with a warning, and the run still exits with 0. That's also
-  what becomes of a second card's files, if they have the first one's names and share its `--log`.
-  The alternatives are to count such a file as failed, or to send it.
+- **Should a run look at the folder again before it ends?** It doesn't. The summary is of the folder
+  as it was listed, so a file that's added during a run, or changed after its turn, is only noticed
+  by the next run. A second look would narrow that gap, but couldn't close it.
 - **Should a file that's in doubt be reported once it has left the folder?** The summary only has
   what's in the folder, so it isn't, and its request stays open in the log.
 - **Should a log outlive a change to the URL's query?** It doesn't, so a new token there needs a new
@@ -31,7 +30,9 @@
 ## Rules that must always hold
 1. No request has more files or more bytes than the latest quota headers have left.
 2. After a refusal for quota, nothing is sent before the reset time that it gave, even by a rerun.
-3. No file is recorded as accepted twice, or without the server's word, and a rerun skips it.
+3. No file is recorded as accepted twice, or without the server's word, and a rerun doesn't send it.
+   A file only counts as sent or skipped if the server itself accepted those contents, within
+   README.md's two limits on noticing a change.
 4. Every file is counted once in the summary, as sent, skipped or failed, and a failed one has its
    reason, which is the server's if the server gave one.
 5. A request's parts are exactly the files that the log lists for it, in that order.
@@ -56,6 +57,8 @@
 - A link, a device, a subfolder that can't be read, a file over 32 PiB, or a name that a form can't
   carry, such as one with a line break, counts as a failed file. So does a file whose size or time
   changes after the folder is listed and before it has been read, once halving has left it alone.
+- An accepted file whose time alone differs is read again by every run, and fails if it can't be.
+  A link or a device in its place fails as any other does. `--resend` doesn't send a changed file.
 - In a name that isn't UTF-8, each stray byte is sent as a private-use character.
 - A batch ends with the file that takes it past 32 MiB, since only its last file is streamed.
 - A failed file is tried again by the next run. A server's reason is cut to 1,000 bytes.

@@ -20,6 +20,16 @@ the summary. It's safe to stop it at any time and run it again. `--help` lists t
 The log is FOLDER/.upload-log.jsonl, or the file that `--log` names, which a read-only folder needs.
 It has a line of JSON for each request, with its files in order, and one for what became of it.
 
+## Files that change
+
+The log has the size, time and SHA-256 of each accepted file. If the file's contents now differ, it
+isn't sent, and fails with `it has changed since it was accepted`. Rename it to send it. If only its
+time differs, as in a copied folder, it's skipped. There are two limits:
+
+- A file with the logged size and time is trusted unread.
+- Earlier versions logged no SHA-256, so a file that they accepted counts as changed if its size or
+  its time differs.
+
 ## What the server has to do
 
 Each upload is a `POST` with a part named `file` for each file, whose file name is its path below
@@ -66,9 +76,12 @@ These are proved, in the order of the rules in NOTES.md. Each says where its pro
    got a 2xx, and an upload that's judged accepted is recorded, unless that write fails. The record
    accepts just the request's files. An accepted file stays so, and is in no later upload. Which
    2xx statuses count is only tested.
-4. **The summary.** Given a listing's names and a ledger, it counts each file once, names as failed
-   just those that aren't accepted, and marks each that's in an open request as in doubt. Listing
-   the folder, that the run hands over those two, the reasons and the printed text are only tested.
+4. **The summary.** Given a listing's names, a ledger and the files that were found unchanged, it
+   counts each file once. It names as failed just those that aren't accepted, or that were accepted
+   earlier and weren't found unchanged, and marks each that's in an open request as in doubt. A file
+   is only judged unchanged if it has the logged size and time, or was read and gave the logged
+   digest. Listing the folder, the digests themselves, what the run hands to the summary, the
+   reasons and the printed text are only tested.
 5. **The parts.** An upload's form is for just the files that the log's ledger has under its key.
    The encoder is given a part for each, in order, with its name and size. Each read of a file is
    followed by a check that its size and time are as listed. The parts' contents, and the bytes

@@ -1,8 +1,10 @@
 // Turns a batch of files into the body of a request.
 import clock
+import codec
 import io
 import multipart
 import random
+import sha256 { Sha256 }
 import uuid
 import ./folder { File }
 import ./quota { Cost }
@@ -55,14 +57,39 @@ KeyedRandom is clock.Random {
   fn bytes(edit self, n: Int) -> List<u8> { @rng.bytes(n) }
 }
 
+// `last_hash` has as much of the streamed file as has been given out.
 pub type Form {
   pub readonly encoded: multipart.StreamedForm,
   pub readonly files: List<File>,
+  buffered_digests: Map<Text, Text>,
   last: File,
   last_handle: io.File,
+  last_hash: Sha256 = Sha256.new(),
 }
 
 pub fn Form.cost(self) -> Cost { Cost { files: @files.size, bytes: @encoded.size } }
+
+// Returns the SHA-256 of each file's part, by name. It's only right once the whole body has gone.
+pub fn Form.digests(self) -> Map<Text, Text> {
+  var digests = @buffered_digests
+  digests[@last.name] = codec.hex(@last_hash.digest())
+  digests
+}
+
+// Returns the digest that a form would give the file.
+pub fn digest_of(folder: io.Folder, file: File) -> Text {
+  reading(file, () => {
+    handle = folder.open(file.name)
+    var hash = Sha256.new(), at: Size = 0
+    while handle.next_at(edit at) is some(piece) {
+      check_unchanged(handle, file)
+      hash.add(piece)
+    }
+
+    check_unchanged(handle, file)
+    codec.hex(hash.digest())
+  })
+}
 
 // Whether each part has the name and the size of the file at its position.
 spec fn are_parts_for(parts: [multipart.Part], files: [File]) -> Bool {
@@ -98,10 +125,11 @@ pub fn open(folder: io.Folder, files: [File], key: uuid.Uuid) -> Form {
     handle
   })
 
-  var parts = List<multipart.Part>()
+  var parts = List<multipart.Part>(), buffered_digests = Map<Text, Text>()
   for index, bytes in contents {
     invariant parts.size == index and are_parts_for(parts, files)
 
+    buffered_digests[files[index].name] = codec.hex(sha256.sha256(bytes))
     parts.push(:file(field_name, files[index].name, content_type, bytes))
   }
 
@@ -113,20 +141,22 @@ pub fn open(folder: io.Folder, files: [File], key: uuid.Uuid) -> Form {
       panic("the names were checked, but the form can't be encoded: {e}")
     }
 
-    Form { encoded, files, last, last_handle }
+    Form { encoded, files, buffered_digests, last, last_handle }
   }
 }
 
 // Returns the next piece of the body. If the streamed file changes, this fails before the form's
 // end, so the server never gets a whole request with a mix of two versions.
-pub fn Form.next(self, edit at: Size) -> List<u8>? {
+pub fn Form.next(edit self, edit at: Size) -> List<u8>? {
   claim if succeeds {
     after io.File.next_at returned _ { is_seen_unchanged(@last) }
   }
 
   @encoded.next(edit at, (edit file_at) => reading(@last, () => {
+    if file_at == 0 { @last_hash = Sha256.new() }
     piece = @last_handle.next_at(edit file_at)
     check_unchanged(@last_handle, @last)
+    if piece is some(bytes) { @last_hash.add(bytes) }
     piece
   }))
 }

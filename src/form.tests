@@ -12,7 +12,7 @@ fn saved(name: Str, contents: [u8]) -> File {
   File { name, size: stat.size, modified: stat.modified }
 }
 
-fn Form.body(self, from: Size = 0) -> List<u8> {
+fn Form.body(edit self, from: Size = 0) -> List<u8> {
   var body = List<u8>(), at = from
   while @next(edit at) is some(piece) { body.append(piece) }
   body
@@ -31,19 +31,26 @@ test "a form's parts are its files, in order, and fit the size that was planned"
   var files = List<File>()
   for index, bytes in contents { files.push(saved("scan \"é\" {index}", bytes)) }
 
-  form = open(scans(), files, key)
+  var form = open(scans(), files, key)
   body = form.body()
   parts = multipart.read_with_files(form.encoded.content_type, body).files
   expect parts.map(part => part.header.client_file_name) == files.map(file => file.name)
   expect parts.map(part => part.content) == contents
   expect body.size == form.encoded.size
+  expect form.body() == body  // A body can be started again.
+  for index, file in files {
+    digest = codec.hex(sha256.sha256(contents[index]))
+    expect form.digests().get(file.name) == digest and digest_of(scans(), file) == digest
+  }
+
   expect body.size <= files.sum(file => size_alone(file))
 }
 
 test "the same key gives the same bytes, and another key another boundary" {
   files = [saved("a", "one"), saved("b", "two")]
-  expect open(scans(), files, key).body() == open(scans(), files, key).body()
-  expect open(scans(), files, key).body() != open(scans(), files, uuid.max_value).body()
+  var first = open(scans(), files, key), repeat = open(scans(), files, key)
+  var other = open(scans(), files, uuid.max_value)
+  expect first.body() == repeat.body() and first.body() != other.body()
 }
 
 test "a file that has changed or gone since it was listed is named" {
@@ -95,8 +102,17 @@ test "a file that's rewritten at the same size has changed too" {
   }
 }
 
+test "a file that has changed since it was listed has no digest" {
+  file = saved("a", "one")
+  _ = saved("a", each("", "longer"))
+  expect digest_of(scans(), file) fails Unsendable {
+    name: "a",
+    reason: "it changed after it was listed",
+  }
+}
+
 test "a form never ends if its last file changes on the way" {
-  form = open(scans(), [saved("a", "one")], key)
+  var form = open(scans(), [saved("a", "one")], key)
   var at: Size = 0
   _ = form.next(edit at)
   scans().append_lines("a", "more\n")
@@ -105,7 +121,7 @@ test "a form never ends if its last file changes on the way" {
 
 // A failure is taken to mean that the server didn't get the whole request.
 test "a form doesn't fail once all of it has been given out" {
-  form = open(scans(), [saved("a", each("", "one"))], key)
+  var form = open(scans(), [saved("a", each("", "one"))], key)
   var at: Size = 0
   while at < form.encoded.size { expect form.next(edit at) is not none }
   scans().append_lines("a", "more\n")
@@ -137,7 +153,7 @@ test "a part has its file's name, whatever that is, or else the file is refused"
 ) {
   name = "x" + pieces.first_items(6).map(piece => piece.text).join("")
   files = [saved(name, "one"), saved("{name}.", "two")]
-  form = open(scans(), files, key) catch _ {
+  var form = open(scans(), files, key) catch _ {
     expect ["\\", "%22", "\n", "\r"].any(piece => name.contains(piece))
     return
   }

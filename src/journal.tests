@@ -13,7 +13,7 @@ fn write_log() -> List<Text> {
   var journal = open("log", address)
   file = File { name: "a", size: 3, modified: system.FileTime.from_seconds(5) }
   journal.add(:request(ledger.Request { key: uuid.nil, files: [file] }))
-  journal.add(:accepted(ledger.Ending { key: uuid.nil, reason: "HTTP 200" }))
+  journal.add(:accepted(ledger.Acceptance { key: uuid.nil, reason: "HTTP 200" }))
   io.read_text("log").lines().map(line => "{line}\n")
 }
 
@@ -43,7 +43,11 @@ fn write_steps(steps: [Step], reason: Str) -> List<Ledger> {
         key: uuid.v4(Random.bytes(16)),
         files: [first.file()] + others.map(other => other.file()),
       })
-      :accept => :accepted(oldest)
+      :accept => :accepted(ledger.Acceptance {
+        key: oldest.key,
+        reason,
+        sha256: Map.of(journal.ledger.open.get(oldest.key) else [], file => (file.name, reason)),
+      })
       :reject => :not_stored(oldest)
       :abandon => :abandoned(oldest)
       :wait(wait) => :wait(wait)

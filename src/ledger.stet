@@ -4,25 +4,31 @@ import uuid { Uuid }
 import ./folder { File }
 
 pub type Record =
-  | request(Request)    // It's about to be sent.
-  | accepted(Ending)    // The server has stored its files.
-  | not_stored(Ending)  // The server has stored none of them.
-  | abandoned(Ending)   // Nobody knows, and the user has chosen to send them afresh.
-  | wait(Wait)          // The server asked to be left alone.
+  | request(Request)      // It's about to be sent.
+  | accepted(Acceptance)  // The server has stored its files.
+  | not_stored(Ending)    // The server has stored none of them.
+  | abandoned(Ending)     // Nobody knows, and the user has chosen to send them afresh.
+  | wait(Wait)            // The server asked to be left alone.
 
 pub data Request { key: Uuid, files: List<File> } where not files.is_empty()
 pub data Ending { key: Uuid, reason: Text }
 pub data Wait { from: Moment, seconds: Int }
+
+// `sha256` has the digest of what was sent, by file name. Older logs have none.
+pub data Acceptance { key: Uuid, reason: Text, sha256: Map<Text, Text> = Map() }
 
 pub Record is Json {
   tag = :member("type")
   is_saved = true
 }
 
+// A file as it was when it was sent.
+pub data Accepted { file: File, digest: Text? }
+
 // A request is open from its record until one that ends it, and its files may have arrived.
 // `key_of` has the open request that each such file is in.
 pub type Ledger {
-  pub readonly accepted: Map<Text, File> = Map(),
+  pub readonly accepted: Map<Text, Accepted> = Map(),
   pub readonly open: Map<Uuid, List<File>> = Map(),
   key_of: Map<Text, Uuid> = Map(),
   pub readonly wait: Wait? = none,
@@ -41,11 +47,14 @@ pub fn Ledger.is_unsent(self, name: Str) -> Bool {
   not @accepted.has(name) and not @key_of.has(name)
 }
 
+pub fn Ledger.is_in_doubt(self, name: Str) -> Bool { @key_of.has(name) }
+
 pub fn Ledger.allows(self, record: Record) -> Bool {
   match record {
     :request(request) =>
       not @open.has(request.key) and request.files.all(file => @is_unsent(file.name))
-    :accepted(ending) | :not_stored(ending) | :abandoned(ending) => @open.has(ending.key)
+    :accepted(acceptance) => @open.has(acceptance.key)
+    :not_stored(ending) | :abandoned(ending) => @open.has(ending.key)
     :wait(_) => true
   }
 }
@@ -57,10 +66,10 @@ pub fn Ledger.apply(edit self, record: Record) {
   claim every name, file in old @accepted { @accepted.get(name) == file }
 
   // Files are only accepted by a record that says so, and they're just those of its request.
-  claim if record is :accepted(ending) {
+  claim if record is :accepted(acceptance) {
     every name: Text {
       @accepted.has(name)
-        == ((old @accepted).has(name) or (old @open)[ending.key].any(file => file.name == name))
+        == ((old @accepted).has(name) or (old @open)[acceptance.key].any(file => file.name == name))
     }
   } else {
     identical(@accepted, old @accepted)
@@ -70,7 +79,8 @@ pub fn Ledger.apply(edit self, record: Record) {
   claim every key: Uuid {
     @open.get(key) == match record {
       :request(request) if request.key == key => some(request.files)
-      :accepted(ending) | :not_stored(ending) | :abandoned(ending) if ending.key == key => none
+      :accepted(acceptance) if acceptance.key == key => none
+      :not_stored(ending) | :abandoned(ending) if ending.key == key => none
       else => (old @open).get(key)
     }
   }
@@ -88,15 +98,15 @@ pub fn Ledger.apply(edit self, record: Record) {
       @open[request.key] = request.files
       @wait = none  // A request is only made once the wait is over.
     }
-    :accepted(ending) => {
-      files = @close(ending.key)
+    :accepted(acceptance) => {
+      files = @close(acceptance.key)
       for at, file in files {
         invariant every name: Text {
           @accepted.has(name)
             == ((old @accepted).has(name) or files[..at].any(done => done.name == name))
         }
 
-        @accepted[file.name] = file
+        @accepted[file.name] = Accepted { file, digest: acceptance.sha256.get(file.name) }
       }
     }
     :not_stored(ending) | :abandoned(ending) => _ = @close(ending.key)

@@ -9,6 +9,8 @@ fn request(number: u64, names: [Str]) -> Record {
 
 fn ending(number: u64) -> Ending { Ending { key: key(number), reason: "" } }
 
+fn accept(number: u64) -> Record { :accepted(Acceptance { key: key(number), reason: "" }) }
+
 fn after(records: [Record]) -> Ledger {
   var ledger = new()
   for record in records { ledger.apply(record) }
@@ -16,9 +18,9 @@ fn after(records: [Record]) -> Ledger {
 }
 
 test "an accepted file can't be accepted or sent again" {
-  ledger = after([request(1, ["a", "b"]), :accepted(ending(1))])
+  ledger = after([request(1, ["a", "b"]), accept(1)])
   expect ledger.accepted.keys() == ["a", "b"]
-  expect not ledger.allows(:accepted(ending(1)))
+  expect not ledger.allows(accept(1))
   expect not ledger.allows(request(2, ["c", "b"]))
   expect ledger.allows(request(2, ["c"]))
 }
@@ -32,7 +34,7 @@ test "a file in an open request can't go in another until that ends" {
 
 test "a wait outlasts the end of any request" {
   wait = Record.wait(Wait { from: Moment.epoch(), seconds: 60 })
-  end = each(Record.accepted(ending(1)), Record.not_stored(ending(1)), Record.abandoned(ending(1)))
+  end = each(accept(1), Record.not_stored(ending(1)), Record.abandoned(ending(1)))
   expect after([request(1, ["a"]), wait, end]).wait_left(Moment.epoch()) == 60s
 }
 

@@ -319,6 +319,25 @@ test "a link in place of an accepted file isn't skipped" {
   })
 }
 
+test "a file with the logged size and time isn't read, and any other fails if it can't be" {
+  with_scans("a b", () => {
+    for name in ["a", "b"] { set_time("scans/{name}", 5) }
+    _ = upload()
+    set_time("scans/b", 6)
+    main_host().edit_disk((edit disk) => {
+      with Fs, Disk, FileInfo, FileControl = edit disk {
+        for name in ["a", "b"] {
+          file_details.chmod("scans/{name}", 0) catch e { panic("{e}") }
+        }
+      }
+    })
+
+    run = upload()
+    expect run.stdout.starts_with("failed b: ") and run.stdout.contains("denied")
+    expect run.stdout.ends_with("\n0 sent, 1 skipped, 1 failed\n")
+  })
+}
+
 // These are lines of a log from before logs had digests. Nothing listens at its URL.
 const old_url = "http://localhost:9/upload"
 
@@ -360,10 +379,10 @@ test "a file that an old log accepted has changed if its size or its time has" {
   })
 }
 
-// What may have become of a file since the last run. `write` always gives it a new time.
-type Change = keep | write(Contents) | remove | link
-data Round { changes: [Change; 3], mishaps: Mishaps }
-type Rounds = List<Round> where it.size <= 4
+// What a name is on one of the cards that share a log. A copy differs from its original in time.
+type Entry = absent | link | file(contents: Contents, is_copy: Bool)
+data Card { entries: [Entry; 3], mishaps: Mishaps }
+type Cards = List<Card> where it.size <= 4
 
 table Contents | text: Str {
   one          | "one"
@@ -373,38 +392,35 @@ table Contents | text: Str {
 }
 
 test "however files change between runs, just those that the server has as they are pass" (
-  rounds: Rounds,
+  cards: Cards,
 ) {
-  with_scans("a b c", () => {
-    // A link has no contents.
-    var on_card = Map.of_pairs<Text, Text?>([("a", "a"), ("b", "b"), ("c", "c")])
-    for round in rounds {
-      Peers.mishaps = round.mishaps
-      _ = upload("--tries 1")
-      wait(1s)
-      for at, name in ["a", "b", "c"] {
-        if round.changes[at] is :keep { continue }
-        if on_card.swap_remove(name) is not none { remove_file("scans/{name}") }
-        if round.changes[at] is :write(contents) {
-          write_file("scans/{name}", contents.text)
-          on_card[name] = contents.text
-        } else if round.changes[at] is :link {
-          make_link("elsewhere", "scans/{name}")
-          on_card[name] = none
+  names = ["a", "b", "c"]
+  with_scans("", () => {
+    for number, card in cards {
+      write_file("{number}/label", "label")  // This makes the folder.
+      for at, name in names {
+        match card.entries[at] {
+          :absent => {}
+          :link => make_link("label", "./{number}/{name}")
+          :file(contents, is_copy) => {
+            write_file("{number}/{name}", contents.text)
+            set_time("./{number}/{name}", Int(contents) + if is_copy { 100 } else { 0 })
+          }
         }
       }
 
-      Peers.mishaps = []
-      run = upload()
-      for name, contents in on_card {
-        is_stored = contents is some(text) and Peers.stored.has((name, copy text.bytes))
+      Peers.mishaps = card.mishaps
+      run = run_command("{number} {peer_address("archive")}/in --log log --tries 1 --batch 2")
+      for at, name in names {
+        is_stored = card.entries[at] is :file(contents, _)
+          and Peers.stored.has((name, copy contents.text.bytes))
         match run.stdout.lines().first_where(line => line.starts_with("failed {name}: ")) {
-          none => expect is_stored
+          none => expect is_stored or card.entries[at] is :absent
           some(line) => expect not is_stored or line.ends_with("(it may have arrived)")
         }
       }
 
-      expect (run.exit_code == 0) == not run.stdout.starts_with("failed")
+      expect run.exit_code == if run.stdout.starts_with("failed") { 1 } else { 0 }
     }
 
     expect Set.of(Peers.stored_names()).size == Peers.stored.size

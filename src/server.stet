@@ -59,9 +59,9 @@ pub spec fn Server.has_room_for(self, form: Form) -> Bool {
 }
 
 // Sends the form once. If it fails, the server didn't get a whole request.
-pub fn Server.upload(edit self, form: Form, key: uuid.Uuid) -> Reply {
+pub fn Server.upload(edit self, edit form: Form, key: uuid.Uuid) -> Reply {
   proved require @has_room_for(form)
-  claim before web.Client.upload(_, _, _, size, _, _) { size == form.encoded.size }
+  claim before web.Client.upload(_, _, _, size, _, _) { size == old form.encoded.size }
   claim before web.Client.upload(_, _, _, _, _, _) { rate_limit.wait_for_turn returned _ }
   claim if succeeds and result.verdict is :accepted {
     last web.Client.upload returned sent and sent.status() is some(status) and 200 <= status <= 299
@@ -97,9 +97,10 @@ pub fn Server.upload(edit self, form: Form, key: uuid.Uuid) -> Reply {
   rate_limit.wait_for_turn(Pace) catch _ { return interrupted() }
   @quota = none  // Even a request that breaks off may have used some of it.
 
+  content_type = copy form.encoded.content_type
   call = web.Request {
     method: "POST",
-    headers: [("content-type", form.encoded.content_type), ("idempotency-key", "{key}")],
+    headers: [("content-type", content_type), ("idempotency-key", "{key}")],
     effect: :once,
     max_body: reply.max_reason_bytes,
     truncate_body: true,

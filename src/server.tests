@@ -28,6 +28,11 @@ fn one_file() -> Form {
   form.open(scans, folder.list(scans, none).files, uuid.nil)
 }
 
+fn Server.upload_one(edit self) -> Reply {
+  var body = one_file()
+  @upload(edit body, uuid.nil)
+}
+
 // Gives these responses in turn. Returns each request's method, and the second in which it came.
 fn play(
   responses: [Text],
@@ -60,10 +65,10 @@ test "after a refusal, the next request goes at the reset time" {
   refusal = response(429, ["{each("retry-after", "quota-reset")}: {seconds}"])
   heard = play([files_left(1), refusal, files_left(5), files_left(4)], (edit server) => {
     _ = server.ask_quota()
-    expect server.upload(one_file(), uuid.nil).verdict == :refused
+    expect server.upload_one().verdict == :refused
     expect server.quota is none
     _ = server.ask_quota()
-    expect server.upload(one_file(), uuid.nil).verdict == :accepted
+    expect server.upload_one().verdict == :accepted
   })
 
   expect heard == ["HEAD 0", "POST 0", "HEAD {seconds}", "POST {seconds}"]
@@ -73,7 +78,7 @@ test "a refusal's time is kept if its body is too long, or breaks off" {
   head = "HTTP/1.1 429 X\r\nretry-after: 37\r\ncontent-length: 5000\r\nconnection: close\r\n\r\n"
   heard = play([files_left(1), head + "x".repeat(each(5000, 10)), files_left(5)], (edit server) => {
     _ = server.ask_quota()
-    expect server.upload(one_file(), uuid.nil).verdict == :refused
+    expect server.upload_one().verdict == :refused
     _ = server.ask_quota()
   })
 
@@ -104,7 +109,7 @@ test "the quota is forgotten if a reply has none, or is lost" {
   _ = play([files_left(5), each(response(200, []), "")], (edit server) => {
     _ = server.ask_quota()
     expect server.quota is not none
-    _ = server.upload(one_file(), uuid.nil)
+    _ = server.upload_one()
     expect server.quota is none
   })
 }
@@ -112,9 +117,9 @@ test "the quota is forgotten if a reply has none, or is lost" {
 test "the quota is forgotten if an upload breaks off" {
   _ = play([files_left(5)], (edit server) => {
     _ = server.ask_quota()
-    body = one_file()
+    var body = one_file()
     io.append_lines("scans/a", "more\n")
-    expect server.upload(body, uuid.nil) fails form.Unsendable { .. }
+    expect server.upload(edit body, uuid.nil) fails form.Unsendable { .. }
     expect server.quota is none
   })
 }

@@ -7,27 +7,30 @@ pub data Failure { name: Text, reason: Text, is_unconfirmed: Bool }
 
 pub data Summary { sent: Size = 0, skipped: Size = 0, failed: List<Failure> = [] }
 
-// `earlier` has the files that had been accepted when the run began.
+// `earlier` has the files that had been accepted when the run began, and `unchanged` those of them
+// that were found to be as they were sent.
 pub fn of(
   names: [Text],
   earlier: Set<Text>,
+  unchanged: Set<Text>,
   ledger: Ledger,
   reason_for: fn(Str) -> Text,
 ) -> Summary {
   claim result.sent + result.skipped + result.failed.size == names.size
   claim result.sent == names.count(name => ledger.accepted.has(name) and not earlier.has(name))
-  claim result.failed.map(failure => failure.name)
-    == names.filter(name => not ledger.accepted.has(name))
+  claim result.failed.map(failure => failure.name) == names.filter(name => {
+    not ledger.accepted.has(name) or (earlier.has(name) and not unchanged.has(name))
+  })
 
   // A file that may have arrived is never reported as if it hadn't.
   claim every failure in result.failed {
-    if not ledger.is_unsent(failure.name) { failure.is_unconfirmed }
+    failure.is_unconfirmed == ledger.is_in_doubt(failure.name)
   }
 
   var summary = Summary {}
   for name in names {
-    if not ledger.accepted.has(name) {
-      is_unconfirmed = not ledger.is_unsent(name)
+    if not ledger.accepted.has(name) or (earlier.has(name) and not unchanged.has(name)) {
+      is_unconfirmed = ledger.is_in_doubt(name)
       summary.failed.push(Failure { name, reason: reason_for(name), is_unconfirmed })
     } else if earlier.has(name) {
       summary.skipped += 1

@@ -7,7 +7,7 @@ import uuid { Uuid }
 import ./folder { File, Listing }
 import ./form { Form }
 import ./journal { Journal }
-import ./ledger { Ending, Request, Wait }
+import ./ledger { Acceptance, Accepted, Ending, Request, Wait }
 import ./quota { Cost, Quota }
 import ./reply { Reply }
 import ./server { Pace, Server }
@@ -75,8 +75,8 @@ pub fn upload(
 
   // A request is only recorded as accepted on the server's word.
   claim before Journal.add(_, record) {
-    if record is :accepted(ending) {
-      last Server.upload(_, _, ending.key) returned answer and answer.verdict is :accepted
+    if record is :accepted(acceptance) {
+      last Server.upload(_, _, acceptance.key) returned answer and answer.verdict is :accepted
     }
   }
 
@@ -98,6 +98,7 @@ pub fn upload(
 
   earlier = Set.of(journal.ledger.accepted.keys())
   var run = Run { folder, server, journal, choices, reasons: listing.unusable }
+  unchanged = run.find_unchanged(listing.files)
 
   var why_stopped: Text? = none
   run.send_listed(listing.files) catch e {
@@ -110,6 +111,7 @@ pub fn upload(
   summary.of(
     listing.names(),
     earlier,
+    unchanged,
     run.journal.ledger,
     name => run.reason_for(name, why_stopped),
   )
@@ -122,13 +124,39 @@ fn Run.reason_for(self, name: Str, why_stopped: Text?) -> Text {
   if error == reason { reason } else { "{reason}, after {error}" }
 }
 
-fn Run.send_listed(edit self, files: [File]) {
+// Returns the names of the accepted files that are as they were sent. The other accepted ones fail.
+fn Run.find_unchanged(edit self, files: [File]) -> Set<Text> {
+  var unchanged = Set<Text>()
   for file in files {
-    if @journal.ledger.accepted.get(file.name) is some(accepted) and accepted != file {
-      tell("{file.name} has changed since it was accepted, and won't be sent again")
+    accepted = @journal.ledger.accepted.get(file.name) else continue
+    is_same = is_as_accepted(@folder, file, accepted) catch unreadable {
+      @mark_failed([file], if tasks.is_canceled() { "interrupted" } else { unreadable.reason })
+      continue
+    }
+
+    if is_same {
+      unchanged.add(file.name)
+    } else {
+      @mark_failed([file], "it has changed since it was accepted")
     }
   }
 
+  unchanged
+}
+
+// A file with the logged size and time is trusted unread.
+fn is_as_accepted(folder: io.Folder, file: File, accepted: Accepted) -> Bool {
+  claim if file == accepted.file { succeeds and result and form.digest_of never called }
+  claim if succeeds and result and file != accepted.file {
+    accepted.digest is some(digest) and form.digest_of(_, file) returned digest
+  }
+
+  if file == accepted.file { return true }
+  digest = accepted.digest else return false
+  file.size == accepted.file.size and form.digest_of(folder, file) == digest
+}
+
+fn Run.send_listed(edit self, files: [File]) {
   @resume_wait()
   for key in @journal.ledger.open.keys() {
     if @choices.resends {
@@ -226,9 +254,9 @@ fn Run.send_batch(edit self, files: [File], edit tries: Backoff) -> Bool {
 
 // Logs a new request, and sends it once. If its body breaks off, it's recorded as not stored.
 fn Run.post_new(edit self, key: Uuid, files: [File]) -> Reply {
-  body = @form_with_room(key, files)
+  var body = @form_with_room(key, files)
   @log_request(key, files)
-  @post(key, body) catch form.Unsendable(unsendable) {
+  @post(key, edit body) catch form.Unsendable(unsendable) {
     @journal.add(:not_stored(Ending { key, reason: "{unsendable.name}: {unsendable.reason}" }))
     fail unsendable
   }
@@ -273,8 +301,8 @@ fn Run.settle(edit self, key: Uuid, take first_failure: Text?) {
 fn Run.repeat(edit self, key: Uuid) -> Reply? {
   files = copy @files_of(key)
   {
-    body = @form_with_room(key, files)
-    some(@post(key, body))
+    var body = @form_with_room(key, files)
+    some(@post(key, edit body))
   } catch e {
     obstacle = match e {
       OverQuota(over) => over.reason
@@ -306,19 +334,19 @@ fn Run.form_with_room(edit self, key: Uuid, files: [File]) -> Form {
 }
 
 // Sends an open request once, and records it if it's accepted.
-fn Run.post(edit self, key: Uuid, body: Form) -> Reply {
+fn Run.post(edit self, key: Uuid, edit body: Form) -> Reply {
   proved require @server.has_room_for(body)
   proved require @journal.ledger.open.get(key) == body.files
-  claim before Server.upload(_, sent, sent_key) { sent_key == key and sent.files == body.files }
+  claim before Server.upload(_, sent, sent_key) { sent_key == key and sent.files == old body.files }
   claim Server.upload.calls.size <= 1 and Server.ask_quota never called
   claim Journal.add failed _ or after Server.upload returned answer { is_wait_logged(answer) }
   claim if succeeds and (any Server.upload returned answer { answer.verdict is :accepted }) {
     every file in body.files { @journal.ledger.accepted.has(file.name) }
   }
 
-  answer = @server.upload(body, key)
+  answer = @server.upload(edit body, key)
   if answer.verdict is :accepted {
-    @journal.add(:accepted(Ending { key, reason: answer.reason }))
+    @journal.add(:accepted(Acceptance { key, reason: answer.reason, sha256: body.digests() }))
   } else if answer.status is not none and answer.verdict is not :refused {
     for file in body.files { @last_errors[file.name] = answer.reason }
   }
@@ -389,7 +417,6 @@ fn Run.mark_failed(edit self, files: [File], reason: Str) {
 }
 
 fn tell_of_wait(wait: Duration, what: Str) {
-  if wait > 0s { tell("waiting {wait.round_up(1s)} for {what}") }
+  if wait <= 0s { return }
+  io.print_error(printf.replace_control_chars("waiting {wait.round_up(1s)} for {what}"))
 }
-
-fn tell(news: Str) { io.print_error(printf.replace_control_chars(news)) }
