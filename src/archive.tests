@@ -4,21 +4,24 @@ import multipart
 import server/scenarios { FakeResponse, PeerRequest, Peers }
 
 // What a gateway in front of the server may do with an upload. It never looks at the key, and it
-// gives its own reply even if it passed the upload on. A status of 0 is no reply.
-pub table Mishap | is_passed_on: Bool | status: Int {
-  lost_reply     | true               | 0
-  partial        | true               | 207
-  see_other      | true               | 303
-  bad_gateway    | true               | 502
-  lost_request   | false              | 0
-  unauthorized   | false              | 401
-  forbidden      | false              | 403
-  not_found      | false              | 404
-  too_slow       | false              | 408
-  conflict       | false              | 409
-  too_large      | false              | 413
-  too_many       | false              | 429
-  unavailable    | false              | 503
+// gives its own reply even if it passed the upload on. A status of 0 is no reply, and a bare reply
+// has no quota headers.
+pub table Mishap | is_passed_on: Bool | status: Int | is_bare: Bool {
+  lost_reply     | true               | 0           | false
+  partial        | true               | 207         | false
+  see_other      | true               | 303         | false
+  bad_gateway    | true               | 502         | false
+  lost_request   | false              | 0           | false
+  unauthorized   | false              | 401         | false
+  forbidden      | false              | 403         | false
+  not_found      | false              | 404         | false
+  too_slow       | false              | 408         | false
+  conflict       | false              | 409         | false
+  too_large      | false              | 413         | false
+  too_many       | false              | 429         | false
+  unavailable    | false              | 503         | false
+  sign_in_page   | false              | 200         | true
+  bad_request    | false              | 400         | true
 }
 
 pub shared data Archive {
@@ -42,6 +45,9 @@ pub shared data Archive {
 
   // If it's set, only this many more replies state the quota, as when the server then goes down.
   quotas_to_state: Int? = none,
+
+  // If it's set, a sign-in page answers every call once there have been this many uploads.
+  uploads_before_page: Int? = none,
 
   // If calls may be lost or late, the fake can't tell what the tool has heard.
   is_heard: Bool = true,
@@ -71,7 +77,15 @@ pub Archive is Peers {
     }
 
     if request.route[0] == "HEAD" { @quota_requests += 1 }
-    var response = if request.route[0] == "POST" { @receive(request) } else { FakeResponse {} }
+    if @uploads_before_page is some(count) and @uploads.size >= count {
+      if request.route[0] == "HEAD" { return FakeResponse {} }
+      @mishaps = [:sign_in_page]
+    }
+
+    is_upload = request.route[0] == "POST"
+    is_bare = is_upload and @mishaps.first() is some(some(mishap)) and mishap.is_bare
+    var response = if is_upload { @receive(request) } else { FakeResponse {} }
+    if is_bare { return response }
     if @quotas_to_state is some(count) {
       if count == 0 { return response }
       @quotas_to_state = count - 1

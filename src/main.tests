@@ -570,6 +570,43 @@ test "no reply that was given without a look at the key settles a repeat" {
   })
 }
 
+test "a sign-in page's 200 leaves a request in doubt, and a rerun repeats it" {
+  with_scans("", () => {
+    write_one_and_two()
+    Peers.uploads_before_page = 1
+    run = upload("--batch 1")
+    expect run.exit_code == 1 and run.stdout == """
+      failed b.txt: the server gave no quota: HTTP 200, after HTTP 200: sign_in_page (it may have arrived)
+      1 sent, 0 skipped, 1 failed
+
+      """
+    expect Peers.quota_requests == 2
+
+    Peers.uploads_before_page = none
+    expect upload("--batch 1") == CommandResult { stdout: "1 sent, 1 skipped, 0 failed\n" }
+    expect Peers.batches() == ["a.txt", "b.txt", "b.txt"] and Peers.uploads[1] == Peers.uploads[2]
+    expect Peers.stored_names() == ["a.txt", "b.txt"]
+  })
+}
+
+test "a gateway's 400 to a repeat doesn't get files stored twice" {
+  with_scans("", () => {
+    write_one_and_two()
+    Peers.mishaps = [:lost_reply, :bad_request]
+    expect upload() == CommandResult { stdout: "2 sent, 0 skipped, 0 failed\n" }
+    expect Peers.uploads.size == 3 and Peers.uploads.all(sent => sent == Peers.uploads[0])
+    expect Peers.stored_names() == ["a.txt", "b.txt"]
+  })
+}
+
+test "a gateway's 400 to a first try halves the batch, and leaves nothing in doubt" {
+  with_scans("a b", () => {
+    Peers.mishaps = [:bad_request, :bad_request]
+    expect upload().stdout == "failed a: HTTP 400: bad_request\n1 sent, 0 skipped, 1 failed\n"
+    expect Peers.batches() == ["a b", "a", "b"]
+  })
+}
+
 test "a refusal of a repeat doesn't use up a try" {
   with_scans("a", () => {
     Peers.mishaps = [:lost_reply, :too_many, :too_many]
