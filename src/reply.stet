@@ -32,6 +32,16 @@ pub spec fn is_turned_down(sent: web.SendResult) -> Bool {
       and response.headers.has("retry-after"))
 }
 
+// Whether a call was answered by the server itself, as a quota header shows.
+pub spec fn is_from_server(sent: web.SendResult) -> Bool {
+  sent is :response(response)
+    and (response.headers.has("quota-files-remaining")
+      or response.headers.has("quota-files-limit")
+      or response.headers.has("quota-bytes-remaining")
+      or response.headers.has("quota-bytes-limit")
+      or response.headers.has("quota-reset"))
+}
+
 // Whether `wait` is as long as an error's Retry-After, and as a 429's Quota-Reset.
 pub spec fn covers_refusal(wait: Duration?, sent: web.SendResult, now: Moment) -> Bool {
   if sent is :response(response) and response.status >= 400 {
@@ -58,6 +68,11 @@ pub fn of(sent: web.SendResult, cost: Cost, now: Moment) -> Reply {
   claim result.status == sent.status()
   claim if result.verdict is :accepted { sent.status() is some(status) and 200 <= status <= 299 }
   claim if result.verdict is :rejected { sent.status() is some(400 | 415 | 422) }
+  claim if result.verdict is :accepted | :rejected { is_from_server(sent) }
+  claim if is_from_server(sent) and sent.status() is some(200 | 201 | 202 | 204) {
+    result.verdict is :accepted
+  }
+
   claim if result.verdict is not (:accepted | :unknown) { is_turned_down(sent) }
   claim if result.verdict is :refused { result.wait is not none }
   claim result.quota

@@ -71,6 +71,10 @@ pub fn Server.upload(edit self, edit form: Form, key: uuid.Uuid) -> Reply {
     last web.Client.upload returned sent and sent.status() is some(400 | 415 | 422)
   }
 
+  claim if succeeds and result.verdict is :accepted | :rejected {
+    last web.Client.upload returned sent and reply.is_from_server(sent)
+  }
+
   claim if succeeds and result.verdict is not (:accepted | :unknown) {
     every web.Client.upload returned sent { reply.is_turned_down(sent) }
   }
