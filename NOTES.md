@@ -8,17 +8,11 @@
 - **Does each reply state the whole quota?** The tool supposes so. If a reply has only the headers
   for files, it takes bytes to be unlimited, even if an earlier reply limited them. It could ask
   again in that case, at the cost of a `HEAD` for each such upload.
-- **Is a 200 with no quota headers the server's word?** It's taken to be, so a network's sign-in
-  page that answers an upload over plain http gets its files recorded as accepted. The alternative
-  is to leave them in doubt, which would stall on a server that only states its quota for `HEAD`.
 - **Does the server take a request whole or not at all?** The tool supposes so, and reads no
   results for single files from a reply's body.
 - **Does the server honor `Idempotency-Key`?** If a reply is lost, the request is repeated under
   its key. The log counts its files once either way, but a server that ignores the key may store
   them twice.
-- **Can a 400, 415 or 422 come without a look at the key?** The tool supposes not, so one settles a
-  repeat as not stored. If a gateway gives one after the server stored the first try, the files are
-  stored twice. The alternative is what a 413 gets: the request stays in doubt until `--resend`.
 - **Should a run look at the folder again before it ends?** It doesn't. The summary is of the folder
   as it was listed, so a file that's added during a run, or changed after its turn, is only noticed
   by the next run. A second look would narrow that gap, but couldn't close it.
@@ -64,8 +58,10 @@
 - A failed file is tried again by the next run. A server's reason is cut to 1,000 bytes.
 - If a file fails for some other cause after the server has answered its request with an error, its
   reason has both, as in "interrupted, after HTTP 500: disk full". A refusal isn't such an error.
-- Only a success, 400, 415 or 422 settles a repeated request. Any other reply may have been given
-  without a look at the key.
+- Only a success, 400, 415 or 422 with a quota header settles a repeated request. Any other reply
+  may have been given without a look at the key.
+- Any of the five `Quota-` headers marks a reply as the server's own, even if it can't be read.
+  `Retry-After` doesn't. A success whose body breaks off is taken as lost, with its headers.
 - A log belongs to one URL, as it's spelled, and to one run at a time. Files are known by their path
   below the folder, so each folder needs its own.
 - Each run begins by replacing the log with a copy, so it needs room for that in the log's folder.

@@ -35,7 +35,8 @@ time differs, as in a copied folder, it's skipped. There are two limits:
 Each upload is a `POST` with a part named `file` for each file, whose file name is its path below
 the folder. The server takes a request whole or not at all, and stores it once for each
 `Idempotency-Key`. Its replies, including those to a `HEAD` of the same address, have these headers.
-Either of the pairs may be left out.
+Either of the pairs may be left out. A server that only states its quota for `HEAD` won't do, since
+these headers are what tells its replies from those of a gateway or a sign-in page.
 
 | Header | Holds |
 |-|-|
@@ -45,12 +46,12 @@ Either of the pairs may be left out.
 
 | Reply | What the tool does |
 |-|-|
-| 200, 201, 202, 204 | Records the files as accepted |
+| 200, 201, 202 or 204, with a quota header | Records the files as accepted |
 | 429 with `Retry-After` or `Quota-Reset`; 403, 413, 503 or 507 with `Retry-After` | Sends nothing until then, asks for the quota, and goes on |
 | 403, 413, 503 or 507 to an upload, with a quota that has no room for it | Sends nothing until the reset, and then goes on as its other row says |
 | 429 with neither time | Backs off, and stops after `--tries` |
 | 401, 404, 405, 410 | Stops, and reports the files that are left as failed |
-| Any other 4xx but 408 | Halves the batch until the files at fault are alone, and reports those with the reply's text |
+| Any other 4xx but 408 to a first try; 400, 415 or 422 to a repeat, with a quota header | Halves the batch until the files at fault are alone, and reports those with the reply's text |
 | Anything else, or none | Repeats the request under its key. After `--tries`, its files fail with "it may have arrived", and the next run repeats it |
 
 If such a request can't be settled, say because one of its files has since changed, `--resend` sends
@@ -73,9 +74,9 @@ These are proved, in the order of the rules in NOTES.md. Each says where its pro
    it before any call. That the run which was refused waits no longer than it has to is only tested.
    So are parsing a time and the limiter's keeping to a pause, which are libraries' jobs.
 3. **Accepted once.** A request is only recorded as accepted when the latest upload had its key and
-   got a 2xx, and an upload that's judged accepted is recorded, unless that write fails. The record
-   accepts just the request's files. An accepted file stays so, and is in no later upload. Which
-   2xx statuses count is only tested.
+   got a 2xx with a quota header. A 200, 201, 202 or 204 with one is recorded, unless that write
+   fails. The record accepts just the request's files. An accepted file stays so, and is in no later
+   upload. That no other 2xx counts is only tested.
 4. **The summary.** Given a listing's names, a ledger and the files that were found unchanged, it
    counts each file once. It names as failed just those that aren't accepted, or that were accepted
    earlier and weren't found unchanged, and marks each that's in an open request as in doubt. A file
@@ -89,9 +90,9 @@ These are proved, in the order of the rules in NOTES.md. Each says where its pro
 6. **Files that may have arrived.** A request stays open, with the same files, until a record ends
    it. No file is in two open requests, and each upload has its request's key in `Idempotency-Key`.
    It's only abandoned if the run was told to resend. It's only recorded as not stored if its latest
-   upload got a 400, 415 or 422, or if this run made it and no try can have been stored. Such a
-   try was never sent, broke off, or got a 4xx other than 408, or a 503 or 507 with `Retry-After`.
-   That a body which broke off can't have been whole is only tested.
+   upload got a 400, 415 or 422 with a quota header, or if this run made it and no try can have been
+   stored. Such a try was never sent, broke off, or got a 4xx other than 408, or a 503 or 507 with
+   `Retry-After`. That a body which broke off can't have been whole is only tested.
 
 Each record is written as a line of JSON and synced before the ledger takes it. Reading the log back
 is only tested, so all that a rerun knows rests on tests. So do reading the options, and that a run
@@ -101,6 +102,6 @@ Checked as it runs: each new record agrees with the log, so a new request can't 
 accepted or in doubt. Otherwise the program stops before it writes or sends.
 
 Tested: whole runs against a fake server that enforces its quota, with generated folders and quotas,
-a gateway that answers without looking at the key, lost replies, files that change, damaged logs,
-kills, power cuts, a failing disk and two runs at once. test/run.py sends 5,000 files, and one of
-1 GiB, over a real socket. test/https.py, which needs `openssl`, sends a few over https.
+a gateway that answers without looking at the key, a sign-in page, lost replies, files that change,
+damaged logs, kills, power cuts, a failing disk and two runs at once. test/run.py sends 5,000 files,
+and one of 1 GiB, over a real socket. test/https.py, which needs `openssl`, sends a few over https.

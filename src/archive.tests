@@ -156,7 +156,7 @@ fn Archive.store(edit self, key: Str, form: multipart.Form, body_size: Int) -> F
     return FakeResponse { status: 0 }
   }
 
-  FakeResponse { status: 201, body: "" }
+  FakeResponse { status: 201, body: "stored" }
 }
 
 pub fn Archive.stored_names(self) -> List<Text> { @stored.map(file => file.0) }

@@ -59,6 +59,13 @@ pub fn Quota.batch_size(self, sizes: [Size]) -> Size {
   sizes.size
 }
 
+// Whether a reply has any of the quota's headers, even one that can't be read.
+pub fn has_any_header(headers: web.Headers) -> Bool {
+  ["files-remaining", "files-limit", "bytes-remaining", "bytes-limit", "reset"].any(
+    name => headers.has("quota-{name}")
+  )
+}
+
 data Unreadable {}
 
 // Whether each header with this name can be read, and has at least this much.

@@ -83,7 +83,8 @@ pub fn of(sent: web.SendResult, cost: Cost, now: Moment) -> Reply {
   }
 
   :response(response) = sent else {
-    verdict = verdict_of(sent.status(), sent.shows_not_done(), names_time: false)
+    verdict =
+      verdict_of(sent.status(), has_quota_header: false, sent.shows_not_done(), names_time: false)
     return Reply { verdict, reason: sent.describe(), status: sent.status() }
   }
 
@@ -100,7 +101,12 @@ pub fn of(sent: web.SendResult, cost: Cost, now: Moment) -> Reply {
   }
 
   Reply {
-    verdict: verdict_of(response.status, sent.shows_not_done(), names_time: asked is not none),
+    verdict: verdict_of(
+      response.status,
+      quota.has_any_header(response.headers),
+      sent.shows_not_done(),
+      names_time: asked is not none,
+    ),
     reason: reason_in(response),
     status: response.status,
     quota: stated,
@@ -109,22 +115,28 @@ pub fn of(sent: web.SendResult, cost: Cost, now: Moment) -> Reply {
 }
 
 // Any other 2xx is unknown, since a 207, for one, says that some files may have failed. So is a
-// redirect, which may lead to a page of thanks or to one for signing in.
-table verdict_of(status: u16?, is_not_done: Bool, names_time: Bool = false) -> Verdict {
-  some(200 | 201 | 202 | 204)       | _     | _    => :accepted
-  _                                 | false | _    => :unknown
-  some(403 | 413 | 429 | 503 | 507) | _     | true => :refused
-  some(400 | 415 | 422)             | _     | _    => :rejected
-  some(401 | 404 | 405 | 410)       | _     | _    => :barred
-  some(429)                         | _     | _    => :not_taken
-  some(400..=499)                   | _     | _    => :denied
-  _                                 | _     | _    => :not_taken
+// redirect, which may lead to a page of thanks or to one for signing in. A reply with no quota
+// header may be from something in between, which hasn't looked at the key.
+table verdict_of(
+  status: u16?,
+  has_quota_header: Bool,
+  is_not_done: Bool,
+  names_time: Bool,
+) -> Verdict {
+  some(200 | 201 | 202 | 204)       | true | _     | _    => :accepted
+  _                                 | _    | false | _    => :unknown
+  some(403 | 413 | 429 | 503 | 507) | _    | _     | true => :refused
+  some(400 | 415 | 422)             | true | _     | _    => :rejected
+  some(401 | 404 | 405 | 410)       | _    | _     | _    => :barred
+  some(429)                         | _    | _     | _    => :not_taken
+  some(400..=499)                   | _    | _     | _    => :denied
+  _                                 | _    | _     | _    => :not_taken
 }
 
 // A rejection settles a repeat, so it can't have a status that may only mean "not now".
-claim every status: u16? {
-  if verdict_of(status, true, names_time: true) is :refused {
-    verdict_of(status, true, names_time: false) is not :rejected
+claim every status: u16?, has_quota_header: Bool {
+  if verdict_of(status, has_quota_header, true, names_time: true) is :refused {
+    verdict_of(status, has_quota_header, true, names_time: false) is not :rejected
   }
 }
 

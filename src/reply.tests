@@ -4,9 +4,9 @@ fn reply_to(status: u16, headers: [(Str, Str)] = [], body: Str = "") -> Reply {
   of(web.reply(status, body, headers), one_file, Moment.epoch())
 }
 
-test "what each status means" {
-  for status in [u16(200), 201, 202, 204] { expect reply_to(status).verdict == :accepted }
-  for status in [u16(400), 415, 422] { expect reply_to(status).verdict == :rejected }
+test "what each status means, with no quota header" {
+  for status in [u16(200), 201, 202, 204] { expect reply_to(status).verdict == :unknown }
+  for status in [u16(400), 415, 422] { expect reply_to(status).verdict == :denied }
   for status in [u16(207), 303, 307, 408, 500, 502, 503, 504] {
     expect reply_to(status).verdict == :unknown
   }
@@ -14,6 +14,15 @@ test "what each status means" {
   for status in [u16(401), 404, 405] { expect reply_to(status).verdict == :barred }
   for status in [u16(403), 409, 413] { expect reply_to(status).verdict == :denied }
   expect reply_to(429).verdict == :not_taken
+}
+
+test "any one quota header makes a success or a rejection the server's own" {
+  name = each("Files-Remaining", "Files-Limit", "Bytes-Remaining", "Bytes-Limit", "Reset")
+  header = "Quota-{name}"
+  headers: [(Str, Str)] = [(header, each("9", "unreadable"))]
+  for status in [u16(200), 201, 202, 204] { expect reply_to(status, headers).verdict == :accepted }
+  for status in [u16(400), 415, 422] { expect reply_to(status, headers).verdict == :rejected }
+  expect reply_to(200, [("retry-after", "9")]).verdict == :unknown
 }
 
 test "a refusal waits for the later of its two times" {
@@ -40,7 +49,7 @@ test "another status only waits for the reset if its quota has no room, and isn'
   ])
 
   expect answer.wait == if left == "200" or status is 422 | 500 { none } else { some(9s) }
-  expect answer.verdict == reply_to(status).verdict
+  expect answer.verdict == reply_to(status, [("quota-reset", "9")]).verdict
 }
 
 test "a call with no reply may have arrived, unless it was never sent" {

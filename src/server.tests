@@ -85,6 +85,15 @@ test "a refusal's time is kept if its body is too long, or breaks off" {
   expect heard == ["HEAD 0", "POST 0", "HEAD 37"]
 }
 
+test "a success is heard if its body is too long, and is in doubt if that breaks off" {
+  head = "HTTP/1.1 201 X\r\nquota-reset: 9\r\ncontent-length: 5000\r\nconnection: close\r\n\r\n"
+  (size, verdict) = each((5000, reply.Verdict.accepted), (10, reply.Verdict.unknown))
+  _ = play([files_left(1), head + "x".repeat(size)], (edit server) => {
+    _ = server.ask_quota()
+    expect server.upload_one().verdict == verdict
+  })
+}
+
 test "a refusal whose time has already come is followed by a short wait" {
   heard = play([response(429, ["retry-after: 0"]), files_left(5)], (edit server) => {
     expect server.ask_quota().verdict == :refused

@@ -388,7 +388,9 @@ fn Run.current_quota(edit self) -> Quota {
     answer = @ask_quota()
     if @server.quota is not none or answer.verdict is :refused { continue }
 
-    if answer.verdict is not (:unknown | :not_taken) or not tries.wait() {
+    // Whoever answers with a success and no quota would only do so again.
+    is_success = answer.status is some(200 | 201 | 202 | 204)
+    if is_success or answer.verdict is not (:unknown | :not_taken) or not tries.wait() {
       fail Stopped { reason: "the server gave no quota: {answer.reason}" }
     }
   }
