@@ -24,6 +24,8 @@ pub table Mishap | is_passed_on: Bool | status: Int | is_bare: Bool {
   bad_request    | false              | 400         | true
 }
 
+pub type Pair = files | bytes
+
 pub shared data Archive {
   file_limit: Int = 5,
   byte_limit: Int = 100_000,
@@ -42,6 +44,9 @@ pub shared data Archive {
 
   // Each item is for one upload.
   mishaps: List<Mishap?> = [],
+
+  // Each item is for one upload, and is the pair of headers that its reply leaves out.
+  pairs_left_out: List<Pair?> = [],
 
   // If it's set, only this many more replies state the quota, as when the server then goes down.
   quotas_to_state: Int? = none,
@@ -104,6 +109,11 @@ pub Archive is Peers {
       ("quota-bytes-limit", "{@byte_limit}"),
       ("quota-reset", "{reset.seconds()}"),
     ]
+
+    if is_upload and not @pairs_left_out.is_empty() and @pairs_left_out.remove(0) is some(pair) {
+      response.headers.retain(header => not header.0.starts_with("quota-{pair.name}-"))
+    }
+
     response
   }
 }

@@ -67,6 +67,20 @@ test "a batch is cut by bytes too, and a file that's over a full burst fails" {
   })
 }
 
+test "a limit that an upload's reply leaves out is asked for, and still holds" {
+  with_scans("", () => {
+    write_one_and_two()
+    (Peers.file_limit, Peers.byte_limit, Peers.window) = (100, 300, 2s)
+    Peers.pairs_left_out = [:bytes, :bytes]
+    expect upload("--batch 1") == CommandResult {
+      stdout: "2 sent, 0 skipped, 0 failed\n",
+      stderr: "waiting 2s for the quota to reset\n",
+    }
+
+    expect Peers.batches() == ["a.txt", "b.txt"] and Peers.quota_requests == 3
+  })
+}
+
 test "a refused batch is sent after the reset" {
   with_scans("a b", () => {
     Peers.crowding = [true]
