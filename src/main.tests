@@ -7,7 +7,7 @@ import server/scenarios {
   remove_file, run_command, set_disk_fault, set_peer, set_peer_behavior, start_command, wait,
   write_file,
 }
-import ./archive { Archive, Mishap }
+import ./archive { Archive, Mishap, Pair }
 import ./ledger
 
 with scenarios, Peers = Archive {}
@@ -520,9 +520,11 @@ test "under any quota, good files are stored once, and the log lists each reques
   byte_limit: ByteLimit,
   batch: FileLimit,
   crowding: List<Bool>,
+  pairs_left_out: List<Pair?>,
 ) {
   with_scans("", () => {
     (Peers.file_limit, Peers.byte_limit, Peers.crowding) = (file_limit, byte_limit, crowding)
+    Peers.pairs_left_out = pairs_left_out
     write_file("scans/.upload-log.jsonl", "")  // This makes the folder.
     var good = List<(Text, List<u8>)>(), failed = List<Text>()
     for index, scan in scans {

@@ -79,6 +79,12 @@ pub fn Server.upload(edit self, edit form: Form, key: uuid.Uuid) -> Reply {
     every web.Client.upload returned sent { reply.is_turned_down(sent) }
   }
 
+  // No upload's reply lifts a limit. Only the answer to `ask_quota` can.
+  claim if old @quota is some(earlier) and @quota is some(latest) {
+    (earlier.files is none or latest.files is not none)
+      and (earlier.bytes is none or latest.bytes is not none)
+  }
+
   // It only fails if the body broke off, so that the server can't have got all of it.
   claim if fails { web.Client.upload failed _ }
   claim web.Client.upload.calls.size <= 1
