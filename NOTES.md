@@ -5,9 +5,6 @@
   `Quota-Files-Remaining`, `Quota-Files-Limit`, `Quota-Bytes-Remaining`, `Quota-Bytes-Limit`,
   `Quota-Reset` and `Retry-After`, and asks for them by `HEAD`. It sends no file to a server that
   gives no quota, since it may just be misreading that server. The names are in src/quota.stet.
-- **Does each reply state the whole quota?** The tool supposes so. If a reply has only the headers
-  for files, it takes bytes to be unlimited, even if an earlier reply limited them. It could ask
-  again in that case, at the cost of a `HEAD` for each such upload.
 - **Does the server take a request whole or not at all?** The tool supposes so, and reads no
   results for single files from a reply's body.
 - **Does the server honor `Idempotency-Key`?** If a reply is lost, the request is repeated under
@@ -35,6 +32,8 @@
 
 ## Other rules
 - After a wait, or a reply with no quota, the tool asks for the quota again before it sends a file.
+  So it does if an upload's reply leaves out a pair of headers that the quota before it had. It goes
+  by that answer, even if the pair is missing there too.
 - A request's size is its whole body, so a file needs about 200 bytes more than its own size.
 - A file that's over a full burst fails without being sent. Any other is waited for as long as the
   server says, however many refusals that takes, and later files don't pass it.

@@ -63,9 +63,10 @@ These are proved, in the order of the rules in NOTES.md. Each says where its pro
 
 1. **The quota.** An upload only starts when the latest reply's `-Remaining` headers have room for
    its files and for the real size of its body. That holds because the tool measures each form, and
-   waits until it fits. A quota is forgotten after a pause, or a call that gets no new one. A batch
-   takes as many of the files offered as fit by their planned sizes. That a form is never larger
-   than was planned, which would hold it up or fail it needlessly, is only tested.
+   waits until it fits. A quota is forgotten after a pause, a call that gets no new one, or an
+   upload whose reply leaves out one of its pairs. A batch takes as many of the files offered as fit
+   by their planned sizes. That a form is never larger than was planned, which would hold it up or
+   fail it needlessly, is only tested.
 2. **Refusals.** If the HTTP client returns a reply's headers, its wait is at least each time in an
    error's `Retry-After`, in a 429's `Quota-Reset`, and in that of an upload's 403, 413, 503 or 507
    whose quota has no room for it. The rate limiter is paused for that long, and every call first

@@ -25,6 +25,10 @@ pub fn Quota.has_room_for(self, cost: Cost) -> Bool {
     and not (@bytes is some(bytes) and cost.bytes > bytes.remaining)
 }
 
+pub fn Quota.drops_limit_of(self, earlier: Quota) -> Bool {
+  (@files is none and earlier.files is not none) or (@bytes is none and earlier.bytes is not none)
+}
+
 // Returns the reason if not even a full burst has room, so that waiting wouldn't help.
 pub fn Quota.why_never(self, cost: Cost) -> Text? {
   if @files is some(files) and cost.files > files.limit {

@@ -11,8 +11,8 @@ pub locked port Pace = rate_limit.Limiter
 // A server that names a time that has already come isn't asked again in a tight loop.
 const shortest_wait = 1s
 
-// `quota` is the latest reply's. It's none if that had none, and after any wait, so the tool never
-// guesses what a reset has given back. `replied_at` is when that reply came.
+// `quota` is the latest reply's. It's none if that had none, if an upload's left out a limit, and
+// after any wait, so the tool never guesses what's left. `replied_at` is when that reply came.
 pub type Server {
   api: web.Client,
   pub readonly quota: Quota? = none,
@@ -80,9 +80,9 @@ pub fn Server.upload(edit self, edit form: Form, key: uuid.Uuid) -> Reply {
   }
 
   // No upload's reply lifts a limit. Only the answer to `ask_quota` can.
-  claim if old @quota is some(earlier) and @quota is some(latest) {
-    (earlier.files is none or latest.files is not none)
-      and (earlier.bytes is none or latest.bytes is not none)
+  claim if old @quota is some(known) and @quota is some(latest) {
+    (known.files is none or latest.files is not none)
+      and (known.bytes is none or latest.bytes is not none)
   }
 
   // It only fails if the body broke off, so that the server can't have got all of it.
@@ -105,7 +105,7 @@ pub fn Server.upload(edit self, edit form: Form, key: uuid.Uuid) -> Reply {
   }
 
   rate_limit.wait_for_turn(Pace) catch _ { return interrupted() }
-  @quota = none  // Even a request that breaks off may have used some of it.
+  earlier = @quota.take()  // Even a request that breaks off may have used some of it.
 
   content_type = copy form.encoded.content_type
   call = web.Request {
@@ -118,7 +118,12 @@ pub fn Server.upload(edit self, edit form: Form, key: uuid.Uuid) -> Reply {
   }
 
   sent = @api.upload("/", call, form.encoded.size, source: (edit at) => form.next(edit at))
-  @heed(sent, form.cost())
+  answer = @heed(sent, form.cost())
+  if earlier is some(known) and @quota is some(latest) and latest.drops_limit_of(known) {
+    @quota = none
+  }
+
+  answer
 }
 
 // Sends nothing for this long.

@@ -123,6 +123,25 @@ test "the quota is forgotten if a reply has none, or is lost" {
   })
 }
 
+test "a limit that an upload's reply leaves out is only lifted by asking" {
+  both = response(200, [
+    "quota-files-remaining: 5",
+    "quota-files-limit: 5",
+    "quota-bytes-remaining: 900",
+    "quota-bytes-limit: 900",
+    "quota-reset: 60",
+  ])
+
+  _ = play([both, files_left(4), files_left(4), files_left(3)], (edit server) => {
+    _ = server.ask_quota()
+    _ = server.upload_one()
+    expect server.quota is none
+    _ = server.ask_quota()
+    _ = server.upload_one()
+    expect server.quota is some(Quota { bytes: none, .. })
+  })
+}
+
 test "the quota is forgotten if an upload breaks off" {
   _ = play([files_left(5)], (edit server) => {
     _ = server.ask_quota()
