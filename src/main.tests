@@ -791,7 +791,7 @@ test "each way to give a refusal's time is obeyed to the second, by a rerun too"
   with_scans("a", () => {
     // The server's clock is years behind.
     date: (Text, Text) = ("date", "Mon, 01 Mar 2021 12:00:00 GMT")
-    time: Text = each("90", "89.5", "Mon, 01 Mar 2021 12:01:30 GMT")
+    time: Text = each("90", "89.5", "90, 90", "5,90", "Mon, 01 Mar 2021 12:01:30 GMT")
     (status, header) = each((429, "quota-reset"), (429, "retry-after"), (503, "retry-after"))
     set_peer_behavior("archive", Behavior {
       response: :status(status),
