@@ -62,6 +62,25 @@ test "a date is measured by the server's clock, if it gave one" {
   expect wait_in(web.Headers.of([reset, date]), "quota-reset", noon) == 11m
 }
 
+data Time { seconds: u16, is_date: Bool, is_on_own_line: Bool, has_space: Bool }
+
+test "the latest of a header's times counts, however they're joined" (times: List<Time>) {
+  var values = List<Text>()
+  for given in times {
+    wait = Duration.from_seconds(given.seconds)
+    text = if given.is_date { time.format_http(noon + wait) } else { "{given.seconds}" }
+    if given.is_on_own_line or values.is_empty() {
+      values.push(text)
+    } else {
+      values[values.size - 1].add(if given.has_space { ", {text}" } else { ",{text}" })
+    }
+  }
+
+  headers = web.Headers.of(values.map(value => ("quota-reset", value[..])))
+  expect wait_in(headers, "quota-reset", noon)
+    == times.map(given => Duration.from_seconds(given.seconds)).max()
+}
+
 test "a wait is never shortened" {
   expect wait_in(web.Headers.of([("retry-after", "2592000")]), "retry-after", noon) == 720h
   expect wait_in(web.Headers.of([("retry-after", "1.2")]), "retry-after", noon) == 2s
