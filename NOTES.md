@@ -39,7 +39,7 @@
   server says, however many refusals that takes, and later files don't pass it.
 - Of a refusal's two times, the later counts. A wait is rounded up to a second, and is at least one.
 - A date is measured against the reply's `Date`. Of repeated quota headers, the strictest counts.
-  A time that can't be read, such as two that are joined by a comma, counts as no time.
+  Of times that are joined by commas, the latest counts. One that can't be read counts as no time.
 - A rerun only knows of a refusal that reached the log, which one doesn't if the run is stopped
   while its body is arriving. It measures what's left by this machine's clock. To cancel a wait that
   the server gave by mistake, delete the log's last `wait` line.

@@ -108,16 +108,21 @@ fn amount(headers: web.Headers, name: Str) -> Int? {
   headers.all(name).map(value => value.parse_digits(10) else fail Unreadable {}).min()
 }
 
-// The wait that one header's value gives, with no upper limit.
+// The wait that one time in a header gives, with no upper limit.
 pub spec fn time_given(value: Str, headers: web.Headers, now: Moment) -> Duration? {
   server_now = time.parse_http(headers.get("date") else "", now) else now
   time.parse_retry_after(value, server_now, forever)
 }
 
-// Whether `wait` is as long as each time that a header with this name gives.
+spec fn covers_time(wait: Duration?, value: Str, headers: web.Headers, now: Moment) -> Bool {
+  if time_given(value, headers, now) is some(given) { wait is some(length) and length >= given }
+}
+
+// Whether `wait` is as long as each time that a header with this name gives, alone or among commas.
 pub spec fn covers_times(wait: Duration?, headers: web.Headers, name: Str, now: Moment) -> Bool {
   every value in headers.all(name) {
-    if time_given(value, headers, now) is some(given) { wait is some(length) and length >= given }
+    covers_time(wait, value, headers, now)
+      and every piece in value.split(',').list() { covers_time(wait, piece.trim(), headers, now) }
   }
 }
 
@@ -128,9 +133,39 @@ pub fn wait_in(headers: web.Headers, name: Str, now: Moment) -> Duration? {
 
   // The wait is no longer than the server asked for.
   claim if result is some(wait) {
-    any value in headers.all(name) { time_given(value, headers, now) == wait }
+    any value in headers.all(name) {
+      any text in possible_times(value) { time_given(text, headers, now) == wait }
+    }
+  }
+
+  headers.all(name).filter_map(value => latest_time(value, headers, now)).max()
+}
+
+fn latest_time(value: Str, headers: web.Headers, now: Moment) -> Duration? {
+  claim covers_time(result, value, headers, now)
+  claim every piece in value.split(',').list() { covers_time(result, piece.trim(), headers, now) }
+  claim if result is some(wait) {
+    any text in possible_times(value) { time_given(text, headers, now) == wait }
   }
 
   sent_at = time.parse_http(headers.get("date") else "", now) else now
-  headers.all(name).filter_map(value => time.parse_retry_after(value, sent_at, forever)).max()
+  possible_times(value).filter_map(text => time.parse_retry_after(text, sent_at, forever)).max()
+}
+
+// A proxy may join a repeated header's values by commas. A date has a comma of its own, so each two
+// neighbors are tried together too.
+fn possible_times(value: Str) -> List<Text> {
+  claim result.has(value)
+  claim every piece in value.split(',').list() { result.has(piece.trim()) }
+
+  pieces = value.split(',').list()
+  var texts: List<Text> = [value]
+  for at, piece in pieces {
+    texts.push(piece.trim())
+    if at > 0 {
+      texts.push("{pieces[at - 1].trim_start()},{piece.trim_end()}")
+    }
+  }
+
+  texts
 }
