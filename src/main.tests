@@ -816,6 +816,51 @@ test "each way to give a refusal's time is obeyed to the second, by a rerun too"
   })
 }
 
+// Answers every call with this status, and a quota of one pair that's reset in 5 seconds.
+fn state_quota(status: Int, pair: Pair, remaining: Int, limit: Int) {
+  set_peer_behavior("archive", Behavior {
+    response: :status(status),
+    headers: [
+      ("quota-{pair.name}-remaining", "{remaining}"),
+      ("quota-{pair.name}-limit", "{limit}"),
+      ("quota-reset", "5"),
+    ],
+  })
+}
+
+test "a HEAD that's turned away with nothing remaining is waited out each time, by a rerun too" {
+  with_scans("a", () => {
+    state_quota(each(403, 413, 503, 507), each(Pair.all), remaining: 0, limit: 900)
+    since = checkpoint()
+    var run = start_command(command("--tries 1"))
+    wait(1s)
+    if each(false, true) {
+      run.signal(:kill)
+      _ = run.wait_for_exit(1s)
+      run = start_command(command("--tries 1"))
+    }
+
+    wait(3900ms)
+    expect since.outgoing_calls("").size == 1
+    wait(200ms)
+    expect since.outgoing_calls("").size == 2
+
+    state_quota(200, :files, remaining: 9, limit: 9)
+    expect run.wait_for_exit(6s) == 0 and run.stdout() == "1 sent, 0 skipped, 0 failed\n"
+  })
+}
+
+test "a HEAD that's turned away by a limit of 0 isn't waited out for ever" {
+  with_scans("a b", () => {
+    state_quota(each(403, 503), :files, remaining: 0, limit: 0)
+    since = checkpoint()
+    reason = "the server's quota is 0 files at most"
+    expect upload().stdout
+      == "failed a: {reason}\nfailed b: {reason}\n0 sent, 0 skipped, 2 failed\n"
+    expect since.outgoing_calls("").size == 1
+  })
+}
+
 test "a 429 that gives no time is backed off from, and given up on" {
   with_scans("a", () => {
     set_peer_behavior("archive", Behavior { response: :status(429) })
