@@ -45,6 +45,9 @@ pub fn Server.ask_quota(edit self) -> Reply {
   claim web.Client.send.calls.size <= 1
   claim before web.Client.send(_, _, _) { rate_limit.wait_for_turn returned _ }
   claim after web.Client.send returned sent { is_read_from(result, sent, quota.no_cost) }
+
+  // If it's turned away with no files or no bytes remaining, it waits for the reset.
+  claim result.covers_reset(Cost { files: 1, bytes: 1 })
   claim if result.wait is some(wait) {
     any Pace.pause(duration) returned _ { duration >= wait }
   }
