@@ -43,8 +43,9 @@
 - A rerun only knows of a refusal that reached the log, which one doesn't if the run is stopped
   while its body is arriving. It measures what's left by this machine's clock. To cancel a wait that
   the server gave by mistake, delete the log's last `wait` line.
-- A `HEAD` only counts as refused if it gets a 429 or a `Retry-After`. If its reply just has a quota
-  with no room, the run waits for the reset, but a rerun asks again at once.
+- A `HEAD` counts as refused if it gets a 429, a `Retry-After`, or a 403, 413, 503 or 507 with no
+  files or no bytes remaining. In that last case a limit of 0 also stops the run, as no reset would
+  help. After any other reply whose quota has no room, the run waits, but a rerun asks at once.
 - Files go in order of name, from subfolders too, and hidden ones are included. The log, and any
   file named .upload-log.jsonl, is left out of the upload and the summary.
 - A link, a device, a subfolder that can't be read, a file over 32 PiB, or a name that a form can't

@@ -49,6 +49,7 @@ these headers are what tells its replies from those of a gateway or a sign-in pa
 | 200, 201, 202 or 204, with a quota header | Records the files as accepted |
 | 429 with `Retry-After` or `Quota-Reset`; 403, 413, 503 or 507 with `Retry-After` | Sends nothing until then, asks for the quota, and goes on |
 | 403, 413, 503 or 507 to an upload, with a quota that has no room for it | Sends nothing until the reset, and then goes on as its other row says |
+| 403, 413, 503 or 507 to a `HEAD`, with no files or no bytes remaining | Sends nothing until the reset, and asks again |
 | 429 with neither time | Backs off, and stops after `--tries` |
 | 401, 404, 405, 410 | Stops, and reports the files that are left as failed |
 | Any other 4xx but 408 to a first try; 400, 415 or 422 to a repeat, with a quota header | Halves the batch until the files at fault are alone, and reports those with the reply's text |
@@ -68,12 +69,14 @@ These are proved, in the order of the rules in NOTES.md. Each says where its pro
    by their planned sizes. That a form is never larger than was planned, which would hold it up or
    fail it needlessly, is only tested.
 2. **Refusals.** If the HTTP client returns a reply's headers, its wait is at least each time in an
-   error's `Retry-After`, in a 429's `Quota-Reset`, and in that of an upload's 403, 413, 503 or 507
-   whose quota has no room for it. The rate limiter is paused for that long, and every call first
-   waits for its turn there. The wait is added to the log before the next call, unless that write
-   fails, and only a later wait or a new request replaces it. A run pauses for just what's left of
-   it before any call. That the run which was refused waits no longer than it has to is only tested.
-   So are parsing a time and the limiter's keeping to a pause, which are libraries' jobs.
+   error's `Retry-After`, in a 429's `Quota-Reset`, and in that of a 403, 413, 503 or 507 whose
+   quota has no room for the upload, or for a `HEAD`, has nothing remaining. That covers numbers
+   that are joined by commas. The rate limiter is paused for that long, and every call first waits
+   for its turn there. The wait is added to the log before the next call, unless that write fails,
+   and only a later wait or a new request replaces it. A run pauses for just what's left of it
+   before any call. That the run which was refused waits no longer than it has to is only tested.
+   So are dates that are joined by commas, and the libraries' jobs of parsing a time and keeping to
+   a pause.
 3. **Accepted once.** A request is only recorded as accepted when the latest upload had its key and
    got a 2xx with a quota header. A 200, 201, 202 or 204 with one is recorded, unless that write
    fails. The record accepts just the request's files. An accepted file stays so, and is in no later

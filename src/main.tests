@@ -850,11 +850,24 @@ test "a HEAD that's turned away with nothing remaining is waited out each time, 
   })
 }
 
+test "any other HEAD leaves a rerun nothing to wait for" {
+  with_scans("a", () => {
+    (status, remaining) = each((200, 0), (500, 0), (403, 1))
+    state_quota(status, :bytes, remaining, limit: 900)
+    run = start_command(command())
+    wait(1s)
+    run.signal(:kill)
+    _ = run.wait_for_exit(1s)
+    expect logged_records().is_empty()
+  })
+}
+
 test "a HEAD that's turned away by a limit of 0 isn't waited out for ever" {
   with_scans("a b", () => {
-    state_quota(each(403, 503), :files, remaining: 0, limit: 0)
+    pair = each(Pair.all)
+    state_quota(each(403, 503), pair, remaining: 0, limit: 0)
     since = checkpoint()
-    reason = "the server's quota is 0 files at most"
+    reason = "the server's quota is 0 {pair.name} at most"
     expect upload().stdout
       == "failed a: {reason}\nfailed b: {reason}\n0 sent, 0 skipped, 2 failed\n"
     expect since.outgoing_calls("").size == 1

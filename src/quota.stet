@@ -11,7 +11,8 @@ pub data Quota { files: Allowance?, bytes: Allowance?, reset: Duration }
 // What a request takes from the quota. `bytes` covers its whole body, and not just the files.
 pub data Cost { files: Int, bytes: Int }
 
-pub const no_cost = Cost { files: 0, bytes: 0 }
+// A quota with no room for this has no files or no bytes remaining.
+pub const least_cost = Cost { files: 1, bytes: 1 }
 
 pub fn Quota.has_room_for(self, cost: Cost) -> Bool {
   claim if result and @files is some(files) { cost.files <= files.remaining }
@@ -39,6 +40,13 @@ pub fn Quota.why_never(self, cost: Cost) -> Text? {
     return "it takes {cost.bytes} bytes, and the server's quota is {bytes.limit} at most"
   }
 
+  none
+}
+
+// Returns the reason if a full burst is empty, so that no file can ever be sent.
+pub fn Quota.why_closed(self) -> Text? {
+  if @files?.limit == 0 { return "the server's quota is 0 files at most" }
+  if @bytes?.limit == 0 { return "the server's quota is 0 bytes at most" }
   none
 }
 

@@ -63,7 +63,17 @@ pub spec fn Reply.covers_reset(self, cost: Cost) -> Bool {
   }
 }
 
-// `cost` is what the request would take from the quota.
+// Returns the reply's quota if that may be why the call was turned away, though it got no 429.
+pub fn Reply.spent_quota(self, cost: Cost) -> Quota? {
+  stated = try @quota
+  if @status is some(403 | 413 | 503 | 507) and not stated.has_room_for(cost) {
+    stated
+  } else {
+    none
+  }
+}
+
+// `cost` is what the request would take from the quota, or for a HEAD, the least that any would.
 pub fn of(sent: web.SendResult, cost: Cost, now: Moment) -> Reply {
   claim result.status == sent.status()
   claim if result.verdict is :accepted { sent.status() is some(status) and 200 <= status <= 299 }
@@ -88,19 +98,8 @@ pub fn of(sent: web.SendResult, cost: Cost, now: Moment) -> Reply {
     return Reply { verdict, reason: sent.describe(), status: sent.status() }
   }
 
-  stated = quota.of_headers(response.headers, now)
   asked = wait_asked(response, now)
-
-  // These statuses have other causes too, and a request that was turned down may itself have used
-  // up the quota. So the reset is waited for, but the request isn't tried without end.
-  var wait = asked
-  if response.status is 403 | 413 | 503 | 507
-      and stated is some(left)
-      and not left.has_room_for(cost) {
-    wait = max(left.reset, asked else left.reset)
-  }
-
-  Reply {
+  var answer = Reply {
     verdict: verdict_of(
       response.status,
       quota.has_any_header(response.headers),
@@ -109,9 +108,17 @@ pub fn of(sent: web.SendResult, cost: Cost, now: Moment) -> Reply {
     ),
     reason: reason_in(response),
     status: response.status,
-    quota: stated,
-    wait,
+    quota: quota.of_headers(response.headers, now),
+    wait: asked,
   }
+
+  // Such a status has other causes too, and an upload that was turned down may itself have used up
+  // the quota. So the reset is waited for, but the upload isn't tried without end.
+  if answer.spent_quota(cost) is some(spent) {
+    answer.wait = max(spent.reset, asked else spent.reset)
+  }
+
+  answer
 }
 
 // Any other 2xx is unknown, since a 207, for one, says that some files may have failed. So is a

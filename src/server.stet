@@ -44,7 +44,7 @@ pub fn Server.ask_quota(edit self) -> Reply {
   claim before web.Client.send(_, _, call) { call.method == "HEAD" and call.body is :empty }
   claim web.Client.send.calls.size <= 1
   claim before web.Client.send(_, _, _) { rate_limit.wait_for_turn returned _ }
-  claim after web.Client.send returned sent { is_read_from(result, sent, quota.no_cost) }
+  claim after web.Client.send returned sent { is_read_from(result, sent, quota.least_cost) }
 
   // If it's turned away with no files or no bytes remaining, it waits for the reset.
   claim result.covers_reset(Cost { files: 1, bytes: 1 })
@@ -53,7 +53,7 @@ pub fn Server.ask_quota(edit self) -> Reply {
   }
 
   rate_limit.wait_for_turn(Pace) catch _ { return interrupted() }
-  @heed(@api.send("/", web.Request { method: "HEAD", truncate_body: true }), quota.no_cost)
+  @heed(@api.send("/", web.Request { method: "HEAD", truncate_body: true }), quota.least_cost)
 }
 
 pub spec fn Server.has_room_for(self, form: Form) -> Bool {

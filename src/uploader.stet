@@ -388,6 +388,12 @@ fn Run.current_quota(edit self) -> Quota {
     answer = @ask_quota()
     if @server.quota is not none or answer.verdict is :refused { continue }
 
+    // This is a refusal too, but waiting only helps if the reset will give something back.
+    if answer.spent_quota(quota.least_cost) is some(spent) {
+      reason = spent.why_closed() else continue
+      fail Stopped { reason }
+    }
+
     // Whoever answers with a success and no quota would only do so again.
     is_success = answer.status is some(200 | 201 | 202 | 204)
     if is_success or answer.verdict is not (:unknown | :not_taken) or not tries.wait() {
