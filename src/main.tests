@@ -393,6 +393,53 @@ test "a file that an old log accepted has changed if its size or its time has" {
   })
 }
 
+test "a mistyped address doesn't tie up the log" {
+  with_scans("a", () => {
+    Peers.mishaps = [:not_found]
+    expect run_command("scans {peer_address("archive")}/inn").exit_code == 1
+    expect upload() == CommandResult { stdout: "1 sent, 0 skipped, 0 failed\n" }
+    expect run_command("scans {peer_address("archive")}/inn").exit_code == 2
+  })
+}
+
+test "a log that takes a new URL keeps its wait" {
+  with_scans("a", () => {
+    Peers.crowding = [true]
+    first = start_command("scans {peer_address("archive")}/in?token=old")
+    wait(20s)
+    first.signal(:kill)
+    _ = first.wait_for_exit(1s)
+
+    expect upload() == CommandResult {
+      stdout: "1 sent, 0 skipped, 0 failed\n",
+      stderr: "waiting 41s for the server, as it asked an earlier run to\n",
+    }
+  })
+}
+
+const other_heading =
+  `{"upload_log_for":"a25d102f97e6907756fc3823ea4fffbbf7851985b64430d1615f0d44950eba93"}`
+
+test "an old log takes a new URL if its request wasn't stored" {
+  with_scans("", () => {
+    ending =
+      `{"type":"not_stored","key":"87bd1825-2f88-4a36-8737-5b538c75ff63","reason":"HTTP 404"}`
+    write_log([other_heading, old_request, ending])
+    expect run_command("scans {old_url}")
+      == CommandResult { stdout: "0 sent, 0 skipped, 0 failed\n" }
+  })
+}
+
+test "an old log with a file in doubt is refused for a new URL" {
+  with_scans("a.txt", () => {
+    write_log([other_heading, old_request])
+    expect run_command("{each("", "--resend")} scans {old_url}") == CommandResult {
+      exit_code: 2,
+      stderr: "bulk-upload: the log is for another URL, so choose a new one with --log\n",
+    }
+  })
+}
+
 // What a name is on one of the cards that share a log. A copy differs from its original in time.
 type Entry = absent | link | file(contents: Contents, is_copy: Bool)
 data Card { entries: [Entry; 3], mishaps: Mishaps }
