@@ -130,6 +130,39 @@ test "another server's log is refused" {
   expect open("log", "https://mirror.example/in") fails Problem.other_server
 }
 
+test "a log takes a new address just if no file is accepted or in doubt, and forgets nothing" (
+  steps: List<Step>,
+  has_last_break: Bool,
+) {
+  known = write_steps(steps, "").last() else panic("there's always the first ledger")
+  text = io.read_text("log").trim_end() + if has_last_break { "\n" } else { "" }
+  io.save("log", text)
+  mirror = "https://mirror.example/in"
+  if not known.accepted.is_empty() or not known.open.is_empty() {
+    expect open("log", mirror) fails Problem.other_server
+    expect io.read_text("log") == text
+    return
+  }
+
+  var journal = open("log", mirror)
+  expect journal.ledger == known
+  _ = take journal
+
+  // Once a file is in doubt, the log is the new address's alone.
+  journal = open("log", mirror)
+  expect journal.ledger == known
+  file = File { name: "a", size: 3, modified: system.FileTime.from_seconds(5) }
+  journal.add(:request(ledger.Request { key: uuid.nil, files: [file] }))
+  _ = take journal
+  expect reopened() fails Problem.other_server
+}
+
+test "a damaged log isn't taken over by a new address" {
+  lines = write_log()
+  io.save("log", "{lines[0]}oops\n{lines[2]}")
+  expect open("log", "https://mirror.example/in") fails Problem.other_server
+}
+
 test "only one run has a log at a time" {
   first = open("log", address)
   expect reopened() fails io.Error { reason: :busy, .. }
