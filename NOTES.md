@@ -64,6 +64,8 @@
   `Retry-After` doesn't. A success whose body breaks off is taken as lost, with its headers.
 - A log belongs to one URL, as it's spelled, and to one run at a time. Files are known by their path
   below the folder, so each folder needs its own.
+- A log with no file accepted or in doubt takes a new URL, and keeps any wait that it holds. Any
+  other is refused for a new URL, even with `--resend`.
 - Each run begins by replacing the log with a copy, so it needs room for that in the log's folder.
   If FOLDER/.upload-log.jsonl is a link, the run doesn't start.
 - The log's last line is dropped if it can't be read, as after a crash. A log with any other such

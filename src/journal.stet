@@ -21,10 +21,20 @@ pub fn open(path: Path, address: Str) -> Journal {
   old_file = io.open_appender(path, wait: 0s)
   bytes = old_file.file.read_all()
   whole = if is_unfinished(bytes, first_line) { first_line.bytes } else { bytes[..] }
-  (replayed, end) = replay(whole, heading)
+  (old_first_line, after) = whole.cut('\n')
+  old_heading = decode<Heading>(old_first_line) else fail Problem.not_a_log
+  records = after else []
+  (replayed, end) = replay(records) catch damage {
+    fail if old_heading == heading { damage } else { Problem.other_server }
+  }
+
+  // Another address, such as a mistyped one, only has a hold on the log if it may have some files.
+  if old_heading != heading and not (replayed.accepted.is_empty() and replayed.open.is_empty()) {
+    fail Problem.other_server
+  }
 
   // An editor or a crash may have left out the last line break.
-  kept = concat([whole[..end].trim_end(), "\n"])
+  kept = concat([concat([first_line, records[..end]]).trim_end(), "\n"])
 
   // A line whose sync failed in an earlier run may read back and yet never reach the disk, so the
   // log is written afresh. Another run may take its turn at the new file before this one does.
@@ -47,11 +57,7 @@ fn is_unfinished(bytes: [u8], line: [u8]) -> Bool {
 
 // Returns the ledger, and where the last whole record ends. Each record is synced before the next
 // is written, so a crash can only spoil the last line, and any other bad line is damage.
-fn replay(bytes: [u8], heading: Heading) -> (Ledger, Size) {
-  (first_line, some(records)) = bytes.cut('\n') else fail Problem.not_a_log
-  found = decode<Heading>(first_line) else fail Problem.not_a_log
-  if found != heading { fail Problem.other_server }
-
+fn replay(records: [u8]) -> (Ledger, Size) {
   var replayed = ledger.new(), rest = records, line_number = 1
   while not rest.is_empty() {
     line_number += 1
@@ -67,7 +73,7 @@ fn replay(bytes: [u8], heading: Heading) -> (Ledger, Size) {
     rest = later_lines
   }
 
-  (replayed, bytes.size - rest.size)
+  (replayed, records.size - rest.size)
 }
 
 fn decode<T: Json + Owned>(line: [u8]) -> T? { json.try_decode<T>(try line.utf8()) }
