@@ -1,22 +1,9 @@
 # Notes
 
 ## Open questions
-- **Which quota headers does the server send?** SPEC.md names none. The tool reads
-  `Quota-Files-Remaining`, `Quota-Files-Limit`, `Quota-Bytes-Remaining`, `Quota-Bytes-Limit`,
-  `Quota-Reset` and `Retry-After`, and asks for them by `HEAD`. It sends no file to a server that
-  gives no quota, since it may just be misreading that server. The names are in src/quota.stet.
-- **Does the server take a request whole or not at all?** The tool supposes so, and reads no
-  results for single files from a reply's body.
-- **Does the server honor `Idempotency-Key`?** If a reply is lost, the request is repeated under
-  its key. The log counts its files once either way, but a server that ignores the key may store
-  them twice.
 - **Should a run look at the folder again before it ends?** It doesn't. The summary is of the folder
   as it was listed, so a file that's added during a run, or changed after its turn, is only noticed
   by the next run. A second look would narrow that gap, but couldn't close it.
-- **Should a file that's in doubt be reported once it has left the folder?** The summary only has
-  what's in the folder, so it isn't, and its request stays open in the log.
-- **Should a log outlive a change to the URL's query?** It doesn't, so a new token there needs a new
-  log, and all the files are sent again. Ignoring the query could mix up two collections.
 
 ## Rules that must always hold
 1. No request has more files or more bytes than the latest quota headers have left.
@@ -31,6 +18,12 @@
    the user says otherwise.
 
 ## Other rules
+- The quota headers have the names in README.md, and no others. The tool sends no file to a server
+  that gives no quota, since it may just be misreading that server.
+- The server takes a request whole or not at all, so no results for single files are read from a
+  reply's body. It honors `Idempotency-Key`, or else a repeat may store files twice.
+- The summary only covers what's in the folder. A file in doubt that has left it isn't reported, and
+  its request stays open in the log.
 - After a wait, or a reply with no quota, the tool asks for the quota again before it sends a file.
   So it does if an upload's reply leaves out a pair of headers that the quota before it had. It goes
   by that answer, even if the pair is missing there too.
@@ -62,8 +55,9 @@
   may have been given without a look at the key.
 - Any of the five `Quota-` headers marks a reply as the server's own, even if it can't be read.
   `Retry-After` doesn't. A success whose body breaks off is taken as lost, with its headers.
-- A log belongs to one URL, as it's spelled, and to one run at a time. Files are known by their path
-  below the folder, so each folder needs its own.
+- A log belongs to one URL, as it's spelled, and to one run at a time. A URL's query is part of it,
+  so a new token there makes a new URL. Files are known by their path below the folder, so each
+  folder needs its own log.
 - A log with no file accepted or in doubt takes a new URL, and keeps any wait that it holds. Any
   other is refused for a new URL, even with `--resend`.
 - Each run begins by replacing the log with a copy, so it needs room for that in the log's folder.
