@@ -47,7 +47,13 @@ pub fn Ledger.is_unsent(self, name: Str) -> Bool {
   not @accepted.has(name) and not @key_of.has(name)
 }
 
-pub fn Ledger.is_in_doubt(self, name: Str) -> Bool { @key_of.has(name) }
+pub fn Ledger.is_in_doubt(self, name: Str) -> Bool {
+  claim every _, files in @open {
+    if files.any(file => file.name == name) { result }
+  }
+
+  @key_of.has(name)
+}
 
 pub fn Ledger.allows(self, record: Record) -> Bool {
   match record {

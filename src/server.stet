@@ -110,7 +110,7 @@ pub fn Server.upload(edit self, edit form: Form, key: uuid.Uuid) -> Reply {
   rate_limit.wait_for_turn(Pace) catch _ { return interrupted() }
   earlier = @quota.take()  // Even a request that breaks off may have used some of it.
 
-  content_type = copy form.encoded.content_type
+  content_type = copy form.encoded.content_type  // The call can't borrow from a form that it edits.
   call = web.Request {
     method: "POST",
     headers: [("content-type", content_type), ("idempotency-key", "{key}")],

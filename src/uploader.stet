@@ -126,6 +126,12 @@ fn Run.reason_for(self, name: Str, why_stopped: Text?) -> Text {
 
 // Returns the names of the accepted files that are as they were sent. The other accepted ones fail.
 fn Run.find_unchanged(edit self, files: [File]) -> Set<Text> {
+  claim every name in result {
+    any is_as_accepted(_, file, accepted) returned true {
+      file.name == name and @journal.ledger.accepted.get(name) == accepted
+    }
+  }
+
   var unchanged = Set<Text>()
   for file in files {
     accepted = @journal.ledger.accepted.get(file.name) else continue
