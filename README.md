@@ -108,4 +108,5 @@ accepted or in doubt. Otherwise the program stops before it writes or sends.
 Tested: whole runs against a fake server that enforces its quota, with generated folders and quotas,
 a gateway that answers without looking at the key, a sign-in page, lost replies, files that change,
 damaged logs, kills, power cuts, a failing disk and two runs at once. test/run.py sends 5,000 files,
-and one of 1 GiB, over a real socket. test/https.py, which needs `openssl`, sends a few over https.
+and one of 1 GiB, over a real socket, and runs again once their times have changed. test/https.py,
+which needs `openssl`, sends a few over https.

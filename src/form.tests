@@ -38,9 +38,10 @@ test "a form's parts are its files, in order, and fit the size that was planned"
   expect parts.map(part => part.content) == contents
   expect body.size == form.encoded.size
   expect form.body() == body  // A body can be started again.
+  sent = form.digests()
   for index, file in files {
     digest = codec.hex(sha256.sha256(contents[index]))
-    expect form.digests().get(file.name) == digest and digest_of(scans(), file) == digest
+    expect sent.get(file.name) == digest and digest_of(scans(), file) == digest
   }
 
   expect body.size <= files.sum(file => size_alone(file))

@@ -8,6 +8,7 @@ import math
 import os
 import pathlib
 import resource
+import shutil
 import subprocess
 import threading
 import time
@@ -106,6 +107,10 @@ os.mkdir("video")
 with open("video/huge", "wb") as huge:
     huge.truncate(HUGE)
 expect(upload("video", "/in"), (0, "1 sent, 0 skipped, 0 failed\n"))
+
+# So it is when its time has changed, and it's compared with what was sent.
+os.utime("video/huge", (5, 5))
+expect(upload("video", "/in"), (0, "0 sent, 1 skipped, 0 failed\n"))
 assert resource.getrusage(resource.RUSAGE_CHILDREN).ru_maxrss < 200 * 1024
 
 # A server's early answer is heard, even though it stops reading.
@@ -135,3 +140,11 @@ expect(Archive.stored, list(files.items()))
 
 records = [json.loads(line) for line in open("scans/.upload-log.jsonl")][1:]
 expect([[file["name"] for file in record["files"]] for record in records if record["type"] == "request"], Archive.uploads)
+
+# In a copy of the folder, every time differs, and only the file whose last byte does has changed.
+shutil.copytree("scans", "copy", copy_function=shutil.copyfile)
+edited = "box 49/4999.tif"
+pathlib.Path("copy", edited).write_bytes(files[edited][:-1] + b"!")
+failure = f"failed {edited}: it has changed since it was accepted\n" + failure
+expect(upload("copy", "/in"), (1, failure + "0 sent, 4999 skipped, 2 failed\n"))
+expect(Archive.stored, list(files.items()))
