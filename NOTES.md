@@ -1,12 +1,13 @@
 # Notes
 
 ## Open questions
-- **Should a run look at the folder again before it ends?** It doesn't. The summary is of the folder
-  as it was listed, so a file that's added during a run, or changed after its turn, is only noticed
-  by the next run. A second look would narrow that gap, but couldn't close it.
+- **Which `field` should a repeat have, if the profile's has changed since the first try?** It has
+  the new one, under the old key. A server may then reject it for that alone, though it has the
+  files, so no rejection settles such a request. It takes a success, or `--resend`.
 
 ## Rules that must always hold
-1. No request has more files or more bytes than the latest quota headers have left.
+1. No request has more files or more bytes than the latest quota headers have left, and none is made
+   once the requests that remained have been used, until their reset.
 2. After a refusal for quota, nothing is sent before the reset time that it gave, even by a rerun.
 3. No file is recorded as accepted twice, or without the server's word, and a rerun doesn't send it.
    A file only counts as sent or skipped if the server itself accepted those contents, within
@@ -15,13 +16,16 @@
    reason, which is the server's if the server gave one.
 5. A request's parts are exactly the files that the log lists for it, in that order.
 6. A file that may have arrived is only sent again in the same request, under the same key, unless
-   the user says otherwise.
+   the user says otherwise. That's so whatever the token or the profile.
+7. A token only leaves the program in its header, to URL's server.
 
 ## Other rules
-- The quota headers have the names in README.md, and no others. The tool sends no file to a server
-  that gives no quota, since it may just be misreading that server.
+- The quota headers have the names in README.md or the profile, and no others. The tool sends no
+  file to a server that gives no quota, since it may just be misreading that server.
 - The server takes a request whole or not at all, so no results for single files are read from a
   reply's body. It honors `Idempotency-Key`, or else a repeat may store files twice.
+- A run doesn't look at the folder again. The summary is of the folder as it was listed, so a file
+  that's added during a run, or changed after its turn, is only noticed by the next run.
 - The summary only covers what's in the folder. A file in doubt that has left it isn't reported, and
   its request stays open in the log.
 - After a wait, or a reply with no quota, the tool asks for the quota again before it sends a file.
@@ -31,14 +35,20 @@
 - A file that's over a full burst fails without being sent. Any other is waited for as long as the
   server says, however many refusals that takes, and later files don't pass it.
 - Of a refusal's two times, the later counts. A wait is rounded up to a second, and is at least one.
-- A date is measured against the reply's `Date`. Of repeated quota headers, the strictest counts.
-  Of times that are joined by commas, the latest counts. One that can't be read counts as no time.
+- A date or a Unix time is measured against the reply's `Date`. Of repeated quota headers, the
+  strictest counts. Of times that are joined by commas, the latest counts. One that can't be read
+  counts as no time.
 - A rerun only knows of a refusal that reached the log, which one doesn't if the run is stopped
   while its body is arriving. It measures what's left by this machine's clock. To cancel a wait that
   the server gave by mistake, delete the log's last `wait` line.
-- A `HEAD` counts as refused if it gets a 429, a `Retry-After`, or a 403, 413, 503 or 507 with no
-  files or no bytes remaining. In that last case a limit of 0 also stops the run, as no reset would
-  help. After any other reply whose quota has no room, the run waits, but a rerun asks at once.
+- An ask counts as refused if it gets a 429, a `Retry-After`, or a 403, 413, 503 or 507 with no
+  files, bytes or requests remaining. In that last case a limit of 0 also stops the run, as no reset
+  would help. After any other reply with too few files or bytes remaining, the run waits, but a
+  rerun asks at once.
+- A count of requests is taken from any reply that has it, even one that gives no quota. A call that
+  couldn't connect uses one too. A rerun only knows that none were left, and not how many were.
+- After a reset, and until a reply gives a new count, the tool takes a full burst of requests to
+  last as long as the longest reset that the run has been given.
 - Files go in order of name, from subfolders too, and hidden ones are included. The log, and any
   file named .upload-log.jsonl, is left out of the upload and the summary.
 - A link, a device, a subfolder that can't be read, a file over 32 PiB, or a name that a form can't
@@ -53,8 +63,9 @@
   reason has both, as in "interrupted, after HTTP 500: disk full". A refusal isn't such an error.
 - Only a success, 400, 415 or 422 with a quota header settles a repeated request. Any other reply
   may have been given without a look at the key.
-- Any of the five `Quota-` headers marks a reply as the server's own, even if it can't be read.
-  `Retry-After` doesn't. A success whose body breaks off is taken as lost, with its headers.
+- Any quota header with a name in use marks a reply as the server's own, even if it can't be read.
+  `Retry-After` doesn't. An upload's success whose body breaks off is taken as lost, with its
+  headers. The body of an ask's success isn't read.
 - A log belongs to one URL, as it's spelled, and to one run at a time. A URL's query is part of it,
   so a new token there makes a new URL. Files are known by their path below the folder, so each
   folder needs its own log.
@@ -64,4 +75,15 @@
   If FOLDER/.upload-log.jsonl is a link, the run doesn't start.
 - The log's last line is dropped if it can't be read, as after a crash. A log with any other such
   line, or a file that isn't a log, is refused and left alone.
-- The tool follows no redirect, and sends no credential but what's in the URL's query.
+- The tool follows no redirect, and sends no credential but the token and what's in the URL's query.
+- The HTTP client takes a header of up to 16,384 bytes, so a token that needs more is a bad one.
+- A 401 that a new token mends doesn't use up a try. With no new token, a 401 to an ask stops the
+  run even if it has a quota.
+- A token is hidden in a reply as it's spelled, or with JSON's or a URL's escapes, even where the
+  cut at 1,000 bytes falls inside it.
+- The token file is left out under any name that leads to it. An open request that has it, from a
+  run without `--token-file`, can't be repeated.
+- These values in a profile can't work: a null, a key that's given twice, a `field` that a form
+  can't carry as it's spelled, a `token_header` that HTTP or the tool has a use for, an `ask` with a
+  space, a `#` or a `..` part, and one name for both of a pair, or for the reset and a count. An
+  `ask` may have a query of its own.
