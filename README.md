@@ -42,7 +42,7 @@ these headers are what tells its replies from those of a gateway or a sign-in pa
 |-|-|
 | `Quota-Files-Remaining`, `Quota-Files-Limit` | The files that are left, and those in a full burst |
 | `Quota-Bytes-Remaining`, `Quota-Bytes-Limit` | The same for bytes of request bodies |
-| `Quota-Reset` | When the burst is renewed, as seconds from now or an HTTP date |
+| `Quota-Reset` | When the burst is renewed, as seconds from now, an HTTP date, or from 1,000,000,000 up, a Unix time in seconds |
 
 | Reply | What the tool does |
 |-|-|

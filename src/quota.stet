@@ -95,12 +95,12 @@ pub fn of_headers(headers: web.Headers, now: Moment) -> Quota? {
     }
   }
 
-  claim if result is some(found) { wait_in(headers, "quota-reset", now) == found.reset }
+  claim if result is some(found) { wait_in(headers, "quota-reset", :reset, now) == found.reset }
 
   files = allowance(headers, "quota-files") catch _ { return none }
   bytes = allowance(headers, "quota-bytes") catch _ { return none }
   if files is none and bytes is none { return none }
-  Quota { files, bytes, reset: try wait_in(headers, "quota-reset", now) }
+  Quota { files, bytes, reset: try wait_in(headers, "quota-reset", :reset, now) }
 }
 
 fn allowance(headers: web.Headers, prefix: Str) -> Allowance? {
@@ -116,48 +116,94 @@ fn amount(headers: web.Headers, name: Str) -> Int? {
   headers.all(name).map(value => value.parse_digits(10) else fail Unreadable {}).min()
 }
 
+// A reset may be a Unix time, which Retry-After can't.
+pub type TimeKind = reset | retry_after
+
+const first_unix_time = 1_000_000_000
+
 // The wait that one time in a header gives, with no upper limit.
-pub spec fn time_given(value: Str, headers: web.Headers, now: Moment) -> Duration? {
+pub spec fn time_given(value: Str, kind: TimeKind, headers: web.Headers, now: Moment) -> Duration? {
   server_now = time.parse_http(headers.get("date") else "", now) else now
-  time.parse_retry_after(value, server_now, forever)
-}
-
-spec fn covers_time(wait: Duration?, value: Str, headers: web.Headers, now: Moment) -> Bool {
-  if time_given(value, headers, now) is some(given) { wait is some(length) and length >= given }
-}
-
-// Whether `wait` is as long as each time that a header with this name gives, alone or among commas.
-pub spec fn covers_times(wait: Duration?, headers: web.Headers, name: Str, now: Moment) -> Bool {
-  every value in headers.all(name) {
-    covers_time(wait, value, headers, now)
-      and every piece in value.split(',').list() { covers_time(wait, piece.trim(), headers, now) }
+  if kind is :reset and unix_time(value) is some(since_epoch) {
+    max(since_epoch - (server_now - Moment.epoch()), 0s)
+  } else {
+    time.parse_retry_after(value, server_now, forever)
   }
 }
 
-// Reads a header that holds seconds or an HTTP date. A date is measured from the reply's own Date,
-// because this machine's clock may be ahead of the server's.
-pub fn wait_in(headers: web.Headers, name: Str, now: Moment) -> Duration? {
-  claim covers_times(result, headers, name, now)
+spec fn covers_time(
+  wait: Duration?,
+  value: Str,
+  kind: TimeKind,
+  headers: web.Headers,
+  now: Moment,
+) -> Bool {
+  if time_given(value, kind, headers, now) is some(given) {
+    wait is some(length) and length >= given
+  }
+}
+
+// Whether `wait` is as long as each time that a header with this name gives, alone or among commas.
+pub spec fn covers_times(
+  wait: Duration?,
+  headers: web.Headers,
+  name: Str,
+  kind: TimeKind,
+  now: Moment,
+) -> Bool {
+  every value in headers.all(name) {
+    covers_time(wait, value, kind, headers, now) and every piece in value.split(',').list() {
+      covers_time(wait, piece.trim(), kind, headers, now)
+    }
+  }
+}
+
+// Reads a header that holds seconds, an HTTP date or a Unix time. Those two are measured from the
+// reply's own Date, because this machine's clock may be ahead of the server's.
+pub fn wait_in(headers: web.Headers, name: Str, kind: TimeKind, now: Moment) -> Duration? {
+  claim covers_times(result, headers, name, kind, now)
 
   // The wait is no longer than the server asked for.
   claim if result is some(wait) {
     any value in headers.all(name) {
-      any text in possible_times(value) { time_given(text, headers, now) == wait }
+      any text in possible_times(value) { time_given(text, kind, headers, now) == wait }
     }
   }
 
-  headers.all(name).filter_map(value => latest_time(value, headers, now)).max()
+  headers.all(name).filter_map(value => latest_time(value, kind, headers, now)).max()
 }
 
-fn latest_time(value: Str, headers: web.Headers, now: Moment) -> Duration? {
-  claim covers_time(result, value, headers, now)
-  claim every piece in value.split(',').list() { covers_time(result, piece.trim(), headers, now) }
+fn latest_time(value: Str, kind: TimeKind, headers: web.Headers, now: Moment) -> Duration? {
+  claim covers_time(result, value, kind, headers, now)
+  claim every piece in value.split(',').list() {
+    covers_time(result, piece.trim(), kind, headers, now)
+  }
+
   claim if result is some(wait) {
-    any text in possible_times(value) { time_given(text, headers, now) == wait }
+    any text in possible_times(value) { time_given(text, kind, headers, now) == wait }
   }
 
   sent_at = time.parse_http(headers.get("date") else "", now) else now
-  possible_times(value).filter_map(text => time.parse_retry_after(text, sent_at, forever)).max()
+  possible_times(value).filter_map(text => wait_until(text, kind, sent_at)).max()
+}
+
+fn wait_until(text: Str, kind: TimeKind, sent_at: Moment) -> Duration? {
+  if kind is :reset and unix_time(text) is some(since_epoch) {
+    return max(since_epoch - (sent_at - Moment.epoch()), 0s)
+  }
+
+  time.parse_retry_after(text, sent_at, forever)
+}
+
+// Returns the time since 1970, with any fraction rounded up, or none if the text isn't a Unix time.
+fn unix_time(text: Str) -> Duration? {
+  // With no time to measure a date from, this only takes a number. It cuts a large one short.
+  _ = try time.parse_retry_after(text, none, forever)
+  (whole, fraction) = text.cut('.')
+  seconds = whole.parse_digits(10) else Int.max_value()  // It can only be too large for an Int.
+  if seconds < first_unix_time { return none }
+  has_fraction = fraction is some(digits) and digits.bytes.any(digit => digit != '0')
+  Duration.from_seconds(seconds) + if has_fraction { 1s } else { 0s }
 }
 
 // A proxy may join a repeated header's values by commas. A date has a comma of its own, so each two

@@ -55,20 +55,40 @@ test "the strictest of repeated headers counts" {
   ]) == Quota { files: Allowance { remaining: 3, limit: 10 }, bytes: none, reset: 30s }
 }
 
-test "a date is measured by the server's clock, if it gave one" {
-  reset: (Str, Str) = ("quota-reset", "Mon, 01 Mar 2027 12:01:00 GMT")
+test "a date or a Unix time is measured by the server's clock, if it gave one" {
+  reset: (Str, Str) = ("quota-reset", each("Mon, 01 Mar 2027 12:01:00 GMT", "1803902460"))
   date: (Str, Str) = ("date", "Mon, 01 Mar 2027 11:50:00 GMT")
-  expect wait_in(web.Headers.of([reset]), "quota-reset", noon) == 1m
-  expect wait_in(web.Headers.of([reset, date]), "quota-reset", noon) == 11m
+  expect wait_in(web.Headers.of([reset]), "quota-reset", :reset, noon) == 1m
+  expect wait_in(web.Headers.of([reset, date]), "quota-reset", :reset, noon) == 11m
 }
 
-data Time { seconds: u16, is_date: Bool, is_on_own_line: Bool, has_space: Bool }
+fn reset_in(value: Str) -> Duration? {
+  wait_in(web.Headers.of([("quota-reset", value)]), "quota-reset", :reset, noon)
+}
+
+test "a reset of a billion or more is a Unix time" {
+  expect reset_in("1803902460") == 60s and reset_in("1803902460.000") == 60s
+  expect reset_in("1803902460.2") == 61s
+  expect reset_in("1000000000") == 0s
+  expect reset_in("999999999") == 999_999_999s and reset_in("999999999.5") == 1_000_000_000s
+  expect reset_in("1803902460s") is none and reset_in("1803902460.x") is none
+  expect reset_in(each("9223372036854775807", "99999999999999999999999")) is some(wait)
+    and wait > 1_000_000h
+}
+
+type Spelling = seconds | date | unix_time
+data Time { seconds: u16, spelling: Spelling, is_on_own_line: Bool, has_space: Bool }
 
 test "the latest of a header's times counts, however they're joined" (times: List<Time>) {
   var values = List<Text>()
   for given in times {
     wait = Duration.from_seconds(given.seconds)
-    text = if given.is_date { time.format_http(noon + wait) } else { "{given.seconds}" }
+    text: Text = match given.spelling {
+      :seconds => "{given.seconds}"
+      :date => time.format_http(noon + wait)
+      :unix_time => "{(noon + wait).seconds()}"
+    }
+
     if given.is_on_own_line or values.is_empty() {
       values.push(text)
     } else {
@@ -77,13 +97,14 @@ test "the latest of a header's times counts, however they're joined" (times: Lis
   }
 
   headers = web.Headers.of(values.map(value => ("quota-reset", value[..])))
-  expect wait_in(headers, "quota-reset", noon)
+  expect wait_in(headers, "quota-reset", :reset, noon)
     == times.map(given => Duration.from_seconds(given.seconds)).max()
 }
 
 test "a wait is never shortened" {
-  expect wait_in(web.Headers.of([("retry-after", "2592000")]), "retry-after", noon) == 720h
-  expect wait_in(web.Headers.of([("retry-after", "1.2")]), "retry-after", noon) == 2s
+  expect wait_in(web.Headers.of([("retry-after", "2592000")]), "retry-after", :retry_after, noon)
+    == 720h
+  expect wait_in(web.Headers.of([("retry-after", "1.2")]), "retry-after", :retry_after, noon) == 2s
 }
 
 test "a batch ends at whichever allowance runs out first" {

@@ -45,8 +45,9 @@ pub spec fn is_from_server(sent: web.SendResult) -> Bool {
 // Whether `wait` is as long as an error's Retry-After, and as a 429's Quota-Reset.
 pub spec fn covers_refusal(wait: Duration?, sent: web.SendResult, now: Moment) -> Bool {
   if sent is :response(response) and response.status >= 400 {
-    quota.covers_times(wait, response.headers, "retry-after", now)
-      and (response.status != 429 or quota.covers_times(wait, response.headers, "quota-reset", now))
+    quota.covers_times(wait, response.headers, "retry-after", :retry_after, now)
+      and (response.status != 429
+        or quota.covers_times(wait, response.headers, "quota-reset", :reset, now))
   } else {
     true
   }
@@ -150,9 +151,9 @@ claim every status: u16?, has_quota_header: Bool {
 // If a 429 gives two times, the later one counts.
 fn wait_asked(response: web.Response, now: Moment) -> Duration? {
   if response.status < 400 { return none }
-  retry_after = quota.wait_in(response.headers, "retry-after", now)
+  retry_after = quota.wait_in(response.headers, "retry-after", :retry_after, now)
   if response.status != 429 { return retry_after }
-  reset = quota.wait_in(response.headers, "quota-reset", now) else return retry_after
+  reset = quota.wait_in(response.headers, "quota-reset", :reset, now) else return retry_after
   max(reset, retry_after else reset)
 }
 

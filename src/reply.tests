@@ -32,6 +32,12 @@ test "a refusal waits for the later of its two times" {
   expect reply_to(429, [("retry-after", "11"), ("quota-reset", "9")]).wait == 11s
 }
 
+test "a refusal's reset may be a Unix time, and its Retry-After is still seconds" {
+  date: (Str, Str) = ("date", "Sun, 09 Sep 2001 01:46:40 GMT")
+  expect reply_to(429, [date, ("quota-reset", "1000000009")]).wait == 9s
+  expect reply_to(429, [date, ("retry-after", "1000000000")]).wait == 1_000_000_000s
+}
+
 test "a status that says when to come back is a refusal" {
   expect reply_to(each(403, 413, 429, 503, 507), [("retry-after", "7")]).verdict == :refused
 }
