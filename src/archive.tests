@@ -54,6 +54,9 @@ pub shared data Archive {
   // If it's set, a sign-in page answers every call once there have been this many uploads.
   uploads_before_page: Int? = none,
 
+  // What the names of its quota headers begin with.
+  prefix: Text = "quota",
+
   // If calls may be lost or late, the fake can't tell what the tool has heard.
   is_heard: Bool = true,
 
@@ -103,15 +106,15 @@ pub Archive is Peers {
 
     @told = (@files_left, @bytes_left)
     response.headers = [
-      ("quota-files-remaining", "{@files_left}"),
-      ("quota-files-limit", "{@file_limit}"),
-      ("quota-bytes-remaining", "{@bytes_left}"),
-      ("quota-bytes-limit", "{@byte_limit}"),
-      ("quota-reset", "{reset.seconds()}"),
+      ("{@prefix}-files-remaining", "{@files_left}"),
+      ("{@prefix}-files-limit", "{@file_limit}"),
+      ("{@prefix}-bytes-remaining", "{@bytes_left}"),
+      ("{@prefix}-bytes-limit", "{@byte_limit}"),
+      ("{@prefix}-reset", "{reset.seconds()}"),
     ]
 
     if is_upload and not @pairs_left_out.is_empty() and @pairs_left_out.remove(0) is some(pair) {
-      response.headers.retain(header => not header.0.starts_with("quota-{pair.name}-"))
+      response.headers.retain(header => not header.0.starts_with("{@prefix}-{pair.name}-"))
     }
 
     response

@@ -11,6 +11,7 @@ import system
 import web
 import ./folder
 import ./journal
+import ./profile { Profile }
 import ./server { Pace }
 import ./summary { Summary }
 import ./uploader { Count }
@@ -27,6 +28,7 @@ data Options {
   folder: cli.File,
   url: cli.Setting,
   log: cli.File?,          // keep the log here, in place of FOLDER/.upload-log.jsonl
+  profile: cli.File?,      // a JSON file that describes the server
   batch: Count = 20,       // the most files in a request
   rate: Rate = 50,         // the most requests in a second
   tries: Count = 6,        // how often to try a request that fails
@@ -52,6 +54,17 @@ const unconfirmed_advice = """
   --resend sends them afresh, and the server may then have them twice.
   """
 
+fn read_profile(path: Path) -> Profile {
+  profile.parse(io.read(path)) catch e {
+    reason = match e {
+      io.Error(error) => error.unquoted()
+      profile.Invalid(invalid) => invalid.reason
+    }
+
+    fail CannotStart { message: "--profile: {reason}" }
+  }
+}
+
 fn open_journal(path: Path, address: Str) -> journal.Journal {
   journal.open(path, address) catch e {
     message = match e {
@@ -69,6 +82,7 @@ fn open_journal(path: Path, address: Str) -> journal.Journal {
 fn run(options: Options) -> Summary {
   url = settings.parse_url(options.url.setting()) else fail CannotStart { message: bad_url }
   site = web.site(url) catch _ { fail CannotStart { message: bad_url } }
+  described = if options.profile is some(file) { read_profile(file.path()) } else { Profile {} }
   top = io.Folder.open_to_read(options.folder.path())
 
   // Someone else may have filled the folder, so a link there mustn't lead the log out of it.
@@ -86,7 +100,7 @@ fn run(options: Options) -> Summary {
 
   limiter = rate_limit.Limiter.new(rate_limit.WindowLimit { n: options.rate, per: 1s })
   with Pace = take limiter, Http = client.new_pool(quiet: true) {
-    uploader.upload(top, listing, server.at(site, options.timeout), log, choices)
+    uploader.upload(top, listing, server.at(site, options.timeout, described), log, choices)
   }
 }
 

@@ -962,3 +962,38 @@ test "nothing is sent that can't be logged" {
     set_disk_fault(:ok)
   })
 }
+
+const renamed = `{"files": ["X-Files-Remaining", "X-Files-Limit"], "reset": "X-Reset",`
+  + `"bytes": ["X-Bytes-Remaining", "X-Bytes-Limit"]}`
+
+test "a profile names the quota's headers, and a typo in it lifts no limit" {
+  with_scans("a b c", () => {
+    (Peers.prefix, Peers.file_limit) = ("x", 2)
+    write_file("profile", renamed.replace("X-Bytes", "X-Byte"))
+    expect upload(each("", "--profile profile")).stdout
+      .starts_with("failed a: the server gave no quota: HTTP 200\n")
+
+    write_file("profile", renamed)
+    expect upload("--profile profile").stdout == "3 sent, 0 skipped, 0 failed\n"
+    expect Peers.batches() == ["a b", "c"]
+  })
+}
+
+// Expects a run to stop with this message, before any request and before it makes a log.
+fn expect_bad_setting(arguments: Str, message: Str) {
+  since = checkpoint()
+  expect run_command(arguments)
+    == CommandResult { exit_code: 2, stderr: "bulk-upload: {message}\n" }
+  expect since.outgoing_calls("").is_empty() and read_file("scans/.upload-log.jsonl") is none
+}
+
+test "a bad profile stops a run before it starts" {
+  with_scans("a", () => {
+    arguments = command("--profile profile")
+    expect_bad_setting(arguments, "--profile: profile: no such file or folder")
+    write_file("profile", "s3cret\n")
+    expect_bad_setting(arguments, "--profile: it isn't a JSON object")
+    write_file("profile", `{"token": "s3cret"}`)
+    expect_bad_setting(arguments, "--profile: `token` isn't a known key")
+  })
+}

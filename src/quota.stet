@@ -8,6 +8,16 @@ pub data Allowance { remaining: Int, limit: Int }
 // An allowance is none if the server doesn't count that. `reset` runs from the time of the reply.
 pub data Quota { files: Allowance?, bytes: Allowance?, reset: Duration }
 
+// The headers of one allowance. If it's required, a reply that lacks them gives no quota.
+pub data Pair { remaining: Text, limit: Text, is_required: Bool = false }
+
+// The names of the quota's headers, which match in any case.
+pub data Names {
+  files: Pair = Pair { remaining: "quota-files-remaining", limit: "quota-files-limit" },
+  bytes: Pair = Pair { remaining: "quota-bytes-remaining", limit: "quota-bytes-limit" },
+  reset: Text = "quota-reset",
+}
+
 // What a request takes from the quota. `bytes` covers its whole body, and not just the files.
 pub data Cost { files: Int, bytes: Int }
 
@@ -72,10 +82,12 @@ pub fn Quota.batch_size(self, sizes: [Size]) -> Size {
 }
 
 // Whether a reply has any of the quota's headers, even one that can't be read.
-pub fn has_any_header(headers: web.Headers) -> Bool {
-  ["files-remaining", "files-limit", "bytes-remaining", "bytes-limit", "reset"].any(
-    name => headers.has("quota-{name}")
-  )
+pub fn has_any_header(headers: web.Headers, names: Names) -> Bool {
+  has_either(headers, names.files) or has_either(headers, names.bytes) or headers.has(names.reset)
+}
+
+fn has_either(headers: web.Headers, pair: Pair) -> Bool {
+  headers.has(pair.remaining) or headers.has(pair.limit)
 }
 
 data Unreadable {}
@@ -86,27 +98,33 @@ spec fn each_has(headers: web.Headers, name: Str, needed: Int) -> Bool {
 }
 
 // Returns none unless the headers state a quota, and all of it can be read.
-pub fn of_headers(headers: web.Headers, now: Moment) -> Quota? {
+pub fn of_headers(headers: web.Headers, names: Names, now: Moment) -> Quota? {
   // Whatever the quota has room for is within all that the headers say is left.
   claim every cost: Cost {
     if result is some(found) and found.has_room_for(cost) {
-      each_has(headers, "quota-files-remaining", cost.files)
-        and each_has(headers, "quota-bytes-remaining", cost.bytes)
+      each_has(headers, names.files.remaining, cost.files)
+        and each_has(headers, names.bytes.remaining, cost.bytes)
     }
   }
 
-  claim if result is some(found) { wait_in(headers, "quota-reset", :reset, now) == found.reset }
+  claim if result is some(found) { wait_in(headers, names.reset, :reset, now) == found.reset }
 
-  files = allowance(headers, "quota-files") catch _ { return none }
-  bytes = allowance(headers, "quota-bytes") catch _ { return none }
+  // A typo in a profile can't lift a limit.
+  claim if result is some(found) {
+    (found.files is not none or not names.files.is_required)
+      and (found.bytes is not none or not names.bytes.is_required)
+  }
+
+  files = allowance(headers, names.files) catch _ { return none }
+  bytes = allowance(headers, names.bytes) catch _ { return none }
   if files is none and bytes is none { return none }
-  Quota { files, bytes, reset: try wait_in(headers, "quota-reset", :reset, now) }
+  Quota { files, bytes, reset: try wait_in(headers, names.reset, :reset, now) }
 }
 
-fn allowance(headers: web.Headers, prefix: Str) -> Allowance? {
-  match (amount(headers, "{prefix}-remaining"), amount(headers, "{prefix}-limit")) {
+fn allowance(headers: web.Headers, pair: Pair) -> Allowance? {
+  match (amount(headers, pair.remaining), amount(headers, pair.limit)) {
     (some(remaining), some(limit)) => Allowance { remaining, limit }
-    (none, none) => none
+    (none, none) if not pair.is_required => none
     else => fail Unreadable {}
   }
 }

@@ -1,6 +1,8 @@
 const noon = Moment.from_seconds(1_803_902_400)  // Mon, 01 Mar 2027 12:00:00 GMT
 
-fn quota_in(fields: [(Str, Str)]) -> Quota? { of_headers(web.Headers.of(fields), noon) }
+fn quota_in(fields: [(Str, Str)], names: Names = Names {}) -> Quota? {
+  of_headers(web.Headers.of(fields), names, noon)
+}
 
 fn left(files: Int, bytes: Int) -> Quota {
   Quota {
@@ -43,6 +45,21 @@ test "part of a quota isn't a quota" {
   expect quota_in([("quota-reset", "30")]) is none
   expect quota_in([("quota-files-remaining", "3"), ("quota-reset", "30")]) is none
   expect quota_in([("quota-files-remaining", "3"), ("quota-files-limit", "10")]) is none
+}
+
+test "a pair that a profile names is required, and its usual headers mean nothing" {
+  names = Names { files: Pair { remaining: "Left", limit: "Most", is_required: true }, reset: "At" }
+  usual: List<(Str, Str)> = [
+    ("quota-files-remaining", "1"),
+    ("quota-files-limit", "1"),
+    ("quota-bytes-remaining", "250"),
+    ("quota-bytes-limit", "1000"),
+    ("quota-reset", "1"),
+  ]
+
+  expect quota_in(usual + [("LEFT", "3"), ("most", "10"), ("at", "30")], names) == left(3, 250)
+  expect quota_in(usual + [("at", "30")], names) is none
+  expect quota_in(usual + [("left", "3"), ("most", "10")], names) is none
 }
 
 test "the strictest of repeated headers counts" {

@@ -1,6 +1,6 @@
 // What the result of a call means for the upload.
 import web
-import ./quota { Cost, Quota }
+import ./quota { Cost, Names, Quota }
 
 // The rest of a long body, such as an error page, is left out of a reason.
 pub const max_reason_bytes = 1000
@@ -33,21 +33,26 @@ pub spec fn is_turned_down(sent: web.SendResult) -> Bool {
 }
 
 // Whether a call was answered by the server itself, as a quota header shows.
-pub spec fn is_from_server(sent: web.SendResult) -> Bool {
+pub spec fn is_from_server(sent: web.SendResult, names: Names) -> Bool {
   sent is :response(response)
-    and (response.headers.has("quota-files-remaining")
-      or response.headers.has("quota-files-limit")
-      or response.headers.has("quota-bytes-remaining")
-      or response.headers.has("quota-bytes-limit")
-      or response.headers.has("quota-reset"))
+    and (response.headers.has(names.files.remaining)
+      or response.headers.has(names.files.limit)
+      or response.headers.has(names.bytes.remaining)
+      or response.headers.has(names.bytes.limit)
+      or response.headers.has(names.reset))
 }
 
-// Whether `wait` is as long as an error's Retry-After, and as a 429's Quota-Reset.
-pub spec fn covers_refusal(wait: Duration?, sent: web.SendResult, now: Moment) -> Bool {
+// Whether `wait` is as long as an error's Retry-After, and as a 429's reset.
+pub spec fn covers_refusal(
+  wait: Duration?,
+  sent: web.SendResult,
+  names: Names,
+  now: Moment,
+) -> Bool {
   if sent is :response(response) and response.status >= 400 {
     quota.covers_times(wait, response.headers, "retry-after", :retry_after, now)
       and (response.status != 429
-        or quota.covers_times(wait, response.headers, "quota-reset", :reset, now))
+        or quota.covers_times(wait, response.headers, names.reset, :reset, now))
   } else {
     true
   }
@@ -75,20 +80,25 @@ pub fn Reply.spent_quota(self, cost: Cost) -> Quota? {
 }
 
 // `cost` is what the request would take from the quota, or for a HEAD, the least that any would.
-pub fn of(sent: web.SendResult, cost: Cost, now: Moment) -> Reply {
+pub fn of(sent: web.SendResult, names: Names, cost: Cost, now: Moment) -> Reply {
   claim result.status == sent.status()
   claim if result.verdict is :accepted { sent.status() is some(status) and 200 <= status <= 299 }
   claim if result.verdict is :rejected { sent.status() is some(400 | 415 | 422) }
-  claim if result.verdict is :accepted | :rejected { is_from_server(sent) }
-  claim if is_from_server(sent) and sent.status() is some(200 | 201 | 202 | 204) {
+  claim if result.verdict is :accepted | :rejected { is_from_server(sent, names) }
+  claim if is_from_server(sent, names) and sent.status() is some(200 | 201 | 202 | 204) {
     result.verdict is :accepted
   }
 
   claim if result.verdict is not (:accepted | :unknown) { is_turned_down(sent) }
   claim if result.verdict is :refused { result.wait is not none }
   claim result.quota
-    == if sent is :response(response) { quota.of_headers(response.headers, now) } else { none }
-  claim covers_refusal(result.wait, sent, now) and result.covers_reset(cost)
+    == if sent is :response(response) {
+      quota.of_headers(response.headers, names, now)
+    } else {
+      none
+    }
+
+  claim covers_refusal(result.wait, sent, names, now) and result.covers_reset(cost)
   claim if sent.status() == 429 and sent.shows_not_done() and result.wait is not none {
     result.verdict is :refused
   }
@@ -99,17 +109,17 @@ pub fn of(sent: web.SendResult, cost: Cost, now: Moment) -> Reply {
     return Reply { verdict, reason: sent.describe(), status: sent.status() }
   }
 
-  asked = wait_asked(response, now)
+  asked = wait_asked(response, names, now)
   var answer = Reply {
     verdict: verdict_of(
       response.status,
-      quota.has_any_header(response.headers),
+      quota.has_any_header(response.headers, names),
       sent.shows_not_done(),
       names_time: asked is not none,
     ),
     reason: reason_in(response),
     status: response.status,
-    quota: quota.of_headers(response.headers, now),
+    quota: quota.of_headers(response.headers, names, now),
     wait: asked,
   }
 
@@ -149,11 +159,11 @@ claim every status: u16?, has_quota_header: Bool {
 }
 
 // If a 429 gives two times, the later one counts.
-fn wait_asked(response: web.Response, now: Moment) -> Duration? {
+fn wait_asked(response: web.Response, names: Names, now: Moment) -> Duration? {
   if response.status < 400 { return none }
   retry_after = quota.wait_in(response.headers, "retry-after", :retry_after, now)
   if response.status != 429 { return retry_after }
-  reset = quota.wait_in(response.headers, "quota-reset", :reset, now) else return retry_after
+  reset = quota.wait_in(response.headers, names.reset, :reset, now) else return retry_after
   max(reset, retry_after else reset)
 }
 

@@ -1,7 +1,11 @@
 const one_file = Cost { files: 1, bytes: 200 }
 
 fn reply_to(status: u16, headers: [(Str, Str)] = [], body: Str = "") -> Reply {
-  of(web.reply(status, body, headers), one_file, Moment.epoch())
+  read(web.reply(status, body, headers))
+}
+
+fn read(sent: web.SendResult, names: Names = Names {}) -> Reply {
+  of(sent, names, one_file, Moment.epoch())
 }
 
 test "what each status means, with no quota header" {
@@ -23,6 +27,19 @@ test "any one quota header makes a success or a rejection the server's own" {
   for status in [u16(200), 201, 202, 204] { expect reply_to(status, headers).verdict == :accepted }
   for status in [u16(400), 415, 422] { expect reply_to(status, headers).verdict == :rejected }
   expect reply_to(200, [("retry-after", "9")]).verdict == :unknown
+}
+
+test "only the names in use make a reply the server's own, or give a refusal's reset" {
+  names = Names { files: quota.Pair { remaining: "Left", limit: "Most" }, reset: "At" }
+  for name in ["left", "most", "at", "quota-bytes-limit"] {
+    expect read(web.reply(201, "", [(name, "9")]), names).verdict == :accepted
+  }
+
+  for name in ["quota-files-remaining", "quota-files-limit", "quota-reset"] {
+    expect read(web.reply(201, "", [(name, "9")]), names).verdict == :unknown
+  }
+
+  expect read(web.reply(429, "", [("at", "7"), ("quota-reset", "9")]), names).wait == 7s
 }
 
 test "a refusal waits for the later of its two times" {
@@ -59,9 +76,9 @@ test "another status only waits for the reset if its quota has no room, and isn'
 }
 
 test "a call with no reply may have arrived, unless it was never sent" {
-  expect of(:timed_out, one_file, Moment.epoch()).verdict == :unknown
-  expect of(:lost(:no_response), one_file, Moment.epoch()).verdict == :unknown
-  expect of(:not_sent(:timed_out), one_file, Moment.epoch()).verdict == :not_taken
+  expect read(:timed_out).verdict == :unknown
+  expect read(:lost(:no_response)).verdict == :unknown
+  expect read(:not_sent(:timed_out)).verdict == :not_taken
 }
 
 test "the reason is the status and the body, on one line" {

@@ -3,6 +3,7 @@ import rate_limit
 import uuid
 import web
 import ./form { Form }
+import ./profile { Profile }
 import ./quota { Cost, Quota }
 import ./reply { Reply }
 
@@ -15,6 +16,7 @@ const shortest_wait = 1s
 // after any wait, so the tool never guesses what's left. `replied_at` is when that reply came.
 pub type Server {
   api: web.Client,
+  pub readonly profile: Profile,
   pub readonly quota: Quota? = none,
   replied_at: MonotonicTime = MonotonicTime.distant_past(),
 }
@@ -28,15 +30,15 @@ pub type Server {
           or (last reply.of returned answer and answer.quota == @quota)))
   }
 
-pub fn at(site: web.Site, timeout: Duration) -> Server {
+pub fn at(site: web.Site, timeout: Duration, profile: Profile) -> Server {
   claim result.quota is none
 
-  Server { api: web.Client { site, timeout } }
+  Server { api: web.Client { site, timeout }, profile }
 }
 
 // Whether `answer` is what a call's result means, so that the claims of `reply.of` hold of it.
-spec fn is_read_from(answer: Reply, sent: web.SendResult, cost: Cost) -> Bool {
-  any Clock.now returned now { answer == reply.of(sent, cost, now) }
+spec fn Server.is_read_from(self, answer: Reply, sent: web.SendResult, cost: Cost) -> Bool {
+  any Clock.now returned now { answer == reply.of(sent, @profile.names, cost, now) }
 }
 
 // Asks for the quota. This sends no files and no body, so it fits any burst.
@@ -44,7 +46,7 @@ pub fn Server.ask_quota(edit self) -> Reply {
   claim before web.Client.send(_, _, call) { call.method == "HEAD" and call.body is :empty }
   claim web.Client.send.calls.size <= 1
   claim before web.Client.send(_, _, _) { rate_limit.wait_for_turn returned _ }
-  claim after web.Client.send returned sent { is_read_from(result, sent, quota.least_cost) }
+  claim after web.Client.send returned sent { @is_read_from(result, sent, quota.least_cost) }
 
   // If it's turned away with no files or no bytes remaining, it waits for the reset.
   claim result.covers_reset(Cost { files: 1, bytes: 1 })
@@ -75,7 +77,7 @@ pub fn Server.upload(edit self, edit form: Form, key: uuid.Uuid) -> Reply {
   }
 
   claim if succeeds and result.verdict is :accepted | :rejected {
-    last web.Client.upload returned sent and reply.is_from_server(sent)
+    last web.Client.upload returned sent and reply.is_from_server(sent, @profile.names)
   }
 
   claim if succeeds and result.verdict is not (:accepted | :unknown) {
@@ -96,7 +98,7 @@ pub fn Server.upload(edit self, edit form: Form, key: uuid.Uuid) -> Reply {
   }
 
   claim if succeeds {
-    after web.Client.upload returned sent { is_read_from(result, sent, form.cost()) }
+    after web.Client.upload returned sent { @is_read_from(result, sent, form.cost()) }
   }
 
   claim if succeeds {
@@ -148,7 +150,7 @@ fn Server.heed(edit self, sent: web.SendResult, cost: Cost) -> Reply {
     any Pace.pause(duration) returned _ { duration >= wait }
   }
 
-  answer = reply.of(sent, cost, Clock.now())
+  answer = reply.of(sent, @profile.names, cost, Clock.now())
   @quota = answer.quota
   @replied_at = Clock.monotonic()
   if answer.wait is some(wait) { @pause(max(wait, shortest_wait)) }

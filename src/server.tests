@@ -50,7 +50,7 @@ fn play(
       copy script
     },
     () => {
-      var server = at(web.site("http://archive:80/in"), 10s)
+      var server = at(web.site("http://archive:80/in"), 10s, Profile {})
       work(edit server) catch e { panic("{e}") }
       true
     },

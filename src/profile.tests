@@ -1,0 +1,33 @@
+fn fault_in(source: Str) -> Text? {
+  _ = parse(source) catch e { return e.reason }
+  none
+}
+
+test "a key that's left out keeps its default" {
+  expect parse("\{}") == Profile {}
+  expect parse(`{"bytes": ["Left", "Most"], "reset": "When"}`).names
+    == Names { bytes: Pair { remaining: "Left", limit: "Most", is_required: true }, reset: "When" }
+}
+
+test "anything but a JSON object is refused, and isn't quoted" {
+  expect fault_in(each("", "s3cret", `"s3cret"`, "[]", "null", `{"reset": s3cret}`, "\{} \{}"))
+    == "it isn't a JSON object"
+}
+
+test "a key that's unknown or repeated is named" {
+  expect fault_in(`{"Reset": "s3cret"}`) == "`Reset` isn't a known key"
+  expect fault_in(`{"reset": "A", "reset": "B"}`) == "`reset` is given twice"
+}
+
+test "a reset has to be a header name that no count has" {
+  value = each("null", "5", `""`, `"X Reset"`, `"X-Reset:"`, `"é"`, `["X-Reset"]`)
+  expect fault_in("\{\"reset\": {value}}") == "`reset` has to be a header name"
+  expect fault_in(`{"reset": "quota-BYTES-limit"}`) == "`bytes` and `reset` can't share a header"
+}
+
+test "a pair has to be two different header names" {
+  key = each("files", "bytes")
+  value = each("null", `"A"`, `["A"]`, `["A", "B", "C"]`, `["A", 5]`, `["A", ""]`, `["A", "a"]`)
+  expect fault_in("\{\"{key}\": {value}}")
+    == "`{key}` has to be two different header names, for what remains and for the limit"
+}
