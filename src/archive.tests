@@ -54,6 +54,9 @@ pub shared data Archive {
   // If it's set, a sign-in page answers every call once there have been this many uploads.
   uploads_before_page: Int? = none,
 
+  // It rejects an upload whose parts have another name, without a look at the key.
+  field: Text = "file",
+
   // What the names of its quota headers begin with.
   prefix: Text = "quota",
 
@@ -128,6 +131,10 @@ fn Archive.receive(edit self, request: PeerRequest) -> FakeResponse {
   key = request.header("idempotency-key") else panic("every upload has a key")
   @uploads.push((key, names))
   if @is_heard { expect 1 <= names.size <= @told.0 and body.size <= @told.1 }
+  if form.files.any(file => file.header.field_name != @field) {
+    return FakeResponse { status: 400, body: "no {@field}" }
+  }
+
   expect @bodies.get_or_insert(key, body) == body  // A repeat has the same bytes.
 
   upcoming = if @mishaps.is_empty() { none } else { @mishaps.remove(0) }

@@ -9,7 +9,6 @@ import uuid
 import ./folder { File }
 import ./quota { Cost }
 
-const field_name = "file"
 const content_type = "application/octet-stream"
 
 // A form streams its last file, and holds the others in memory, which get this much of it.
@@ -18,13 +17,19 @@ const max_buffered_bytes = 32 << 20
 // The file with this name can't be put in a form, or can't be read as it was listed.
 pub data Unsendable { name: Text, reason: Text }
 
+// Whether any server will read this as it's spelled, if it's the name of a part.
+pub fn can_be_field(name: Str) -> Bool {
+  _ = multipart.encode_streamed([], name, "a", content_type, 0) catch _ { return false }
+  name.bytes.all(c => c >= ' ' and c is not ('"' | '\\'))
+}
+
 // Returns the size of a form that has only this file. A form with several is a little smaller than
 // the sum of theirs, since it has just one ending.
-pub fn size_alone(file: File) -> Size {
+pub fn size_alone(file: File, field: Str) -> Size {
   // A line break would be sent as %0A or %0D, which can't be told from a name that has those.
   if file.name.has('\n') or file.name.has('\r') { fail bad_name(file) }
 
-  form = multipart.encode_streamed([], field_name, file.name, content_type, file.size) catch _ {
+  form = multipart.encode_streamed([], field, file.name, content_type, file.size) catch _ {
     fail bad_name(file)
   }
 
@@ -91,29 +96,33 @@ pub fn digest_of(folder: io.Folder, file: File) -> Text {
   })
 }
 
-// Whether each part has the name and the size of the file at its position.
-spec fn are_parts_for(parts: [multipart.Part], files: [File]) -> Bool {
+// Whether each part is in `field`, with the name and the size of the file at its position.
+spec fn are_parts_for(parts: [multipart.Part], files: [File], field: Str) -> Bool {
   parts.size <= files.size and every at, part in parts {
-    part is :file(_, name, _, bytes) and name == files[at].name and bytes.size == files[at].size
+    part is :file(part_field, name, _, bytes)
+      and part_field == field
+      and name == files[at].name
+      and bytes.size == files[at].size
   }
 }
 
 // Makes a form with one part for each file, in order.
-pub fn open(folder: io.Folder, files: [File], key: uuid.Uuid) -> Form {
+pub fn open(folder: io.Folder, files: [File], field: Str, key: uuid.Uuid) -> Form {
   require not files.is_empty()
   claim if succeeds { result.files == files }
 
   // The form is what the encoder made of a part for each file, with its name and size, in order.
   claim if succeeds {
-    last multipart.encode_streamed(parts, _, last_name, _, last_size) returned encoded
+    last multipart.encode_streamed(parts, last_field, last_name, _, last_size) returned encoded
       and encoded == result.encoded
       and parts.size == files.size - 1
-      and are_parts_for(parts, files)
+      and are_parts_for(parts, files, field)
+      and last_field == field
       and last_name == files[parts.size].name
       and last_size == files[parts.size].size
   }
 
-  for file in files { _ = size_alone(file) }  // This says which name is at fault.
+  for file in files { _ = size_alone(file, field) }  // This says which name is at fault.
 
   last = files[files.size - 1]
   contents = files[..files.size - 1].map(file => reading(file, () => read_whole(folder, file)))
@@ -127,17 +136,15 @@ pub fn open(folder: io.Folder, files: [File], key: uuid.Uuid) -> Form {
 
   var parts = List<multipart.Part>(), buffered_digests = Map<Text, Text>()
   for index, bytes in contents {
-    invariant parts.size == index and are_parts_for(parts, files)
+    invariant parts.size == index and are_parts_for(parts, files, field)
 
     buffered_digests[files[index].name] = codec.hex(sha256.sha256(bytes))
-    parts.push(:file(field_name, files[index].name, content_type, bytes))
+    parts.push(:file(field, files[index].name, content_type, bytes))
   }
 
   var keyed = KeyedRandom { rng: random.new(key.high ^ key.low) }
   with Random = edit keyed {
-    encoded = multipart.encode_streamed(
-      parts, field_name, last.name, content_type, last.size,
-    ) catch e {
+    encoded = multipart.encode_streamed(parts, field, last.name, content_type, last.size) catch e {
       panic("the names were checked, but the form can't be encoded: {e}")
     }
 

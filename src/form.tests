@@ -2,6 +2,7 @@ import system { FakeDisk }
 
 with Fs, Disk, FileInfo, FileControl = FakeDisk.new()
 
+const field = "scans[]"
 const key = uuid.dns_namespace
 
 fn scans() -> io.Folder { io.Folder.open_or_create("scans") }
@@ -31,11 +32,12 @@ test "a form's parts are its files, in order, and fit the size that was planned"
   var files = List<File>()
   for index, bytes in contents { files.push(saved("scan \"é\" {index}", bytes)) }
 
-  var form = open(scans(), files, key)
+  var form = open(scans(), files, field, key)
   body = form.body()
   parts = multipart.read_with_files(form.encoded.content_type, body).files
   expect parts.map(part => part.header.client_file_name) == files.map(file => file.name)
   expect parts.map(part => part.content) == contents
+  expect parts.all(part => part.header.field_name == field)
   expect body.size == form.encoded.size
   expect form.body() == body  // A body can be started again.
   sent = form.digests()
@@ -44,13 +46,13 @@ test "a form's parts are its files, in order, and fit the size that was planned"
     expect sent.get(file.name) == digest and digest_of(scans(), file) == digest
   }
 
-  expect body.size <= files.sum(file => size_alone(file))
+  expect body.size <= files.sum(file => size_alone(file, field))
 }
 
 test "the same key gives the same bytes, and another key another boundary" {
   files = [saved("a", "one"), saved("b", "two")]
-  var first = open(scans(), files, key), repeat = open(scans(), files, key)
-  var other = open(scans(), files, uuid.max_value)
+  var first = open(scans(), files, field, key), repeat = open(scans(), files, field, key)
+  var other = open(scans(), files, field, uuid.max_value)
   expect first.body() == repeat.body() and first.body() != other.body()
 }
 
@@ -58,13 +60,13 @@ test "a file that has changed or gone since it was listed is named" {
   files = [saved("a", "one"), saved("b", "two")]
   name = each("a", "b")
   _ = saved(name, "longer")
-  expect open(scans(), files, key) fails Unsendable {
+  expect open(scans(), files, field, key) fails Unsendable {
     name,
     reason: "it changed after it was listed",
   }
 
   scans().remove(name)
-  expect open(scans(), files, key) fails Unsendable { .. }
+  expect open(scans(), files, field, key) fails Unsendable { .. }
 }
 
 // A disk on which another program resizes a file during each read.
@@ -85,7 +87,7 @@ BusyDisk is Disk {
 test "a buffered file that grows or shrinks while it's read is named" {
   files = [saved("a", "one"), saved("b", "two")]
   with Disk = BusyDisk { writer: io.open_to_write("scans/a"), new_size: each(2, 4) } {
-    expect open(scans(), files, key) fails Unsendable {
+    expect open(scans(), files, field, key) fails Unsendable {
       name: "a",
       reason: "it changed after it was listed",
     }
@@ -97,7 +99,7 @@ test "a file that's rewritten at the same size has changed too" {
   name = each("a", "b")
   Fs.time += 1_000_000_000
   _ = saved(name, "six")
-  expect open(scans(), files, key) fails Unsendable {
+  expect open(scans(), files, field, key) fails Unsendable {
     name,
     reason: "it changed after it was listed",
   }
@@ -113,7 +115,7 @@ test "a file that has changed since it was listed has no digest" {
 }
 
 test "a form never ends if its last file changes on the way" {
-  var form = open(scans(), [saved("a", "one")], key)
+  var form = open(scans(), [saved("a", "one")], field, key)
   var at: Size = 0
   _ = form.next(edit at)
   scans().append_lines("a", "more\n")
@@ -122,7 +124,7 @@ test "a form never ends if its last file changes on the way" {
 
 // A failure is taken to mean that the server didn't get the whole request.
 test "a form doesn't fail once all of it has been given out" {
-  var form = open(scans(), [saved("a", each("", "one"))], key)
+  var form = open(scans(), [saved("a", each("", "one"))], field, key)
   var at: Size = 0
   while at < form.encoded.size { expect form.next(edit at) is not none }
   scans().append_lines("a", "more\n")
@@ -131,7 +133,7 @@ test "a form doesn't fail once all of it has been given out" {
 
 test "a name that a server would read differently is refused" {
   name = each("a\\", "a%22", "bell\u{7}", "a\nb", "Icon\r")
-  expect size_alone(sized(1, name)) fails Unsendable { .. }
+  expect size_alone(sized(1, name), field) fails Unsendable { .. }
 }
 
 table NamePiece   | text: Str {
@@ -154,7 +156,7 @@ test "a part has its file's name, whatever that is, or else the file is refused"
 ) {
   name = "x" + pieces.first_items(6).map(piece => piece.text).join("")
   files = [saved(name, "one"), saved("{name}.", "two")]
-  var form = open(scans(), files, key) catch _ {
+  var form = open(scans(), files, field, key) catch _ {
     expect ["\\", "%22", "\n", "\r"].any(piece => name.contains(piece))
     return
   }
@@ -162,7 +164,7 @@ test "a part has its file's name, whatever that is, or else the file is refused"
   body = form.body()
   parts = multipart.read_with_files(form.encoded.content_type, body).files
   expect parts.map(part => part.header.client_file_name) == files.map(file => file.name)
-  expect body.size <= files.sum(file => size_alone(file))
+  expect body.size <= files.sum(file => size_alone(file, field))
 }
 
 test "only the last file of a form may be too large for memory" {
@@ -196,7 +198,7 @@ test "a file of any size is either counted as failed, or can go in a form behind
     return
   }
 
-  expect size_alone(file) > file.size
-  parts: [multipart.Part] = [:file(field_name, "first", content_type, [0; 1000])]
-  expect multipart.encode_streamed(parts, field_name, "a", content_type, file.size).size > file.size
+  expect size_alone(file, field) > file.size
+  parts: [multipart.Part] = [:file(field, "first", content_type, [0; 1000])]
+  expect multipart.encode_streamed(parts, field, "a", content_type, file.size).size > file.size
 }

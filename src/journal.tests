@@ -25,7 +25,14 @@ test "a log is read back, and doesn't give the address away" {
 // A system only gives times whose nanoseconds are within a second.
 type Nanos = Int where 0 <= it < 1_000_000_000
 data Listed { name: Text, size: Size, seconds: Int, nanos: Nanos }
-type Step = request(Listed, List<Listed>) | accept | reject | abandon | wait(ledger.Wait)
+
+type Step =
+  | request(Listed, List<Listed>)
+  | accept
+  | reject
+  | abandon
+  | wait(ledger.Wait)
+  | field(ledger.Field)
 
 fn Listed.file(self) -> File {
   modified = system.FileTime { seconds: @seconds, subsecond_nanos: @nanos }
@@ -51,6 +58,7 @@ fn write_steps(steps: [Step], reason: Str) -> List<Ledger> {
       :reject => :not_stored(oldest)
       :abandon => :abandoned(oldest)
       :wait(wait) => :wait(wait)
+      :field(field) => :field(field)
     }
 
     if not journal.ledger.allows(record) { continue }

@@ -9,10 +9,15 @@ pub type Record =
   | not_stored(Ending)    // The server has stored none of them.
   | abandoned(Ending)     // Nobody knows, and the user has chosen to send them afresh.
   | wait(Wait)            // The server asked to be left alone.
+  | field(Field)          // The parts of later uploads have this name.
 
 pub data Request { key: Uuid, files: List<File> } where not files.is_empty()
 pub data Ending { key: Uuid, reason: Text }
 pub data Wait { from: Moment, seconds: Int }
+pub data Field { name: Text }
+
+// The name of the parts, unless a record gives another.
+pub const default_field = "file"
 
 // `sha256` has the digest of what was sent, by file name. Older logs have none.
 pub data Acceptance { key: Uuid, reason: Text, sha256: Map<Text, Text> = Map() }
@@ -26,12 +31,15 @@ pub Record is Json {
 pub data Accepted { file: File, digest: Text? }
 
 // A request is open from its record until one that ends it, and its files may have arrived.
-// `key_of` has the open request that each such file is in.
+// `key_of` has the open request that each such file is in. `renamed` has each request that was open
+// when the field changed, so that its tries may differ.
 pub type Ledger {
   pub readonly accepted: Map<Text, Accepted> = Map(),
   pub readonly open: Map<Uuid, List<File>> = Map(),
   key_of: Map<Text, Uuid> = Map(),
   pub readonly wait: Wait? = none,
+  pub readonly field: Text = default_field,
+  pub readonly renamed: Set<Uuid> = Set(),
 }
   // No file is in two open requests, and no accepted file is in any.
   claim every key, files in @open {
@@ -61,7 +69,7 @@ pub fn Ledger.allows(self, record: Record) -> Bool {
       not @open.has(request.key) and request.files.all(file => @is_unsent(file.name))
     :accepted(acceptance) => @open.has(acceptance.key)
     :not_stored(ending) | :abandoned(ending) => @open.has(ending.key)
-    :wait(_) => true
+    :wait(_) | :field(_) => true
   }
 }
 
@@ -98,6 +106,11 @@ pub fn Ledger.apply(edit self, record: Record) {
     else => old @wait
   }
 
+  // A request that was open when the field changed is marked for good.
+  claim every key: Uuid {
+    @renamed.has(key) == ((old @renamed).has(key) or (record is :field(_) and @open.has(key)))
+  }
+
   match record {
     :request(request) => {
       for file in request.files { @key_of[file.name] = request.key }
@@ -117,6 +130,10 @@ pub fn Ledger.apply(edit self, record: Record) {
     }
     :not_stored(ending) | :abandoned(ending) => _ = @close(ending.key)
     :wait(wait) => @wait = wait
+    :field(field) => {
+      @field = field.name
+      @renamed.extend(@open.keys())
+    }
   }
 }
 

@@ -45,3 +45,9 @@ test "a wait runs down, and a clock that's set back doesn't lengthen it" {
   expect ledger.wait_left(from + 61s) == 0s
   expect ledger.wait_left(Moment.epoch()) == 60s
 }
+
+test "a new field marks just the requests that are open" {
+  field = Record.field(Field { name: "scan" })
+  ledger = after([request(1, ["a"]), accept(1), request(2, ["b"]), field, request(3, ["c"])])
+  expect ledger.field == "scan" and ledger.renamed.keys() == [key(2)]
+}

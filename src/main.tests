@@ -997,3 +997,38 @@ test "a bad profile stops a run before it starts" {
     expect_bad_setting(arguments, "--profile: `token` isn't a known key")
   })
 }
+
+test "a profile names the parts, and a long name counts toward the bytes" {
+  with_scans("a b c", () => {
+    (Peers.field, Peers.byte_limit) = ("scan".repeat(100), 1300)
+    write_file("profile", "\{\"field\": \"{Peers.field}\"}")
+    expect upload("--profile profile").stdout == "3 sent, 0 skipped, 0 failed\n"
+    expect Peers.batches() == ["a b", "c"]
+  })
+}
+
+test "a repeat that's rejected for a new field keeps its key" {
+  with_scans("a b", () => {
+    Peers.mishaps = [:lost_reply]
+    _ = upload("--tries 1")
+    write_file("profile", `{"field": "typo"}`)
+    for _ in 0..2 {
+      expect upload("--tries 1 --profile profile").stdout
+        .starts_with("failed a: HTTP 400: no file (it may have arrived)\n")
+    }
+
+    expect upload().stdout == "2 sent, 0 skipped, 0 failed\n"
+    expect Peers.uploads.size == 4 and Peers.uploads.all(sent => sent == Peers.uploads[0])
+    expect Peers.stored_names() == ["a", "b"]
+  })
+}
+
+test "a repeat under the field that it was made with is still settled by a rejection" {
+  with_scans("a bad", () => {
+    (Peers.field, Peers.mishaps) = ("scan", [:lost_reply])
+    write_file("profile", `{"field": "scan"}`)
+    _ = upload("--tries 1 --profile profile")
+    expect upload("--profile profile").stdout
+      == "failed bad: HTTP 422: not a scan\n1 sent, 0 skipped, 1 failed\n"
+  })
+}

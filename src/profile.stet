@@ -1,8 +1,10 @@
 // Reads the JSON that describes a server.
 import json
+import ./form
+import ./ledger
 import ./quota { Names, Pair }
 
-pub data Profile { names: Names = Names {} }
+pub data Profile { field: Text = ledger.default_field, names: Names = Names {} }
 
 // The reason names the key at fault, and quotes nothing else, since the file may be the wrong one.
 pub data Invalid { reason: Text }
@@ -18,6 +20,7 @@ pub fn parse(source: [u8]) -> Profile {
     if keys.has(member.name) { fail invalid(member, "is given twice") }
     keys.add(member.name)
     match member.name {
+      "field" => profile.field = field_in(member)
       "files" => profile.names.files = pair_in(member)
       "bytes" => profile.names.bytes = pair_in(member)
       "reset" => profile.names.reset =
@@ -33,6 +36,11 @@ pub fn parse(source: [u8]) -> Profile {
 
 fn invalid(member: json.Member, fault: Str) -> Invalid {
   Invalid { reason: "`{member.name}` {fault}" }
+}
+
+fn field_in(member: json.Member) -> Text {
+  if member.value.as_text() is some(name) and form.can_be_field(name) { return name }
+  fail invalid(member, "has to be a name that a form can carry")
 }
 
 const name_chars = ascii_set_where(c => c.is_letter() or c.is_digit() or "!#$%&'*+-.^_`|~".has(c))

@@ -31,3 +31,9 @@ test "a pair has to be two different header names" {
   expect fault_in("\{\"{key}\": {value}}")
     == "`{key}` has to be two different header names, for what remains and for the limit"
 }
+
+test "a field has to be a name that a form can carry" {
+  expect parse(`{"field": "my scans[é]"}`).field == "my scans[é]"
+  value = each("null", "5", `""`, `"a\"b"`, `"a\\b"`, `"a\r\nb"`, `"a\u0000"`, `"a%22"`)
+  expect fault_in("\{\"field\": {value}}") == "`field` has to be a name that a form can carry"
+}

@@ -25,7 +25,7 @@ fn files_left(count: Int) -> Text {
 fn one_file() -> Form {
   Fs.files["scans/a"] = "one".bytes
   scans = io.Folder.open_to_read("scans")
-  form.open(scans, folder.list(scans, none).files, uuid.nil)
+  form.open(scans, folder.list(scans, none).files, "file", uuid.nil)
 }
 
 fn Server.upload_one(edit self) -> Reply {

@@ -7,7 +7,7 @@ import uuid { Uuid }
 import ./folder { File, Listing }
 import ./form { Form }
 import ./journal { Journal }
-import ./ledger { Acceptance, Accepted, Ending, Request, Wait }
+import ./ledger { Acceptance, Accepted, Ending, Field, Request, Wait }
 import ./quota { Cost, Quota }
 import ./reply { Reply }
 import ./server { Pace, Server }
@@ -84,6 +84,13 @@ pub fn upload(
   // can have arrived.
   claim before Journal.add(_, record) {
     if record is :not_stored(ending) { is_rejected(ending.key) or has_never_arrived(ending.key) }
+  }
+
+  // A new field can't cost a file its key.
+  claim before Journal.add(log, record) {
+    if record is :not_stored(ending) and log.ledger.renamed.has(ending.key) {
+      has_never_arrived(ending.key)
+    }
   }
 
   // Only the user gives up on a request.
@@ -164,6 +171,9 @@ fn is_as_accepted(folder: io.Folder, file: File, accepted: Accepted) -> Bool {
 
 fn Run.send_listed(edit self, files: [File]) {
   @resume_wait()
+  field = @server.profile.field
+  if field != @journal.ledger.field { @journal.add(:field(Field { name: field })) }
+
   for key in @journal.ledger.open.keys() {
     if @choices.resends {
       @journal.add(:abandoned(Ending { key, reason: "--resend" }))
@@ -212,12 +222,13 @@ fn Run.send_new(edit self, files: [File]) {
 
 // Waits until there's room for the first file, and returns how many there's room for.
 fn Run.next_batch_size(edit self, files: [File]) -> Size {
-  latest = @wait_for_room(Cost { files: 1, bytes: form.size_alone(files[0]) })
+  field = @server.profile.field
+  latest = @wait_for_room(Cost { files: 1, bytes: form.size_alone(files[0], field) })
 
   candidates = files.first_items(@choices.max_batch)
   var sizes = List<Size>()
   for file in candidates[..form.capacity(candidates)] {
-    sizes.push(form.size_alone(file) catch _ { break })  // It fails once it comes first.
+    sizes.push(form.size_alone(file, field) catch _ { break })  // It fails once it comes first.
   }
 
   latest.batch_size(sizes)
@@ -278,7 +289,8 @@ fn Run.log_request(edit self, key: Uuid, files: [File]) {
 }
 
 // Repeats a request that may have arrived, until the server says what became of it. A reply such as
-// a 429 or a 401 says nothing of the earlier tries, so the request stays open after one.
+// a 429 or a 401 says nothing of the earlier tries, so the request stays open after one. Nor does a
+// rejection, if they may have had another field.
 // `first_failure` is why this run's first try failed, or none if an earlier run made the request.
 fn Run.settle(edit self, key: Uuid, take first_failure: Text?) {
   var failure = first_failure, tries = @new_tries()
@@ -290,14 +302,14 @@ fn Run.settle(edit self, key: Uuid, take first_failure: Text?) {
     answer = @repeat(key) else return
     match answer.verdict {
       :accepted => return
-      :rejected => {
+      :rejected if not @journal.ledger.renamed.has(key) => {
         files = copy @files_of(key)
         @journal.add(:not_stored(Ending { key, reason: answer.reason }))
         return @narrow_down(files, answer.reason)
       }
       :refused => failure = none
       :barred => fail Stopped { reason: answer.reason }
-      :unknown | :denied | :not_taken => failure = answer.reason
+      :unknown | :rejected | :denied | :not_taken => failure = answer.reason
     }
   }
 }
@@ -334,7 +346,7 @@ fn Run.form_with_room(edit self, key: Uuid, files: [File]) -> Form {
   claim if succeeds { @server.has_room_for(result) and result.files == files }
   claim @journal.ledger.open == old @journal.ledger.open
 
-  body = form.open(@folder, files, key)
+  body = form.open(@folder, files, @server.profile.field, key)
   _ = @wait_for_room(body.cost())
   body
 }
