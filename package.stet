@@ -5,4 +5,4 @@ limits src/main.stet
   may read $1, $--profile
   may edit $1/.upload-log.jsonl, $--log
   may connect to $2
-  only src/server may use web.Client.send, web.Client.upload
+  only src/server may use web.Client.send, web.Client.open, web.Client.upload

@@ -57,6 +57,9 @@ pub shared data Archive {
   // It rejects an upload whose parts have another name, without a look at the key.
   field: Text = "file",
 
+  // If it's set, the quota is asked for by a GET of this path, and a HEAD gets a bare 405.
+  ask_path: Text? = none,
+
   // What the names of its quota headers begin with.
   prefix: Text = "quota",
 
@@ -87,13 +90,21 @@ pub Archive is Peers {
       (@files_left, @bytes_left, @resets_at) = (@file_limit, @byte_limit, request.at + @window)
     }
 
-    if request.route[0] == "HEAD" { @quota_requests += 1 }
+    is_upload = request.route[0] == "POST"
+    if not is_upload {
+      if @ask_path is some(path) {
+        if request.route[0] == "HEAD" { return FakeResponse { status: 405 } }
+        expect request.route.join("/") == "GET{path}" and request.query.is_empty()
+      }
+
+      @quota_requests += 1
+    }
+
     if @uploads_before_page is some(count) and @uploads.size >= count {
-      if request.route[0] == "HEAD" { return FakeResponse {} }
+      if not is_upload { return FakeResponse {} }
       @mishaps = [:sign_in_page]
     }
 
-    is_upload = request.route[0] == "POST"
     is_bare = is_upload and @mishaps.first() is some(some(mishap)) and mishap.is_bare
     var response = if is_upload { @receive(request) } else { FakeResponse {} }
     if is_bare { return response }

@@ -81,8 +81,11 @@ fn open_journal(path: Path, address: Str) -> journal.Journal {
 
 fn run(options: Options) -> Summary {
   url = settings.parse_url(options.url.setting()) else fail CannotStart { message: bad_url }
-  site = web.site(url) catch _ { fail CannotStart { message: bad_url } }
   described = if options.profile is some(file) { read_profile(file.path()) } else { Profile {} }
+  destination = server.at(url, options.timeout, described) catch _ {
+    fail CannotStart { message: bad_url }
+  }
+
   top = io.Folder.open_to_read(options.folder.path())
 
   // Someone else may have filled the folder, so a link there mustn't lead the log out of it.
@@ -100,7 +103,7 @@ fn run(options: Options) -> Summary {
 
   limiter = rate_limit.Limiter.new(rate_limit.WindowLimit { n: options.rate, per: 1s })
   with Pace = take limiter, Http = client.new_pool(quiet: true) {
-    uploader.upload(top, listing, server.at(site, options.timeout, described), log, choices)
+    uploader.upload(top, listing, destination, log, choices)
   }
 }
 

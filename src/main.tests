@@ -1032,3 +1032,25 @@ test "a repeat under the field that it was made with is still settled by a rejec
       == "failed bad: HTTP 422: not a scan\n1 sent, 0 skipped, 1 failed\n"
   })
 }
+
+test "a profile's ask is a GET of its path, without the URL's path or query" {
+  with_scans("a b c", () => {
+    path = each("/limits", "/api/quotä")
+    (Peers.ask_path, Peers.file_limit) = (path, 2)
+    arguments = "scans {peer_address("archive")}/in?team=7"
+    expect run_command(arguments).stdout.starts_with("failed a: the server gave no quota: HTTP 405")
+
+    write_file("profile", "\{\"ask\": \"{path}\"}")
+    expect run_command("{arguments} --profile profile").stdout == "3 sent, 0 skipped, 0 failed\n"
+    expect Peers.quota_requests == 2
+  })
+}
+
+test "a GET that gives no quota has its body as the reason" {
+  with_scans("a", () => {
+    write_file("profile", `{"ask": "/limits"}`)
+    set_peer_behavior("archive", Behavior { response: :status(404), body: "no such page" })
+    expect upload("--profile profile").stdout.lines()[0]
+      == "failed a: the server gave no quota: HTTP 404: no such page"
+  })
+}

@@ -1,10 +1,12 @@
 // Reads the JSON that describes a server.
 import json
+import web
 import ./form
 import ./ledger
 import ./quota { Names, Pair }
 
-pub data Profile { field: Text = ledger.default_field, names: Names = Names {} }
+// `ask` is a path on the server. Without one, the quota is asked for by a HEAD.
+pub data Profile { field: Text = ledger.default_field, ask: Url? = none, names: Names = Names {} }
 
 // The reason names the key at fault, and quotes nothing else, since the file may be the wrong one.
 pub data Invalid { reason: Text }
@@ -21,6 +23,7 @@ pub fn parse(source: [u8]) -> Profile {
     keys.add(member.name)
     match member.name {
       "field" => profile.field = field_in(member)
+      "ask" => profile.ask = path_in(member)
       "files" => profile.names.files = pair_in(member)
       "bytes" => profile.names.bytes = pair_in(member)
       "reset" => profile.names.reset =
@@ -41,6 +44,17 @@ fn invalid(member: json.Member, fault: Str) -> Invalid {
 fn field_in(member: json.Member) -> Text {
   if member.value.as_text() is some(name) and form.can_be_field(name) { return name }
   fail invalid(member, "has to be a name that a form can carry")
+}
+
+fn path_in(member: json.Member) -> Url {
+  if member.value.as_text() is some(text)
+      and not (text.has('#') or text.has(' '))
+      and web.escape_reference(text) is some(escaped)
+      and Url.inside("/", escaped) is some(path) {
+    return path
+  }
+
+  fail invalid(member, "has to be a path that begins with one /")
 }
 
 const name_chars = ascii_set_where(c => c.is_letter() or c.is_digit() or "!#$%&'*+-.^_`|~".has(c))

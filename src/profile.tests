@@ -37,3 +37,11 @@ test "a field has to be a name that a form can carry" {
   value = each("null", "5", `""`, `"a\"b"`, `"a\\b"`, `"a\r\nb"`, `"a\u0000"`, `"a%22"`)
   expect fault_in("\{\"field\": {value}}") == "`field` has to be a name that a form can carry"
 }
+
+test "an ask has to be a path, which can't lead to another server" {
+  value = each("null", `""`, `"limits"`, `"//evil/x"`, `"/\\evil"`, `"http://evil/"`, `"@evil/"`)
+  odd = each(`"/a b"`, `"/a\r\nb"`, `"/a#b"`, `"/a/../b"`)
+  for bad in [value, odd] {
+    expect fault_in("\{\"ask\": {bad}}") == "`ask` has to be a path that begins with one /"
+  }
+}

@@ -79,7 +79,7 @@ pub fn Reply.spent_quota(self, cost: Cost) -> Quota? {
   }
 }
 
-// `cost` is what the request would take from the quota, or for a HEAD, the least that any would.
+// `cost` is what the request would take from the quota, or for an ask, the least that any would.
 pub fn of(sent: web.SendResult, names: Names, cost: Cost, now: Moment) -> Reply {
   claim result.status == sent.status()
   claim if result.verdict is :accepted { sent.status() is some(status) and 200 <= status <= 299 }

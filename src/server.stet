@@ -16,6 +16,7 @@ const shortest_wait = 1s
 // after any wait, so the tool never guesses what's left. `replied_at` is when that reply came.
 pub type Server {
   api: web.Client,
+  origin: web.Site,
   pub readonly profile: Profile,
   pub readonly quota: Quota? = none,
   replied_at: MonotonicTime = MonotonicTime.distant_past(),
@@ -26,14 +27,15 @@ pub type Server {
       or (Pace.pause never called
         and ((@quota == old @quota
             and web.Client.send never called
+            and web.Client.open never called
             and web.Client.upload never called)
           or (last reply.of returned answer and answer.quota == @quota)))
   }
 
-pub fn at(site: web.Site, timeout: Duration, profile: Profile) -> Server {
-  claim result.quota is none
+pub fn at(url: Url, timeout: Duration, profile: Profile) -> Server {
+  claim if succeeds { result.quota is none }
 
-  Server { api: web.Client { site, timeout }, profile }
+  Server { api: web.Client { site: web.site(url), timeout }, origin: web.origin_site(url), profile }
 }
 
 // Whether `answer` is what a call's result means, so that the claims of `reply.of` hold of it.
@@ -44,9 +46,11 @@ spec fn Server.is_read_from(self, answer: Reply, sent: web.SendResult, cost: Cos
 // Asks for the quota. This sends no files and no body, so it fits any burst.
 pub fn Server.ask_quota(edit self) -> Reply {
   claim before web.Client.send(_, _, call) { call.method == "HEAD" and call.body is :empty }
-  claim web.Client.send.calls.size <= 1
+  claim before web.Client.open(_, _, call, _) { call.method == "GET" and call.body is :empty }
+  claim web.Client.send.calls.size + web.Client.open.calls.size <= 1
   claim before web.Client.send(_, _, _) { rate_limit.wait_for_turn returned _ }
-  claim after web.Client.send returned sent { @is_read_from(result, sent, quota.least_cost) }
+  claim before web.Client.open(_, _, _, _) { rate_limit.wait_for_turn returned _ }
+  claim after Server.send_ask returned sent { @is_read_from(result, sent, quota.least_cost) }
 
   // If it's turned away with no files or no bytes remaining, it waits for the reset.
   claim result.covers_reset(Cost { files: 1, bytes: 1 })
@@ -55,7 +59,25 @@ pub fn Server.ask_quota(edit self) -> Reply {
   }
 
   rate_limit.wait_for_turn(Pace) catch _ { return interrupted() }
-  @heed(@api.send("/", web.Request { method: "HEAD", truncate_body: true }), quota.least_cost)
+  @heed(@send_ask(), quota.least_cost)
+}
+
+// A GET's success is judged by its headers, as a HEAD's is, so its body isn't waited for.
+fn Server.send_ask(self) -> web.SendResult {
+  claim after web.Client.send returned sent { result == sent }
+  claim after web.Client.open returned opened { result == :response(opened.response) }
+  claim after web.Client.open failed sent { result == sent }
+
+  path =
+    @profile.ask else return @api.send("/", web.Request { method: "HEAD", truncate_body: true })
+  call = web.Request {
+    max_body: reply.max_reason_bytes,
+    truncate_body: true,
+    allow_close_delimited: true,
+  }
+
+  opened = (web.Client { ..@api, site: @origin }).open(path, call) catch sent { return sent }
+  :response(opened.response)
 }
 
 pub spec fn Server.has_room_for(self, form: Form) -> Bool {

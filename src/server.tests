@@ -37,6 +37,7 @@ fn Server.upload_one(edit self) -> Reply {
 fn play(
   responses: [Text],
   work: concurrent fn(edit Server) fails form.Unsendable | io.Error,
+  profile: Profile = Profile {},
 ) -> List<Text> {
   var heard = List<Text>()
   run = with_peers(
@@ -50,7 +51,7 @@ fn play(
       copy script
     },
     () => {
-      var server = at(web.site("http://archive:80/in"), 10s, Profile {})
+      var server = at("http://archive:80/in", 10s, profile) catch e { panic("{e}") }
       work(edit server) catch e { panic("{e}") }
       true
     },
@@ -150,4 +151,20 @@ test "the quota is forgotten if an upload breaks off" {
     expect server.upload(edit body, uuid.nil) fails form.Unsendable { .. }
     expect server.quota is none
   })
+}
+
+test "a GET's answer is judged by its headers, whatever becomes of its body" {
+  quota_lines = "quota-files-remaining: 3\r\nquota-files-limit: 5\r\nquota-reset: 60\r\n"
+  rest = "content-length: 5000\r\nconnection: close\r\n\r\n" + "x".repeat(each(5000, 10))
+  responses = [
+    "HTTP/1.1 429 X\r\nretry-after: 37\r\n{rest}",
+    "HTTP/1.1 200 X\r\n{quota_lines}{rest}",
+  ]
+  heard = play(responses, profile: Profile { ask: "/limits" }, work: (edit server) => {
+    expect server.ask_quota().verdict == :refused
+    _ = server.ask_quota()
+    expect server.quota?.files?.remaining == 3
+  })
+
+  expect heard == ["GET 0", "GET 37"]
 }
