@@ -60,6 +60,15 @@ pub shared data Archive {
   // If it's set, the quota is asked for by a GET of this path, and a HEAD gets a bare 405.
   ask_path: Text? = none,
 
+  // If it's set, every call counts, and replies have X-RateLimit- headers in place of the others.
+  request_limit: Int? = none,
+
+  // Each item is for one call that asks for the quota. If it's true, the call gets no reply.
+  asks_lost: List<Bool> = [],
+
+  // Each item is for one reply that would count requests. If it's true, it only has the reset.
+  counts_left_out: List<Bool> = [],
+
   // What the names of its quota headers begin with.
   prefix: Text = "quota",
 
@@ -70,6 +79,7 @@ pub shared data Archive {
   stored: List<(Text, List<u8>)> = [],
   uploads: List<(Text, List<Text>)> = [],
   quota_requests: Int = 0,
+  call_times: List<Moment> = [],
 
   // For each name, the latest reply to an upload of it, other than one that says when to come back.
   last_words: Map<Text, Text> = Map(),
@@ -78,6 +88,7 @@ pub shared data Archive {
   stored_keys: Set<Text> = Set(),
   files_left: Int = 0,
   bytes_left: Int = 0,
+  requests_left: Int = 0,
   resets_at: Moment = Moment.epoch(),
   told: (Int, Int) = (0, 0),
   quiet_until: Moment = Moment.epoch(),
@@ -88,6 +99,13 @@ pub Archive is Peers {
     if @is_heard { expect request.at >= @quiet_until }
     if request.at >= @resets_at {
       (@files_left, @bytes_left, @resets_at) = (@file_limit, @byte_limit, request.at + @window)
+      @requests_left = @request_limit else 0
+    }
+
+    @call_times.push(request.at)
+    if @request_limit is not none {
+      if @is_heard { expect @requests_left > 0 }
+      @requests_left = max(@requests_left - 1, 0)
     }
 
     is_upload = request.route[0] == "POST"
@@ -98,6 +116,7 @@ pub Archive is Peers {
       }
 
       @quota_requests += 1
+      if not @asks_lost.is_empty() and @asks_lost.remove(0) { return FakeResponse { status: 0 } }
     }
 
     if @uploads_before_page is some(count) and @uploads.size >= count {
@@ -126,6 +145,18 @@ pub Archive is Peers {
       ("{@prefix}-bytes-limit", "{@byte_limit}"),
       ("{@prefix}-reset", "{reset.seconds()}"),
     ]
+
+    if @request_limit is some(limit) {
+      response.headers = [
+        ("X-RateLimit-Remaining", "{@requests_left}"),
+        ("X-RateLimit-Limit", "{limit}"),
+        ("X-RateLimit-Reset", "{@resets_at.micros().ceil_div(1_000_000)}"),
+      ]
+
+      if not @counts_left_out.is_empty() and @counts_left_out.remove(0) {
+        response.headers.remove_range(0, 2)
+      }
+    }
 
     if is_upload and not @pairs_left_out.is_empty() and @pairs_left_out.remove(0) is some(pair) {
       response.headers.retain(header => not header.0.starts_with("{@prefix}-{pair.name}-"))
@@ -194,3 +225,8 @@ pub fn Archive.stored_names(self) -> List<Text> { @stored.map(file => file.0) }
 
 // Returns each upload's names, as in "a b".
 pub fn Archive.batches(self) -> List<Text> { @uploads.map(upload => upload.1.join(" ")) }
+
+// Returns the whole seconds from the first call to each.
+pub fn Archive.call_seconds(self) -> List<Int> {
+  @call_times.map(at => (at - @call_times[0]).seconds())
+}

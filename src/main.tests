@@ -1054,3 +1054,71 @@ test "a GET that gives no quota has its body as the reason" {
       == "failed a: the server gave no quota: HTTP 404: no such page"
   })
 }
+
+const rate_limited = `{"field": "upload", "ask": "/limits", "reset": "X-RateLimit-Reset",`
+  + `"requests": ["X-RateLimit-Remaining", "X-RateLimit-Limit"]}`
+
+// Makes the server count requests, and writes a profile for it.
+fn count_requests(limit: Int, window: Duration) {
+  (Peers.request_limit, Peers.window, Peers.file_limit) = (limit, window, 100)
+  (Peers.field, Peers.ask_path) = ("upload", "/limits")
+  write_file("profile", rate_limited)
+}
+
+test "with no request left, nothing is sent until the reset, not even an ask" {
+  with_scans("a b c", () => {
+    count_requests(3, 2s)
+    run = upload("--batch 1 --profile profile")
+    expect run.exit_code == 0 and run.stdout == "3 sent, 0 skipped, 0 failed\n"
+    expect run.stderr.count("waiting") == 1
+    expect Peers.batches() == ["a", "b", "c"] and Peers.call_seconds() == [0, 0, 0, 2, 2]
+  })
+}
+
+test "a request that gets no answer uses one too" {
+  with_scans("a", () => {
+    count_requests(3, 60s)
+    (Peers.mishaps, Peers.asks_lost) =
+      ([each(Mishap.lost_reply, Mishap.bad_gateway)], [false, true])
+    Peers.quotas_to_state = 1
+    run = start_command(command("--profile profile"))
+    wait(59s)
+    expect Peers.call_times.size == 3 and run.stderr().count("for the quota to reset") == 1
+
+    Peers.quotas_to_state = none
+    expect run.wait_for_exit(5s) == 0 and Peers.call_times.size == 5
+  })
+}
+
+test "an ask that's lost on a reused connection isn't repeated uncounted" {
+  with_scans("a b", () => {
+    count_requests(3, 60s)
+    if each(false, true) {
+      Peers.ask_path = none
+      write_file("profile", rate_limited.replace(`"ask": "/limits",`, ""))
+    }
+
+    (Peers.counts_left_out, Peers.asks_lost) = ([false, true], [false, true])
+    expect upload("--batch 1 --profile profile").stdout == "2 sent, 0 skipped, 0 failed\n"
+  })
+}
+
+test "a limit of fewer than 2 requests stops the run at once" {
+  with_scans("a b", () => {
+    write_file("profile", rate_limited)
+    set_peer_behavior("archive", Behavior {
+      response: :status(each(200, 403, 429)),
+      headers: [
+        ("x-ratelimit-remaining", each("0", "1")),
+        ("x-ratelimit-limit", each("0", "1")),
+        ("x-ratelimit-reset", "60"),
+      ],
+    })
+
+    since = checkpoint()
+    run = start_command(command("--profile profile"))
+    reason = "the server's quota has too few requests"
+    expect run.wait_for_exit(1s) == 1 and since.outgoing_calls("").size == 1
+    expect run.stdout() == "failed a: {reason}\nfailed b: {reason}\n0 sent, 0 skipped, 2 failed\n"
+  })
+}

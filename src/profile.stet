@@ -26,6 +26,7 @@ pub fn parse(source: [u8]) -> Profile {
       "ask" => profile.ask = path_in(member)
       "files" => profile.names.files = pair_in(member)
       "bytes" => profile.names.bytes = pair_in(member)
+      "requests" => profile.names.requests = pair_in(member)
       "reset" => profile.names.reset =
         header_name(member.value) else fail invalid(member, "has to be a header name")
       else => fail invalid(member, "isn't a known key")
@@ -34,6 +35,7 @@ pub fn parse(source: [u8]) -> Profile {
 
   check_apart("files", profile.names.files, profile.names.reset)
   check_apart("bytes", profile.names.bytes, profile.names.reset)
+  if profile.names.requests is some(pair) { check_apart("requests", pair, profile.names.reset) }
   profile
 }
 

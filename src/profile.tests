@@ -26,7 +26,7 @@ test "a reset has to be a header name that no count has" {
 }
 
 test "a pair has to be two different header names" {
-  key = each("files", "bytes")
+  key = each("files", "bytes", "requests")
   value = each("null", `"A"`, `["A"]`, `["A", "B", "C"]`, `["A", 5]`, `["A", ""]`, `["A", "a"]`)
   expect fault_in("\{\"{key}\": {value}}")
     == "`{key}` has to be two different header names, for what remains and for the limit"

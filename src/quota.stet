@@ -2,11 +2,22 @@
 import time
 import web
 
+// A server that names a time that has already come isn't asked again in a tight loop.
+pub const shortest_wait = 1s
+
 // One thing that the server counts: how much of it is left, and how much a full burst has.
 pub data Allowance { remaining: Int, limit: Int }
 
 // An allowance is none if the server doesn't count that. `reset` runs from the time of the reply.
-pub data Quota { files: Allowance?, bytes: Allowance?, reset: Duration }
+pub data Quota {
+  files: Allowance?,
+  bytes: Allowance?,
+  requests: Allowance? = none,
+  reset: Duration,
+}
+
+// As much as a reply says of the requests that are left, even if that makes no quota.
+pub data Count { remaining: Int? = none, limit: Int? = none, reset: Duration? = none }
 
 // The headers of one allowance. If it's required, a reply that lacks them gives no quota.
 pub data Pair { remaining: Text, limit: Text, is_required: Bool = false }
@@ -15,25 +26,29 @@ pub data Pair { remaining: Text, limit: Text, is_required: Bool = false }
 pub data Names {
   files: Pair = Pair { remaining: "quota-files-remaining", limit: "quota-files-limit" },
   bytes: Pair = Pair { remaining: "quota-bytes-remaining", limit: "quota-bytes-limit" },
+  requests: Pair? = none,
   reset: Text = "quota-reset",
 }
 
 // What a request takes from the quota. `bytes` covers its whole body, and not just the files.
 pub data Cost { files: Int, bytes: Int }
 
-// A quota with no room for this has no files or no bytes remaining.
+// A quota with no room for this has no files, no bytes or no requests remaining.
 pub const least_cost = Cost { files: 1, bytes: 1 }
 
 pub fn Quota.has_room_for(self, cost: Cost) -> Bool {
   claim if result and @files is some(files) { cost.files <= files.remaining }
   claim if result and @bytes is some(bytes) { cost.bytes <= bytes.remaining }
+  claim if result and @requests is some(requests) { requests.remaining >= 1 }
   claim if not result {
     (@files is some(files) and files.remaining < cost.files)
       or (@bytes is some(bytes) and bytes.remaining < cost.bytes)
+      or (@requests is some(requests) and requests.remaining < 1)
   }
 
   not (@files is some(files) and cost.files > files.remaining)
     and not (@bytes is some(bytes) and cost.bytes > bytes.remaining)
+    and not (@requests is some(requests) and requests.remaining <= 0)
 }
 
 pub fn Quota.drops_limit_of(self, earlier: Quota) -> Bool {
@@ -70,6 +85,7 @@ pub fn Quota.batch_size(self, sizes: [Size]) -> Size {
   claim if result < sizes.size {
     (@files is some(files) and result + 1 > files.remaining)
       or (@bytes is some(bytes) and sizes[..result + 1].sum() > bytes.remaining)
+      or (@requests is some(requests) and requests.remaining < 1)
   }
 
   var total = 0
@@ -83,7 +99,10 @@ pub fn Quota.batch_size(self, sizes: [Size]) -> Size {
 
 // Whether a reply has any of the quota's headers, even one that can't be read.
 pub fn has_any_header(headers: web.Headers, names: Names) -> Bool {
-  has_either(headers, names.files) or has_either(headers, names.bytes) or headers.has(names.reset)
+  has_either(headers, names.files)
+    or has_either(headers, names.bytes)
+    or (names.requests is some(pair) and has_either(headers, pair))
+    or headers.has(names.reset)
 }
 
 fn has_either(headers: web.Headers, pair: Pair) -> Bool {
@@ -104,6 +123,7 @@ pub fn of_headers(headers: web.Headers, names: Names, now: Moment) -> Quota? {
     if result is some(found) and found.has_room_for(cost) {
       each_has(headers, names.files.remaining, cost.files)
         and each_has(headers, names.bytes.remaining, cost.bytes)
+        and (if names.requests is some(pair) { each_has(headers, pair.remaining, 1) } else { true })
     }
   }
 
@@ -113,12 +133,40 @@ pub fn of_headers(headers: web.Headers, names: Names, now: Moment) -> Quota? {
   claim if result is some(found) {
     (found.files is not none or not names.files.is_required)
       and (found.bytes is not none or not names.bytes.is_required)
+      and (found.requests is not none or not (names.requests?.is_required else false))
   }
 
   files = allowance(headers, names.files) catch _ { return none }
   bytes = allowance(headers, names.bytes) catch _ { return none }
-  if files is none and bytes is none { return none }
-  Quota { files, bytes, reset: try wait_in(headers, names.reset, :reset, now) }
+  requests = if names.requests is some(pair) {
+    allowance(headers, pair) catch _ { return none }
+  } else {
+    none
+  }
+
+  if files is none and bytes is none and requests is none { return none }
+  Quota { files, bytes, requests, reset: try wait_in(headers, names.reset, :reset, now) }
+}
+
+pub fn count_in(headers: web.Headers, names: Names, now: Moment) -> Count {
+  // If the headers can be read, the count is the least of them.
+  claim every needed: Int {
+    if names.requests is some(pair) and headers.all(pair.remaining).size > 0 {
+      each_has(headers, pair.remaining, needed)
+        == (result.remaining is some(left) and needed <= left)
+    }
+  }
+
+  claim if names.requests is not none {
+    covers_times(result.reset, headers, names.reset, :reset, now)
+  }
+
+  pair = names.requests else return Count {}
+  Count {
+    remaining: amount(headers, pair.remaining) catch _ { none },
+    limit: amount(headers, pair.limit) catch _ { none },
+    reset: wait_in(headers, names.reset, :reset, now),
+  }
 }
 
 fn allowance(headers: web.Headers, pair: Pair) -> Allowance? {

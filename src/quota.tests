@@ -62,6 +62,15 @@ test "a pair that a profile names is required, and its usual headers mean nothin
   expect quota_in(usual + [("left", "3"), ("most", "10")], names) is none
 }
 
+test "a count of requests makes a quota by itself, which has no room once they're used" {
+  names = Names { requests: Pair { remaining: "Left", limit: "Most", is_required: true } }
+  remaining = each(0, 1)
+  found = quota_in([("left", "{remaining}"), ("most", "3"), ("quota-reset", "30")], names)
+    else panic("there's no quota")
+  expect found.has_room_for(Cost { files: 500, bytes: 1 << 40 }) == (remaining == 1)
+  expect found.batch_size([9, 9]) == 2 * remaining
+}
+
 test "the strictest of repeated headers counts" {
   expect quota_in([
     ("quota-files-remaining", "7"),

@@ -1,6 +1,6 @@
 // What the result of a call means for the upload.
 import web
-import ./quota { Cost, Names, Quota }
+import ./quota { Cost, Count, Names, Quota }
 
 // The rest of a long body, such as an error page, is left out of a reason.
 pub const max_reason_bytes = 1000
@@ -20,6 +20,7 @@ pub data Reply {
   reason: Text,
   status: u16? = none,
   quota: Quota? = none,
+  count: Count = Count {},
   wait: Duration? = none,
 }
 
@@ -39,6 +40,8 @@ pub spec fn is_from_server(sent: web.SendResult, names: Names) -> Bool {
       or response.headers.has(names.files.limit)
       or response.headers.has(names.bytes.remaining)
       or response.headers.has(names.bytes.limit)
+      or (names.requests is some(pair)
+        and (response.headers.has(pair.remaining) or response.headers.has(pair.limit)))
       or response.headers.has(names.reset))
 }
 
@@ -98,6 +101,10 @@ pub fn of(sent: web.SendResult, names: Names, cost: Cost, now: Moment) -> Reply 
       none
     }
 
+  claim if sent is :response(response) {
+    result.count == quota.count_in(response.headers, names, now)
+  }
+
   claim covers_refusal(result.wait, sent, names, now) and result.covers_reset(cost)
   claim if sent.status() == 429 and sent.shows_not_done() and result.wait is not none {
     result.verdict is :refused
@@ -120,6 +127,7 @@ pub fn of(sent: web.SendResult, names: Names, cost: Cost, now: Moment) -> Reply 
     reason: reason_in(response),
     status: response.status,
     quota: quota.of_headers(response.headers, names, now),
+    count: quota.count_in(response.headers, names, now),
     wait: asked,
   }
 

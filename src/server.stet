@@ -4,13 +4,11 @@ import uuid
 import web
 import ./form { Form }
 import ./profile { Profile }
-import ./quota { Cost, Quota }
+import ./quota { Cost, Quota, shortest_wait }
 import ./reply { Reply }
+import ./tally { Tally }
 
 pub locked port Pace = rate_limit.Limiter
-
-// A server that names a time that has already come isn't asked again in a tight loop.
-const shortest_wait = 1s
 
 // `quota` is the latest reply's. It's none if that had none, if an upload's left out a limit, and
 // after any wait, so the tool never guesses what's left. `replied_at` is when that reply came.
@@ -20,6 +18,8 @@ pub type Server {
   pub readonly profile: Profile,
   pub readonly quota: Quota? = none,
   replied_at: MonotonicTime = MonotonicTime.distant_past(),
+  pub readonly tally: Tally = tally.new(),
+  paused_until: MonotonicTime = MonotonicTime.distant_past(),
 }
   // No quota outlasts a later call or a pause.
   claim every method {
@@ -43,7 +43,7 @@ spec fn Server.is_read_from(self, answer: Reply, sent: web.SendResult, cost: Cos
   any Clock.now returned now { answer == reply.of(sent, @profile.names, cost, now) }
 }
 
-// Asks for the quota. This sends no files and no body, so it fits any burst.
+// Asks for the quota. This sends no files and no body, so all that it needs is a request.
 pub fn Server.ask_quota(edit self) -> Reply {
   claim before web.Client.send(_, _, call) { call.method == "HEAD" and call.body is :empty }
   claim before web.Client.open(_, _, call, _) { call.method == "GET" and call.body is :empty }
@@ -52,13 +52,24 @@ pub fn Server.ask_quota(edit self) -> Reply {
   claim before web.Client.open(_, _, _, _) { rate_limit.wait_for_turn returned _ }
   claim after Server.send_ask returned sent { @is_read_from(result, sent, quota.least_cost) }
 
-  // If it's turned away with no files or no bytes remaining, it waits for the reset.
+  // With no request left, it waits for the reset. Then it uses one, whatever comes of it.
+  claim before Server.send_ask(_) {
+    any Pace.pause(duration) returned _ {
+      any Clock.monotonic returned now { duration == (old @tally).wait_left(now) }
+    }
+  }
+
+  claim before Server.send_ask(_) { Tally.use_one.calls.size == 1 }
+
+  // If it's turned away with nothing remaining, it waits for the reset.
   claim result.covers_reset(Cost { files: 1, bytes: 1 })
   claim if result.wait is some(wait) {
     any Pace.pause(duration) returned _ { duration >= wait }
   }
 
+  _ = @pause_for_requests()
   rate_limit.wait_for_turn(Pace) catch _ { return interrupted() }
+  @tally.use_one(Clock.monotonic())
   @heed(@send_ask(), quota.least_cost)
 }
 
@@ -68,9 +79,15 @@ fn Server.send_ask(self) -> web.SendResult {
   claim after web.Client.open returned opened { result == :response(opened.response) }
   claim after web.Client.open failed sent { result == sent }
 
-  path =
-    @profile.ask else return @api.send("/", web.Request { method: "HEAD", truncate_body: true })
+  // The client would repeat a call that's lost on a reused connection, and that wouldn't be
+  // counted.
+  var headers = List<(Str, Str)>()
+  if @profile.names.requests is not none { headers.push(("connection", "close")) }
+
+  head = web.Request { method: "HEAD", headers, truncate_body: true }
+  path = @profile.ask else return @api.send("/", head)
   call = web.Request {
+    headers,
     max_body: reply.max_reason_bytes,
     truncate_body: true,
     allow_close_delimited: true,
@@ -90,6 +107,7 @@ pub fn Server.upload(edit self, edit form: Form, key: uuid.Uuid) -> Reply {
   proved require @has_room_for(form)
   claim before web.Client.upload(_, _, _, size, _, _) { size == old form.encoded.size }
   claim before web.Client.upload(_, _, _, _, _, _) { rate_limit.wait_for_turn returned _ }
+  claim before web.Client.upload(_, _, _, _, _, _) { Tally.use_one.calls.size == 1 }
   claim if succeeds and result.verdict is :accepted {
     last web.Client.upload returned sent and sent.status() is some(status) and 200 <= status <= 299
   }
@@ -133,6 +151,7 @@ pub fn Server.upload(edit self, edit form: Form, key: uuid.Uuid) -> Reply {
 
   rate_limit.wait_for_turn(Pace) catch _ { return interrupted() }
   earlier = @quota.take()  // Even a request that breaks off may have used some of it.
+  @tally.use_one(Clock.monotonic())
 
   content_type = copy form.encoded.content_type  // The call can't borrow from a form that it edits.
   call = web.Request {
@@ -156,7 +175,17 @@ pub fn Server.upload(edit self, edit form: Form, key: uuid.Uuid) -> Reply {
 // Sends nothing for this long.
 pub fn Server.pause(edit self, wait: Duration) {
   Pace.pause(wait)
+  @paused_until = max(@paused_until, Clock.monotonic() + wait)
   @quota = none
+}
+
+// Sends nothing until there's a request to use. Returns how long that is from now, or 0s if an
+// earlier pause covers it.
+pub fn Server.pause_for_requests(edit self) -> Duration {
+  is_covered = @paused_until >= @tally.resets_at
+  wait = @tally.wait_left(Clock.monotonic())
+  @pause(wait)
+  if is_covered { 0s } else { wait }
 }
 
 // Sends nothing until the latest quota is reset. Returns how long that is from now.
@@ -168,6 +197,7 @@ pub fn Server.pause_until_reset(edit self) -> Duration {
 }
 
 fn Server.heed(edit self, sent: web.SendResult, cost: Cost) -> Reply {
+  claim last Tally.heed(_, count, _) returned _ and count == result.count
   claim if result.wait is some(wait) {
     any Pace.pause(duration) returned _ { duration >= wait }
   }
@@ -175,6 +205,7 @@ fn Server.heed(edit self, sent: web.SendResult, cost: Cost) -> Reply {
   answer = reply.of(sent, @profile.names, cost, Clock.now())
   @quota = answer.quota
   @replied_at = Clock.monotonic()
+  @tally.heed(answer.count, @replied_at)
   if answer.wait is some(wait) { @pause(max(wait, shortest_wait)) }
   answer
 }

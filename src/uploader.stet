@@ -401,10 +401,17 @@ fn Run.current_quota(edit self) -> Quota {
     invariant @journal.ledger.open == old @journal.ledger.open
 
     if tasks.is_canceled() { fail Stopped { reason: "interrupted" } }
+    if @server.tally.has_too_few() {
+      fail Stopped { reason: "the server's quota has too few requests" }
+    }
+
     if @server.quota is some(latest) { return latest }
 
+    tell_of_wait(@server.pause_for_requests(), "the quota to reset")
     answer = @ask_quota()
-    if @server.quota is not none or answer.verdict is :refused { continue }
+    if @server.quota is not none or answer.verdict is :refused or @server.tally.has_too_few() {
+      continue
+    }
 
     // This is a refusal too, but waiting only helps if the reset will give something back.
     if answer.spent_quota(quota.least_cost) is some(spent) {
