@@ -133,8 +133,13 @@ pub Archive is Peers {
     }
 
     reset = (@resets_at - request.at).round_up(1s)
+    unix_reset = @resets_at.micros().ceil_div(1_000_000)
     if response.status == 429 or response.status == @refusal_status {
-      @quiet_until = request.at + reset
+      @quiet_until = if @request_limit is none {
+        request.at + reset
+      } else {
+        Moment.from_seconds(unix_reset)
+      }
     }
 
     @told = (@files_left, @bytes_left)
@@ -150,7 +155,7 @@ pub Archive is Peers {
       response.headers = [
         ("X-RateLimit-Remaining", "{@requests_left}"),
         ("X-RateLimit-Limit", "{limit}"),
-        ("X-RateLimit-Reset", "{@resets_at.micros().ceil_div(1_000_000)}"),
+        ("X-RateLimit-Reset", "{unix_reset}"),
       ]
 
       if not @counts_left_out.is_empty() and @counts_left_out.remove(0) {

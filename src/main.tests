@@ -1122,3 +1122,97 @@ test "a limit of fewer than 2 requests stops the run at once" {
     expect run.stdout() == "failed a: {reason}\nfailed b: {reason}\n0 sent, 0 skipped, 2 failed\n"
   })
 }
+
+test "a run that uses the last request ends at once, and a rerun waits for the reset" {
+  with_scans("a b", () => {
+    count_requests(3, 60s)
+    for summary in ["2 sent, 0 skipped, 0 failed\n", "0 sent, 2 skipped, 0 failed\n"] {
+      run = start_command(command("--batch 1 --profile profile"))
+      expect run.wait_for_exit(1s) == 0 and run.stdout() == summary and run.stderr() == ""
+    }
+
+    write_file("scans/c", "c")
+    expect upload("--profile profile").stdout == "1 sent, 2 skipped, 0 failed\n"
+    expect Peers.call_seconds()[3] is 60..=62
+  })
+}
+
+test "a rerun waits too if the last request got no answer, or broke off" {
+  with_scans("a", () => {
+    count_requests(2, 60s)
+    run = start_command(command("--tries 1 --rate 1 --profile profile"))
+    wait(500ms)
+    if each(false, true) { Peers.mishaps = [:lost_reply] } else { write_file("scans/a", "longer") }
+    expect run.wait_for_exit(2s) == 1
+
+    since = checkpoint()
+    rerun = start_command(command("--profile profile"))
+    wait(55s)
+    expect since.outgoing_calls("").is_empty() and rerun.wait_for_exit(10s) == 0
+  })
+}
+
+test "a reply with no request remaining holds up a rerun, even if it gives no quota" {
+  with_scans("a", () => {
+    write_file("profile", rate_limited)
+    headers: List<(Text, Text)> = [("x-ratelimit-remaining", "0"), ("x-ratelimit-reset", "60")]
+    set_peer_behavior("archive", Behavior { headers })
+    expect upload("--profile profile").stdout.starts_with("failed a: the server gave no quota: ")
+
+    since = checkpoint()
+    rerun = start_command(command("--profile profile"))
+    wait(59s)
+    expect since.outgoing_calls("").is_empty() and rerun.wait_for_exit(2s) == 1
+  })
+}
+
+test "the reset of the requests doesn't cut short a longer refusal, for a rerun either" {
+  with_scans("a", () => {
+    write_file("profile", rate_limited)
+    set_peer_behavior("archive", Behavior {
+      response: :status(503),
+      headers: [
+        ("x-ratelimit-remaining", "0"),
+        ("x-ratelimit-reset", "60"),
+        ("retry-after", "900"),
+      ],
+    })
+
+    since = checkpoint()
+    for _ in 0..3 {
+      run = start_command(command("--profile profile"))
+      wait(each(10s, 200s))
+      run.signal(:int)
+      expect run.wait_for_exit(1s) == 130
+    }
+
+    expect since.outgoing_calls("").size == 1
+  })
+}
+
+type Losses = List<Bool> where it.size <= 4
+type RequestLimit = Int where 2 <= it <= 5
+
+test "whatever is lost, a run keeps to the requests that remain, and stores no file twice" (
+  limit: RequestLimit,
+  attempt: Attempt,
+  asks_lost: Losses,
+  counts_left_out: Losses,
+) {
+  names = "a b bad c d"
+  with_scans(names, () => {
+    count_requests(limit, 60s)
+    Peers.mishaps = attempt.mishaps
+
+    // Until the first count, the tool can't know what remains.
+    (Peers.asks_lost, Peers.counts_left_out) = ([false] + asks_lost, [false] + counts_left_out)
+    run = upload("--batch {attempt.batch} --tries {attempt.tries} --profile profile")
+    expect_true_summary(run, names)
+
+    (Peers.mishaps, Peers.asks_lost, Peers.counts_left_out) = ([], [], [])
+    Peers.last_words = Map()
+    wait(Peers.window)
+    expect_true_summary(upload("--profile profile"), names)
+    expect_each_stored_once(["a", "b", "c", "d"])
+  })
+}

@@ -170,7 +170,12 @@ fn is_as_accepted(folder: io.Folder, file: File, accepted: Accepted) -> Bool {
 }
 
 fn Run.send_listed(edit self, files: [File]) {
-  @resume_wait()
+  wait = @resume_wait()
+  if not @journal.ledger.open.is_empty()
+      or files.any(file => @journal.ledger.is_unsent(file.name)) {
+    tell_of_wait(wait, "the server, as it asked an earlier run to")
+  }
+
   field = @server.profile.field
   if field != @journal.ledger.field { @journal.add(:field(Field { name: field })) }
 
@@ -188,14 +193,14 @@ fn Run.send_listed(edit self, files: [File]) {
   )
 }
 
-fn Run.resume_wait(edit self) {
+fn Run.resume_wait(edit self) -> Duration {
   claim any Pace.pause(duration) returned _ {
     any Clock.now returned now { duration == @journal.ledger.wait_left(now) }
   }
 
   wait = @journal.ledger.wait_left(Clock.now())
   @server.pause(wait)
-  tell_of_wait(wait, "the server, as it asked an earlier run to")
+  wait
 }
 
 // Sends the files in order, in batches that are as large as the quota allows.
@@ -358,18 +363,28 @@ fn Run.post(edit self, key: Uuid, edit body: Form) -> Reply {
   claim before Server.upload(_, sent, sent_key) { sent_key == key and sent.files == old body.files }
   claim Server.upload.calls.size <= 1 and Server.ask_quota never called
   claim Journal.add failed _ or after Server.upload returned answer { is_wait_logged(answer) }
+  claim Journal.add failed _
+    or after Server.upload returned _ { Run.note_spent_requests returned _ }
   claim if succeeds and (any Server.upload returned answer { answer.verdict is :accepted }) {
     every file in body.files { @journal.ledger.accepted.has(file.name) }
   }
 
-  answer = @server.upload(edit body, key)
-  if answer.verdict is :accepted {
-    @journal.add(:accepted(Acceptance { key, reason: answer.reason, sha256: body.digests() }))
-  } else if answer.status is not none and answer.verdict is not :refused {
+  answer = @server.upload(edit body, key) catch unsendable {
+    @note_spent_requests()
+    fail unsendable
+  }
+
+  if answer.status is not none and answer.verdict is not (:accepted | :refused) {
     for file in body.files { @last_errors[file.name] = answer.reason }
   }
 
+  // The waits go first, so that a run that's killed in between doesn't lose them.
   @note_wait(answer)
+  @note_spent_requests()
+  if answer.verdict is :accepted {
+    @journal.add(:accepted(Acceptance { key, reason: answer.reason, sha256: body.digests() }))
+  }
+
   answer
 }
 
@@ -430,17 +445,41 @@ fn Run.current_quota(edit self) -> Quota {
 fn Run.ask_quota(edit self) -> Reply {
   claim Server.ask_quota.calls.size <= 1 and Server.upload never called
   claim Journal.add failed _ or after Server.ask_quota returned answer { is_wait_logged(answer) }
+  claim Journal.add failed _
+    or after Server.ask_quota returned _ { Run.note_spent_requests returned _ }
 
   answer = @server.ask_quota()
   @note_wait(answer)
+  @note_spent_requests()
   answer
 }
 
 // The server's module has already paused. This makes the next run wait too, if this one is killed.
 fn Run.note_wait(edit self, answer: Reply) {
   wait = answer.wait else return
-  @journal.add(:wait(Wait { from: Clock.now(), seconds: wait.micros().ceil_div(1_000_000) }))
+  @log_wait(wait, Clock.now())
   tell_of_wait(wait, "the server ({answer.reason})")
+}
+
+// With no request left, the next run has to wait, though this one may have nothing more to send.
+fn Run.note_spent_requests(edit self) {
+  // The log's wait covers the tally's, and is no shorter than it was.
+  claim if succeeds {
+    any Clock.now returned now {
+      @journal.ledger.wait_left(now) >= (old @journal.ledger).wait_left(now)
+        and any Clock.monotonic returned moment {
+          @journal.ledger.wait_left(now) >= @server.tally.wait_left(moment)
+        }
+    }
+  }
+
+  wait = @server.tally.wait_left(Clock.monotonic())
+  now = Clock.now()
+  if wait > @journal.ledger.wait_left(now) { @log_wait(wait, now) }
+}
+
+fn Run.log_wait(edit self, wait: Duration, from: Moment) {
+  @journal.add(:wait(Wait { from, seconds: wait.micros().ceil_div(1_000_000) }))
 }
 
 fn Run.new_tries(self) -> Backoff { Backoff.new(@choices.max_tries, 1s, 1m) }
