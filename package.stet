@@ -2,7 +2,9 @@ stet 55 sha384:26ddffcae810c9e652173bd82c143449b901fbec22662ef3d37be99e9c436ea6b
 
 // All that this program may access. If its code needs more, stet check says what to add.
 limits src/main.stet
-  may read $1, $--profile
+  may read $1, $--profile, $--token-file
   may edit $1/.upload-log.jsonl, $--log
   may connect to $2
   only src/server may use web.Client.send, web.Client.open, web.Client.upload
+  only src/token may use web.any_auth
+  nobody may use web.Auth.any_secrets

@@ -69,6 +69,10 @@ pub shared data Archive {
   // Each item is for one reply that would count requests. If it's true, it only has the reset.
   counts_left_out: List<Bool> = [],
 
+  // If it's set, every call has to have the token, and any other gets a bare 401 that quotes it.
+  token: Text? = none,
+  token_header: Text = "authorization",
+
   // What the names of its quota headers begin with.
   prefix: Text = "quota",
 
@@ -80,6 +84,7 @@ pub shared data Archive {
   uploads: List<(Text, List<Text>)> = [],
   quota_requests: Int = 0,
   call_times: List<Moment> = [],
+  credentials: List<Text> = [],
 
   // For each name, the latest reply to an upload of it, other than one that says when to come back.
   last_words: Map<Text, Text> = Map(),
@@ -108,6 +113,7 @@ pub Archive is Peers {
       @requests_left = max(@requests_left - 1, 0)
     }
 
+    if @refusal_of_token(request) is some(response) { return response }
     is_upload = request.route[0] == "POST"
     if not is_upload {
       if @ask_path is some(path) {
@@ -169,6 +175,21 @@ pub Archive is Peers {
 
     response
   }
+}
+
+fn Archive.refusal_of_token(edit self, request: PeerRequest) -> FakeResponse? {
+  if @token is none or @token_header != "authorization" {
+    expect request.header("authorization") is none
+  }
+
+  token = try @token
+  given = request.header(@token_header) else "nothing"
+  @credentials.push(given)
+  if given == (if @token_header == "authorization" { "Bearer {token}" } else { token }) {
+    return none
+  }
+
+  FakeResponse { status: 401, body: "{given} has expired" }
 }
 
 fn Archive.receive(edit self, request: PeerRequest) -> FakeResponse {

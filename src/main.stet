@@ -14,6 +14,7 @@ import ./journal
 import ./profile { Profile }
 import ./server { Pace }
 import ./summary { Summary }
+import ./token { Token }
 import ./uploader { Count }
 
 // No code goes around the functions whose claims say what may be sent and logged.
@@ -28,6 +29,7 @@ data Options {
   folder: cli.File,
   url: cli.Setting,
   log: cli.File?,          // keep the log here, in place of FOLDER/.upload-log.jsonl
+  token_file: cli.File?,   // sign in with the token in this file
   profile: cli.File?,      // a JSON file that describes the server
   batch: Count = 20,       // the most files in a request
   rate: Rate = 50,         // the most requests in a second
@@ -65,6 +67,15 @@ fn read_profile(path: Path) -> Profile {
   }
 }
 
+fn read_token(file: cli.File?, header: Text?, url: Url) -> Token? {
+  path = file?.path() else {
+    if header is none { return none }
+    fail CannotStart { message: "--profile: `token_header` needs --token-file" }
+  }
+
+  token.open(path, header, url) catch e { fail CannotStart { message: "--token-file: {e.reason}" } }
+}
+
 fn open_journal(path: Path, address: Str) -> journal.Journal {
   journal.open(path, address) catch e {
     message = match e {
@@ -82,7 +93,8 @@ fn open_journal(path: Path, address: Str) -> journal.Journal {
 fn run(options: Options) -> Summary {
   url = settings.parse_url(options.url.setting()) else fail CannotStart { message: bad_url }
   described = if options.profile is some(file) { read_profile(file.path()) } else { Profile {} }
-  destination = server.at(url, options.timeout, described) catch _ {
+  signer = read_token(options.token_file, described.token_header, url)
+  destination = server.at(url, options.timeout, described, signer) catch _ {
     fail CannotStart { message: bad_url }
   }
 

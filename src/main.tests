@@ -995,6 +995,11 @@ test "a bad profile stops a run before it starts" {
     expect_bad_setting(arguments, "--profile: it isn't a JSON object")
     write_file("profile", `{"token": "s3cret"}`)
     expect_bad_setting(arguments, "--profile: `token` isn't a known key")
+    write_file("profile", `{"field": "upload", "requests": ["X-RateLimit-Remaining"]}`)
+    expect_bad_setting(
+      arguments,
+      "--profile: `requests` has to be two different header names, for what remains and for the limit",
+    )
   })
 }
 
@@ -1214,5 +1219,52 @@ test "whatever is lost, a run keeps to the requests that remain, and stores no f
     wait(Peers.window)
     expect_true_summary(upload("--profile profile"), names)
     expect_each_stored_once(["a", "b", "c", "d"])
+  })
+}
+
+fn require_token() {
+  Peers.token = "s3cret"
+  write_file("key", "s3cret\n")
+}
+
+test "every request has the token, with a profile or without" {
+  with_scans("a b c", () => {
+    require_token()
+    if each(false, true) { count_requests(3, 2s) } else { write_file("profile", "\{}") }
+    expect upload("--batch 1 --token-file key --profile profile").stdout
+      == "3 sent, 0 skipped, 0 failed\n"
+    expect Peers.credentials.size == Peers.call_times.size
+    expect Peers.credentials.all(given => given == "Bearer s3cret")
+  })
+}
+
+test "a profile puts the bare token in a header of its own" {
+  with_scans("a", () => {
+    require_token()
+    Peers.token_header = "x-api-key"
+    write_file("profile", `{"token_header": "X-Api-Key"}`)
+    expect upload("--token-file key --profile profile").exit_code == 0
+    expect Peers.credentials == ["s3cret", "s3cret"]
+  })
+}
+
+test "a bad token stops a run before it starts" {
+  with_scans("a", () => {
+    arguments = command("--token-file key")
+    expect_bad_setting(arguments, "--token-file: key: no such file or folder")
+    write_file("key", "s3cret\nX-Other: 1\n")
+    expect_bad_setting(
+      arguments,
+      "--token-file: it has to hold one token, of visible ASCII characters",
+    )
+
+    write_file("key", "s3cret\n")
+    expect_bad_setting(
+      "--token-file key scans http://archive.example/upload",
+      "--token-file: it needs https://, unless the host is localhost, 127.0.0.1 or [::1]",
+    )
+
+    write_file("profile", `{"token_header": "X-Api-Key"}`)
+    expect_bad_setting(command("--profile profile"), "--profile: `token_header` needs --token-file")
   })
 }

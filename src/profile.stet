@@ -6,7 +6,12 @@ import ./ledger
 import ./quota { Names, Pair }
 
 // `ask` is a path on the server. Without one, the quota is asked for by a HEAD.
-pub data Profile { field: Text = ledger.default_field, ask: Url? = none, names: Names = Names {} }
+pub data Profile {
+  field: Text = ledger.default_field,
+  token_header: Text? = none,
+  ask: Url? = none,
+  names: Names = Names {},
+}
 
 // The reason names the key at fault, and quotes nothing else, since the file may be the wrong one.
 pub data Invalid { reason: Text }
@@ -23,6 +28,7 @@ pub fn parse(source: [u8]) -> Profile {
     keys.add(member.name)
     match member.name {
       "field" => profile.field = field_in(member)
+      "token_header" => profile.token_header = token_header_in(member)
       "ask" => profile.ask = path_in(member)
       "files" => profile.names.files = pair_in(member)
       "bytes" => profile.names.bytes = pair_in(member)
@@ -46,6 +52,21 @@ fn invalid(member: json.Member, fault: Str) -> Invalid {
 fn field_in(member: json.Member) -> Text {
   if member.value.as_text() is some(name) and form.can_be_field(name) { return name }
   fail invalid(member, "has to be a name that a form can carry")
+}
+
+// The tool or its HTTP client writes these, or they change how a request is read.
+const reserved_headers: List<Text> = [
+  "accept-encoding", "connection", "content-encoding", "content-length", "content-type", "expect",
+  "host", "idempotency-key", "keep-alive", "te", "trailer", "transfer-encoding", "upgrade",
+  "user-agent",
+]
+
+fn token_header_in(member: json.Member) -> Text {
+  if header_name(member.value) is some(name) and not reserved_headers.has(name.lower_ascii()) {
+    return name
+  }
+
+  fail invalid(member, "has to be a header name that has no other use")
 }
 
 fn path_in(member: json.Member) -> Url {

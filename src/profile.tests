@@ -45,3 +45,10 @@ test "an ask has to be a path, which can't lead to another server" {
     expect fault_in("\{\"ask\": {bad}}") == "`ask` has to be a path that begins with one /"
   }
 }
+
+test "a token's header has to be one that has no other use" {
+  expect parse(`{"token_header": "Authorization"}`).token_header == "Authorization"
+  value = each("null", `""`, `"X Key"`, `"X\r\nKey"`, `"Host"`, `"Idempotency-Key"`)
+  expect fault_in("\{\"token_header\": {value}}")
+    == "`token_header` has to be a header name that has no other use"
+}

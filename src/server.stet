@@ -7,6 +7,7 @@ import ./profile { Profile }
 import ./quota { Cost, Quota, shortest_wait }
 import ./reply { Reply }
 import ./tally { Tally }
+import ./token { Token }
 
 pub locked port Pace = rate_limit.Limiter
 
@@ -32,10 +33,14 @@ pub type Server {
           or (last reply.of returned answer and answer.quota == @quota)))
   }
 
-pub fn at(url: Url, timeout: Duration, profile: Profile) -> Server {
+pub fn at(url: Url, timeout: Duration, profile: Profile, token: Token?) -> Server {
   claim if succeeds { result.quota is none }
 
-  Server { api: web.Client { site: web.site(url), timeout }, origin: web.origin_site(url), profile }
+  Server {
+    api: web.Client { site: web.site(url), auth: token?.auth, timeout },
+    origin: web.origin_site(url),
+    profile,
+  }
 }
 
 // Whether `answer` is what a call's result means, so that the claims of `reply.of` hold of it.

@@ -51,7 +51,7 @@ fn play(
       copy script
     },
     () => {
-      var server = at("http://archive:80/in", 10s, profile) catch e { panic("{e}") }
+      var server = at("http://archive:80/in", 10s, profile, none) catch e { panic("{e}") }
       work(edit server) catch e { panic("{e}") }
       true
     },
