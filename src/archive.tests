@@ -73,6 +73,9 @@ pub shared data Archive {
   token: Text? = none,
   token_header: Text = "authorization",
 
+  // What it says of a file whose contents begin with "bad".
+  rejection: Text = "not a scan",
+
   // What the names of its quota headers begin with.
   prefix: Text = "quota",
 
@@ -231,7 +234,7 @@ fn Archive.store(edit self, key: Str, form: multipart.Form, body_size: Int) -> F
   @files_left -= form.files.size
   @bytes_left -= body_size
   if form.files.any(file => file.content.starts_with("bad")) {
-    return FakeResponse { status: 422, body: "not a scan" }
+    return FakeResponse { status: 422, body: @rejection }
   }
 
   if not @stored_keys.has(key) {

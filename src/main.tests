@@ -1268,3 +1268,47 @@ test "a bad token stops a run before it starts" {
     expect_bad_setting(command("--profile profile"), "--profile: `token_header` needs --token-file")
   })
 }
+
+fn expect_no_token(run: CommandResult) {
+  log = read_file("scans/.upload-log.jsonl") else panic("there's no log")
+  expect not [run.stdout, run.stderr, log].any(
+    text => text.contains("s3") or text.contains("fresh")
+  )
+}
+
+test "a reply that quotes the token is printed and logged without it" {
+  with_scans("b.txt", () => {
+    require_token()
+    padding = "x".repeat(each(0, 993))
+    (Peers.token_header, Peers.rejection) = ("x-api-key", "{padding}key s3cret may not store this")
+    write_file("scans/a.txt", "bad")
+    write_file("profile", `{"token_header": "X-Api-Key"}`)
+
+    run = upload("--token-file key --profile profile")
+    reason = if padding.is_empty() {
+      "key [token] may not store this"
+    } else {
+      "{padding}key [token]"
+    }
+
+    expect run.exit_code == 1
+      and run.stdout == "failed a.txt: HTTP 422: {reason}\n1 sent, 0 skipped, 1 failed\n"
+    expect_no_token(run)
+  })
+}
+
+test "a token is hidden in the answer to an ask, and in what's said of a wait" {
+  with_scans("a", () => {
+    require_token()
+    write_file("profile", `{"ask": "/limits"}`)
+    refusal = Behavior { response: :status(429), headers: [("retry-after", "5")], body: "s3cret!" }
+    set_peer_behavior("archive", refusal)
+    run = start_command(command("--token-file key --profile profile"))
+    wait(1s)
+    set_peer_behavior("archive", Behavior { response: :status(403), body: "s3cret?" })
+
+    expect run.wait_for_exit(1m) == 1
+    expect run.stderr() == "waiting 5s for the server (HTTP 429: [token]!)\n"
+    expect run.stdout().starts_with("failed a: the server gave no quota: HTTP 403: [token]?\n")
+  })
+}

@@ -1,9 +1,15 @@
 // What the result of a call means for the upload.
 import web
 import ./quota { Cost, Count, Names, Quota }
+import ./token { Token }
 
 // The rest of a long body, such as an error page, is left out of a reason.
-pub const max_reason_bytes = 1000
+const max_reason_bytes = 1000
+
+// Returns how much of a body is needed for a reason.
+pub fn max_body(token: Token?) -> Int {
+  token?.bytes_needed(max_reason_bytes) else max_reason_bytes
+}
 
 pub type Verdict =
   | accepted  // The server has stored all of the request's files.
@@ -83,7 +89,7 @@ pub fn Reply.spent_quota(self, cost: Cost) -> Quota? {
 }
 
 // `cost` is what the request would take from the quota, or for an ask, the least that any would.
-pub fn of(sent: web.SendResult, names: Names, cost: Cost, now: Moment) -> Reply {
+pub fn of(sent: web.SendResult, names: Names, token: Token?, cost: Cost, now: Moment) -> Reply {
   claim result.status == sent.status()
   claim if result.verdict is :accepted { sent.status() is some(status) and 200 <= status <= 299 }
   claim if result.verdict is :rejected { sent.status() is some(400 | 415 | 422) }
@@ -124,7 +130,7 @@ pub fn of(sent: web.SendResult, names: Names, cost: Cost, now: Moment) -> Reply 
       sent.shows_not_done(),
       names_time: asked is not none,
     ),
-    reason: reason_in(response),
+    reason: reason_in(response, token),
     status: response.status,
     quota: quota.of_headers(response.headers, names, now),
     count: quota.count_in(response.headers, names, now),
@@ -175,8 +181,10 @@ fn wait_asked(response: web.Response, names: Names, now: Moment) -> Duration? {
   max(reset, retry_after else reset)
 }
 
-fn reason_in(response: web.Response) -> Text {
-  body = response.body.trim_partial_char().utf8_lossy()
+// This is the only place where a reply's own words are read, so no token gets past it.
+fn reason_in(response: web.Response, token: Token?) -> Text {
+  shown = token?.hide_in(response.body, max_reason_bytes) else copy response.body
+  body = shown.trim_partial_char().utf8_lossy()
   words = body.words().list().join(" ")
   if words.is_empty() { "HTTP {response.status}" } else { "HTTP {response.status}: {words}" }
 }

@@ -5,7 +5,7 @@ fn reply_to(status: u16, headers: [(Str, Str)] = [], body: Str = "") -> Reply {
 }
 
 fn read(sent: web.SendResult, names: Names = Names {}) -> Reply {
-  of(sent, names, one_file, Moment.epoch())
+  of(sent, names, none, one_file, Moment.epoch())
 }
 
 test "what each status means, with no quota header" {

@@ -17,6 +17,7 @@ pub type Server {
   api: web.Client,
   origin: web.Site,
   pub readonly profile: Profile,
+  token: Token?,
   pub readonly quota: Quota? = none,
   replied_at: MonotonicTime = MonotonicTime.distant_past(),
   pub readonly tally: Tally = tally.new(),
@@ -40,12 +41,13 @@ pub fn at(url: Url, timeout: Duration, profile: Profile, token: Token?) -> Serve
     api: web.Client { site: web.site(url), auth: token?.auth, timeout },
     origin: web.origin_site(url),
     profile,
+    token,
   }
 }
 
 // Whether `answer` is what a call's result means, so that the claims of `reply.of` hold of it.
 spec fn Server.is_read_from(self, answer: Reply, sent: web.SendResult, cost: Cost) -> Bool {
-  any Clock.now returned now { answer == reply.of(sent, @profile.names, cost, now) }
+  any Clock.now returned now { answer == reply.of(sent, @profile.names, @token, cost, now) }
 }
 
 // Asks for the quota. This sends no files and no body, so all that it needs is a request.
@@ -93,7 +95,7 @@ fn Server.send_ask(self) -> web.SendResult {
   path = @profile.ask else return @api.send("/", head)
   call = web.Request {
     headers,
-    max_body: reply.max_reason_bytes,
+    max_body: reply.max_body(@token),
     truncate_body: true,
     allow_close_delimited: true,
   }
@@ -163,7 +165,7 @@ pub fn Server.upload(edit self, edit form: Form, key: uuid.Uuid) -> Reply {
     method: "POST",
     headers: [("content-type", content_type), ("idempotency-key", "{key}")],
     effect: :once,
-    max_body: reply.max_reason_bytes,
+    max_body: reply.max_body(@token),
     truncate_body: true,
     allow_close_delimited: true,  // The body is only a reason, so even part of one is of use.
   }
@@ -207,7 +209,7 @@ fn Server.heed(edit self, sent: web.SendResult, cost: Cost) -> Reply {
     any Pace.pause(duration) returned _ { duration >= wait }
   }
 
-  answer = reply.of(sent, @profile.names, cost, Clock.now())
+  answer = reply.of(sent, @profile.names, @token, cost, Clock.now())
   @quota = answer.quota
   @replied_at = Clock.monotonic()
   @tally.heed(answer.count, @replied_at)

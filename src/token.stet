@@ -6,8 +6,9 @@ import web
 // The reason never quotes the file.
 pub data Invalid { reason: Text }
 
-// The HTTP client sends `auth` to the origin that it was made for, and to no other.
-pub type Token { pub readonly auth: web.Auth }
+// The HTTP client sends `auth` to the origin that it was made for, and to no other. `used` has
+// each token that the run has had.
+pub type Token { pub readonly auth: web.Auth, used: List<Text> }
 
 // Reads the token for the server at `url`. With a `header`, it goes there bare.
 pub fn open(path: Path, header: Text?, url: Str) -> Token {
@@ -17,7 +18,8 @@ pub fn open(path: Path, header: Text?, url: Str) -> Token {
     fail Invalid { reason: "it needs https://, unless the host is localhost, 127.0.0.1 or [::1]" }
   }
 
-  Token { auth: credential(read(path), header, url) }
+  text = read(path)
+  Token { auth: credential(text, header, url), used: [text] }
 }
 
 // Whether what's sent to this address is hidden from the network.
@@ -42,4 +44,54 @@ fn credential(text: Str, header: Text?, url: Str) -> web.Auth {
   value = if header is none { "Bearer {text}" } else { "{text}" }
   web.any_auth(header else "authorization", value, url)
     else fail Invalid { reason: "the token is too long for a header" }
+}
+
+// Returns how much of a reply's body `hide_in` needs. That's more than it shows, since hiding makes
+// room for more, and a quote that was cut off couldn't be recognized.
+pub fn Token.bytes_needed(self, max_shown: Size) -> Int { max_shown + 2 * @longest_quote() }
+
+// JSON may take six bytes for a character.
+fn Token.longest_quote(self) -> Int { 6 * (@used.map(text => text.size).max() else 0) }
+
+// Returns the start of a reply's body, with [token] in place of each quote of a used token.
+pub fn Token.hide_in(self, body: [u8], max_shown: Size) -> List<u8> {
+  var shown = List<u8>(), hidden_until = 0
+  for at, byte in body.first_items(@bytes_needed(max_shown) - @longest_quote()) {
+    if shown.size >= max_shown { break }
+
+    // Quotes may overlap, so each place is tried, even inside another.
+    sizes = @used.flat_map(text => Spelling.all.filter_map(way => way.quote_size(text, body[at..])))
+    if at >= hidden_until {
+      if sizes.is_empty() { shown.push(byte) } else { shown.extend("[token]") }
+    }
+
+    hidden_until = max(hidden_until, at + (sizes.max() else 0))
+  }
+
+  shown
+}
+
+// Many tokens have a /, a + or an =, which a server may escape.
+type Spelling = plain | json | url
+
+// Returns how many bytes the text takes, if `bytes` begins with it.
+fn Spelling.quote_size(self, text: Str, bytes: [u8]) -> Int? {
+  var at = 0
+  for wanted in text.bytes {
+    (code, size) = try @first_char(bytes[at..])
+    if code != wanted { return none }
+    at += size
+  }
+
+  at
+}
+
+// Returns the first character's code, and how many bytes it takes.
+fn Spelling.first_char(self, bytes: [u8]) -> (Int, Int)? {
+  match bytes {
+    ['\\', 'u', _, _, _, _, ..] if self is :json => (try bytes[2..6].parse_digits(16), 6)
+    ['\\', '"' | '/' | '\\', ..] if self is :json => (bytes[1], 2)
+    ['%', _, _, ..] if self is :url => (try bytes[1..3].parse_digits(16), 3)
+    else => (try bytes.first(), 1)
+  }
 }
