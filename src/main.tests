@@ -1312,3 +1312,83 @@ test "a token is hidden in the answer to an ask, and in what's said of a wait" {
     expect run.stdout().starts_with("failed a: the server gave no quota: HTTP 403: [token]?\n")
   })
 }
+
+test "a request whose reply was lost is repeated under its key with a new token" {
+  with_scans("", () => {
+    write_one_and_two()
+    require_token()
+    Peers.mishaps = [:lost_reply]
+    run = start_command(command("--token-file key --tries 2"))
+    wait(200ms)
+    Peers.token = "fresh"
+    write_file("key", "fresh\n")
+
+    expect run.wait_for_exit(1m) == 0 and run.stdout() == "2 sent, 0 skipped, 0 failed\n"
+    expect Peers.credentials.map(given => given.trim_prefix("Bearer "))
+      == ["s3cret", "s3cret", "s3cret", "fresh", "fresh"]
+    expect Peers.uploads.size == 2 and Peers.uploads[0] == Peers.uploads[1]
+    expect Peers.stored_names() == ["a.txt", "b.txt"]
+  })
+}
+
+test "a 401 to a first try or to a repeat is mended by a new token, and uses no try" {
+  with_scans("a b", () => {
+    require_token()
+    is_repeat = each(false, true)
+    if is_repeat {
+      Peers.mishaps = [:lost_reply]
+      _ = upload("--token-file key --tries 1")
+    }
+
+    run = start_command(command("--token-file key --tries 1 --rate 1"))
+    wait(500ms)  // The quota has been asked for, and the upload is waiting its turn.
+    Peers.token = "fresh"
+    write_file("key", "fresh\n")
+
+    expect run.wait_for_exit(1m) == 0 and Peers.stored_names() == ["a", "b"]
+    expect logged_requests().size == if is_repeat { 1 } else { 2 }
+    expect_no_token(CommandResult { stdout: run.stdout(), stderr: run.stderr() })
+  })
+}
+
+test "a run stops once the file has no token but those that have had a 401" {
+  with_scans("a", () => {
+    require_token()
+    Peers.mishaps = [:lost_reply]
+    run = start_command(command("--token-file key --rate 1"))
+    wait(1500ms)  // The upload has been stored.
+    Peers.token = "another"
+    write_file("key", "fresh\n")
+    scenarios.wait_for(5s, () => Peers.credentials.size == 3)
+    wait(500ms)
+    write_file("key", each("s3cret", "fresh", "", "two words"))
+
+    expect run.wait_for_exit(1m) == 1 and Peers.credentials[3..] == ["Bearer fresh"]
+    expect run.stdout()
+      == "failed a: the server gave no quota: HTTP 401 (it may have arrived)\n"
+        + "0 sent, 0 skipped, 1 failed\n"
+
+    write_file("key", "another")
+    expect upload("--token-file key").stdout == "1 sent, 0 skipped, 0 failed\n"
+    expect Peers.uploads[0] == Peers.uploads[1] and Peers.stored_names() == ["a"]
+  })
+}
+
+test "an expired token is hidden after a new one has been taken up, and isn't tried again" {
+  with_scans("a", () => {
+    require_token()
+    write_file("profile", `{"ask": "/limits"}`)
+    expired = Behavior { response: :status(401), headers: ample_quota, body: "not s3cret or fresh" }
+    set_peer_behavior("archive", Behavior { ..expired, delay: 1s })
+    since = checkpoint()
+    run = start_command(command("--token-file key --profile profile"))
+    wait(500ms)
+    is_renewed = each(false, true)
+    if is_renewed { write_file("key", "fresh") }
+
+    expect run.wait_for_exit(1m) == 1
+    expect run.stdout().lines()[0]
+      == "failed a: HTTP 401: not [token] or {if is_renewed { "[token]" } else { "fresh" }}"
+    expect since.outgoing_calls("").size == if is_renewed { 2 } else { 1 }
+  })
+}

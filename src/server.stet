@@ -17,7 +17,7 @@ pub type Server {
   api: web.Client,
   origin: web.Site,
   pub readonly profile: Profile,
-  token: Token?,
+  pub readonly token: Token?,
   pub readonly quota: Quota? = none,
   replied_at: MonotonicTime = MonotonicTime.distant_past(),
   pub readonly tally: Tally = tally.new(),
@@ -177,6 +177,19 @@ pub fn Server.upload(edit self, edit form: Form, key: uuid.Uuid) -> Reply {
   }
 
   answer
+}
+
+// Reads the token again, if this reply says that it has expired.
+pub fn Server.renew_token(edit self, answer: Reply) {
+  if answer.status == 401 and edit @token is some(token) {
+    token.renew()
+    @api.auth = token.auth
+  }
+}
+
+// Whether the reply was a 401 that has been mended by a new token.
+pub fn Server.has_new_token(self, answer: Reply) -> Bool {
+  answer.status == 401 and @token?.is_refused == false
 }
 
 // Sends nothing for this long.

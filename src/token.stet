@@ -7,8 +7,16 @@ import web
 pub data Invalid { reason: Text }
 
 // The HTTP client sends `auth` to the origin that it was made for, and to no other. `used` has
-// each token that the run has had.
-pub type Token { pub readonly auth: web.Auth, used: List<Text> }
+// each token that the run has had. All but the last have had a 401, and with `is_refused`, all
+// have.
+pub type Token {
+  path: Path,
+  header: Text?,
+  url: Text,
+  pub readonly auth: web.Auth,
+  used: List<Text>,
+  pub readonly is_refused: Bool = false,
+}
 
 // Reads the token for the server at `url`. With a `header`, it goes there bare.
 pub fn open(path: Path, header: Text?, url: Str) -> Token {
@@ -19,7 +27,24 @@ pub fn open(path: Path, header: Text?, url: Str) -> Token {
   }
 
   text = read(path)
-  Token { auth: credential(text, header, url), used: [text] }
+  Token { path, header, url, auth: credential(text, header, url), used: [text] }
+}
+
+// After a 401, takes the file's token if that's a valid one that hasn't had one.
+pub fn Token.renew(edit self) {
+  claim @url == old @url and @header == old @header
+  claim if @is_refused {
+    @used == old @used
+  } else {
+    last read returned text and not (old @used).has(text) and @used == old @used + [text]
+  }
+
+  @is_refused = true
+  text = read(@path) catch _ { return }
+  if @used.has(text) { return }
+  @auth = credential(text, @header, @url) catch _ { return }
+  @used.push(text)
+  @is_refused = false
 }
 
 // Whether what's sent to this address is hidden from the network.

@@ -64,3 +64,19 @@ test "no part of a token is shown, wherever the body is cut" (gaps: List<u8>, ma
   expect body.replace(long, "[token]").replace("OLD", "[token]").starts_with(shown)
   expect shown.size < Int(max_shown) + 7
 }
+
+test "only a valid token that hasn't had a 401 is taken up" {
+  var token = opened("first")
+  Fs.files["key"] = "second\n".bytes
+  token.renew()
+  expect not token.is_refused
+
+  if each(false, true) {
+    Fs.files["key"] = each("first", " second ", "", "two words").bytes
+  } else {
+    io.remove("key")
+  }
+
+  token.renew()
+  expect token.is_refused and token.used == ["first", "second"]
+}

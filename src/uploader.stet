@@ -265,7 +265,9 @@ fn Run.send_batch(edit self, files: [File], edit tries: Backoff) -> Bool {
     }
     :refused | :not_taken | :barred => {
       @journal.add(:not_stored(ending))
-      can_go_on = answer.verdict is :refused or (answer.verdict is :not_taken and tries.wait())
+      can_go_on = answer.verdict is :refused
+        or @server.has_new_token(answer)
+        or (answer.verdict is :not_taken and tries.wait())
       if not can_go_on { fail Stopped { reason: answer.reason } }
       return false
     }
@@ -313,6 +315,7 @@ fn Run.settle(edit self, key: Uuid, take first_failure: Text?) {
         return @narrow_down(files, answer.reason)
       }
       :refused => failure = none
+      :barred if @server.has_new_token(answer) => failure = none
       :barred => fail Stopped { reason: answer.reason }
       :unknown | :rejected | :denied | :not_taken => failure = answer.reason
     }
@@ -385,6 +388,7 @@ fn Run.post(edit self, key: Uuid, edit body: Form) -> Reply {
     @journal.add(:accepted(Acceptance { key, reason: answer.reason, sha256: body.digests() }))
   }
 
+  @server.renew_token(answer)
   answer
 }
 
@@ -424,6 +428,11 @@ fn Run.current_quota(edit self) -> Quota {
 
     tell_of_wait(@server.pause_for_requests(), "the quota to reset")
     answer = @ask_quota()
+    if @server.has_new_token(answer) { continue }
+    if answer.status == 401 and @server.token is not none {
+      fail if answer.quota is none { no_quota(answer) } else { Stopped { reason: answer.reason } }
+    }
+
     if @server.quota is not none or answer.verdict is :refused or @server.tally.has_too_few() {
       continue
     }
@@ -437,9 +446,13 @@ fn Run.current_quota(edit self) -> Quota {
     // Whoever answers with a success and no quota would only do so again.
     is_success = answer.status is some(200 | 201 | 202 | 204)
     if is_success or answer.verdict is not (:unknown | :not_taken) or not tries.wait() {
-      fail Stopped { reason: "the server gave no quota: {answer.reason}" }
+      fail no_quota(answer)
     }
   }
+}
+
+fn no_quota(answer: Reply) -> Stopped {
+  Stopped { reason: "the server gave no quota: {answer.reason}" }
 }
 
 fn Run.ask_quota(edit self) -> Reply {
@@ -451,6 +464,7 @@ fn Run.ask_quota(edit self) -> Reply {
   answer = @server.ask_quota()
   @note_wait(answer)
   @note_spent_requests()
+  @server.renew_token(answer)
   answer
 }
 
