@@ -58,7 +58,8 @@
   A link or a device in its place fails as any other does. `--resend` doesn't send a changed file.
 - In a name that isn't UTF-8, each stray byte is sent as a private-use character.
 - A batch ends with the file that takes it past 32 MiB, since only its last file is streamed.
-- A failed file is tried again by the next run. A server's reason is cut to 1,000 bytes.
+- A failed file is tried again by the next run. A server's reason is cut to 1,000 bytes, though
+  never inside a `[token]`.
 - If a file fails for some other cause after the server has answered its request with an error, its
   reason has both, as in "interrupted, after HTTP 500: disk full". A refusal isn't such an error.
 - Only a success, 400, 415 or 422 with a quota header settles a repeated request. Any other reply
@@ -81,8 +82,8 @@
   run even if it has a quota.
 - A token is hidden in a reply as it's spelled, or with JSON's or a URL's escapes, even where the
   cut at 1,000 bytes falls inside it.
-- The token file is left out under any name that leads to it. An open request that has it, from a
-  run without `--token-file`, can't be repeated.
+- The token file is left out under each of its hard links. If PATH is a symbolic link, both it and
+  its file are. An open request that has it, from a run without `--token-file`, can't be repeated.
 - These values in a profile can't work: a null, a key that's given twice, a `field` that a form
   can't carry as it's spelled, a `token_header` that HTTP or the tool has a use for, an `ask` with a
   space, a `#` or a `..` part, and one name for both of a pair, or for the reset and a count. An

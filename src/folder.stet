@@ -1,6 +1,7 @@
 // Finds the files to send.
 must only panic explicitly
 
+import file_details
 import io
 import json { Json }
 import system
@@ -18,8 +19,13 @@ pub fn File.matches(self, stat: io.Stat) -> Bool {
   stat.size == @size and stat.modified == @modified
 }
 
-// `unusable` has the name of each entry that can't be sent, and the reason.
-pub data Listing { files: List<File> = [], unusable: Map<Text, Text> = Map() }
+// `unusable` has the name of each entry that can't be sent, and the reason. `token_names` has the
+// token file's names, which are in neither.
+pub data Listing {
+  files: List<File> = [],
+  unusable: Map<Text, Text> = Map(),
+  token_names: Set<Text> = Set(),
+}
 
 // Returns the name of each file and each unusable entry, in order.
 pub fn Listing.names(self) -> List<Text> {
@@ -31,17 +37,21 @@ pub fn Listing.names(self) -> List<Text> {
 }
 
 // Lists the files in a folder and below it, in order of name. It leaves out this run's log, and
-// those of other runs that have the usual name.
-pub fn list(folder: io.Folder, log: io.Stat?) -> Listing {
-  var listing = Listing {}
+// those of other runs that have the usual name, and the token file.
+pub fn list(folder: io.Folder, log: io.Stat?, token_file: Path? = none) -> Listing {
+  // The token file may be replaced during the walk, so it's looked at before and after.
+  var listing = Listing {}, token_ids = identities(token_file)
   entries = folder.walk(enter: _ => true, on_failure: (name, e) => {
     listing.unusable[name] = "can't list the folder: {e.unquoted()}"
   })
 
+  token_ids.append(identities(token_file))
   for entry in entries {
     if entry.stat.kind is :folder or is_log(entry, log) { continue }
 
-    if entry.stat.kind is not :file {
+    if token_ids.has((entry.stat.device, entry.stat.inode)) {
+      listing.token_names.add(entry.name)
+    } else if entry.stat.kind is not :file {
       listing.unusable[entry.name] = "it isn't a regular file"
     } else if SendableSize.of(entry.stat.size) is some(size) {
       listing.files.push(File { name: entry.name, size, modified: entry.stat.modified })
@@ -51,6 +61,14 @@ pub fn list(folder: io.Folder, log: io.Stat?) -> Listing {
   }
 
   listing
+}
+
+// Returns the device and the inode of what the path names, and of what it leads to if it's a link.
+fn identities(path: Path?) -> List<(Int, Int)> {
+  file = path else return []
+  [false, true]
+    .filter_map(follow => file_details.metadata(file, follow))
+    .map(found => (found.device, found.inode))
 }
 
 fn is_log(entry: io.Entry, log: io.Stat?) -> Bool {

@@ -26,3 +26,13 @@ test "a link isn't followed, and a folder that can't be read isn't passed over i
   expect listing.files.map(file => file.name) == ["a"]
   expect listing.unusable.keys() == ["locked", "link"]
 }
+
+test "a token file is left out under each of its names, and so is a link that's given for it" {
+  for name in ["a", "keys/token", "token"] { Fs.files["scans/{name}"] = [] }
+  file_details.make_hard_link("scans/keys/token", "scans/copy")
+  file_details.make_symlink("keys/token", "scans/link")
+
+  listing = list(io.Folder.open_to_read("scans"), none, "scans/link")
+  expect listing.names() == ["a", "token"]
+  expect listing.token_names == Set.of(["copy", "keys/token", "link"])
+}

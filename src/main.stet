@@ -105,7 +105,7 @@ fn run(options: Options) -> Summary {
     else options.folder.path().inside(folder.log_name)
     else panic("the log's name is a plain one")
   log = open_journal(log_path, options.url.text())
-  listing = folder.list(top, io.stat(log_path))
+  listing = folder.list(top, io.stat(log_path), options.token_file?.path())
 
   choices = uploader.Choices {
     max_batch: options.batch,

@@ -1392,3 +1392,32 @@ test "an expired token is hidden after a new one has been taken up, and isn't tr
     expect since.outgoing_calls("").size == if is_renewed { 2 } else { 1 }
   })
 }
+
+test "a token file in the folder is left out of the upload and the summary" {
+  with_scans("", () => {
+    write_file("scans/token.txt", "s3cret\n")
+    write_file("profile", rate_limited.replace(`"ask"`, `"token_header": "X-Api-Key", "ask"`))
+    expect run_command("--token-file scans/token.txt --profile profile --log log scans {old_url}")
+      == CommandResult { stdout: "0 sent, 0 skipped, 0 failed\n" }
+
+    Peers.token = "s3cret"
+    write_file("scans/a", "a")
+    expect upload("--token-file ./scans/token.txt").stdout == "1 sent, 0 skipped, 0 failed\n"
+    expect Peers.batches() == ["a"]
+  })
+}
+
+test "an open request that has the token file isn't repeated" {
+  with_scans("a key", () => {
+    Peers.mishaps = [:lost_request]
+    _ = upload("--tries 1")
+    Peers.token = "key"
+    expect upload("--token-file scans/key").stdout == """
+      failed a: its request can't be repeated: key: it's the token file (it may have arrived)
+      0 sent, 0 skipped, 1 failed
+
+      """
+    expect upload("--token-file scans/key --resend").exit_code == 0
+    expect Peers.batches() == ["a key", "a"]
+  })
+}

@@ -26,6 +26,7 @@ unique type Run {
   server: Server,
   journal: Journal,
   choices: Choices,
+  token_names: Set<Text>,
   reasons: Map<Text, Text>,
   last_errors: Map<Text, Text> = Map(),
 }
@@ -104,7 +105,15 @@ pub fn upload(
   claim before Journal.add(_, _) { Run.resume_wait returned _ }
 
   earlier = Set.of(journal.ledger.accepted.keys())
-  var run = Run { folder, server, journal, choices, reasons: listing.unusable }
+  var run = Run {
+    folder,
+    server,
+    journal,
+    choices,
+    token_names: listing.token_names,
+    reasons: listing.unusable,
+  }
+
   unchanged = run.find_unchanged(listing.files)
 
   var why_stopped: Text? = none
@@ -352,7 +361,16 @@ fn Run.narrow_down(edit self, files: [File], reason: Str) {
 // planned to fit, so only a repeat should have to wait here.
 fn Run.form_with_room(edit self, key: Uuid, files: [File]) -> Form {
   claim if succeeds { @server.has_room_for(result) and result.files == files }
+  claim if succeeds {
+    every file in result.files { not @token_names.has(file.name) }
+  }
+
   claim @journal.ledger.open == old @journal.ledger.open
+
+  // A run without the token may have left a request open that has its file.
+  if files.first_where(file => @token_names.has(file.name)) is some(file) {
+    fail form.Unsendable { name: file.name, reason: "it's the token file" }
+  }
 
   body = form.open(@folder, files, @server.profile.field, key)
   _ = @wait_for_room(body.cost())
