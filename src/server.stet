@@ -14,8 +14,9 @@ pub locked port Pace = rate_limit.Limiter
 // `quota` is the latest reply's. It's none if that had none, if an upload's left out a limit, and
 // after any wait, so the tool never guesses what's left. `replied_at` is when that reply came.
 pub type Server {
-  api: web.Client,
+  site: web.Site,
   origin: web.Site,
+  timeout: Duration,
   pub readonly profile: Profile,
   pub readonly token: Token?,
   pub readonly quota: Quota? = none,
@@ -37,12 +38,7 @@ pub type Server {
 pub fn at(url: Url, timeout: Duration, profile: Profile, token: Token?) -> Server {
   claim if succeeds { result.quota is none }
 
-  Server {
-    api: web.Client { site: web.site(url), auth: token?.auth, timeout },
-    origin: web.origin_site(url),
-    profile,
-    token,
-  }
+  Server { site: web.site(url), origin: web.origin_site(url), timeout, profile, token }
 }
 
 // Whether `answer` is what a call's result means, so that the claims of `reply.of` hold of it.
@@ -50,22 +46,29 @@ spec fn Server.is_read_from(self, answer: Reply, sent: web.SendResult, cost: Cos
   any Clock.now returned now { answer == reply.of(sent, @profile.names, @token, cost, now) }
 }
 
+// Whether a call has the latest token, and can't take it anywhere but to this server.
+spec fn Server.is_signed_in(self, api: web.Client, call: web.Request) -> Bool {
+  identical(api.auth, @token?.auth)
+    and (identical(api.site, @site) or identical(api.site, @origin))
+    and call.max_redirects == 0
+}
+
+// Whether a request is left, or the next call has to wait for their reset.
+pub spec fn Server.is_paced(self) -> Bool { @tally.left > 0 or @paused_until >= @tally.resets_at }
+
 // Asks for the quota. This sends no files and no body, so all that it needs is a request.
 pub fn Server.ask_quota(edit self) -> Reply {
-  claim before web.Client.send(_, _, call) { call.method == "HEAD" and call.body is :empty }
-  claim before web.Client.open(_, _, call, _) { call.method == "GET" and call.body is :empty }
-  claim web.Client.send.calls.size + web.Client.open.calls.size <= 1
-  claim before web.Client.send(_, _, _) { rate_limit.wait_for_turn returned _ }
-  claim before web.Client.open(_, _, _, _) { rate_limit.wait_for_turn returned _ }
-  claim after Server.send_ask returned sent { @is_read_from(result, sent, quota.least_cost) }
-
-  // With no request left, it waits for the reset. Then it uses one, whatever comes of it.
-  claim before Server.send_ask(_) {
-    any Pace.pause(duration) returned _ {
-      any Clock.monotonic returned now { duration == (old @tally).wait_left(now) }
-    }
+  proved require @is_paced()
+  claim before web.Client.send(_, _, call) {
+    call.method == (if (old @profile).ask is none { "HEAD" } else { "GET" }) and call.body is :empty
   }
 
+  claim before web.Client.send(_, _, _) { web.Client.send never called }
+  claim before web.Client.send(api, _, call) { (old self).is_signed_in(api, call) }
+  claim before web.Client.send(_, _, _) { rate_limit.wait_for_turn returned _ }
+  claim after Server.send_ask returned sent { @is_read_from(result, sent, quota.least_cost) }
+
+  // It uses a request, whatever comes of it.
   claim before Server.send_ask(_) { Tally.use_one.calls.size == 1 }
 
   // If it's turned away with nothing remaining, it waits for the reset.
@@ -74,7 +77,6 @@ pub fn Server.ask_quota(edit self) -> Reply {
     any Pace.pause(duration) returned _ { duration >= wait }
   }
 
-  _ = @pause_for_requests()
   rate_limit.wait_for_turn(Pace) catch _ { return interrupted() }
   @tally.use_one(Clock.monotonic())
   @heed(@send_ask(), quota.least_cost)
@@ -82,17 +84,16 @@ pub fn Server.ask_quota(edit self) -> Reply {
 
 // A GET's success is judged by its headers, as a HEAD's is, so its body isn't waited for.
 fn Server.send_ask(self) -> web.SendResult {
-  claim after web.Client.send returned sent { result == sent }
+  claim if @profile.ask is none { last web.Client.send returned sent and result == sent }
   claim after web.Client.open returned opened { result == :response(opened.response) }
   claim after web.Client.open failed sent { result == sent }
 
-  // The client would repeat a call that's lost on a reused connection, and that wouldn't be
-  // counted.
+  // On a reused connection, the client would repeat a lost call, which the tally wouldn't see.
   var headers = List<(Str, Str)>()
   if @profile.names.requests is not none { headers.push(("connection", "close")) }
 
   head = web.Request { method: "HEAD", headers, truncate_body: true }
-  path = @profile.ask else return @api.send("/", head)
+  path = @profile.ask else return @client(@site).send("/", head)
   call = web.Request {
     headers,
     max_body: reply.max_body(@token),
@@ -100,7 +101,7 @@ fn Server.send_ask(self) -> web.SendResult {
     allow_close_delimited: true,
   }
 
-  opened = (web.Client { ..@api, site: @origin }).open(path, call) catch sent { return sent }
+  opened = @client(@origin).open(path, call) catch sent { return sent }
   :response(opened.response)
 }
 
@@ -114,6 +115,7 @@ pub fn Server.upload(edit self, edit form: Form, key: uuid.Uuid) -> Reply {
   proved require @has_room_for(form)
   claim before web.Client.upload(_, _, _, size, _, _) { size == old form.encoded.size }
   claim before web.Client.upload(_, _, _, _, _, _) { rate_limit.wait_for_turn returned _ }
+  claim before web.Client.upload(api, _, call, _, _, _) { (old self).is_signed_in(api, call) }
   claim before web.Client.upload(_, _, _, _, _, _) { Tally.use_one.calls.size == 1 }
   claim if succeeds and result.verdict is :accepted {
     last web.Client.upload returned sent and sent.status() is some(status) and 200 <= status <= 299
@@ -170,7 +172,8 @@ pub fn Server.upload(edit self, edit form: Form, key: uuid.Uuid) -> Reply {
     allow_close_delimited: true,  // The body is only a reason, so even part of one is of use.
   }
 
-  sent = @api.upload("/", call, form.encoded.size, source: (edit at) => form.next(edit at))
+  sent =
+    @client(@site).upload("/", call, form.encoded.size, source: (edit at) => form.next(edit at))
   answer = @heed(sent, form.cost())
   if earlier is some(known) and @quota is some(latest) and latest.drops_limit_of(known) {
     @quota = none
@@ -181,10 +184,7 @@ pub fn Server.upload(edit self, edit form: Form, key: uuid.Uuid) -> Reply {
 
 // Reads the token again, if this reply says that it has expired.
 pub fn Server.renew_token(edit self, answer: Reply) {
-  if answer.status == 401 and edit @token is some(token) {
-    token.renew()
-    @api.auth = token.auth
-  }
+  if answer.status == 401 and edit @token is some(token) { token.renew() }
 }
 
 // Whether the reply was a 401 that has been mended by a new token.
@@ -193,18 +193,26 @@ pub fn Server.has_new_token(self, answer: Reply) -> Bool {
 }
 
 // Sends nothing for this long.
-pub fn Server.pause(edit self, wait: Duration) {
+pub fn Server.pause(edit self, wait: Duration) { @pause_from(Clock.monotonic(), wait) }
+
+fn Server.pause_from(edit self, now: MonotonicTime, wait: Duration) {
   Pace.pause(wait)
-  @paused_until = max(@paused_until, Clock.monotonic() + wait)
+  @paused_until = max(@paused_until, now + wait)
   @quota = none
 }
 
 // Sends nothing until there's a request to use. Returns how long that is from now, or 0s if an
 // earlier pause covers it.
 pub fn Server.pause_for_requests(edit self) -> Duration {
+  claim @is_paced()
+  claim any Pace.pause(duration) returned _ {
+    any Clock.monotonic returned moment { duration == @tally.wait_left(moment) }
+  }
+
   is_covered = @paused_until >= @tally.resets_at
-  wait = @tally.wait_left(Clock.monotonic())
-  @pause(wait)
+  now = Clock.monotonic()
+  wait = @tally.wait_left(now)
+  @pause_from(now, wait)
   if is_covered { 0s } else { wait }
 }
 
@@ -228,6 +236,10 @@ fn Server.heed(edit self, sent: web.SendResult, cost: Cost) -> Reply {
   @tally.heed(answer.count, @replied_at)
   if answer.wait is some(wait) { @pause(max(wait, shortest_wait)) }
   answer
+}
+
+fn Server.client(self, site: web.Site) -> web.Client {
+  web.Client { site, auth: @token?.auth, timeout: @timeout }
 }
 
 fn interrupted() -> Reply { Reply { verdict: :not_taken, reason: "interrupted" } }

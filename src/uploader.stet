@@ -444,7 +444,6 @@ fn Run.current_quota(edit self) -> Quota {
 
     if @server.quota is some(latest) { return latest }
 
-    tell_of_wait(@server.pause_for_requests(), "the quota to reset")
     answer = @ask_quota()
     if @server.has_new_token(answer) { continue }
     if answer.status == 401 and @server.token is not none {
@@ -479,6 +478,7 @@ fn Run.ask_quota(edit self) -> Reply {
   claim Journal.add failed _
     or after Server.ask_quota returned _ { Run.note_spent_requests returned _ }
 
+  tell_of_wait(@server.pause_for_requests(), "the quota to reset")
   answer = @server.ask_quota()
   @note_wait(answer)
   @note_spent_requests()
