@@ -46,6 +46,10 @@ spec fn Server.is_read_from(self, answer: Reply, sent: web.SendResult, cost: Cos
   any Clock.now returned now { answer == reply.of(sent, @profile.names, @token, cost, now) }
 }
 
+spec fn is_counted(answer: Reply) -> Bool {
+  any Tally.heed(_, count, _) returned _ { count == answer.count }
+}
+
 // Whether a call has the latest token, and can't take it anywhere but to this server.
 spec fn Server.is_signed_in(self, api: web.Client, call: web.Request) -> Bool {
   identical(api.auth, @token?.auth)
@@ -68,8 +72,9 @@ pub fn Server.ask_quota(edit self) -> Reply {
   claim before web.Client.send(_, _, _) { rate_limit.wait_for_turn returned _ }
   claim after Server.send_ask returned sent { @is_read_from(result, sent, quota.least_cost) }
 
-  // It uses a request, whatever comes of it.
+  // It uses a request, whatever comes of it, and then the tally takes the reply's count.
   claim before Server.send_ask(_) { Tally.use_one.calls.size == 1 }
+  claim after Server.send_ask returned _ { is_counted(result) }
 
   // If it's turned away with nothing remaining, it waits for the reset.
   claim result.covers_reset(Cost { files: 1, bytes: 1 })
@@ -117,6 +122,10 @@ pub fn Server.upload(edit self, edit form: Form, key: uuid.Uuid) -> Reply {
   claim before web.Client.upload(_, _, _, _, _, _) { rate_limit.wait_for_turn returned _ }
   claim before web.Client.upload(api, _, call, _, _, _) { (old self).is_signed_in(api, call) }
   claim before web.Client.upload(_, _, _, _, _, _) { Tally.use_one.calls.size == 1 }
+  claim if succeeds {
+    after web.Client.upload returned _ { is_counted(result) }
+  }
+
   claim if succeeds and result.verdict is :accepted {
     last web.Client.upload returned sent and sent.status() is some(status) and 200 <= status <= 299
   }
@@ -225,7 +234,7 @@ pub fn Server.pause_until_reset(edit self) -> Duration {
 }
 
 fn Server.heed(edit self, sent: web.SendResult, cost: Cost) -> Reply {
-  claim last Tally.heed(_, count, _) returned _ and count == result.count
+  claim is_counted(result)
   claim if result.wait is some(wait) {
     any Pace.pause(duration) returned _ { duration >= wait }
   }

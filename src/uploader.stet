@@ -473,6 +473,7 @@ fn no_quota(answer: Reply) -> Stopped {
 }
 
 fn Run.ask_quota(edit self) -> Reply {
+  claim before Server.ask_quota(_) { Server.pause_for_requests returned _ }
   claim Server.ask_quota.calls.size <= 1 and Server.upload never called
   claim Journal.add failed _ or after Server.ask_quota returned answer { is_wait_logged(answer) }
   claim Journal.add failed _
