@@ -46,7 +46,8 @@
   would help. After any other reply with too few files or bytes remaining, the run waits, but a
   rerun asks at once.
 - A count of requests is taken from any reply that has it, even one that gives no quota. A call that
-  couldn't connect uses one too. A rerun only knows that none were left, and not how many were.
+  couldn't connect uses one too. A rerun only knows that none were left, and not how many were. It
+  doesn't know even that if the run was killed before its last request had ended.
 - After a reset, and until a reply gives a new count, the tool takes a full burst of requests to
   last as long as the longest reset that the run has been given.
 - Files go in order of name, from subfolders too, and hidden ones are included. The log, and any

@@ -19,6 +19,7 @@ the summary. It's safe to stop it at any time and run it again. `--help` lists t
 
 The log is FOLDER/.upload-log.jsonl, or the file that `--log` names, which a read-only folder needs.
 It has a line of JSON for each request, with its files in order, and one for what became of it.
+A log belongs to its URL alone, so it survives a new token or profile.
 
 ## Files that change
 
@@ -31,6 +32,8 @@ time differs, as in a copied folder, it's skipped. There are two limits:
   its time differs.
 
 ## What the server has to do
+
+A profile, below, changes the names here, and how the quota is asked for.
 
 Each upload is a `POST` with a part named `file` for each file, whose file name is its path below
 the folder. The server takes a request whole or not at all, and stores it once for each
@@ -49,36 +52,89 @@ these headers are what tells its replies from those of a gateway or a sign-in pa
 | 200, 201, 202 or 204, with a quota header | Records the files as accepted |
 | 429 with `Retry-After` or `Quota-Reset`; 403, 413, 503 or 507 with `Retry-After` | Sends nothing until then, asks for the quota, and goes on |
 | 403, 413, 503 or 507 to an upload, with a quota that has no room for it | Sends nothing until the reset, and then goes on as its other row says |
-| 403, 413, 503 or 507 to a `HEAD`, with no files or no bytes remaining | Sends nothing until the reset, and asks again |
+| 403, 413, 503 or 507 to a `HEAD`, with no files, bytes or requests remaining | Sends nothing until the reset, and asks again |
 | 429 with neither time | Backs off, and stops after `--tries` |
-| 401, 404, 405, 410 | Stops, and reports the files that are left as failed |
+| 401, if the token file has a new token | Goes on with that |
+| Any other 401, or 404, 405, 410 | Stops, and reports the files that are left as failed |
 | Any other 4xx but 408 to a first try; 400, 415 or 422 to a repeat, with a quota header | Halves the batch until the files at fault are alone, and reports those with the reply's text |
 | Anything else, or none | Repeats the request under its key. After `--tries`, its files fail with "it may have arrived", and the next run repeats it |
 
 If such a request can't be settled, say because one of its files has since changed, `--resend` sends
 its files afresh. The server may then have them twice.
 
+## Signing in
+
+`--token-file PATH` names a file that holds a token of visible ASCII characters. White space around
+it is dropped. Every request then has `Authorization: Bearer TOKEN`. The URL has to be `https://`,
+unless its host is `localhost`, `127.0.0.1` or `[::1]`.
+
+After a 401 the file is read again, and the run goes on if that has a valid token which hasn't had a
+401 in this run. **A new token must be for the same account,** in a later run too. Another account
+has neither the files that the log skips, nor the keys that keep a repeat from being stored twice.
+
+Where a reply quotes a token that the run has used, `[token]` is printed and logged in its place. A
+token file inside FOLDER is left out of the upload and the summary.
+
+## Other servers
+
+`--profile PATH` names a JSON object that describes the server. This one is for a server that counts
+requests in `X-RateLimit-` headers, and doesn't answer `HEAD`:
+
+    {
+      "field": "upload",
+      "ask": "/limits",
+      "requests": ["X-RateLimit-Remaining", "X-RateLimit-Limit"],
+      "reset": "X-RateLimit-Reset"
+    }
+
+Save it as archive.json, and run:
+
+    out/bulk-upload --token-file key.txt --profile archive.json scans https://archive.example/upload
+
+| Key | Value |
+|-|-|
+| `field` | The name of each file's part, in place of `file` |
+| `token_header` | A header that carries the bare token, in place of `Authorization`. It needs `--token-file` |
+| `ask` | A path on URL's server, beginning with one `/`. The quota is asked for by a `GET` of it, without URL's query, in place of a `HEAD` |
+| `files`, `bytes` | Two header names, for what remains and for the limit, in place of the `Quota-` pair |
+| `requests` | Two such names, for a count of requests |
+| `reset` | A header name, in place of `Quota-Reset` |
+
+Any key may be left out. Header names match in any case, and the rules above go by the names in use.
+Any one pair, with the reset, makes a quota, but a reply that lacks a pair which the profile names
+gives none.
+
+With `requests`, every request since the latest count uses one, upload or ask, answered or not. With
+none left, nothing is sent until the reset, by a rerun either, but a run with nothing more to send
+ends at once. A limit below 2 stops the run, since asking may use it up.
+
+A bad token or profile exits with 2, before any request and before the log is touched.
+
 ## What's proved, checked and tested
 
 These are proved, in the order of the rules in NOTES.md. Each says where its proof stops.
 
 1. **The quota.** An upload only starts when the latest reply's `-Remaining` headers have room for
-   its files and for the real size of its body. That holds because the tool measures each form, and
-   waits until it fits. A quota is forgotten after a pause, a call that gets no new one, or an
-   upload whose reply leaves out one of its pairs. A batch takes as many of the files offered as fit
-   by their planned sizes. That a form is never larger than was planned, which would hold it up or
-   fail it needlessly, is only tested.
+   its files, for the real size of its body, and for a request if they're counted. That holds
+   because the tool measures each form, and waits until it fits. A quota is forgotten after a pause,
+   a call that gets no new one, or an upload whose reply leaves out one of its pairs. A reply that
+   lacks a required pair gives none. A batch takes as many of the files offered as fit by their
+   planned sizes. Each call takes one from the tally of requests, and each reply's count replaces
+   that. With none left, the rate limiter is paused until the reset before any ask, and a call that
+   ends so has that wait logged, unless a write fails. These are only tested: that a form is never
+   larger than was planned, the tally between a reset and the next count, logging its wait if a body
+   breaks off, that the HTTP client repeats no ask, and the stop for a limit below 2.
 2. **Refusals.** If the HTTP client returns a reply's headers, its wait is at least each time in an
-   error's `Retry-After`, in a 429's `Quota-Reset`, and in that of a 403, 413, 503 or 507 whose
-   quota has no room for the upload, or for a `HEAD`, has nothing remaining. That covers numbers
+   error's `Retry-After`, in a 429's reset, and in that of a 403, 413, 503 or 507 whose
+   quota has no room for the upload, or for an ask, has nothing remaining. That covers numbers
    that are joined by commas. The rate limiter is paused for that long, and every call first waits
    for its turn there. The wait is added to the log before the next call, unless that write fails,
    and only a later wait or a new request replaces it. A run pauses for just what's left of it
    before any call. That the run which was refused waits no longer than it has to is only tested.
-   So are dates that are joined by commas, and the libraries' jobs of parsing a time and keeping to
-   a pause.
+   So are dates that are joined by commas, reading a Unix time, and the libraries' jobs of parsing a
+   time and keeping to a pause.
 3. **Accepted once.** A request is only recorded as accepted when the latest upload had its key and
-   got a 2xx with a quota header. A 200, 201, 202 or 204 with one is recorded, unless that write
+   got a 2xx with a quota header. A 200, 201, 202 or 204 with one is recorded, unless a write
    fails. The record accepts just the request's files. An accepted file stays so, and is in no later
    upload. That no other 2xx counts is only tested.
 4. **The summary.** Given a listing's names, a ledger and the files that were found unchanged, it
@@ -89,18 +145,24 @@ These are proved, in the order of the rules in NOTES.md. Each says where its pro
    reasons and the printed text are only tested.
 5. **The parts.** An upload's form is for just the files that the log's ledger has under its key.
    The encoder is given a part for each, in order, with its name and size. Each read of a file is
-   followed by a check that its size and time are as listed. The parts' contents, and the bytes
-   that go out, are only tested.
+   followed by a check that its size and time are as listed. The parts' contents, that their field
+   is the profile's, and the bytes that go out, are only tested.
 6. **Files that may have arrived.** A request stays open, with the same files, until a record ends
    it. No file is in two open requests, and each upload has its request's key in `Idempotency-Key`.
    It's only abandoned if the run was told to resend. It's only recorded as not stored if its latest
    upload got a 400, 415 or 422 with a quota header, or if this run made it and no try can have been
    stored. Such a try was never sent, broke off, or got a 4xx other than 408, or a 503 or 507 with
-   `Retry-After`. That a body which broke off can't have been whole is only tested.
+   `Retry-After`. No rejection settles a request that was open when the log took a new field. That
+   each new field is logged, and that a body which broke off can't have been whole, are only tested.
+7. **The token.** Each call is given the latest token as the HTTP client's credential, goes to URL's
+   site or origin, and follows no redirect. After a 401, only a token that the run hasn't had is
+   taken up. No form has a file that the listing found to be the token's. The compiler checks that
+   no other module can read the token that's held. Finding its file, the header that it's put in,
+   the need for https, and hiding it in replies are only tested.
 
 Each record is written as a line of JSON and synced before the ledger takes it. Reading the log back
-is only tested, so all that a rerun knows rests on tests. So do reading the options, and that a run
-gets its files sent at all.
+is only tested, so all that a rerun knows rests on tests. So do reading the options and the profile,
+and that a run gets its files sent at all.
 
 Checked as it runs: each new record agrees with the log, so a new request can't take a file that's
 accepted or in doubt. Otherwise the program stops before it writes or sends.
@@ -109,4 +171,5 @@ Tested: whole runs against a fake server that enforces its quota, with generated
 a gateway that answers without looking at the key, a sign-in page, lost replies, files that change,
 damaged logs, kills, power cuts, a failing disk and two runs at once. test/run.py sends 5,000 files,
 and one of 1 GiB, over a real socket, and runs again once their times have changed. test/https.py,
-which needs `openssl`, sends a few over https.
+which needs `openssl`, sends a few over https. test/sign_in.py sends 5,000 to a server that counts
+requests, and has tokens expire during a run.

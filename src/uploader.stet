@@ -306,8 +306,8 @@ fn Run.log_request(edit self, key: Uuid, files: [File]) {
 
 // Repeats a request that may have arrived, until the server says what became of it. A reply such as
 // a 429 or a 401 says nothing of the earlier tries, so the request stays open after one. Nor does a
-// rejection, if they may have had another field.
-// `first_failure` is why this run's first try failed, or none if an earlier run made the request.
+// rejection, if they may have had another field. `first_failure` is why this run's first try
+// failed, or none if an earlier run made the request.
 fn Run.settle(edit self, key: Uuid, take first_failure: Text?) {
   var failure = first_failure, tries = @new_tries()
   loop {
