@@ -34,9 +34,12 @@ pub fn open(path: Path, header: Text?, url: Str) -> Token {
 pub fn Token.renew(edit self) {
   claim @url == old @url and @header == old @header
   claim if @is_refused {
-    @used == old @used
+    @used == old @used and identical(@auth, old @auth)
   } else {
-    last read returned text and not (old @used).has(text) and @used == old @used + [text]
+    last read returned text
+      and not (old @used).has(text)
+      and @used == old @used + [text]
+      and any credential(given, _, _) returned made { given == text and identical(@auth, made) }
   }
 
   @is_refused = true
