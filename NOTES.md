@@ -1,9 +1,9 @@
 # Notes
 
 ## Open questions
-- **Which `field` should a repeat have, if the profile's has changed since the first try?** It has
-  the new one, under the old key. A server may then reject it for that alone, though it has the
-  files, so no rejection settles such a request. It takes a success, or `--resend`.
+- **Should an excluded file stay in doubt when `--resend` sends the rest of its request?** It
+  doesn't. The request is given up whole, since it could never be repeated after that. A later run
+  without the pattern sends the file afresh, and the server may then have it twice.
 
 ## Rules that must always hold
 1. No request has more files or more bytes than the latest quota headers have left, and none is made
@@ -12,12 +12,15 @@
 3. No file is recorded as accepted twice, or without the server's word, and a rerun doesn't send it.
    A file only counts as sent or skipped if the server itself accepted those contents, within
    README.md's two limits on noticing a change.
-4. Every file is counted once in the summary, as sent, skipped or failed, and a failed one has its
-   reason, which is the server's if the server gave one.
+4. Every file is counted once in the summary, as sent, skipped, failed or excluded, and a failed one
+   has its reason, which is the server's if the server gave one. An excluded folder counts as one,
+   in place of all that it holds.
 5. A request's parts are exactly the files that the log lists for it, in that order.
 6. A file that may have arrived is only sent again in the same request, under the same key, unless
-   the user says otherwise. That's so whatever the token or the profile.
+   the user says otherwise. That's so whatever the token, the profile or the patterns.
 7. A token only leaves the program in its header, to URL's server.
+8. No request carries an excluded file, and excluding a file never makes the log forget that it was
+   accepted.
 
 ## Other rules
 - The quota headers have the names in README.md or the profile, and no others. The tool sends no
@@ -65,6 +68,9 @@
   reason has both, as in "interrupted, after HTTP 500: disk full". A refusal isn't such an error.
 - Only a success, 400, 415 or 422 with a quota header settles a repeated request. Any other reply
   may have been given without a look at the key.
+- If the profile's `field` has changed since a request's first try, its repeat has the new one,
+  under the old key. A server may then reject it for that alone, though it has the files, so no
+  rejection settles such a request. It takes a success, or `--resend`.
 - Any quota header with a name in use marks a reply as the server's own, even if it can't be read.
   `Retry-After` doesn't. An upload's success whose body breaks off is taken as lost, with its
   headers. The body of an ask's success isn't read.
@@ -89,3 +95,9 @@
   can't carry as it's spelled, a `token_header` that HTTP or the tool has a use for, an `ask` with a
   space, a `#` or a `..` part, and one name for both of a pair, or for the reset and a count. An
   `ask` may have a query of its own.
+- An open request that has an excluded file isn't repeated. Its other files fail as in doubt, until
+  a run without the pattern repeats it, or `--resend` sends them afresh. One that has only excluded
+  files stays open, even with `--resend`, and nothing is said of it.
+- To a pattern, a character is a Unicode code point, or a stray byte of a name that isn't UTF-8. So
+  an accent that's stored apart from its letter takes a `?` of its own.
+- The argument after `--exclude` is its pattern, even if it begins with a dash.
