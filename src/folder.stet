@@ -5,6 +5,7 @@ import file_details
 import io
 import json { Json }
 import system
+import ./exclude { Patterns }
 
 // The log's name, unless the user chooses another.
 pub const log_name = ".upload-log.jsonl"
@@ -20,11 +21,12 @@ pub fn File.matches(self, stat: io.Stat) -> Bool {
 }
 
 // `unusable` has the name of each entry that can't be sent, and the reason. `token_names` has the
-// token file's names, which are in neither.
+// token file's names, which are in neither. Nor are the `excluded` entries, which are only counted.
 pub data Listing {
   files: List<File> = [],
   unusable: Map<Text, Text> = Map(),
   token_names: Set<Text> = Set(),
+  excluded: Size = 0,
 }
 
 // Returns the name of each file and each unusable entry, in order.
@@ -37,20 +39,32 @@ pub fn Listing.names(self) -> List<Text> {
 }
 
 // Lists the files in a folder and below it, in order of name. It leaves out this run's log, and
-// those of other runs that have the usual name, and the token file.
-pub fn list(folder: io.Folder, log: io.Stat?, token_file: Path? = none) -> Listing {
+// those of other runs that have the usual name, and the token file. It enters no excluded folder.
+pub fn list(
+  folder: io.Folder,
+  log: io.Stat?,
+  token_file: Path? = none,
+  patterns: Patterns = Patterns {},
+) -> Listing {
   // The token file may be replaced during the walk, so it's looked at before and after.
   var listing = Listing {}, token_ids = identities(token_file)
-  entries = folder.walk(enter: _ => true, on_failure: (name, e) => {
+  entries = folder.walk(enter: name => not patterns.cover(name), on_failure: (name, e) => {
     listing.unusable[name] = "can't list the folder: {e.unquoted()}"
   })
 
   token_ids.append(identities(token_file))
   for entry in entries {
-    if entry.stat.kind is :folder or is_log(entry, log) { continue }
+    if entry.stat.kind is :folder {
+      if patterns.cover(entry.name) { listing.excluded += 1 }
+      continue
+    }
+
+    if is_log(entry, log) { continue }
 
     if token_ids.has((entry.stat.device, entry.stat.inode)) {
       listing.token_names.add(entry.name)
+    } else if patterns.cover(entry.name) {
+      listing.excluded += 1
     } else if entry.stat.kind is not :file {
       listing.unusable[entry.name] = "it isn't a regular file"
     } else if SendableSize.of(entry.stat.size) is some(size) {

@@ -36,3 +36,26 @@ test "a token file is left out under each of its names, and so is a link that's 
   expect listing.names() == ["a", "token"]
   expect listing.token_names == Set.of(["copy", "keys/token", "link"])
 }
+
+fn listed_without(patterns: List<Text>, log: io.Stat? = none, token_file: Path? = none) -> Listing {
+  list(io.Folder.open_to_read("scans"), log, token_file, Patterns { all: patterns })
+}
+
+test "an excluded link or folder counts as one, even if it's empty or can't be read" {
+  for name in ["a", "box/b", "box/x.full/c", "box/x.full/x.d", "x.locked/e"] {
+    Fs.files["scans/{name}"] = []
+  }
+
+  io.make_folders("scans/x.empty")
+  file_details.make_symlink("a", "scans/x.link")
+  file_details.chmod("scans/x.locked", 0)
+
+  listing = listed_without(["x.*", "*.link"])
+  expect listing.names() == ["a", "box/b"] and listing.excluded == 4
+}
+
+test "the logs and the token file aren't counted as excluded" {
+  for name in ["a", log_name, "my.log", "token"] { Fs.files["scans/{name}"] = [] }
+  listing = listed_without(["*"], io.stat("scans/my.log"), "scans/token")
+  expect listing.names().is_empty() and listing.excluded == 1
+}

@@ -9,6 +9,7 @@ import settings
 import sockets
 import system
 import web
+import ./exclude { Patterns }
 import ./folder
 import ./journal
 import ./profile { Profile }
@@ -31,6 +32,7 @@ data Options {
   log: cli.File?,          // keep the log here, in place of FOLDER/.upload-log.jsonl
   token_file: cli.File?,   // sign in with the token in this file
   profile: cli.File?,      // a JSON file that describes the server
+  exclude: Excludes,       // leave out what has this name, in which * and ? are wildcards
   batch: Count = 20,       // the most files in a request
   rate: Rate = 50,         // the most requests in a second
   tries: Count = 6,        // how often to try a request that fails
@@ -41,7 +43,13 @@ data Options {
 Options is cli.Cli {
   folder as "FOLDER"
   url as "URL"
+  exclude as "--exclude PATTERN"
 }
+
+// The rule is on the list, since an AnyText with a rule of its own can't begin with a dash.
+type Excludes = List<cli.AnyText>
+  where it.all(pattern => not pattern.text().is_empty() and not pattern.text().has('/')),
+    "can't be empty or have a /"
 
 type Rate = Int where 1 <= it <= 0x7fff_ffff
 type Timeout = Duration where it > 0s, "must be more than 0s"
@@ -105,12 +113,14 @@ fn run(options: Options) -> Summary {
     else options.folder.path().inside(folder.log_name)
     else panic("the log's name is a plain one")
   log = open_journal(log_path, options.url.text())
-  listing = folder.list(top, io.stat(log_path), options.token_file?.path())
+  patterns = Patterns { all: options.exclude.map(pattern => pattern.text()) }
+  listing = folder.list(top, io.stat(log_path), options.token_file?.path(), patterns)
 
   choices = uploader.Choices {
     max_batch: options.batch,
     max_tries: options.tries,
     resends: options.resend,
+    patterns,
   }
 
   limiter = rate_limit.Limiter.new(rate_limit.WindowLimit { n: options.rate, per: 1s })

@@ -1421,3 +1421,66 @@ test "an open request that has the token file isn't repeated" {
     expect Peers.batches() == ["a key", "a"]
   })
 }
+
+test "excluded files are left out of the batches, for that run alone" {
+  with_scans("a.tif b.tmp c.tif", () => {
+    write_file("scans/Icon\r", "")
+    expect upload("--batch 2 --exclude '*.tmp' --exclude 'Icon?'")
+      == CommandResult { stdout: "2 sent, 0 skipped, 0 failed, 2 excluded\n" }
+    expect upload("--exclude 'Icon?' --exclude 'a.*'")
+      == CommandResult { stdout: "1 sent, 1 skipped, 0 failed, 2 excluded\n" }
+    expect Peers.batches() == ["a.tif c.tif", "b.tmp"]
+
+    since = checkpoint()
+    expect upload("--exclude 'Icon?'")
+      == CommandResult { stdout: "0 sent, 3 skipped, 0 failed, 1 excluded\n" }
+    expect since.outgoing_calls("").is_empty()
+  })
+}
+
+test "a pattern applies at any depth, and to hidden files" {
+  with_scans(".DS_Store .tmp", () => {
+    for name in [".DS_Store", "a.tmp"] { write_file("scans/box 1/{name}", "x") }
+    expect run_command("--exclude .DS_Store --exclude '*.tmp' scans {old_url}")
+      == CommandResult { stdout: "0 sent, 0 skipped, 0 failed, 4 excluded\n" }
+  })
+}
+
+test "an excluded folder counts as one, whatever it holds" {
+  with_scans(".Trashes/501/a.tif .Trashes/b.txt .Trashes/c.txt café[1].txt", () => {
+    options = "--exclude .Trashes --exclude '*.tif' --exclude 'caf?[1].txt'"
+    expect run_command("{options} scans {old_url}")
+      == CommandResult { stdout: "0 sent, 0 skipped, 0 failed, 2 excluded\n" }
+  })
+}
+
+test "an accepted file that has changed doesn't fail while it's excluded, and isn't forgotten" {
+  with_scans("", () => {
+    write_log([old_heading, old_request, old_acceptance])
+    write_file("scans/a.txt", "one more")
+    expect run_command("--exclude 'a.*' --exclude '*.txt' --exclude '.*' scans {old_url}")
+      == CommandResult { stdout: "0 sent, 0 skipped, 0 failed, 1 excluded\n" }
+
+    near_misses = "--exclude A.TXT --exclude scans --exclude a --exclude 'a.txt?'"
+    expect run_command("{near_misses} scans {old_url}") == CommandResult {
+      exit_code: 1,
+      stdout: "failed a.txt: {changed}\n0 sent, 0 skipped, 1 failed, 0 excluded\n",
+    }
+  })
+}
+
+test "a pattern may begin with a dash" {
+  with_scans("-old a", () => {
+    expect upload("--exclude '-*'").stdout == "1 sent, 0 skipped, 0 failed, 1 excluded\n"
+  })
+}
+
+test "a pattern that's empty or has a slash stops a run before it starts" {
+  with_scans("a", () => {
+    pattern = each("", "box 1/a.tmp", "box/", "/")
+    expect_bad_setting(
+      command("--exclude a --exclude '{pattern}'"),
+      "--exclude: can't be empty or have a / (see --help)",
+    )
+  })
+}

@@ -5,7 +5,13 @@ import ./ledger { Ledger }
 // An unconfirmed file is in a request whose outcome the server never gave.
 pub data Failure { name: Text, reason: Text, is_unconfirmed: Bool }
 
-pub data Summary { sent: Size = 0, skipped: Size = 0, failed: List<Failure> = [] }
+// `excluded` is none if the run had no patterns.
+pub data Summary {
+  sent: Size = 0,
+  skipped: Size = 0,
+  failed: List<Failure> = [],
+  excluded: Size? = none,
+}
 
 // `earlier` has the files that had been accepted when the run began, and `unchanged` those of them
 // that were found to be as they were sent.
@@ -51,5 +57,7 @@ pub fn Summary.text(self) -> Text {
     text.add("\n")
   }
 
-  text + "{@sent} sent, {@skipped} skipped, {@failed.size} failed\n"
+  text.add("{@sent} sent, {@skipped} skipped, {@failed.size} failed")
+  if @excluded is some(count) { text.add(", {count} excluded") }
+  text + "\n"
 }

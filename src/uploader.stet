@@ -4,6 +4,7 @@ import io
 import printf
 import tasks
 import uuid { Uuid }
+import ./exclude { Patterns }
 import ./folder { File, Listing }
 import ./form { Form }
 import ./journal { Journal }
@@ -17,7 +18,7 @@ pub type Count = Int where it >= 1
 
 // With `resends`, the requests that earlier runs left open are given up, in place of being
 // repeated.
-pub data Choices { max_batch: Count, max_tries: Count, resends: Bool }
+pub data Choices { max_batch: Count, max_tries: Count, resends: Bool, patterns: Patterns }
 
 // `reasons` says why each file failed, for those whose turn came. `last_errors` has the server's
 // latest reply to a failed upload of each file, other than a refusal, which is just waited out.
@@ -124,13 +125,16 @@ pub fn upload(
     }
   }
 
-  summary.of(
+  outcome = summary.of(
     listing.names(),
     earlier,
     unchanged,
     run.journal.ledger,
     name => run.reason_for(name, why_stopped),
   )
+
+  if choices.patterns.all.is_empty() { return outcome }
+  Summary { ..outcome, excluded: listing.excluded }
 }
 
 // Whatever made a file fail in the end, the user is told what the server said of it.
