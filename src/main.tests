@@ -1484,3 +1484,89 @@ test "a pattern that's empty or has a slash stops a run before it starts" {
     )
   })
 }
+
+test "an open request that has an excluded file waits for a run without the pattern" {
+  with_scans("a junk/b", () => {
+    Peers.mishaps = [:lost_reply]
+    _ = upload("--tries 1")
+    write_file("scans/c", "c")
+    run = upload("--exclude {each("b", "junk")}")
+    expect run.exit_code == 1 and run.stdout == """
+      failed a: its request can't be repeated: junk/b: it's excluded (it may have arrived)
+      1 sent, 0 skipped, 1 failed, 1 excluded
+
+      """
+    expect Peers.batches() == ["a junk/b", "c"]
+
+    expect upload() == CommandResult { stdout: "2 sent, 1 skipped, 0 failed\n" }
+    expect Peers.uploads[2] == Peers.uploads[0] and Peers.stored_names() == ["a", "junk/b", "c"]
+  })
+}
+
+test "--resend sends the rest of an open request without its excluded file" {
+  with_scans("a b", () => {
+    Peers.mishaps = [:lost_request]
+    _ = upload("--tries 1")
+    expect upload("--exclude b --resend")
+      == CommandResult { stdout: "1 sent, 0 skipped, 0 failed, 1 excluded\n" }
+    expect upload() == CommandResult { stdout: "1 sent, 1 skipped, 0 failed\n" }
+    expect Peers.batches() == ["a b", "a", "b"] and Peers.uploads == logged_requests()
+  })
+}
+
+test "an open request with only excluded files keeps its key, and holds up no run" {
+  with_scans("a.tmp b.tmp", () => {
+    Peers.mishaps = [:lost_reply, :too_many]
+    first = start_command(command())
+    wait(20s)
+    first.signal(:kill)
+    _ = first.wait_for_exit(1s)
+
+    since = checkpoint()
+    expect upload("--exclude '*.tmp' {each("", "--resend")}")
+      == CommandResult { stdout: "0 sent, 0 skipped, 0 failed, 2 excluded\n" }
+    expect since.outgoing_calls("").is_empty()
+
+    expect upload().stdout == "2 sent, 0 skipped, 0 failed\n"
+    expect logged_requests().size == 1 and Peers.stored_names() == ["a.tmp", "b.tmp"]
+  })
+}
+
+// What a pattern leaves out of "a b.tmp bad box/c box/d.tmp".
+table Exclusion | pattern: Str | names: Str {
+  first         | "a"          | "a"
+  junk          | "*.tmp"      | "b.tmp box/d.tmp"
+  box           | "b?x"        | "box/c box/d.tmp"
+  most          | "b*"         | "b.tmp bad box/c box/d.tmp"
+}
+
+type Exclusions = List<Exclusion> where it.size <= 2
+type ExcludingAttempts = List<(Attempt, Exclusions)> where it.size <= 3
+
+test "whatever is lost, no request has an excluded file, and no file is stored twice" (
+  attempts: ExcludingAttempts,
+) {
+  names = "a b.tmp bad box/c box/d.tmp"
+  with_scans(names, () => {
+    for (attempt, exclusions) in attempts {
+      (Peers.mishaps, Peers.quotas_to_state) = (attempt.mishaps, attempt.quotas_to_state)
+      Peers.last_words = Map()
+      earlier = Peers.uploads.size
+      options = exclusions.map(exclusion => "--exclude '{exclusion.pattern}'").join(" ")
+      run = upload("--batch {attempt.batch} --tries {attempt.tries} {options}")
+
+      for name in names.words() {
+        if exclusions.any(exclusion => exclusion.names.words().has(name)) {
+          expect not Peers.uploads[earlier..].any(sent => sent.1.has(name))
+          expect not run.stdout.contains("failed {name}: ")
+        } else {
+          expect_true_summary(run, name)
+        }
+      }
+    }
+
+    (Peers.mishaps, Peers.quotas_to_state, Peers.last_words) = ([], none, Map())
+    expect_true_summary(upload(), names)
+    expect_each_stored_once(["a", "b.tmp", "box/c", "box/d.tmp"])
+  })
+}

@@ -184,15 +184,20 @@ fn is_as_accepted(folder: io.Folder, file: File, accepted: Accepted) -> Bool {
 
 fn Run.send_listed(edit self, files: [File]) {
   wait = @resume_wait()
-  if not @journal.ledger.open.is_empty()
-      or files.any(file => @journal.ledger.is_unsent(file.name)) {
+
+  // A request with only excluded files is left for a later run, so it keeps its key.
+  open_keys = @journal.ledger.open.keys().filter(key => {
+    @files_of(key).any(file => not @choices.patterns.cover(file.name))
+  })
+
+  if not open_keys.is_empty() or files.any(file => @journal.ledger.is_unsent(file.name)) {
     tell_of_wait(wait, "the server, as it asked an earlier run to")
   }
 
   field = @server.profile.field
   if field != @journal.ledger.field { @journal.add(:field(Field { name: field })) }
 
-  for key in @journal.ledger.open.keys() {
+  for key in open_keys {
     if @choices.resends {
       @journal.add(:abandoned(Ending { key, reason: "--resend" }))
     } else {
@@ -374,6 +379,11 @@ fn Run.form_with_room(edit self, key: Uuid, files: [File]) -> Form {
   // A run without the token may have left a request open that has its file.
   if files.first_where(file => @token_names.has(file.name)) is some(file) {
     fail form.Unsendable { name: file.name, reason: "it's the token file" }
+  }
+
+  // So may a run with other patterns. The request can't go without the file, under the same key.
+  if files.first_where(file => @choices.patterns.cover(file.name)) is some(file) {
+    fail form.Unsendable { name: file.name, reason: "it's excluded" }
   }
 
   body = form.open(@folder, files, @server.profile.field, key)
