@@ -46,6 +46,10 @@ pub fn list(
   token_file: Path? = none,
   patterns: Patterns = Patterns {},
 ) -> Listing {
+  claim if succeeds {
+    every file in result.files { not patterns.cover(file.name) }
+  }
+
   // The token file may be replaced during the walk, so it's looked at before and after.
   var listing = Listing {}, token_ids = identities(token_file)
   entries = folder.walk(enter: name => not patterns.cover(name), on_failure: (name, e) => {

@@ -74,6 +74,13 @@ pub fn upload(
 
   claim result.sent + result.skipped + result.failed.size
     == listing.files.size + listing.unusable.size
+  claim result.excluded
+    == if choices.patterns.all.is_empty() { none } else { some(listing.excluded) }
+
+  // No request carries an excluded file, whether it's new or an earlier run left it open.
+  claim before Server.upload(_, body, _) {
+    every file in body.files { not choices.patterns.cover(file.name) }
+  }
 
   // A request is only recorded as accepted on the server's word.
   claim before Journal.add(_, record) {
