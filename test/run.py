@@ -148,3 +148,16 @@ pathlib.Path("copy", edited).write_bytes(files[edited][:-1] + b"!")
 failure = f"failed {edited}: it has changed since it was accepted\n" + failure
 expect(upload("copy", "/in"), (1, failure + "0 sent, 4999 skipped, 2 failed\n"))
 expect(Archive.stored, list(files.items()))
+
+# Junk in every box is left out and the batches stay full, and the next run has patterns of its own.
+Archive.stored, Archive.uploads = [], []
+for name in files:
+    pathlib.Path("scans", name + ".tmp").touch()
+for box in pathlib.Path("scans").glob("box *"):
+    (box / "Icon\r").touch()
+shutil.copytree("copy", "scans/.Trashes")
+junk = ["--log", "junk.log", "--batch", "100", "--exclude", "Icon?", "--exclude", ".Trashes", "--exclude", "notes"]
+expect(upload("scans", "/in", *junk, "--exclude", "*.tmp"), (0, "5000 sent, 0 skipped, 0 failed, 5052 excluded\n"))
+expect(Archive.stored, list(files.items()))
+expect([len(names) for names in Archive.uploads], [100] * 50)
+expect(upload("scans", "/in", *junk, "--exclude", "box ?1"), (0, "4500 sent, 4500 skipped, 0 failed, 52 excluded\n"))
