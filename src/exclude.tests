@@ -1,5 +1,7 @@
 import system
 
+fn matches(pattern: Str, name: Str) -> Bool { Patterns([pattern]).cover(name) }
+
 test "a pattern is matched against a whole name, in its case" {
   expect matches("a.txt", "a.txt")
   for pattern in ["A.TXT", "a", "txt", "a.txt?", "?a.txt"] { expect not matches(pattern, "a.txt") }
@@ -23,13 +25,13 @@ test "everything else stands for itself" {
 }
 
 test "a path is covered if any pattern matches any of its names" {
-  patterns = Patterns { all: [".Trashes", "a*z"] }
+  patterns = Patterns([".Trashes", "a*z"])
   for path in [".Trashes", "box/.Trashes", "box/.Trashes/501/b", "box/abcz"] {
     expect patterns.cover(path)
   }
 
   for path in ["box", "a/z", "old.Trashes/b"] { expect not patterns.cover(path) }
-  expect not Patterns {}.cover(".Trashes")
+  expect not Patterns([]).cover(".Trashes")
 }
 
 // The ticket's words, a character at a time.

@@ -44,7 +44,7 @@ pub fn list(
   folder: io.Folder,
   log: io.Stat?,
   token_file: Path? = none,
-  patterns: Patterns = Patterns {},
+  patterns: Patterns = Patterns([]),
 ) -> Listing {
   claim if succeeds {
     every file in result.files { not patterns.cover(file.name) }

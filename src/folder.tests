@@ -38,7 +38,7 @@ test "a token file is left out under each of its names, and so is a link that's 
 }
 
 fn listed_without(patterns: List<Text>, log: io.Stat? = none, token_file: Path? = none) -> Listing {
-  list(io.Folder.open_to_read("scans"), log, token_file, Patterns { all: patterns })
+  list(io.Folder.open_to_read("scans"), log, token_file, Patterns(patterns))
 }
 
 test "an excluded link or folder counts as one, even if it's empty or can't be read" {

@@ -113,7 +113,7 @@ fn run(options: Options) -> Summary {
     else options.folder.path().inside(folder.log_name)
     else panic("the log's name is a plain one")
   log = open_journal(log_path, options.url.text())
-  patterns = Patterns { all: options.exclude.map(pattern => pattern.text()) }
+  patterns = Patterns(options.exclude.map(pattern => pattern.text()))
   listing = folder.list(top, io.stat(log_path), options.token_file?.path(), patterns)
 
   choices = uploader.Choices {

@@ -74,8 +74,7 @@ pub fn upload(
 
   claim result.sent + result.skipped + result.failed.size
     == listing.files.size + listing.unusable.size
-  claim result.excluded
-    == if choices.patterns.all.is_empty() { none } else { some(listing.excluded) }
+  claim result.excluded == if choices.patterns.is_empty() { none } else { some(listing.excluded) }
 
   // No request carries an excluded file, whether it's new or an earlier run left it open.
   claim before Server.upload(_, body, _) {
@@ -140,7 +139,7 @@ pub fn upload(
     name => run.reason_for(name, why_stopped),
   )
 
-  if choices.patterns.all.is_empty() { return outcome }
+  if choices.patterns.is_empty() { return outcome }
   Summary { ..outcome, excluded: listing.excluded }
 }
 
