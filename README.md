@@ -21,6 +21,28 @@ The log is FOLDER/.upload-log.jsonl, or the file that `--log` names, which a rea
 It has a line of JSON for each request, with its files in order, and one for what became of it.
 A log belongs to its URL alone, so it survives a new token or profile.
 
+## Leaving junk out
+
+`--exclude PATTERN` leaves out each file, link or folder whose own name matches, at any depth below
+FOLDER. Give it as often as you need, and quote the pattern so that the shell leaves it alone:
+
+    out/bulk-upload --exclude .DS_Store --exclude .Trashes --exclude '*.tmp' --exclude 'Icon?' \
+      card http://localhost:8080/upload
+
+The summary then has a fourth count, in which a folder is one, whatever it holds:
+
+    12 sent, 3 skipped, 0 failed, 4 excluded
+
+A pattern has to match the whole name, and case matters. `*` matches any characters or none,
+including a leading dot, and `?` matches any one, such as the carriage return that ends the name of
+a Mac's `Icon` file. Everything else stands for itself. A pattern that's empty or has a `/` exits
+with 2, before any request and before the log is touched.
+
+An excluded entry is never read or sent, and never fails. Patterns last for one run, and the log
+still knows which excluded files were accepted. If an excluded file is in a request that may have
+arrived, that request isn't repeated, and its other files fail. Run once without the pattern to
+settle it, or send the others afresh with `--resend`.
+
 ## Files that change
 
 The log has the size, time and SHA-256 of each accepted file. If the file's contents now differ, it
@@ -141,7 +163,8 @@ These are proved, in the order of the rules in NOTES.md. Each says where its pro
    counts each file once. It names as failed just those that aren't accepted, or that were accepted
    earlier and weren't found unchanged, and marks each that's in an open request as in doubt. A file
    is only judged unchanged if it has the logged size and time, or was read and gave the logged
-   digest. Listing the folder, the digests themselves, what the run hands to the summary, the
+   digest. It has the listing's count of excluded entries just when there are patterns. Listing the
+   folder and making that count, the digests themselves, what the run hands to the summary, the
    reasons and the printed text are only tested.
 5. **The parts.** An upload's form is for just the files that the log's ledger has under its key.
    The encoder is given a part for each, in order, with its name and size. Each read of a file is
@@ -159,6 +182,10 @@ These are proved, in the order of the rules in NOTES.md. Each says where its pro
    taken up. No form has a file that the listing found to be the token's. The compiler checks that
    no other module can read the token that's held. Finding its file, the header that it's put in,
    the need for https, and hiding it in replies are only tested.
+8. **Excluded files.** No file whose path the patterns are found to match is listed for sending, or
+   is in any upload's form, new or repeated. An accepted file stays so, as in 3. The matching itself
+   is only tested, against a plain model. So are staying out of an excluded folder, that an excluded
+   entry never fails, and that a request with only excluded files stays open.
 
 Each record is written as a line of JSON and synced before the ledger takes it. Reading the log back
 is only tested, so all that a rerun knows rests on tests. So do reading the options and the profile,
@@ -169,7 +196,8 @@ accepted or in doubt. Otherwise the program stops before it writes or sends.
 
 Tested: whole runs against a fake server that enforces its quota, with generated folders and quotas,
 a gateway that answers without looking at the key, a sign-in page, lost replies, files that change,
-damaged logs, kills, power cuts, a failing disk and two runs at once. test/run.py sends 5,000 files,
-and one of 1 GiB, over a real socket, and runs again once their times have changed. test/https.py,
-which needs `openssl`, sends a few over https. test/sign_in.py sends 5,000 to a server that counts
-requests, and has tokens expire during a run.
+patterns that differ between runs, damaged logs, kills, power cuts, a failing disk and two runs at
+once. test/run.py sends 5,000 files, and one of 1 GiB, over a real socket, and runs again once their
+times have changed, and with junk to exclude. test/https.py, which needs `openssl`, sends a few over
+https. test/sign_in.py sends 5,000 to a server that counts requests, and has tokens expire during a
+run.
