@@ -156,6 +156,7 @@ for name in files:
 for box in pathlib.Path("scans").glob("box *"):
     (box / "Icon\r").touch()
 shutil.copytree("copy", "scans/.Trashes")
+time.sleep(WINDOW)  # What the earlier runs left of a burst would cut a batch short.
 junk = ["--log", "junk.log", "--batch", "100", "--exclude", "Icon?", "--exclude", ".Trashes", "--exclude", "notes"]
 expect(upload("scans", "/in", *junk, "--exclude", "*.tmp"), (0, "5000 sent, 0 skipped, 0 failed, 5052 excluded\n"))
 expect(Archive.stored, list(files.items()))
