@@ -134,62 +134,59 @@ A bad token or profile exits with 2, before any request and before the log is to
 
 ## What's proved, checked and tested
 
-These are proved, in the order of the rules in NOTES.md. Each says where its proof stops.
+These are proved, in the order of the rules in NOTES.md. Each says where its proof stops. An *ask*
+is a request for the quota, and an upload is *in doubt* while the log has no outcome for it.
 
-1. **The quota.** An upload only starts when the latest reply's `-Remaining` headers have room for
-   its files, for the real size of its body, and for a request if they're counted. That holds
-   because the tool measures each form, and waits until it fits. A quota is forgotten after a pause,
-   a call that gets no new one, or an upload whose reply leaves out one of its pairs. A reply that
-   lacks a required pair gives none. A batch takes as many of the files offered as fit by their
-   planned sizes. Each call takes one from the tally of requests, and each reply's count replaces
-   that. With none left, the rate limiter is paused until the reset before any ask, and a call that
-   ends so has that wait logged, unless a write fails. These are only tested: that a form is never
-   larger than was planned, the tally between a reset and the next count, logging its wait if a body
-   breaks off, that the HTTP client repeats no ask, and the stop for a limit below 2.
-2. **Refusals.** If the HTTP client returns a reply's headers, its wait is at least each time in an
-   error's `Retry-After`, in a 429's reset, and in that of a 403, 413, 503 or 507 whose
-   quota has no room for the upload, or for an ask, has nothing remaining. That covers numbers
-   that are joined by commas. The rate limiter is paused for that long, and every call first waits
-   for its turn there. The wait is added to the log before the next call, unless that write fails,
-   and only a later wait or a new request replaces it. A run pauses for just what's left of it
-   before any call. That the run which was refused waits no longer than it has to is only tested.
-   So are dates that are joined by commas, reading a Unix time, and the libraries' jobs of parsing a
-   time and keeping to a pause.
-3. **Accepted once.** A request is only recorded as accepted when the latest upload had its key and
-   got a 2xx with a quota header. A 200, 201, 202 or 204 with one is recorded, unless a write
-   fails. The record accepts just the request's files. An accepted file stays so, and is in no later
-   upload. That no other 2xx counts is only tested.
-4. **The summary.** Given a listing's names, a ledger and the files that were found unchanged, it
-   counts each file once. It names as failed just those that aren't accepted, or that were accepted
-   earlier and weren't found unchanged, and marks each that's in an open request as in doubt. A file
-   is only judged unchanged if it has the logged size and time, or was read and gave the logged
-   digest. It has the listing's count of excluded entries just when there are patterns. Listing the
-   folder and making that count, the digests themselves, what the run hands to the summary, the
-   reasons and the printed text are only tested.
-5. **The parts.** An upload's form is for just the files that the log's ledger has under its key.
-   The encoder is given a part for each, in order, with its name and size. Each read of a file is
-   followed by a check that its size and time are as listed. The parts' contents, that their field
-   is the profile's, and the bytes that go out, are only tested.
-6. **Files that may have arrived.** A request stays open, with the same files, until a record ends
-   it. No file is in two open requests, and each upload has its request's key in `Idempotency-Key`.
-   It's only abandoned if the run was told to resend. It's only recorded as not stored if its latest
-   upload got a 400, 415 or 422 with a quota header, or if this run made it and no try can have been
-   stored. Such a try was never sent, broke off, or got a 4xx other than 408, or a 503 or 507 with
-   `Retry-After`. No rejection settles a request that was open when the log took a new field. That
-   each new field is logged, and that a body which broke off can't have been whole, are only tested.
-7. **The token.** Each call is given the latest token as the HTTP client's credential, goes to URL's
-   site or origin, and follows no redirect. After a 401, only a token that the run hasn't had is
-   taken up. No form has a file that the listing found to be the token's. The compiler checks that
-   no other module can read the token that's held. Finding its file, the header that it's put in,
-   the need for https, and hiding it in replies are only tested.
-8. **Excluded files.** No file whose path the patterns are found to match is listed for sending, or
-   is in any upload's form, new or repeated. An accepted file stays so, as in 3. The matching itself
-   is only tested, against a plain model. So are staying out of an excluded folder, that an excluded
-   entry never fails, and that a request with only excluded files stays open.
+1. **The quota.** An upload only starts when the latest reply's headers have room for its files, for
+   the real size of its body, and for a request if those are counted. After a wait, a call that gets
+   no quota, or an upload's reply that drops a pair of headers, a new quota is needed first. A reply
+   that lacks a pair which the profile names gives none. Each call uses one of the requests that are
+   left. With none left, the tool waits for their reset, and logs that wait.
+   Only tested: that batches are as full as they can be, the count of requests between a reset and
+   the next reply, logging its wait if an upload breaks off, that the HTTP client repeats no ask,
+   and the stop for a limit below 2.
+2. **Refusals.** No call is made before the time in an error's `Retry-After`, or before the reset
+   that comes with a 429. Nor is one made before the reset of a 403, 413, 503 or 507 whose quota has
+   no room for the upload, or for an ask, has nothing left. The wait is logged before the next call,
+   and a rerun waits for just what's left of it.
+   Only tested: reading the times themselves, and that the refused run waits no longer than needed.
+3. **Accepted once.** Files are only recorded as accepted when their own upload got a 2xx with a
+   quota header. A 200, 201, 202 or 204 with one is recorded if the upload and the reply both went
+   through whole. If the server answers and hangs up before the upload is all sent, the files stay
+   in doubt (see REVIEWS.md). An accepted file stays so, and is in no later upload.
+   Only tested: that no other 2xx counts.
+4. **The summary.** Each listed file is counted once. It fails just if it isn't accepted, or was
+   accepted earlier and wasn't found unchanged, and it's marked if it may have arrived. A file is
+   only found unchanged if it has the logged size and time, or the logged SHA-256. The count of
+   excluded entries is there just when there are patterns.
+   Only tested: that the listing finds every file and counts what's excluded, that the summary is
+   given the right names and findings, the SHA-256 itself, the reasons and the printed text.
+5. **The parts.** An upload has a part for each file that the log lists for it, in order, with its
+   name and size, and no others. Each read for an upload is followed by a check that the file's size
+   and time haven't changed.
+   Only tested: the parts' contents and field, and the bytes that go out.
+6. **Files that may have arrived.** A file in doubt is only sent again in the same request, under
+   the same `Idempotency-Key`. That request is only given up with `--resend`. It only counts as not
+   stored in two cases. One is that its latest try got a 400, 415 or 422 with a quota header, and
+   the log has taken no new `field` since its first. The other is that this run made it, and each
+   try was never sent, broke off, or got a 4xx other than 408, or a 503 or 507 with `Retry-After`.
+   Only tested: that each new `field` is logged, and that an upload which broke off wasn't whole.
+7. **The token.** Each call has the latest token, goes to URL's server, and follows no redirect.
+   After a 401, only a token that the run hasn't had is taken up. The compiler checks that only one
+   module can read the token that's held.
+   Only tested: that the token file isn't uploaded, the header that the token goes in, the need for
+   https, and hiding it in replies.
+8. **Excluded files.** No upload, new or repeated, has a file that a pattern is found to match. An
+   accepted file stays accepted, as in 3.
+   Only tested: the matching itself, staying out of an excluded folder, that an upload in doubt
+   keeps its key if all its files are excluded, and that an excluded entry doesn't fail. One that
+   the disk can't look up does fail, with its whole folder (see REVIEWS.md).
 
-Each record is written as a line of JSON and synced before the ledger takes it. Reading the log back
-is only tested, so all that a rerun knows rests on tests. So do reading the options and the profile,
-and that a run gets its files sent at all.
+All of these share some limits. What's said to be logged is synced to the disk before the run goes
+on, but a write can fail. Reading the log back is only tested, so all that a rerun knows rests on
+tests. So do reading the options and the profile, and that a run gets its files sent at all. The
+proofs also rely on the HTTP client to hand over a reply's headers, and on the rate limiter to keep
+to a wait.
 
 Checked as it runs: each new record agrees with the log, so a new request can't take a file that's
 accepted or in doubt. Otherwise the program stops before it writes or sends.
