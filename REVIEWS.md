@@ -59,3 +59,58 @@ I saw each of these. They follow README.md or NOTES.md, or lie outside both, but
 - **A reset in Unix milliseconds is a wait of 36,000 years,** which reruns keep until the log is
   edited.
 - **Another run's `--log` in the folder is uploaded,** as when one folder goes to two servers.
+
+## 2027-01-07, of 4525383
+
+A second look at the same code, where the review above didn't look. I ran the built tool over https
+(TLS 1.2 and 1.3) and http, on loopback. I tried 288 refusals that come before or during the body;
+odd headers and 1xx replies; servers that read 20 kB a second; signals in mid-upload; about 500
+errors and kills, each at one system call and followed by a rerun; linked, deep and nested folders;
+a planted log that names files outside the folder; names that could collide; a file of 5 GiB;
+200,000 files; and gateways that fail after passing an upload on. I didn't try power cuts or a FAT
+card. I found one bug, and didn't try the two above again.
+
+### Bugs
+
+1. **A gateway's 503 with `Retry-After` gets files stored twice, with exit 0.**
+   - Input: 20 files, and no options. The server keeps to README.md, and stores each key once. It
+     stores the first upload, but is slow to answer. A gateway in front of it gives up, and answers
+     `503 Backend fetch failed` with `Retry-After: 5` and no quota header. I used Go's reverse proxy,
+     set to answer so. From memory, it's also Varnish's default reply to a backend's timeout.
+   - Right: the tool waits 5 s and repeats the request under its key, so the server has 20 files.
+     NOTES.md's rule 6 says that a file that may have arrived is only sent again under the same key,
+     and README.md that a reply with no quota header may be a gateway's. The tool gets this right
+     for the same 503 without `Retry-After`, and for a 504 with it.
+   - Seen: it logged the request as `not_stored`, and sent the files under a new key. It printed
+     `20 sent, 0 skipped, 0 failed` and exited with 0, and the server had 40. When every upload got
+     that 503, the run didn't stop at `--tries`. After 58 s the server had each file 12 times.
+   - Item 6 of what README.md calls proved allows this, so the claims won't object to it.
+
+### For the owner to decide
+
+I saw each of these. They follow README.md or NOTES.md, or lie outside both, but could hurt a user.
+
+- **A 409 to a first try is taken as not stored.** A gateway that retries by itself may get one for
+  a key that's still being handled. The batch was halved under new keys, and 20 files became 40,
+  with exit 0.
+- **One file that draws a 500 holds back its whole batch, in every run.** The other 19 weren't sent
+  by a rerun, by `--resend`, or by excluding that file. `--resend --batch 1` sent them, but nothing
+  suggests it, or says which file is at fault.
+- **An emptied log is taken for a new one,** and every file is sent again with no warning. Each run
+  replaces the log, which is on the card by default, and `stet doc io.save` says that on FAT or
+  exFAT a power cut just then can lose it.
+- **README.md's `--exclude 'Icon?'` also leaves out a folder named `Icons`.** Its 50 files counted as
+  one excluded entry, with exit 0. Nothing lists what was excluded.
+- **`--resend` gives up the keys even if it can't reach the server.** That run's failures no longer
+  said "it may have arrived", and the next plain run stored the files twice.
+- **Two quotas in repeated headers are mixed.** With 20 files a second used up, and 90,000 of the
+  day's left, the run began to wait for the day's reset, 86,400 s away.
+- **A `Retry-After` date in `UTC`, `+0000` or ISO form counts as no time.** None is an HTTP date, but
+  Go's `time.RFC1123` writes the first. The tool sent 1 s into a refusal of 5 s.
+- **A file that's alone in a request fails if a 403 says that the quota is used up,** as when another
+  client took it. The run waited for the reset, and went on without that file.
+- **A 403 to every upload is halved to the end.** For a read-only account, 200 files took 390
+  uploads, and each was sent five or six times.
+- **A secret in the URL's query is printed and logged** if a reply quotes it, as in
+  `Cannot POST /up?key=…`.
+- **`https_proxy` and `http_proxy` are ignored,** and README.md doesn't say so.
