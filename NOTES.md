@@ -1,9 +1,7 @@
 # Notes
 
 ## Open questions
-- **Should an excluded file stay in doubt when `--resend` sends the rest of its request?** It
-  doesn't. The request is given up whole, since it could never be repeated after that. A later run
-  without the pattern sends the file afresh, and the server may then have it twice.
+None.
 
 ## Rules that must always hold
 1. No request has more files or more bytes than the latest quota headers have left, and none is made
@@ -98,6 +96,9 @@
 - An open request that has an excluded file isn't repeated. Its other files fail as in doubt, until
   a run without the pattern repeats it, or `--resend` sends them afresh. One that has only excluded
   files stays open, even with `--resend`, and nothing is said of it.
+- When `--resend` sends the rest of a request, its excluded file doesn't stay in doubt. The request
+  is given up whole, since it could never be repeated after that. A later run without the pattern
+  sends the file afresh, and the server may then have it twice.
 - To a pattern, a character is a Unicode code point, or a stray byte of a name that isn't UTF-8. So
   an accent that's stored apart from its letter takes a `?` of its own.
 - The argument after `--exclude` is its pattern, even if it begins with a dash.
