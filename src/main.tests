@@ -8,6 +8,7 @@ import server/scenarios {
   write_file,
 }
 import ./archive { Archive, Mishap, Pair }
+import ./damage { Damage }
 import ./ledger
 
 with scenarios, Peers = Archive {}
@@ -1568,5 +1569,35 @@ test "whatever is lost, no request has an excluded file, and no file is stored t
     (Peers.mishaps, Peers.quotas_to_state, Peers.last_words) = ([], none, Map())
     expect_true_summary(upload(), names)
     expect_each_stored_once(["a", "b.tmp", "box/c", "box/d.tmp"])
+  })
+}
+
+fn main_on_damaged_card() -> u8 {
+  with Fs = Damage { lookups: Map.of_pairs([("bad.tif", :missing), ("bad.tmp", :other)]) } {
+    main()
+  }
+}
+
+test "a name that can't be looked up counts once, and the rest of its folder goes up" {
+  _ = peer_address("archive")
+  scenarios.run(main_on_damaged_card, autostart: false, () => {
+    junk = each("box/bad.tmp", "bad.tmp")
+    for name in "bad.tif box/a.tif {junk} box/c.tif z.tif".words() {
+      write_file("scans/{name}", name)
+    }
+
+    run = upload("--exclude '*.tmp'")
+    expect run.exit_code == 1 and run.stdout == """
+      failed bad.tif: it can't be looked up: no such file or folder
+      3 sent, 0 skipped, 1 failed, 1 excluded
+
+      """
+    expect Peers.batches() == ["box/a.tif box/c.tif z.tif"]
+
+    since = checkpoint()
+    rerun = upload()
+    expect rerun.exit_code == 1 and rerun.stdout.ends_with("\n0 sent, 3 skipped, 2 failed\n")
+    expect rerun.stdout.lines()[1].starts_with("failed {junk}: it can't be looked up: ")
+    expect since.outgoing_calls("").is_empty()
   })
 }
