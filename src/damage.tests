@@ -1,8 +1,8 @@
-// A damaged card, whose folders list names that then can't be looked up.
+// A damaged card, whose folders list names that then can't be looked up, or can't be listed in turn.
 import system { At, FsError }
 
 // Each fault is for every entry whose own name is the key.
-pub data Damage { lookups: Map<Text, FsError> = Map() }
+pub data Damage { lookups: Map<Text, FsError> = Map(), listings: Map<Text, FsError> = Map() }
 
 pub Damage is Fs {
   fn stat_path(self, at: At) -> Fs.stat_path {
@@ -10,8 +10,14 @@ pub Damage is Fs {
     Fs.stat_path(at)
   }
 
+  fn list(self, at: At) -> Fs.list {
+    if @listings.get(own_name(at)) is some(error) { return :failed(error) }
+    Fs.list(at)
+  }
+
   // As the real one does, this leaves out what's missing, and fails for any other fault.
   fn list_with_stat(self, at: At) -> Fs.list_with_stat {
+    if @listings.get(own_name(at)) is some(error) { return :failed(error) }
     result = Fs.list_with_stat(at)
     :ok(entries) = result else return result
     for entry in entries {
@@ -21,7 +27,7 @@ pub Damage is Fs {
     :ok(entries.filter(entry => not @lookups.has(entry.name)))
   }
 
-  forward begin, read, write, list, prefetch, mkdir, mkdir_above, rename, remove
+  forward begin, read, write, prefetch, mkdir, mkdir_above, rename, remove
 }
 
 fn own_name(at: At) -> Text {

@@ -1,5 +1,6 @@
 import file_details
-import system { FakeDisk }
+import system { FakeDisk, FsError }
+import ./damage { Damage }
 
 with Fs, Disk, FileInfo, FileControl = FakeDisk.new()
 
@@ -58,4 +59,59 @@ test "the logs and the token file aren't counted as excluded" {
   for name in ["a", log_name, "my.log", "token"] { Fs.files["scans/{name}"] = [] }
   listing = listed_without(["*"], io.stat("scans/my.log"), "scans/token")
   expect listing.names().is_empty() and listing.excluded == 1
+}
+
+// Each entry of a card, in order of name, and the folder that it's in.
+table Place | path: Str    | is_folder: Bool | parent: Str {
+  first     | "a"          | false           | ""
+  box       | "box"        | true            | ""
+  beside    | "box.b"      | false           | ""
+  inner     | "box/c"      | false           | "box"
+  deep      | "box/deep"   | true            | "box"
+  deepest   | "box/deep/d" | false           | "box/deep"
+  last      | "z"          | false           | ""
+}
+
+fn Place.own_name(self) -> Str { @path.split('/').last() else panic("a path has a name") }
+
+// No disk says that the run was canceled.
+type Fault = FsError where it is not :canceled
+type Faults = List<(Place, Fault)> where it.size <= 3
+type Places = List<Place> where it.size <= 2
+
+test "whatever a damaged card answers, each name that it lists counts once" (
+  lookups: Faults,
+  listings: Faults,
+  excluded: Places,
+) {
+  for place in Place.all {
+    if not place.is_folder { Fs.files["scans/{place.path}"] = [] }
+  }
+
+  var damage = Damage {}
+  for (place, fault) in lookups { damage.lookups[place.own_name()] = fault }
+  for (place, fault) in listings { damage.listings[place.own_name()] = fault }
+  listing = with Fs = damage { listed_without(excluded.map(place => "{place.own_name()}")) }
+
+  var entered: List<Text> = [""], files = List<Text>(), failed = 0, left_out = 0
+  for place in Place.all {
+    if not entered.has(place.parent) { continue }
+    reason = listing.unusable.get(place.path) else ""
+    if excluded.has(place) {
+      left_out += 1
+    } else if damage.lookups.has(place.own_name()) {
+      expect reason.starts_with("it can't be looked up")
+      failed += 1
+    } else if not place.is_folder {
+      files.push(place.path)
+    } else if damage.listings.has(place.own_name()) {
+      expect reason.starts_with("can't list the folder")
+      failed += 1
+    } else {
+      entered.push(place.path)
+    }
+  }
+
+  expect listing.files.map(file => file.name) == files
+  expect listing.unusable.size == failed and listing.excluded == left_out
 }
