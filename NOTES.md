@@ -12,7 +12,7 @@ None.
    README.md's two limits on noticing a change.
 4. Every file is counted once in the summary, as sent, skipped, failed or excluded, and a failed one
    has its reason, which is the server's if the server gave one. An excluded folder counts as one,
-   in place of all that it holds.
+   in place of all that it holds. Only the log and the token file go uncounted.
 5. A request's parts are exactly the files that the log lists for it, in that order.
 6. A file that may have arrived is only sent again in the same request, under the same key, unless
    the user says otherwise. That's so whatever the token, the profile or the patterns.
@@ -56,6 +56,9 @@ None.
 - A link, a device, a subfolder that can't be read, a file over 32 PiB, or a name that a form can't
   carry, such as one with a line break, counts as a failed file. So does a file whose size or time
   changes after the folder is listed and before it has been read, once halving has left it alone.
+- A listed name that can't be looked up counts as one, since nothing says what it is. That's so even
+  if it's accepted, is named like a log, or was just removed. An open request that has it isn't
+  repeated. A subfolder that's said to be missing when it's read fails too.
 - An accepted file whose time alone differs is read again by every run, and fails if it can't be.
   A link or a device in its place fails as any other does. `--resend` doesn't send a changed file.
 - In a name that isn't UTF-8, each stray byte is sent as a private-use character.

@@ -17,6 +17,9 @@ It ends with the files that failed, and a summary:
 It exits with 0 if no file failed, 1 if any did, 2 if it couldn't start, and 3 if it couldn't print
 the summary. It's safe to stop it at any time and run it again. `--help` lists the options.
 
+A damaged card may list a name that then can't be looked up. That name fails with `it can't be
+looked up`, unless it's excluded, and the rest of its folder goes up.
+
 The log is FOLDER/.upload-log.jsonl, or the file that `--log` names, which a read-only folder needs.
 It has a line of JSON for each request, with its files in order, and one for what became of it.
 A log belongs to its URL alone, so it survives a new token or profile.
@@ -179,8 +182,7 @@ is a request for the quota, and an upload is *in doubt* while the log has no out
 8. **Excluded files.** No upload, new or repeated, has a file that a pattern is found to match. An
    accepted file stays accepted, as in 3.
    Only tested: the matching itself, staying out of an excluded folder, that an upload in doubt
-   keeps its key if all its files are excluded, and that an excluded entry doesn't fail. One that
-   the disk can't look up does fail, with its whole folder (see REVIEWS.md).
+   keeps its key if all its files are excluded, and that an excluded entry doesn't fail.
 
 All of these share some limits. What's said to be logged is synced to the disk before the run goes
 on, but a write can fail. Reading the log back is only tested, so all that a rerun knows rests on
@@ -193,7 +195,7 @@ accepted or in doubt. Otherwise the program stops before it writes or sends.
 
 Tested: whole runs against a fake server that enforces its quota, with generated folders and quotas,
 a gateway that answers without looking at the key, a sign-in page, lost replies, files that change,
-patterns that differ between runs, damaged logs, kills, power cuts, a failing disk and two runs at
+patterns that differ between runs, damaged cards and logs, kills, power cuts, a failing disk and two runs at
 once. test/run.py sends 5,000 files, and one of 1 GiB, over a real socket, and runs again once their
 times have changed, and with junk to exclude. test/https.py, which needs `openssl`, sends a few over
 https. test/sign_in.py sends 5,000 to a server that counts requests, and has tokens expire during a

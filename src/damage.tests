@@ -1,33 +1,39 @@
-// A damaged card, whose folders list names that then can't be looked up, or can't be listed in turn.
+// A damaged card, whose folders list names that then can't be looked up, or can't be listed in
+// turn.
 import system { At, FsError }
 
-// Each fault is for every entry whose own name is the key.
+// Each key is an entry's own name. A fault in `listings` is for the folder that holds that entry.
 pub data Damage { lookups: Map<Text, FsError> = Map(), listings: Map<Text, FsError> = Map() }
 
 pub Damage is Fs {
-  fn stat_path(self, at: At) -> Fs.stat_path {
-    if @lookups.get(own_name(at)) is some(error) { return :failed(error) }
-    Fs.stat_path(at)
-  }
-
   fn list(self, at: At) -> Fs.list {
-    if @listings.get(own_name(at)) is some(error) { return :failed(error) }
-    Fs.list(at)
+    result = Fs.list(at)
+    :ok(names) = result else return result
+    error = names.filter_map(name => @listings.get(name)).first() else return result
+    :failed(error)
   }
 
-  // As the real one does, this leaves out what's missing, and fails for any other fault.
-  fn list_with_stat(self, at: At) -> Fs.list_with_stat {
-    if @listings.get(own_name(at)) is some(error) { return :failed(error) }
-    result = Fs.list_with_stat(at)
-    :ok(entries) = result else return result
-    for entry in entries {
-      if @lookups.get(entry.name) is some(error) and error is not :missing { return :failed(error) }
-    }
+  forward begin,
+    read,
+    write,
+    list_with_stat,
+    stat_path,
+    prefetch,
+    mkdir,
+    mkdir_above,
+    rename,
+    remove
+}
 
-    :ok(entries.filter(entry => not @lookups.has(entry.name)))
+pub Damage is FileInfo {
+  fn stat(self, at: At, follow: Bool) -> FileInfo.stat {
+    if @lookups.get(own_name(at)) is some(error) { return :failed(error) }
+    FileInfo.stat(at, follow)
   }
 
-  forward begin, read, write, prefetch, mkdir, mkdir_above, rename, remove
+  forward stat_of, id_of, open_parent, read_folder, read_names, read_link_in, disk_space
+  forward get_attribute, read_attributes, check_access, has_writer_in, real_path_of, take_cause
+  forward forget_causes, are_new_files_private
 }
 
 fn own_name(at: At) -> Text {

@@ -20,11 +20,13 @@ pub fn File.matches(self, stat: io.Stat) -> Bool {
   stat.size == @size and stat.modified == @modified
 }
 
-// `unusable` has the name of each entry that can't be sent, and the reason. `token_names` has the
-// token file's names, which are in neither. Nor are the `excluded` entries, which are only counted.
+// `unusable` has the name of each entry that can't be sent, and the reason. `unseen` has those of
+// them that couldn't be looked up. `token_names` has the token file's names, which are neither
+// files nor unusable. Nor are the `excluded` entries, which are only counted.
 pub data Listing {
   files: List<File> = [],
   unusable: Map<Text, Text> = Map(),
+  unseen: Set<Text> = Set(),
   token_names: Set<Text> = Set(),
   excluded: Size = 0,
 }
@@ -52,10 +54,7 @@ pub fn list(
 
   // The token file may be replaced during the walk, so it's looked at before and after.
   var listing = Listing {}, token_ids = identities(token_file)
-  entries = folder.walk(enter: name => not patterns.cover(name), on_failure: (name, e) => {
-    listing.unusable[name] = "can't list the folder: {e.unquoted()}"
-  })
-
+  entries = listing.walk(folder, patterns)
   token_ids.append(identities(token_file))
   for entry in entries {
     if entry.stat.kind is :folder {
@@ -79,6 +78,58 @@ pub fn list(
   }
 
   listing
+}
+
+// Returns the entries that can be looked up, in order of name, and counts each other name. The
+// library's own walk won't do on a damaged card. It passes over what's said to be missing, and
+// gives up a whole folder for any other failed lookup.
+fn Listing.walk(edit self, folder: io.Folder, patterns: Patterns) -> List<io.Entry> {
+  var entries = @entries_in(folder, "", patterns), at = 0
+  while entries.get(at) is some(entry) {
+    at += 1
+    if entry.stat.kind is not :folder or patterns.cover(entry.name) { continue }
+    below = @entries_in(folder.subfolder(entry.name), "{entry.name}/", patterns) catch e {
+      if e.reason is :canceled { fail e }
+      @unusable[entry.name] = "can't list the folder: {e.unquoted()}"
+      continue
+    }
+
+    entries.append(below)
+  }
+
+  entries.sort_by(entry => entry.name[..])
+  entries
+}
+
+// Does that for one folder, whose entries' names begin with `prefix`.
+fn Listing.entries_in(
+  edit self,
+  folder: io.Folder,
+  prefix: Str,
+  patterns: Patterns,
+) -> List<io.Entry> {
+  var entries = List<io.Entry>()
+  for own_name in folder.list_names() {
+    name: Text = "{prefix}{own_name}"
+    stat = look_up(folder, own_name) catch e {
+      if patterns.cover(name) {
+        @excluded += 1
+      } else {
+        @unusable[name] = "it can't be looked up: {e.unquoted()}"
+        @unseen.add(name)
+      }
+
+      continue
+    }
+
+    entries.push(io.Entry { name, stat })
+  }
+
+  entries
+}
+
+fn look_up(folder: io.Folder, name: Str) -> io.Stat {
+  folder.stat(name) else fail folder.error(name, :missing)
 }
 
 // Returns the device and the inode of what the path names, and of what it leads to if it's a link.

@@ -90,8 +90,14 @@ test "whatever a damaged card answers, each name that it lists counts once" (
 
   var damage = Damage {}
   for (place, fault) in lookups { damage.lookups[place.own_name()] = fault }
-  for (place, fault) in listings { damage.listings[place.own_name()] = fault }
-  listing = with Fs = damage { listed_without(excluded.map(place => "{place.own_name()}")) }
+  for (place, fault) in listings {
+    inside = Place.all.first_where(other => other.parent == place.path) else continue
+    damage.listings[inside.own_name()] = fault
+  }
+
+  listing = with Fs, FileInfo = damage {
+    listed_without(excluded.map(place => "{place.own_name()}"))
+  }
 
   var entered: List<Text> = [""], files = List<Text>(), failed = 0, left_out = 0
   for place in Place.all {
@@ -104,7 +110,7 @@ test "whatever a damaged card answers, each name that it lists counts once" (
       failed += 1
     } else if not place.is_folder {
       files.push(place.path)
-    } else if damage.listings.has(place.own_name()) {
+    } else if listings.any(fault => fault.0 == place) {
       expect reason.starts_with("can't list the folder")
       failed += 1
     } else {

@@ -1,4 +1,6 @@
+import file_details
 import system { FakeDisk }
+import unix
 
 with Fs, Disk, FileInfo, FileControl = FakeDisk.new()
 
@@ -176,8 +178,8 @@ test "only the last file of a form may be too large for memory" {
 // Lists a folder whose one file has this size, as a sparse file on a large file system can.
 fn listed_with_size(size: Int) -> folder.Listing {
   _ = saved("a", "")
-  stat = scans().stat("a") else panic("it was just saved")
-  Fs.list_with_stat.answer_next(:ok([io.Entry { name: "a", stat: io.Stat { ..stat, size } }]))
+  found = file_details.metadata("scans/a", false) else panic("it was just saved")
+  FileInfo.stat.answer_next(:ok(unix.Metadata { ..found, size }))
   folder.list(scans(), none)
 }
 

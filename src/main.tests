@@ -1573,7 +1573,9 @@ test "whatever is lost, no request has an excluded file, and no file is stored t
 }
 
 fn main_on_damaged_card() -> u8 {
-  with Fs = Damage { lookups: Map.of_pairs([("bad.tif", :missing), ("bad.tmp", :other)]) } {
+  with Fs, FileInfo = Damage {
+    lookups: Map.of_pairs([("bad.tif", :missing), ("bad.tmp", :other)]),
+  } {
     main()
   }
 }
@@ -1588,7 +1590,7 @@ test "a name that can't be looked up counts once, and the rest of its folder goe
 
     run = upload("--exclude '*.tmp'")
     expect run.exit_code == 1 and run.stdout == """
-      failed bad.tif: it can't be looked up: no such file or folder
+      failed bad.tif: it can't be looked up: scans/bad.tif: no such file or folder
       3 sent, 0 skipped, 1 failed, 1 excluded
 
       """
@@ -1599,5 +1601,24 @@ test "a name that can't be looked up counts once, and the rest of its folder goe
     expect rerun.exit_code == 1 and rerun.stdout.ends_with("\n0 sent, 3 skipped, 2 failed\n")
     expect rerun.stdout.lines()[1].starts_with("failed {junk}: it can't be looked up: ")
     expect since.outgoing_calls("").is_empty()
+  })
+}
+
+test "a name that can't be looked up fails even if it's accepted or in doubt, and keeps its key" {
+  with_scans("a b c", () => {
+    Peers.mishaps = [:lost_reply]
+    _ = upload("--batch 2 --tries 1")
+    main_host().edit_disk((edit disk) => { disk.denied = ["scans/b", "scans/c"] })
+    expect upload().stdout == """
+      failed a: its request can't be repeated: b: it can't be looked up (it may have arrived)
+      failed b: it can't be looked up: scans/b: access is denied (it may have arrived)
+      failed c: it can't be looked up: scans/c: access is denied
+      0 sent, 0 skipped, 3 failed
+
+      """
+
+    main_host().edit_disk((edit disk) => { disk.denied = [] })
+    expect upload().stdout == "2 sent, 1 skipped, 0 failed\n"
+    expect Peers.batches() == ["a b", "c", "a b"] and Peers.stored_names() == ["a", "b", "c"]
   })
 }

@@ -28,6 +28,7 @@ unique type Run {
   journal: Journal,
   choices: Choices,
   token_names: Set<Text>,
+  unseen: Set<Text>,
   reasons: Map<Text, Text>,
   last_errors: Map<Text, Text> = Map(),
 }
@@ -118,6 +119,7 @@ pub fn upload(
     journal,
     choices,
     token_names: listing.token_names,
+    unseen: listing.unseen,
     reasons: listing.unusable,
   }
 
@@ -360,7 +362,9 @@ fn Run.repeat(edit self, key: Uuid) -> Reply? {
       else => fail e
     }
 
-    @mark_failed(files, "its request can't be repeated: {obstacle}")
+    // A name that couldn't be looked up has its reason already.
+    seen = files.filter(file => not @unseen.has(file.name))
+    @mark_failed(seen, "its request can't be repeated: {obstacle}")
     none
   }
 }
@@ -390,6 +394,11 @@ fn Run.form_with_room(edit self, key: Uuid, files: [File]) -> Form {
   // So may a run with other patterns. The request can't go without the file, under the same key.
   if files.first_where(file => @choices.patterns.cover(file.name)) is some(file) {
     fail form.Unsendable { name: file.name, reason: "it's excluded" }
+  }
+
+  // Nothing is known of such a name now, not even whether it's the token file.
+  if files.first_where(file => @unseen.has(file.name)) is some(file) {
+    fail form.Unsendable { name: file.name, reason: "it can't be looked up" }
   }
 
   body = form.open(@folder, files, @server.profile.field, key)
