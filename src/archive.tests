@@ -6,22 +6,23 @@ import server/scenarios { FakeResponse, PeerRequest, Peers }
 // What a gateway in front of the server may do with an upload. It never looks at the key, and it
 // gives its own reply even if it passed the upload on. A status of 0 is no reply, and a bare reply
 // has no quota headers.
-pub table Mishap | is_passed_on: Bool | status: Int | is_bare: Bool {
-  lost_reply     | true               | 0           | false
-  partial        | true               | 207         | false
-  see_other      | true               | 303         | false
-  bad_gateway    | true               | 502         | false
-  lost_request   | false              | 0           | false
-  unauthorized   | false              | 401         | false
-  forbidden      | false              | 403         | false
-  not_found      | false              | 404         | false
-  too_slow       | false              | 408         | false
-  conflict       | false              | 409         | false
-  too_large      | false              | 413         | false
-  too_many       | false              | 429         | false
-  unavailable    | false              | 503         | false
-  sign_in_page   | false              | 200         | true
-  bad_request    | false              | 400         | true
+pub table Mishap | is_passed_on: Bool | status: Int | is_bare: Bool | retry_after: Int? {
+  lost_reply     | true               | 0           | false         | none
+  partial        | true               | 207         | false         | none
+  see_other      | true               | 303         | false         | none
+  bad_gateway    | true               | 502         | false         | none
+  gave_up        | true               | 503         | true          | 1
+  lost_request   | false              | 0           | false         | none
+  unauthorized   | false              | 401         | false         | none
+  forbidden      | false              | 403         | false         | none
+  not_found      | false              | 404         | false         | none
+  too_slow       | false              | 408         | false         | none
+  conflict       | false              | 409         | false         | none
+  too_large      | false              | 413         | false         | none
+  too_many       | false              | 429         | false         | none
+  unavailable    | false              | 503         | false         | none
+  sign_in_page   | false              | 200         | true          | none
+  bad_request    | false              | 400         | true          | none
 }
 
 pub type Pair = files | bytes
@@ -211,7 +212,13 @@ fn Archive.receive(edit self, request: PeerRequest) -> FakeResponse {
   upcoming = if @mishaps.is_empty() { none } else { @mishaps.remove(0) }
   response = if upcoming is some(mishap) {
     if mishap.is_passed_on { _ = @store(key, form, body.size) }
-    FakeResponse { status: mishap.status, body: mishap.name }
+    var own = FakeResponse { status: mishap.status, body: mishap.name }
+    if mishap.retry_after is some(seconds) {
+      own.headers.push(("retry-after", "{seconds}"))
+      @quiet_until = request.at + 1s * seconds
+    }
+
+    own
   } else {
     @store(key, form, body.size)
   }

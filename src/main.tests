@@ -663,6 +663,24 @@ test "a gateway's 400 to a repeat doesn't get files stored twice" {
   })
 }
 
+test "a gateway's 503 with Retry-After leaves a request in doubt, and uses a try" {
+  with_scans("a.txt b.txt", () => {
+    Peers.mishaps = [:gave_up, :gave_up, :gave_up]
+    run = upload("--tries 3")
+    expect run.exit_code == 1 and run.stdout == """
+      failed a.txt: HTTP 503: gave_up (it may have arrived)
+      failed b.txt: HTTP 503: gave_up (it may have arrived)
+      0 sent, 0 skipped, 2 failed
+
+      """
+    expect Peers.uploads.size == 3
+
+    expect upload().stdout == "2 sent, 0 skipped, 0 failed\n"
+    expect Peers.uploads.size == 4 and Peers.uploads.all(sent => sent == Peers.uploads[0])
+    expect Peers.stored_names() == ["a.txt", "b.txt"]
+  })
+}
+
 test "a gateway's 400 to a first try halves the batch, and leaves nothing in doubt" {
   with_scans("a b", () => {
     Peers.mishaps = [:bad_request, :bad_request]
