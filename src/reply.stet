@@ -30,13 +30,15 @@ pub data Reply {
   wait: Duration? = none,
 }
 
-// Whether a call's result rules out that the server stored its files.
-pub spec fn is_turned_down(sent: web.SendResult) -> Bool {
+// Whether an upload's result rules out that the server stored its files. A gateway may give any 5xx
+// after it has passed them on, so only the server's own can.
+pub spec fn is_turned_down(sent: web.SendResult, names: Names) -> Bool {
   sent is :not_sent(_) | :invalid(_)
     or sent.status() is some(400..=407 | 409..=499)
     or (sent is :response(response)
       and response.status is 503 | 507
-      and response.headers.has("retry-after"))
+      and response.headers.has("retry-after")
+      and is_from_server(sent, names))
 }
 
 // Whether a call was answered by the server itself, as a quota header shows.
@@ -98,7 +100,7 @@ pub fn of(sent: web.SendResult, names: Names, token: Token?, cost: Cost, now: Mo
     result.verdict is :accepted
   }
 
-  claim if result.verdict is not (:accepted | :unknown) { is_turned_down(sent) }
+  claim if result.verdict is not (:accepted | :unknown) { is_turned_down(sent, names) }
   claim if result.verdict is :refused { result.wait is not none }
   claim result.quota
     == if sent is :response(response) {

@@ -139,7 +139,7 @@ pub fn Server.upload(edit self, edit form: Form, key: uuid.Uuid) -> Reply {
   }
 
   claim if succeeds and result.verdict is not (:accepted | :unknown) {
-    every web.Client.upload returned sent { reply.is_turned_down(sent) }
+    every web.Client.upload returned sent { reply.is_turned_down(sent, @profile.names) }
   }
 
   // No upload's reply lifts a limit. Only the answer to `ask_quota` can.
