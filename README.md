@@ -75,7 +75,8 @@ these headers are what tells its replies from those of a gateway or a sign-in pa
 | Reply | What the tool does |
 |-|-|
 | 200, 201, 202 or 204, with a quota header | Records the files as accepted |
-| 429 with `Retry-After` or `Quota-Reset`; 403, 413, 503 or 507 with `Retry-After` | Sends nothing until then, asks for the quota, and goes on |
+| 503 or 507 to an upload, with no quota header | Sends nothing until any `Retry-After`, and goes on as the last row says, since a gateway may have passed the upload on |
+| 429 with `Retry-After` or `Quota-Reset`; 403, 413, or any other 503 or 507 with `Retry-After` | Sends nothing until then, asks for the quota, and goes on |
 | 403, 413, 503 or 507 to an upload, with a quota that has no room for it | Sends nothing until the reset, and then goes on as its other row says |
 | 403, 413, 503 or 507 to a `HEAD`, with no files, bytes or requests remaining | Sends nothing until the reset, and asks again |
 | 429 with neither time | Backs off, and stops after `--tries` |
@@ -172,7 +173,8 @@ is a request for the quota, and an upload is *in doubt* while the log has no out
    the same `Idempotency-Key`. That request is only given up with `--resend`. It only counts as not
    stored in two cases. One is that its latest try got a 400, 415 or 422 with a quota header, and
    the log has taken no new `field` since its first. The other is that this run made it, and each
-   try was never sent, broke off, or got a 4xx other than 408, or a 503 or 507 with `Retry-After`.
+   try was never sent, broke off, or got a 4xx other than 408, or a 503 or 507 with `Retry-After`
+   and a quota header.
    Only tested: that each new `field` is logged, and that an upload which broke off wasn't whole.
 7. **The token.** Each call has the latest token, goes to URL's server, and follows no redirect.
    After a 401, only a token that the run hasn't had is taken up. The compiler checks that only one

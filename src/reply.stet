@@ -20,6 +20,14 @@ pub type Verdict =
   | not_taken  // It has stored none, and another try may work.
   | unknown  // It may have stored them.
 
+// `Cost` is what the upload would take from the quota.
+pub type Call = ask | upload(Cost)
+
+// For an ask, that's the least that any upload would.
+fn Call.cost(self) -> Cost {
+  if self is :upload(cost) { cost } else { quota.least_cost }
+}
+
 // `status` is none if the server didn't answer. `wait` is how long it asked to be left alone.
 pub data Reply {
   verdict: Verdict,
@@ -90,8 +98,7 @@ pub fn Reply.spent_quota(self, cost: Cost) -> Quota? {
   }
 }
 
-// `cost` is what the request would take from the quota, or for an ask, the least that any would.
-pub fn of(sent: web.SendResult, names: Names, token: Token?, cost: Cost, now: Moment) -> Reply {
+pub fn of(sent: web.SendResult, names: Names, token: Token?, call: Call, now: Moment) -> Reply {
   claim result.status == sent.status()
   claim if result.verdict is :accepted { sent.status() is some(status) and 200 <= status <= 299 }
   claim if result.verdict is :rejected { sent.status() is some(400 | 415 | 422) }
@@ -100,7 +107,10 @@ pub fn of(sent: web.SendResult, names: Names, token: Token?, cost: Cost, now: Mo
     result.verdict is :accepted
   }
 
-  claim if result.verdict is not (:accepted | :unknown) { is_turned_down(sent, names) }
+  claim if call is :upload(_) and result.verdict is not (:accepted | :unknown) {
+    is_turned_down(sent, names)
+  }
+
   claim if result.verdict is :refused { result.wait is not none }
   claim result.quota
     == if sent is :response(response) {
@@ -113,7 +123,7 @@ pub fn of(sent: web.SendResult, names: Names, token: Token?, cost: Cost, now: Mo
     result.count == quota.count_in(response.headers, names, now)
   }
 
-  claim covers_refusal(result.wait, sent, names, now) and result.covers_reset(cost)
+  claim covers_refusal(result.wait, sent, names, now) and result.covers_reset(call.cost())
   claim if sent.status() == 429 and sent.shows_not_done() and result.wait is not none {
     result.verdict is :refused
   }
@@ -125,11 +135,15 @@ pub fn of(sent: web.SendResult, names: Names, token: Token?, cost: Cost, now: Mo
   }
 
   asked = wait_asked(response, names, now)
+  has_quota_header = quota.has_any_header(response.headers, names)
+
+  // A gateway that gives up on a slow server may say when to come back, though the files arrived.
+  may_hide_upload = call is :upload(_) and response.status >= 500 and not has_quota_header
   var answer = Reply {
     verdict: verdict_of(
       response.status,
-      quota.has_any_header(response.headers, names),
-      sent.shows_not_done(),
+      has_quota_header,
+      sent.shows_not_done() and not may_hide_upload,
       names_time: asked is not none,
     ),
     reason: reason_in(response, token),
@@ -141,7 +155,7 @@ pub fn of(sent: web.SendResult, names: Names, token: Token?, cost: Cost, now: Mo
 
   // Such a status has other causes too, and an upload that was turned down may itself have used up
   // the quota. So the reset is waited for, but the upload isn't tried without end.
-  if answer.spent_quota(cost) is some(spent) {
+  if answer.spent_quota(call.cost()) is some(spent) {
     answer.wait = max(spent.reset, asked else spent.reset)
   }
 

@@ -5,7 +5,7 @@ fn reply_to(status: u16, headers: [(Str, Str)] = [], body: Str = "") -> Reply {
 }
 
 fn read(sent: web.SendResult, names: Names = Names {}) -> Reply {
-  of(sent, names, none, one_file, Moment.epoch())
+  of(sent, names, none, :upload(one_file), Moment.epoch())
 }
 
 test "what each status means, with no quota header" {
@@ -56,7 +56,16 @@ test "a refusal's reset may be a Unix time, and its Retry-After is still seconds
 }
 
 test "a status that says when to come back is a refusal" {
-  expect reply_to(each(403, 413, 429, 503, 507), [("retry-after", "7")]).verdict == :refused
+  sent = web.reply(each(403, 413, 429, 503, 507), "", [("retry-after", "7")])
+  expect of(sent, Names {}, none, :ask, Moment.epoch()).verdict == :refused
+  expect reply_to(each(403, 413, 429), [("retry-after", "7")]).verdict == :refused
+  expect reply_to(each(503, 507), [("retry-after", "7"), ("quota-reset", "9")]).verdict == :refused
+}
+
+test "a 5xx with no quota header leaves an upload in doubt, and its time is still obeyed" {
+  (time, wait) = each(("7", some(7s)), ("soon", none))
+  answer = reply_to(each(503, 504, 507), [("retry-after", time)])
+  expect answer.verdict == :unknown and answer.wait == wait
 }
 
 test "the reset that comes with any other reply isn't a wait" {

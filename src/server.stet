@@ -5,7 +5,7 @@ import web
 import ./form { Form }
 import ./profile { Profile }
 import ./quota { Cost, Quota, shortest_wait }
-import ./reply { Reply }
+import ./reply { Call, Reply }
 import ./tally { Tally }
 import ./token { Token }
 
@@ -42,8 +42,8 @@ pub fn at(url: Url, timeout: Duration, profile: Profile, token: Token?) -> Serve
 }
 
 // Whether `answer` is what a call's result means, so that the claims of `reply.of` hold of it.
-spec fn Server.is_read_from(self, answer: Reply, sent: web.SendResult, cost: Cost) -> Bool {
-  any Clock.now returned now { answer == reply.of(sent, @profile.names, @token, cost, now) }
+spec fn Server.is_read_from(self, answer: Reply, sent: web.SendResult, call: Call) -> Bool {
+  any Clock.now returned now { answer == reply.of(sent, @profile.names, @token, call, now) }
 }
 
 spec fn is_counted(answer: Reply) -> Bool {
@@ -70,7 +70,7 @@ pub fn Server.ask_quota(edit self) -> Reply {
   claim before web.Client.send(_, _, _) { web.Client.send never called }
   claim before web.Client.send(api, _, call) { (old self).is_signed_in(api, call) }
   claim before web.Client.send(_, _, _) { rate_limit.wait_for_turn returned _ }
-  claim after Server.send_ask returned sent { @is_read_from(result, sent, quota.least_cost) }
+  claim after Server.send_ask returned sent { @is_read_from(result, sent, :ask) }
 
   // It uses a request, whatever comes of it, and then the tally takes the reply's count.
   claim before Server.send_ask(_) { Tally.use_one.calls.size == 1 }
@@ -84,7 +84,7 @@ pub fn Server.ask_quota(edit self) -> Reply {
 
   rate_limit.wait_for_turn(Pace) catch _ { return interrupted() }
   @tally.use_one(Clock.monotonic())
-  @heed(@send_ask(), quota.least_cost)
+  @heed(@send_ask(), :ask)
 }
 
 // A GET's success is judged by its headers, as a HEAD's is, so its body isn't waited for.
@@ -156,7 +156,7 @@ pub fn Server.upload(edit self, edit form: Form, key: uuid.Uuid) -> Reply {
   }
 
   claim if succeeds {
-    after web.Client.upload returned sent { @is_read_from(result, sent, form.cost()) }
+    after web.Client.upload returned sent { @is_read_from(result, sent, :upload(form.cost())) }
   }
 
   claim if succeeds {
@@ -183,7 +183,7 @@ pub fn Server.upload(edit self, edit form: Form, key: uuid.Uuid) -> Reply {
 
   sent =
     @client(@site).upload("/", call, form.encoded.size, source: (edit at) => form.next(edit at))
-  answer = @heed(sent, form.cost())
+  answer = @heed(sent, :upload(form.cost()))
   if earlier is some(known) and @quota is some(latest) and latest.drops_limit_of(known) {
     @quota = none
   }
@@ -233,13 +233,13 @@ pub fn Server.pause_until_reset(edit self) -> Duration {
   wait
 }
 
-fn Server.heed(edit self, sent: web.SendResult, cost: Cost) -> Reply {
+fn Server.heed(edit self, sent: web.SendResult, call: Call) -> Reply {
   claim is_counted(result)
   claim if result.wait is some(wait) {
     any Pace.pause(duration) returned _ { duration >= wait }
   }
 
-  answer = reply.of(sent, @profile.names, @token, cost, Clock.now())
+  answer = reply.of(sent, @profile.names, @token, call, Clock.now())
   @quota = answer.quota
   @replied_at = Clock.monotonic()
   @tally.heed(answer.count, @replied_at)
