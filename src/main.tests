@@ -882,6 +882,30 @@ test "each way to give a refusal's time is obeyed to the second, by a rerun too"
   })
 }
 
+test "a reset in Unix milliseconds is obeyed to the second, by a rerun too" {
+  with_scans("a", () => {
+    set_peer_behavior("archive", Behavior {
+      response: :status(429),
+      headers: [("date", "Mon, 01 Mar 2021 12:00:00 GMT"), ("quota-reset", "1614600002000")],
+    })
+
+    since = checkpoint()
+    var run = start_command(command())
+    wait(1s)
+    expect run.stderr().starts_with("waiting 2s for the server")
+    if each(false, true) {
+      run.signal(:kill)
+      _ = run.wait_for_exit(1s)
+      run = start_command(command())
+    }
+
+    set_peer("archive", :ok)
+    wait(900ms)
+    expect since.outgoing_calls("").size == 1
+    expect run.wait_for_exit(500ms) == 0
+  })
+}
+
 // Answers every call with this status, and a quota of one pair that's reset in 5 seconds.
 fn state_quota(status: Int, pair: Pair, remaining: Int, limit: Int) {
   set_peer_behavior("archive", Behavior {
