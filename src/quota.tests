@@ -102,7 +102,7 @@ test "a reset of a billion or more is a Unix time" {
     and wait > 1_000_000h
 }
 
-type Spelling = seconds | date | unix_time
+type Spelling = seconds | date | unix_time | unix_ms
 data Time { seconds: u16, spelling: Spelling, is_on_own_line: Bool, has_space: Bool }
 
 test "the latest of a header's times counts, however they're joined" (times: List<Time>) {
@@ -113,6 +113,7 @@ test "the latest of a header's times counts, however they're joined" (times: Lis
       :seconds => "{given.seconds}"
       :date => time.format_http(noon + wait)
       :unix_time => "{(noon + wait).seconds()}"
+      :unix_ms => "{(noon + wait).ms()}"
     }
 
     if given.is_on_own_line or values.is_empty() {
@@ -125,6 +126,29 @@ test "the latest of a header's times counts, however they're joined" (times: Lis
   headers = web.Headers.of(values.map(value => ("quota-reset", value[..])))
   expect wait_in(headers, "quota-reset", :reset, noon)
     == times.map(given => Duration.from_seconds(given.seconds)).max()
+}
+
+// From when a Unix time first has 10 digits, to the year 9999.
+type UnixSeconds = Int where 1_000_000_000 <= it <= 250_000_000_000
+type Ahead = Int where -100_000 <= it <= 1_000_000_000
+
+test "however a reset's moment is spelled, the wait ends in the second that's at or after it" (
+  server_seconds: UnixSeconds,
+  ms_ahead: Ahead,
+) {
+  server_now = Moment.from_seconds(server_seconds + 101)
+  reset = server_now + Duration.from_ms(ms_ahead)
+  spellings: List<Text> = [
+    "{reset.seconds()}.{(reset.ms() % 1000).zero_pad(3)}",
+    "{reset.ms()}",
+    "{reset.ms()}.0",
+    "{reset.ms() - 1}.5",
+  ]
+
+  for spelling in spellings {
+    headers = web.Headers.of([("date", time.format_http(server_now)), ("quota-reset", spelling)])
+    expect wait_in(headers, "quota-reset", :reset, noon) == max(reset - server_now, 0s).round_up(1s)
+  }
 }
 
 test "a wait is never shortened" {
