@@ -36,12 +36,12 @@ None.
 - A file that's over a full burst fails without being sent. Any other is waited for as long as the
   server says, however many refusals that takes, and later files don't pass it.
 - Of a refusal's two times, the later counts. A wait is rounded up to a second, and is at least one.
-- A date or a Unix time is measured against the reply's `Date`. Of repeated quota headers, the
-  strictest counts. Of times that are joined by commas, the latest counts. One that can't be read
-  counts as no time.
+- A Unix time is rounded up to a second. It or a date is measured against the reply's `Date`. Of
+  repeated quota headers, the strictest counts. Of times that are joined by commas, the latest
+  counts. One that can't be read counts as no time.
 - A rerun only knows of a refusal that reached the log, which one doesn't if the run is stopped
-  while its body is arriving. It measures what's left by this machine's clock. To cancel a wait that
-  the server gave by mistake, delete the log's last `wait` line.
+  while its body is arriving. It measures what's left by this machine's clock.
+- A wait of many thousands of years isn't sat through. The run sends nothing, and its files fail.
 - An ask counts as refused if it gets a 429, a `Retry-After`, or a 403, 413, 503 or 507 with no
   files, bytes or requests remaining. In that last case a limit of 0 also stops the run, as no reset
   would help. After any other reply with too few files or bytes remaining, the run waits, but a

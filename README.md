@@ -24,6 +24,10 @@ The log is FOLDER/.upload-log.jsonl, or the file that `--log` names, which a rea
 It has a line of JSON for each request, with its files in order, and one for what became of it.
 A log belongs to its URL alone, so it survives a new token or profile.
 
+The log also has each wait that the server asks for, so that a rerun keeps to it. To cancel a wait
+that was a mistake, stop the run, and delete the log's lines that begin with `{"type":"wait"`. Leave
+its other lines as they are.
+
 ## Leaving junk out
 
 `--exclude PATTERN` leaves out each file, link or folder whose own name matches, at any depth below
@@ -70,7 +74,7 @@ these headers are what tells its replies from those of a gateway or a sign-in pa
 |-|-|
 | `Quota-Files-Remaining`, `Quota-Files-Limit` | The files that are left, and those in a full burst |
 | `Quota-Bytes-Remaining`, `Quota-Bytes-Limit` | The same for bytes of request bodies |
-| `Quota-Reset` | When the burst is renewed, as seconds from now, an HTTP date, or from 1,000,000,000 up, a Unix time in seconds |
+| `Quota-Reset` | When the burst is renewed, as seconds from now, an HTTP date, or a Unix time. That's in seconds from 1,000,000,000 up, and in milliseconds from 1,000,000,000,000 up |
 
 | Reply | What the tool does |
 |-|-|

@@ -906,6 +906,24 @@ test "a reset in Unix milliseconds is obeyed to the second, by a rerun too" {
   })
 }
 
+test "a wait that's logged stands however long it is, until its line is deleted" {
+  with_scans("a", () => {
+    _ = upload()
+    write_file("scans/b", "b")
+    log = read_file("scans/.upload-log.jsonl") else panic("there's no log")
+    mistake = `{"type":"wait","from":"2026-01-05T10:00:06Z","seconds":576460751855}`
+    write_file("scans/.upload-log.jsonl", "{log}{mistake}\n")
+
+    since = checkpoint()
+    run = upload()  // The limiter gives up on a wait that it can't ever see the end of.
+    expect run.exit_code == 1 and run.stderr.contains("as it asked an earlier run to")
+    expect since.outgoing_calls("").is_empty()
+
+    write_file("scans/.upload-log.jsonl", log)
+    expect upload() == CommandResult { stdout: "1 sent, 1 skipped, 0 failed\n" }
+  })
+}
+
 // Answers every call with this status, and a quota of one pair that's reset in 5 seconds.
 fn state_quota(status: Int, pair: Pair, remaining: Int, limit: Int) {
   set_peer_behavior("archive", Behavior {

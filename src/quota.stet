@@ -186,6 +186,7 @@ fn amount(headers: web.Headers, name: Str) -> Int? {
 pub type TimeKind = reset | retry_after
 
 const first_unix_time = 1_000_000_000
+const first_unix_time_in_ms = 1_000_000_000_000
 
 // The wait that one time in a header gives, with no upper limit.
 pub spec fn time_given(value: Str, kind: TimeKind, headers: web.Headers, now: Moment) -> Duration? {
@@ -261,14 +262,20 @@ fn wait_until(text: Str, kind: TimeKind, sent_at: Moment) -> Duration? {
   time.parse_retry_after(text, sent_at, forever)
 }
 
-// Returns the time since 1970, with any fraction rounded up, or none if the text isn't a Unix time.
+// Returns the time since 1970, rounded up to a second, or none if the text isn't a Unix time.
 fn unix_time(text: Str) -> Duration? {
   // With no time to measure a date from, this only takes a number. It cuts a large one short.
   _ = try time.parse_retry_after(text, none, forever)
   (whole, fraction) = text.cut('.')
-  seconds = whole.parse_digits(10) else Int.max_value()  // It can only be too large for an Int.
-  if seconds < first_unix_time { return none }
-  has_fraction = fraction is some(digits) and digits.bytes.any(digit => digit != '0')
+  number = whole.parse_digits(10) else Int.max_value()  // It can only be too large for an Int.
+  if number < first_unix_time { return none }
+  (seconds, ms) = if number < first_unix_time_in_ms {
+    (number, 0)
+  } else {
+    (number / 1000, number % 1000)
+  }
+
+  has_fraction = ms > 0 or (fraction is some(digits) and digits.bytes.any(digit => digit != '0'))
   Duration.from_seconds(seconds) + if has_fraction { 1s } else { 0s }
 }
 

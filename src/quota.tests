@@ -102,6 +102,14 @@ test "a reset of a billion or more is a Unix time" {
     and wait > 1_000_000h
 }
 
+test "from a trillion up, a reset is in milliseconds, and Retry-After is still seconds" {
+  expect reset_in("1803902460001") == 61s and reset_in("1000000000000") == 0s
+  expect reset_in("999999999999") == 1s * (999_999_999_999 - noon.seconds())
+  headers = web.Headers.of([("retry-after", "1803902460000")])
+  expect wait_in(headers, "retry-after", :retry_after, noon)
+    == time.parse_retry_after("1803902460000", noon, forever)
+}
+
 type Spelling = seconds | date | unix_time | unix_ms
 data Time { seconds: u16, spelling: Spelling, is_on_own_line: Bool, has_space: Bool }
 
