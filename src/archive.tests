@@ -1,6 +1,7 @@
 // A fake collection server, written from the protocol in README.md. It fails the test if the tool
 // breaks its quota.
 import multipart
+import time
 import server/scenarios { FakeResponse, PeerRequest, Peers }
 
 // What a gateway in front of the server may do with an upload. It never looks at the key, and it
@@ -64,6 +65,10 @@ pub shared data Archive {
   // If it's set, every call counts, and replies have X-RateLimit- headers in place of the others.
   request_limit: Int? = none,
 
+  // If it's set, the requests come back one to a window, and the reset names the next one. It's
+  // then given in Unix milliseconds.
+  trickles: Bool = false,
+
   // Each item is for one call that asks for the quota. If it's true, the call gets no reply.
   asks_lost: List<Bool> = [],
 
@@ -106,7 +111,12 @@ pub shared data Archive {
 pub Archive is Peers {
   fn respond(edit self, request: PeerRequest) -> FakeResponse {
     if @is_heard { expect request.at >= @quiet_until }
-    if request.at >= @resets_at {
+    if @trickles and not @call_times.is_empty() {
+      while request.at >= @resets_at {
+        @requests_left = min(@requests_left + 1, @request_limit else 0)
+        @resets_at += @window
+      }
+    } else if request.at >= @resets_at {
       (@files_left, @bytes_left, @resets_at) = (@file_limit, @byte_limit, request.at + @window)
       @requests_left = @request_limit else 0
     }
@@ -167,6 +177,12 @@ pub Archive is Peers {
         ("X-RateLimit-Limit", "{limit}"),
         ("X-RateLimit-Reset", "{unix_reset}"),
       ]
+
+      if @trickles {
+        date = Moment.from_seconds(request.at.seconds())
+        response.headers[2].1 = "{(date + reset).ms()}"
+        response.headers.push(("date", time.format_http(date)))
+      }
 
       if not @counts_left_out.is_empty() and @counts_left_out.remove(0) {
         response.headers.remove_range(0, 2)

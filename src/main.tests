@@ -1189,6 +1189,18 @@ test "a limit of fewer than 2 requests stops the run at once" {
   })
 }
 
+test "if requests come back one at a time, the wait is doubled until an ask leaves one" {
+  with_scans("a b c d e f", () => {
+    count_requests(5, 2s)
+    Peers.trickles = true
+    run = start_command(command("--batch 1 --profile profile"))
+    wait(20s)
+    expect Peers.call_seconds() == [0, 0, 0, 0, 0, 2, 6, 6, 8, 12, 12]
+    expect Peers.quota_requests == 5 and Peers.stored.size == 6
+    expect run.wait_for_exit(1s) == 0 and run.stdout() == "6 sent, 0 skipped, 0 failed\n"
+  })
+}
+
 test "a run that uses the last request ends at once, and a rerun waits for the reset" {
   with_scans("a b", () => {
     count_requests(3, 60s)
