@@ -72,6 +72,9 @@ pub shared data Archive {
   // Each item is for one call that asks for the quota. If it's true, the call gets no reply.
   asks_lost: List<Bool> = [],
 
+  // Each item is for one ask. If it's true, another client has just taken all but one request.
+  asks_crowded: List<Bool> = [],
+
   // Each item is for one reply that would count requests. If it's true, it only has the reset.
   counts_left_out: List<Bool> = [],
 
@@ -136,6 +139,7 @@ pub Archive is Peers {
       }
 
       @quota_requests += 1
+      if not @asks_crowded.is_empty() and @asks_crowded.remove(0) { @requests_left = 0 }
       if not @asks_lost.is_empty() and @asks_lost.remove(0) { return FakeResponse { status: 0 } }
     }
 

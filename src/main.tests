@@ -1295,6 +1295,32 @@ test "whatever is lost, a run keeps to the requests that remain, and stores no f
   })
 }
 
+type Seconds = Int where 1 <= it <= 3
+type Crowds = List<Bool> where it.size <= 8
+
+test "however requests come back, a run sends its files or says why not, and never asks on and on" (
+  limit: RequestLimit,
+  window: Seconds,
+  trickles: Bool,
+  crowds: Crowds,
+  tries: Tries,
+) {
+  with_scans("a b c d e f", () => {
+    count_requests(limit, 1s * window)
+    (Peers.trickles, Peers.asks_crowded) = (trickles, crowds)
+    run = start_command(command("--batch 1 --tries {tries} --profile profile"))
+    wait(3m)
+    expect Peers.quota_requests <= 1 + tries * (Peers.uploads.size + 1)
+
+    unsent = "a b c d e f".words().list()[Peers.stored.size..]
+    expect run.wait_for_exit(1s) == if unsent.is_empty() { 0 } else { 1 }
+    expect run.stdout()
+      == unsent.map(name => "failed {name}: the server's quota has too few requests\n").join("")
+        + "{Peers.stored.size} sent, 0 skipped, {unsent.size} failed\n"
+    if tries == 3 and not crowds.has(true) { expect unsent.is_empty() }
+  })
+}
+
 fn require_token() {
   Peers.token = "s3cret"
   write_file("key", "s3cret\n")
