@@ -51,6 +51,10 @@ None.
   doesn't know even that if the run was killed before its last request had ended.
 - After a reset, and until a reply gives a new count, the tool takes a full burst of requests to
   last as long as the longest reset that the run has been given.
+- For the doubled wait, an ask succeeds if it gives a quota and names no wait, whatever its status.
+  Any other ask ends the row. The wait that's first doubled runs from the end of the call before,
+  and is rounded up to a second. Only the server's own reset is logged, so a rerun starts afresh,
+  and its first ask isn't taken to have waited.
 - Files go in order of name, from subfolders too, and hidden ones are included. The log, and any
   file named .upload-log.jsonl, is left out of the upload and the summary.
 - A link, a device, a subfolder that can't be read, a file over 32 PiB, or a name that a form can't

@@ -138,6 +138,11 @@ With `requests`, every request since the latest count uses one, upload or ask, a
 none left, nothing is sent until the reset, by a rerun either, but a run with nothing more to send
 ends at once. A limit below 2 stops the run, since asking may use it up.
 
+A server may give requests back one at a time. If an ask has waited for the reset, and succeeds but
+leaves no request, the tool waits twice as long as last time, or until the new reset if that's
+later, and asks again. After `--tries` such asks in a row, it stops with `the server's quota has too
+few requests`.
+
 A bad token or profile exits with 2, before any request and before the log is touched.
 
 ## What's proved, checked and tested
@@ -152,7 +157,7 @@ is a request for the quota, and an upload is *in doubt* while the log has no out
    left. With none left, the tool waits for their reset, and logs that wait.
    Only tested: that batches are as full as they can be, the count of requests between a reset and
    the next reply, logging its wait if an upload breaks off, that the HTTP client repeats no ask,
-   and the stop for a limit below 2.
+   the longer waits after an ask that leaves no request, and the stops for too few requests.
 2. **Refusals.** No call is made before the time in an error's `Retry-After`, or before the reset
    that comes with a 429. Nor is one made before the reset of a 403, 413, 503 or 507 whose quota has
    no room for the upload, or for an ask, has nothing left. The wait is logged before the next call,

@@ -1201,6 +1201,48 @@ test "if requests come back one at a time, the wait is doubled until an ask leav
   })
 }
 
+// Answers every call with this status, and with no request left until the reset.
+fn state_no_request(status: Int, reset: Int) {
+  set_peer_behavior("archive", Behavior {
+    response: :status(status),
+    headers: [
+      ("x-ratelimit-remaining", "0"),
+      ("x-ratelimit-limit", "5"),
+      ("x-ratelimit-reset", "{reset}"),
+    ],
+  })
+}
+
+test "after --tries asks in a row that waited and left no request, the run stops" {
+  with_scans("a", () => {
+    write_file("profile", rate_limited)
+    state_no_request(200, reset: 2)
+    since = checkpoint()
+    run = start_command(command("--tries 4 --profile profile"))
+    wait(3s)
+    state_no_request(200, reset: 9)  // That's later than twice the 4 seconds before it.
+
+    wait(29s)
+    expect since.outgoing_calls("").size == 4
+    expect run.wait_for_exit(2s) == 1 and since.outgoing_calls("").size == 5
+    expect run.stdout()
+      == "failed a: the server's quota has too few requests\n0 sent, 0 skipped, 1 failed\n"
+    expect run.stderr().lines().map(line => line.words().list()[1]).join(" ") == "2s 4s 9s 18s"
+  })
+}
+
+test "an ask that's refused with no request left is only waited out, however often" {
+  with_scans("a", () => {
+    write_file("profile", rate_limited)
+    state_no_request(each(403, 429, 503), reset: 2)
+    since = checkpoint()
+    run = start_command(command("--tries 1 --profile profile"))
+    wait(9s)
+    run.signal(:int)
+    expect run.wait_for_exit(1s) == 130 and since.outgoing_calls("").size == 5
+  })
+}
+
 test "a run that uses the last request ends at once, and a rerun waits for the reset" {
   with_scans("a b", () => {
     count_requests(3, 60s)

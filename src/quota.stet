@@ -48,7 +48,11 @@ pub fn Quota.has_room_for(self, cost: Cost) -> Bool {
 
   not (@files is some(files) and cost.files > files.remaining)
     and not (@bytes is some(bytes) and cost.bytes > bytes.remaining)
-    and not (@requests is some(requests) and requests.remaining <= 0)
+    and not @has_no_request()
+}
+
+pub fn Quota.has_no_request(self) -> Bool {
+  @requests is some(requests) and requests.remaining <= 0
 }
 
 pub fn Quota.drops_limit_of(self, earlier: Quota) -> Bool {

@@ -225,6 +225,9 @@ pub fn Server.pause_for_requests(edit self) -> Duration {
   if is_covered { 0s } else { wait }
 }
 
+// Returns how long the next call has to wait for a request, from the end of the latest one.
+pub fn Server.wait_for_request(self) -> Duration { @tally.wait_left(@replied_at).round_up(1s) }
+
 // Sends nothing until the latest quota is reset. Returns how long that is from now.
 pub fn Server.pause_until_reset(edit self) -> Duration {
   latest = @quota else return 0s

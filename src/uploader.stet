@@ -36,6 +36,8 @@ unique type Run {
 // Nothing more can be sent in this run.
 data Stopped { reason: Text }
 
+const too_few_requests = "the server's quota has too few requests"
+
 // Not even a full burst has room for the request.
 data OverQuota { reason: Text }
 
@@ -462,21 +464,32 @@ fn Run.current_quota(edit self) -> Quota {
   claim if succeeds { @server.quota == result }
   claim @journal.ledger.open == old @journal.ledger.open
 
-  var tries = @new_tries()
+  // `empty_asks` counts the latest asks that each waited for a request, and then left none.
+  var tries = @new_tries(), empty_asks = 0, longer_wait = 0s
   loop {
     invariant @journal.ledger.open == old @journal.ledger.open
 
     if tasks.is_canceled() { fail Stopped { reason: "interrupted" } }
-    if @server.tally.has_too_few() {
-      fail Stopped { reason: "the server's quota has too few requests" }
-    }
-
+    if @server.tally.has_too_few() { fail Stopped { reason: too_few_requests } }
     if @server.quota is some(latest) { return latest }
 
+    waited = if empty_asks > 0 { longer_wait } else { @server.wait_for_request() }
     answer = @ask_quota()
+    empty_before = replace(edit empty_asks, 0)
     if @server.has_new_token(answer) { continue }
     if answer.status == 401 and @server.token is not none {
       fail if answer.quota is none { no_quota(answer) } else { Stopped { reason: answer.reason } }
+    }
+
+    // A server may give requests back one at a time, so wait long enough for more than the ask's
+    // own.
+    if waited > 0s and @server.quota is some(latest) and latest.has_no_request() {
+      empty_asks = empty_before + 1
+      if empty_asks >= @choices.max_tries { fail Stopped { reason: too_few_requests } }
+      longer_wait = max(waited * 2, latest.reset)
+      @server.pause(longer_wait)
+      tell_of_wait(longer_wait, "the quota to have more requests")
+      continue
     }
 
     if @server.quota is not none or answer.verdict is :refused or @server.tally.has_too_few() {
