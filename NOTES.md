@@ -1,7 +1,13 @@
 # Notes
 
 ## Open questions
-None.
+- **Can an early success settle a request if the log doesn't say how its first try ended?** It
+  does. That's so for a log from an earlier version, and for a run that was killed, or couldn't write
+  the log, just as its first try got an early success. Otherwise no request that's stuck in an old log
+  could be settled. But a server that answers early and stores nothing is then believed.
+- **Is a 409 to a first try always "not stored"?** It's taken so, as README.md's table says of any
+  such 4xx. A gateway that retries by itself may get one for a key that the server is still storing,
+  and the halves are then stored twice (see REVIEWS.md).
 
 ## Rules that must always hold
 1. No request has more files or more bytes than the latest quota headers have left, and none is made
@@ -73,6 +79,10 @@ None.
   reason has both, as in "interrupted, after HTTP 500: disk full". A refusal isn't such an error.
 - Only a success, 400, 415 or 422 with a quota header settles a repeated request. Any other reply
   may have been given without a look at the key.
+- A repeat is only sent from memory just after one that got an early success. That try counts toward
+  `--tries`, but is made even if none are left. `--timeout` limits all of it, and not each silence.
+- Any early 2xx or 303 to a first try counts as an early success, with a quota header or without.
+  After one, not even an early rejection settles the request.
 - If the profile's `field` has changed since a request's first try, its repeat has the new one,
   under the old key. A server may then reject it for that alone, though it has the files, so no
   rejection settles such a request. It takes a success, or `--resend`.

@@ -89,7 +89,17 @@ these headers are what tells its replies from those of a gateway or a sign-in pa
 | Any other 4xx but 408 to a first try; 400, 415 or 422 to a repeat, with a quota header | Halves the batch until the files at fault are alone, and reports those with the reply's text |
 | Anything else, or none | Repeats the request under its key. After `--tries`, its files fail with "it may have arrived", and the next run repeats it |
 
-If such a request can't be settled, say because one of its files has since changed, `--resend` sends
+A server that knows a repeat's key may answer at once, and hang up with the body unread. Such an
+*early* success, with a quota header, is an acceptance like any other. To see its headers, the tool
+has to send the request once more, from memory, so the server has to answer that too. There are
+three limits:
+
+- A request whose files come to more than 64 MiB isn't held in memory, so it stays in doubt.
+- If the first try got an early success too, the server never had the files. No early reply settles
+  that request, even in a later run.
+- A body that fits in the network's buffers looks sent, whether or not the server reads it.
+
+If a request in doubt can't be settled, say because one of its files has since changed, `--resend` sends
 its files afresh. The server may then have them twice.
 
 ## Signing in

@@ -14,6 +14,8 @@ const content_type = "application/octet-stream"
 // A form streams its last file, and holds the others in memory, which get this much of it.
 const max_buffered_bytes = 32 << 20
 
+const changed = "it changed after it was listed"
+
 // The file with this name can't be put in a form, or can't be read as it was listed.
 pub data Unsendable { name: Text, reason: Text }
 
@@ -168,6 +170,16 @@ pub fn Form.next(edit self, edit at: Size) -> List<u8>? {
   }))
 }
 
+// Returns all of the body at once.
+pub fn Form.whole(edit self) -> List<u8> {
+  claim if succeeds { result.size == @encoded.size }
+
+  var body = List<u8>(), at: Size = 0
+  while @next(edit at) is some(piece) { body.append(piece) }
+  if body.size != @encoded.size { fail Unsendable { name: @last.name, reason: changed } }
+  body
+}
+
 // Whether a look at an open file has shown the size and the time that were listed.
 spec fn is_seen_unchanged(file: File) -> Bool {
   any io.File.stat returned stat { stat.size == file.size and stat.modified == file.modified }
@@ -193,7 +205,7 @@ fn check_unchanged(handle: io.File, file: File) {
 
 fn reading<T: Owned>(file: File, work: fn() -> T fails io.Error) -> T {
   work() catch e {
-    reason = if e.reason is :changed { "it changed after it was listed" } else { e.unquoted() }
+    reason = if e.reason is :changed { changed } else { e.unquoted() }
     fail Unsendable { name: file.name, reason }
   }
 }

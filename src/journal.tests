@@ -31,6 +31,7 @@ type Step =
   | accept
   | reject
   | abandon
+  | unread
   | wait(ledger.Wait)
   | field(ledger.Field)
 
@@ -57,6 +58,7 @@ fn write_steps(steps: [Step], reason: Str) -> List<Ledger> {
       })
       :reject => :not_stored(oldest)
       :abandon => :abandoned(oldest)
+      :unread => :unread(ledger.Unread { key: oldest.key })
       :wait(wait) => :wait(wait)
       :field(field) => :field(field)
     }

@@ -8,11 +8,13 @@ pub type Record =
   | accepted(Acceptance)  // The server has stored its files.
   | not_stored(Ending)    // The server has stored none of them.
   | abandoned(Ending)     // Nobody knows, and the user has chosen to send them afresh.
+  | unread(Unread)        // Its first try got a success before its body had all been sent.
   | wait(Wait)            // The server asked to be left alone.
   | field(Field)          // The parts of later uploads have this name.
 
 pub data Request { key: Uuid, files: List<File> } where not files.is_empty()
 pub data Ending { key: Uuid, reason: Text }
+pub data Unread { key: Uuid }
 pub data Wait { from: Moment, seconds: Int }
 pub data Field { name: Text }
 
@@ -32,7 +34,7 @@ pub data Accepted { file: File, digest: Text? }
 
 // A request is open from its record until one that ends it, and its files may have arrived.
 // `key_of` has the open request that each such file is in. `renamed` has each request that was open
-// when the field changed, so that its tries may differ.
+// when the field changed, so that its tries may differ. `unread` has each that has such a record.
 pub type Ledger {
   pub readonly accepted: Map<Text, Accepted> = Map(),
   pub readonly open: Map<Uuid, List<File>> = Map(),
@@ -40,6 +42,7 @@ pub type Ledger {
   pub readonly wait: Wait? = none,
   pub readonly field: Text = default_field,
   pub readonly renamed: Set<Uuid> = Set(),
+  pub readonly unread: Set<Uuid> = Set(),
 }
   // No file is in two open requests, and no accepted file is in any.
   claim every key, files in @open {
@@ -69,6 +72,7 @@ pub fn Ledger.allows(self, record: Record) -> Bool {
       not @open.has(request.key) and request.files.all(file => @is_unsent(file.name))
     :accepted(acceptance) => @open.has(acceptance.key)
     :not_stored(ending) | :abandoned(ending) => @open.has(ending.key)
+    :unread(unread) => @open.has(unread.key)
     :wait(_) | :field(_) => true
   }
 }
@@ -111,6 +115,12 @@ pub fn Ledger.apply(edit self, record: Record) {
     @renamed.has(key) == ((old @renamed).has(key) or (record is :field(_) and @open.has(key)))
   }
 
+  // So is one whose first try went unread.
+  claim every key: Uuid {
+    @unread.has(key)
+      == ((old @unread).has(key) or (record is :unread(unread) and unread.key == key))
+  }
+
   match record {
     :request(request) => {
       for file in request.files { @key_of[file.name] = request.key }
@@ -129,6 +139,7 @@ pub fn Ledger.apply(edit self, record: Record) {
       }
     }
     :not_stored(ending) | :abandoned(ending) => _ = @close(ending.key)
+    :unread(unread) => @unread.add(unread.key)
     :wait(wait) => @wait = wait
     :field(field) => {
       @field = field.name

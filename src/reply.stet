@@ -28,7 +28,8 @@ fn Call.cost(self) -> Cost {
   if self is :upload(cost) { cost } else { quota.least_cost }
 }
 
-// `status` is none if the server didn't answer. `wait` is how long it asked to be left alone.
+// `status` is none if the server didn't answer. `wait` is how long it asked to be left alone. An
+// early reply came before the request's body had all been sent.
 pub data Reply {
   verdict: Verdict,
   reason: Text,
@@ -36,7 +37,11 @@ pub data Reply {
   quota: Quota? = none,
   count: Count = Count {},
   wait: Duration? = none,
+  is_early: Bool = false,
 }
+
+// The HTTP client keeps back the status and the headers of one to a streamed body.
+pub fn Reply.is_early_success(self) -> Bool { @is_early and @status is none | some(200..=299) }
 
 // Whether an upload's result rules out that the server stored its files. A gateway may give any 5xx
 // after it has passed them on, so only the server's own can.
@@ -100,6 +105,8 @@ pub fn Reply.spent_quota(self, cost: Cost) -> Quota? {
 
 pub fn of(sent: web.SendResult, names: Names, token: Token?, call: Call, now: Moment) -> Reply {
   claim result.status == sent.status()
+  claim if sent is :lost(:early_success(_)) { result.is_early_success() }
+  claim if sent is :response(response) { result.is_early == response.upload_incomplete }
   claim if result.verdict is :accepted { sent.status() is some(status) and 200 <= status <= 299 }
   claim if result.verdict is :rejected { sent.status() is some(400 | 415 | 422) }
   claim if result.verdict is :accepted | :rejected { is_from_server(sent, names) }
@@ -131,7 +138,8 @@ pub fn of(sent: web.SendResult, names: Names, token: Token?, call: Call, now: Mo
   :response(response) = sent else {
     verdict =
       verdict_of(sent.status(), has_quota_header: false, sent.shows_not_done(), names_time: false)
-    return Reply { verdict, reason: sent.describe(), status: sent.status() }
+    is_early = sent is :lost(:early_success(_))
+    return Reply { verdict, reason: sent.describe(), status: sent.status(), is_early }
   }
 
   asked = wait_asked(response, names, now)
@@ -151,6 +159,7 @@ pub fn of(sent: web.SendResult, names: Names, token: Token?, call: Call, now: Mo
     quota: quota.of_headers(response.headers, names, now),
     count: quota.count_in(response.headers, names, now),
     wait: asked,
+    is_early: response.upload_incomplete,
   }
 
   // Such a status has other causes too, and an upload that was turned down may itself have used up

@@ -116,30 +116,37 @@ pub spec fn Server.has_room_for(self, form: Form) -> Bool {
 }
 
 // Sends the form once. If it fails, the server didn't get a whole request.
-pub fn Server.upload(edit self, edit form: Form, key: uuid.Uuid) -> Reply {
+pub fn Server.upload(
+  edit self,
+  edit form: Form,
+  key: uuid.Uuid,
+  from_memory: Bool = false,
+) -> Reply {
   proved require @has_room_for(form)
-  claim before web.Client.upload(_, _, _, size, _, _) { size == old form.encoded.size }
-  claim before web.Client.upload(_, _, _, _, _, _) { rate_limit.wait_for_turn returned _ }
-  claim before web.Client.upload(api, _, call, _, _, _) { (old self).is_signed_in(api, call) }
-  claim before web.Client.upload(_, _, _, _, _, _) { Tally.use_one.calls.size == 1 }
+  claim before Server.send_form(_, _, _, _) { rate_limit.wait_for_turn returned _ }
+  claim before Server.send_form(_, _, _, _) { Tally.use_one.calls.size == 1 }
+  claim before Server.send_form(server, body, sent_key, _) {
+    identical(server.token, old @token) and identical(body, old form) and sent_key == key
+  }
+
   claim if succeeds {
-    after web.Client.upload returned _ { is_counted(result) }
+    after Server.send_form returned _ { is_counted(result) }
   }
 
   claim if succeeds and result.verdict is :accepted {
-    last web.Client.upload returned sent and sent.status() is some(status) and 200 <= status <= 299
+    last Server.send_form returned sent and sent.status() is some(status) and 200 <= status <= 299
   }
 
   claim if succeeds and result.verdict is :rejected {
-    last web.Client.upload returned sent and sent.status() is some(400 | 415 | 422)
+    last Server.send_form returned sent and sent.status() is some(400 | 415 | 422)
   }
 
   claim if succeeds and result.verdict is :accepted | :rejected {
-    last web.Client.upload returned sent and reply.is_from_server(sent, @profile.names)
+    last Server.send_form returned sent and reply.is_from_server(sent, @profile.names)
   }
 
   claim if succeeds and result.verdict is not (:accepted | :unknown) {
-    every web.Client.upload returned sent { reply.is_turned_down(sent, @profile.names) }
+    every Server.send_form returned sent { reply.is_turned_down(sent, @profile.names) }
   }
 
   // No upload's reply lifts a limit. Only the answer to `ask_quota` can.
@@ -148,15 +155,12 @@ pub fn Server.upload(edit self, edit form: Form, key: uuid.Uuid) -> Reply {
       and (known.bytes is none or latest.bytes is not none)
   }
 
-  // It only fails if the body broke off, so that the server can't have got all of it.
-  claim if fails { web.Client.upload failed _ }
-  claim web.Client.upload.calls.size <= 1
-  claim before web.Client.upload(_, _, call, _, _, _) {
-    any header in call.headers { header.0 == "idempotency-key" and header.1 == "{key}" }
-  }
-
+  claim if fails { Server.send_form failed _ }
+  claim Server.send_form.calls.size <= 1
+  claim never uses web.Client.upload except [Server.send_form]
+  claim never uses web.Client.send except [Server.send_form]
   claim if succeeds {
-    after web.Client.upload returned sent { @is_read_from(result, sent, :upload(form.cost())) }
+    after Server.send_form returned sent { @is_read_from(result, sent, :upload(form.cost())) }
   }
 
   claim if succeeds {
@@ -171,6 +175,45 @@ pub fn Server.upload(edit self, edit form: Form, key: uuid.Uuid) -> Reply {
   earlier = @quota.take()  // Even a request that breaks off may have used some of it.
   @tally.use_one(Clock.monotonic())
 
+  sent = @send_form(edit form, key, from_memory)
+  answer = @heed(sent, :upload(form.cost()))
+  if earlier is some(known) and @quota is some(latest) and latest.drops_limit_of(known) {
+    @quota = none
+  }
+
+  answer
+}
+
+spec fn has_key(call: web.Request, key: uuid.Uuid) -> Bool {
+  any header in call.headers { header.0 == "idempotency-key" and header.1 == "{key}" }
+}
+
+// The HTTP client only hands over the headers of an early success if the body is in memory. But the
+// timeout is then for the whole call, and not for each silence, so that won't do for every upload.
+fn Server.send_form(self, edit form: Form, key: uuid.Uuid, from_memory: Bool) -> web.SendResult {
+  claim before web.Client.upload(api, _, call, size, _, _) {
+    @is_signed_in(api, call) and has_key(call, key) and size == old form.encoded.size
+  }
+
+  claim before web.Client.send(api, _, call) {
+    @is_signed_in(api, call)
+      and has_key(call, key)
+      and call.body is :bytes(_, bytes)
+      and Form.whole returned bytes
+      and bytes.size == old form.encoded.size
+  }
+
+  claim web.Client.upload.calls.size + web.Client.send.calls.size <= 1
+  claim if succeeds {
+    (last web.Client.upload returned streamed and result == streamed)
+      or (last web.Client.send returned sent and result == sent)
+  }
+
+  // It only fails if the body broke off, so that the server can't have got all of it.
+  claim if fails {
+    web.Client.upload failed _ or (Form.whole failed _ and web.Client.send never called)
+  }
+
   content_type = copy form.encoded.content_type  // The call can't borrow from a form that it edits.
   call = web.Request {
     method: "POST",
@@ -181,14 +224,12 @@ pub fn Server.upload(edit self, edit form: Form, key: uuid.Uuid) -> Reply {
     allow_close_delimited: true,  // The body is only a reason, so even part of one is of use.
   }
 
-  sent =
-    @client(@site).upload("/", call, form.encoded.size, source: (edit at) => form.next(edit at))
-  answer = @heed(sent, :upload(form.cost()))
-  if earlier is some(known) and @quota is some(latest) and latest.drops_limit_of(known) {
-    @quota = none
+  if from_memory {
+    body = form.whole()
+    return @client(@site).send("/", web.Request { ..call, body: :bytes(content_type, body) })
   }
 
-  answer
+  @client(@site).upload("/", call, form.encoded.size, source: (edit at) => form.next(edit at))
 }
 
 // Reads the token again, if this reply says that it has expired.

@@ -8,7 +8,7 @@ import ./exclude { Patterns }
 import ./folder { File, Listing }
 import ./form { Form }
 import ./journal { Journal }
-import ./ledger { Acceptance, Accepted, Ending, Field, Request, Wait }
+import ./ledger { Acceptance, Accepted, Ending, Field, Request, Unread, Wait }
 import ./quota { Cost, Quota }
 import ./reply { Reply }
 import ./server { Pace, Server }
@@ -33,6 +33,12 @@ unique type Run {
   last_errors: Map<Text, Text> = Map(),
 }
 
+// A body is streamed, unless it's a repeat that has to be sent from memory.
+type Try = first | repeat | repeat_from_memory
+
+// No request whose files come to more than this is sent from memory.
+const max_memory_bytes = 64 << 20
+
 // Nothing more can be sent in this run.
 data Stopped { reason: Text }
 
@@ -42,7 +48,7 @@ const too_few_requests = "the server's quota has too few requests"
 data OverQuota { reason: Text }
 
 spec fn is_rejected(key: Uuid) -> Bool {
-  last Server.upload(_, _, key) returned answer and answer.verdict is :rejected
+  last Server.upload(_, _, key, _) returned answer and answer.verdict is :rejected
 }
 
 // It's this run's newest request, and each upload that may have arrived came before it was logged.
@@ -80,14 +86,14 @@ pub fn upload(
   claim result.excluded == if choices.patterns.is_empty() { none } else { some(listing.excluded) }
 
   // No request carries an excluded file, whether it's new or an earlier run left it open.
-  claim before Server.upload(_, body, _) {
+  claim before Server.upload(_, body, _, _) {
     every file in body.files { not choices.patterns.cover(file.name) }
   }
 
   // A request is only recorded as accepted on the server's word.
   claim before Journal.add(_, record) {
     if record is :accepted(acceptance) {
-      last Server.upload(_, _, acceptance.key) returned answer and answer.verdict is :accepted
+      last Server.upload(_, _, acceptance.key, _) returned answer and answer.verdict is :accepted
     }
   }
 
@@ -104,6 +110,13 @@ pub fn upload(
     }
   }
 
+  // No early reply settles a request whose first try the server didn't read.
+  claim before Journal.add(log, record) {
+    if record is :accepted(acceptance) and log.ledger.unread.has(acceptance.key) {
+      last Server.upload returned answer and not answer.is_early
+    }
+  }
+
   // Only the user gives up on a request.
   claim before Journal.add(_, record) {
     if record is :abandoned(_) { choices.resends }
@@ -111,7 +124,7 @@ pub fn upload(
 
   // A wait that an earlier run logged is taken up before any call, or any change to the log.
   claim before Server.ask_quota(_) { Run.resume_wait returned _ }
-  claim before Server.upload(_, _, _) { Run.resume_wait returned _ }
+  claim before Server.upload(_, _, _, _) { Run.resume_wait returned _ }
   claim before Journal.add(_, _) { Run.resume_wait returned _ }
 
   earlier = Set.of(journal.ledger.accepted.keys())
@@ -308,7 +321,7 @@ fn Run.send_batch(edit self, files: [File], edit tries: Backoff) -> Bool {
 fn Run.post_new(edit self, key: Uuid, files: [File]) -> Reply {
   var body = @form_with_room(key, files)
   @log_request(key, files)
-  @post(key, edit body) catch form.Unsendable(unsendable) {
+  @post(key, edit body, :first) catch form.Unsendable(unsendable) {
     @journal.add(:not_stored(Ending { key, reason: "{unsendable.name}: {unsendable.reason}" }))
     fail unsendable
   }
@@ -328,13 +341,22 @@ fn Run.log_request(edit self, key: Uuid, files: [File]) {
 // rejection, if they may have had another field. `first_failure` is why this run's first try
 // failed, or none if an earlier run made the request.
 fn Run.settle(edit self, key: Uuid, take first_failure: Text?) {
-  var failure = first_failure, tries = @new_tries()
+  var failure = first_failure, tries = @new_tries(), next = Try.repeat, is_owed_try = false
   loop {
-    if failure is some(reason) and not tries.wait() {
+    if failure is some(reason) and not tries.wait() and not is_owed_try {
       return @mark_failed(copy @files_of(key), reason)
     }
 
-    answer = @repeat(key) else return
+    answer = @repeat(key, next) else return
+
+    // A streamed try can't tell whose an early success is, so one from memory has to follow it,
+    // even if no tries are left.
+    needs_memory = answer.is_early_success() and @can_settle_from_memory(key)
+    is_owed_try = needs_memory and next is :repeat
+    if answer.verdict is :unknown {
+      next = if needs_memory { :repeat_from_memory } else { :repeat }
+    }
+
     match answer.verdict {
       :accepted => return
       :rejected if not @journal.ledger.renamed.has(key) => {
@@ -350,13 +372,19 @@ fn Run.settle(edit self, key: Uuid, take first_failure: Text?) {
   }
 }
 
+fn Run.can_settle_from_memory(self, key: Uuid) -> Bool {
+  @journal.ledger.open.get(key) is some(files)
+    and files.sum(file => file.size) <= max_memory_bytes
+    and not @journal.ledger.unread.has(key)
+}
+
 // Sends an open request again, once there's room for all of it. If it can't be sent as it was, its
 // files fail and this returns none.
-fn Run.repeat(edit self, key: Uuid) -> Reply? {
+fn Run.repeat(edit self, key: Uuid, this_try: Try) -> Reply? {
   files = copy @files_of(key)
   {
     var body = @form_with_room(key, files)
-    some(@post(key, edit body))
+    some(@post(key, edit body, this_try))
   } catch e {
     obstacle = match e {
       OverQuota(over) => over.reason
@@ -409,28 +437,52 @@ fn Run.form_with_room(edit self, key: Uuid, files: [File]) -> Form {
 }
 
 // Sends an open request once, and records it if it's accepted.
-fn Run.post(edit self, key: Uuid, edit body: Form) -> Reply {
+fn Run.post(edit self, key: Uuid, edit body: Form, this_try: Try) -> Reply {
   proved require @server.has_room_for(body)
   proved require @journal.ledger.open.get(key) == body.files
-  claim before Server.upload(_, sent, sent_key) { sent_key == key and sent.files == old body.files }
+  claim before Server.upload(_, sent, sent_key, _) {
+    sent_key == key and sent.files == old body.files
+  }
+
   claim Server.upload.calls.size <= 1 and Server.ask_quota never called
   claim Journal.add failed _ or after Server.upload returned answer { is_wait_logged(answer) }
   claim Journal.add failed _
     or after Server.upload returned _ { Run.note_spent_requests returned _ }
-  claim if succeeds and (any Server.upload returned answer { answer.verdict is :accepted }) {
+
+  // A success is recorded, unless it's an early one and the first try got one too.
+  claim if succeeds
+      and (any Server.upload returned answer {
+        answer.verdict is :accepted
+          and not (answer.is_early
+            and (this_try is :first or (old @journal.ledger.unread).has(key)))
+      }) {
     every file in body.files { @journal.ledger.accepted.has(file.name) }
   }
 
-  answer = @server.upload(edit body, key) catch unsendable {
+  claim if succeeds
+      and this_try is :first
+      and (any Server.upload returned answer { answer.is_early_success() }) {
+    @journal.ledger.unread.has(key)
+  }
+
+  var answer = @server.upload(edit body, key, this_try is :repeat_from_memory) catch unsendable {
     @note_spent_requests()
     fail unsendable
+  }
+
+  // A server that says yes to files which it has never had can't be believed until it reads them.
+  if this_try is :first and answer.is_early_success() { @journal.add(:unread(Unread { key })) }
+  if answer.is_early
+      and @journal.ledger.unread.has(key)
+      and answer.verdict is :accepted | :rejected {
+    answer.verdict = :unknown
   }
 
   if answer.status is not none and answer.verdict is not (:accepted | :refused) {
     for file in body.files { @last_errors[file.name] = answer.reason }
   }
 
-  // The waits go first, so that a run that's killed in between doesn't lose them.
+  // The waits go before an acceptance, so that a run that's killed in between doesn't lose them.
   @note_wait(answer)
   @note_spent_requests()
   if answer.verdict is :accepted {

@@ -25,6 +25,7 @@ class Archive(http.server.BaseHTTPRequestHandler):
         self.close_connection = True
         is_repeat = self.headers["Idempotency-Key"] in Archive.keys
         Archive.keys.append(self.headers["Idempotency-Key"])
+        assert len(self.headers.get_all("Content-Type")) == 1
         size = int(self.headers["Content-Length"])
         if not is_repeat and self.path != "/never-reads":
             Archive.stored_parts += self.rfile.read(size).count(b'filename="')
