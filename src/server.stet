@@ -191,23 +191,20 @@ spec fn has_key(call: web.Request, key: uuid.Uuid) -> Bool {
 // The HTTP client only hands over the headers of an early success if the body is in memory. But the
 // timeout is then for the whole call, and not for each silence, so that won't do for every upload.
 fn Server.send_form(self, edit form: Form, key: uuid.Uuid, from_memory: Bool) -> web.SendResult {
-  claim before web.Client.upload(api, _, call, size, _, _) {
-    @is_signed_in(api, call) and has_key(call, key) and size == old form.encoded.size
+  // The client's `upload` begins with a `send` of its own, so these two cover both ways to send.
+  claim before web.Client.send(api, _, call) { @is_signed_in(api, call) and has_key(call, key) }
+  claim before web.Client.send(_, _, _) { web.Client.send never called }
+
+  claim before web.Client.upload(_, _, _, size, _, _) { size == old form.encoded.size }
+  claim before web.Client.send(_, _, call) {
+    not from_memory
+      or (call.body is :bytes(_, bytes)
+        and Form.whole returned bytes
+        and bytes.size == old form.encoded.size)
   }
 
-  claim before web.Client.send(api, _, call) {
-    @is_signed_in(api, call)
-      and has_key(call, key)
-      and call.body is :bytes(_, bytes)
-      and Form.whole returned bytes
-      and bytes.size == old form.encoded.size
-  }
-
-  claim web.Client.upload.calls.size + web.Client.send.calls.size <= 1
-  claim if succeeds {
-    (last web.Client.upload returned streamed and result == streamed)
-      or (last web.Client.send returned sent and result == sent)
-  }
+  claim if succeeds and from_memory { last web.Client.send returned sent and result == sent }
+  claim if succeeds and not from_memory { last web.Client.upload returned sent and result == sent }
 
   // It only fails if the body broke off, so that the server can't have got all of it.
   claim if fails {

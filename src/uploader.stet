@@ -459,10 +459,16 @@ fn Run.post(edit self, key: Uuid, edit body: Form, this_try: Try) -> Reply {
     every file in body.files { @journal.ledger.accepted.has(file.name) }
   }
 
+  // An early success to a first try is logged.
   claim if succeeds
       and this_try is :first
       and (any Server.upload returned answer { answer.is_early_success() }) {
     @journal.ledger.unread.has(key)
+  }
+
+  // After that, no early reply counts as a rejection.
+  claim if succeeds and result.verdict is :rejected and @journal.ledger.unread.has(key) {
+    not result.is_early
   }
 
   var answer = @server.upload(edit body, key, this_try is :repeat_from_memory) catch unsendable {
@@ -606,6 +612,8 @@ fn Run.note_spent_requests(edit self) {
 }
 
 fn Run.log_wait(edit self, wait: Duration, from: Moment) {
+  claim identical(@journal.ledger.unread, old @journal.ledger.unread)
+
   @journal.add(:wait(Wait { from, seconds: wait.micros().ceil_div(1_000_000) }))
 }
 
