@@ -1762,3 +1762,70 @@ test "a name that can't be looked up fails even if it's accepted or in doubt, an
     expect Peers.batches() == ["a b", "c", "a b"] and Peers.stored_names() == ["a", "b", "c"]
   })
 }
+
+// The rest of these tests open logs as the version before `unread` records wrote them.
+const digest_of_one = "7692c3ad3540bb803c020b3aee66cd8887123234ea0c6e7143c0add73ff431ed"
+const first_key = "87bd1825-2f88-4a36-8737-5b538c75ff63"
+const old_wait = `{"type":"wait","from":"2026-01-05T10:00:00Z","seconds":5}`
+
+fn request_line(key: Str, names: [Str]) -> Text {
+  files = names.map(name => `{"name":"` + name + `","size":3,"modified":"1700000000000000000"}`)
+  `{"type":"request","key":"` + key + `","files":[` + files.join(",") + "]}"
+}
+
+fn acceptance_line(key: Str, names: [Str]) -> Text {
+  digests = names.map(name => "\"{name}\":\"{digest_of_one}\"").join(",")
+  `{"type":"accepted","key":"` + key + `","reason":"HTTP 201","sha256":{` + digests + "}}"
+}
+
+test "a tree is reported in order of whole name, without its logs and its junk" {
+  with_scans("a/deep/.upload-log.jsonl a/deep/t.tmp a/junk/1.txt a/junk/2.tmp", () => {
+    names: [Str] = ["a b/x.txt", "a.txt", "a/.hidden", "a/deep/er/y.txt", "a0.txt", "z.txt"]
+    write_log([old_heading, request_line(first_key, names), acceptance_line(first_key, names)])
+    for name in names {
+      write_file("scans/{name}", if name == "a/.hidden" { "one" } else { "uno" })
+    }
+
+    failures = names.filter(name => name != "a/.hidden").map(name => "failed {name}: {changed}\n")
+    expect run_command("--exclude '*.tmp' --exclude junk scans {old_url}") == CommandResult {
+      exit_code: 1,
+      stdout: failures.join("") + "0 sent, 1 skipped, 5 failed, 2 excluded\n",
+    }
+  })
+}
+
+test "a log opens if it took a gateway's 503 for not stored, or milliseconds for seconds" {
+  with_scans("", () => {
+    second_key = "1c0e3f52-6b7d-4e19-9a44-0d5f2b8c7e61"
+    write_log([
+      old_heading,
+      old_request,
+      old_wait,
+      `{"type":"not_stored","key":"` + first_key + `","reason":"HTTP 503: Backend fetch failed"}`,
+      request_line(second_key, ["a.txt"]),
+      `{"type":"wait","from":"2026-01-05T10:00:06Z","seconds":576460751855}`,
+      acceptance_line(second_key, ["a.txt"]),
+    ])
+
+    write_file("scans/a.txt", "one")
+    expect run_command("scans {old_url}")
+      == CommandResult { stdout: "0 sent, 1 skipped, 0 failed\n" }
+  })
+}
+
+test "an old log's open request outlasts a --resend that excludes all of it" {
+  with_scans("", () => {
+    write_log([old_heading, request_line(first_key, ["a.txt", "b.tmp"]), old_wait])
+    write_file("scans/a.txt", "one")
+    write_file("scans/b.tmp", "two")
+    expect run_command("--resend --exclude '*.txt' --exclude '*.tmp' scans {old_url}")
+      == CommandResult { stdout: "0 sent, 0 skipped, 0 failed, 2 excluded\n" }
+
+    run = run_command("--exclude '*.tmp' scans {old_url}")
+    expect run.exit_code == 1 and run.stderr.contains("--resend") and run.stdout == """
+      failed a.txt: its request can't be repeated: b.tmp: it's excluded (it may have arrived)
+      0 sent, 0 skipped, 1 failed, 1 excluded
+
+      """
+  })
+}
