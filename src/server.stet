@@ -126,7 +126,9 @@ pub fn Server.upload(
   claim before Server.send_form(_, _, _, _) { rate_limit.wait_for_turn returned _ }
   claim before Server.send_form(_, _, _, _) { Tally.use_one.calls.size == 1 }
   claim before Server.send_form(server, body, sent_key, _) {
-    identical(server.token, old @token) and identical(body, old form) and sent_key == key
+    identical((server.token, server.site, server.origin), old (@token, @site, @origin))
+      and identical(body, old form)
+      and sent_key == key
   }
 
   claim if succeeds {
