@@ -2,9 +2,9 @@
 
 ## Open questions
 - **Can an early success settle a request if the log doesn't say how its first try ended?** It
-  does. That's so for a log from an earlier version, and for a run that was killed, or couldn't write
-  the log, just as its first try got an early success. Otherwise no request that's stuck in an old log
-  could be settled. But a server that answers early and stores nothing is then believed.
+  does. That's so for a log from an earlier version, and for a run that was killed, or couldn't
+  write the log, just as its first try got an early success. Otherwise no request that's stuck in an
+  old log could be settled. But a server that answers early and stores nothing is then believed.
 - **Is a 409 to a first try always "not stored"?** It's taken so, as README.md's table says of any
   such 4xx. A gateway that retries by itself may get one for a key that the server is still storing,
   and the halves are then stored twice (see REVIEWS.md).

@@ -175,15 +175,16 @@ is a request for the quota, and an upload is *in doubt* while the log has no out
    Only tested: reading the times themselves, and that the refused run waits no longer than needed.
 3. **Accepted once.** Files are only recorded as accepted when their own upload got a 2xx with a
    quota header. A 200, 201, 202 or 204 with one is recorded if the upload and the reply both went
-   through whole. If the server answers and hangs up before the upload is all sent, the files stay
-   in doubt (see REVIEWS.md). An accepted file stays so, and is in no later upload.
-   Only tested: that no other 2xx counts.
+   through whole. An early success to a first try is logged as such, and no early reply is then
+   recorded as an acceptance. An accepted file stays so, and is in no later upload.
+   Only tested: that no other 2xx counts, and that an early success settles any other repeat.
 4. **The summary.** Each listed file is counted once. It fails just if it isn't accepted, or was
    accepted earlier and wasn't found unchanged, and it's marked if it may have arrived. A file is
    only found unchanged if it has the logged size and time, or the logged SHA-256. The count of
    excluded entries is there just when there are patterns.
-   Only tested: that the listing finds every file and counts what's excluded, that the summary is
-   given the right names and findings, the SHA-256 itself, the reasons and the printed text.
+   Only tested: that the listing finds every file, and counts what's excluded or can't be looked up,
+   that the summary is given the right names and findings, the SHA-256 itself, the reasons and the
+   printed text.
 5. **The parts.** An upload has a part for each file that the log lists for it, in order, with its
    name and size, and no others. Each read for an upload is followed by a check that the file's size
    and time haven't changed.
@@ -208,16 +209,17 @@ is a request for the quota, and an upload is *in doubt* while the log has no out
 All of these share some limits. What's said to be logged is synced to the disk before the run goes
 on, but a write can fail. Reading the log back is only tested, so all that a rerun knows rests on
 tests. So do reading the options and the profile, and that a run gets its files sent at all. The
-proofs also rely on the HTTP client to hand over a reply's headers, and on the rate limiter to keep
-to a wait.
+proofs also rely on the HTTP client to hand over a reply's headers and to say if it was early, and
+on the rate limiter to keep to a wait.
 
 Checked as it runs: each new record agrees with the log, so a new request can't take a file that's
 accepted or in doubt. Otherwise the program stops before it writes or sends.
 
 Tested: whole runs against a fake server that enforces its quota, with generated folders and quotas,
-a gateway that answers without looking at the key, a sign-in page, lost replies, files that change,
-patterns that differ between runs, damaged cards and logs, kills, power cuts, a failing disk and two runs at
-once. test/run.py sends 5,000 files, and one of 1 GiB, over a real socket, and runs again once their
-times have changed, and with junk to exclude. test/https.py, which needs `openssl`, sends a few over
-https. test/sign_in.py sends 5,000 to a server that counts requests, and has tokens expire during a
-run.
+requests that come back one at a time, a gateway that answers without looking at the key, a sign-in
+page, lost and early replies, files that change, patterns that differ between runs, damaged cards
+and logs, kills, power cuts, a failing disk and two runs at once. test/run.py sends 5,000 files, and
+one of 1 GiB, over a real socket, and runs again once their times have changed, and with junk to
+exclude. test/https.py, which needs `openssl`, sends a few over https. test/sign_in.py sends 5,000
+to a server that counts requests, and has tokens expire during a run. test/early.py repeats up to
+64 MiB to a server that hangs up with the body unread.

@@ -34,7 +34,8 @@ pub data Accepted { file: File, digest: Text? }
 
 // A request is open from its record until one that ends it, and its files may have arrived.
 // `key_of` has the open request that each such file is in. `renamed` has each request that was open
-// when the field changed, so that its tries may differ. `unread` has each that has such a record.
+// when the field changed, so that its tries may differ. `unread` has each whose first try got an
+// early success.
 pub type Ledger {
   pub readonly accepted: Map<Text, Accepted> = Map(),
   pub readonly open: Map<Uuid, List<File>> = Map(),

@@ -40,7 +40,7 @@ pub data Reply {
   is_early: Bool = false,
 }
 
-// The HTTP client keeps back the status and the headers of one to a streamed body.
+// If the body was streamed, the HTTP client keeps back such a reply's status and headers.
 pub fn Reply.is_early_success(self) -> Bool { @is_early and @status is none | some(200..=299) }
 
 // Whether an upload's result rules out that the server stored its files. A gateway may give any 5xx

@@ -476,7 +476,7 @@ fn Run.post(edit self, key: Uuid, edit body: Form, this_try: Try) -> Reply {
     fail unsendable
   }
 
-  // A server that says yes to files which it has never had can't be believed until it reads them.
+  // A server that has said yes to files which it never had can't be believed until it reads them.
   if this_try is :first and answer.is_early_success() { @journal.add(:unread(Unread { key })) }
   if answer.is_early
       and @journal.ledger.unread.has(key)
