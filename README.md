@@ -155,6 +155,24 @@ few requests`.
 
 A bad token or profile exits with 2, before any request and before the log is touched.
 
+## Limits
+
+- The tool always connects straight to the server. It ignores proxy settings, such as `https_proxy`
+  and `http_proxy`.
+- A log that has been emptied counts as a new one, so every file is sent again with no warning.
+- A run only knows its own log, and those named .upload-log.jsonl. If another run's `--log` is in
+  the folder, it's uploaded like any other file, so keep such logs elsewhere.
+- Only the token from `--token-file` is hidden. A secret in the URL's query is printed and logged if
+  a reply quotes it.
+- A file that draws a 500 from the server holds back its whole batch, in every run, and nothing says
+  which file it is. Run with `--resend --batch 1` to find it and send the others.
+- A 409 to a first try is taken to mean that nothing was stored, and the batch is halved under new
+  keys. A gateway that retries by itself may get a 409 for a key that the server is still storing,
+  and those files are then stored twice.
+- An early success settles a repeat if the log doesn't say how the first try ended. That's so for a
+  log from an earlier version, and for a run that was killed, or couldn't write the log, just as its
+  first try got an early success. A server that answers early and stores nothing is then believed.
+
 ## What's proved, checked and tested
 
 These are proved, in the order of the rules in NOTES.md. Each says where its proof stops. An *ask*
