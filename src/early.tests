@@ -17,6 +17,7 @@ table Handling    | reads: Bool | stores: Bool | status: Int | is_bare: Bool {
   early_page      | false       | false        | 200         | true
   early_error     | false       | false        | 502         | true
   early_rejection | false       | false        | 422         | false
+  early_refusal   | false       | false        | 429         | false
 }
 
 // Once `script` is used up, it answers a key that it has seen early, and stores any other upload.
@@ -42,7 +43,8 @@ Archive is Uploads {
 
 fn response(status: Int, is_bare: Bool) -> Text {
   quota = "quota-files-remaining: 9\r\nquota-files-limit: 9\r\nquota-reset: 9\r\n"
-  "HTTP/1.1 {status} X\r\n{if is_bare { "" } else { quota }}content-length: 0\r\nconnection: close\r\n\r\n"
+  headers = if is_bare { "" } else if status == 429 { "{quota}retry-after: 1\r\n" } else { quota }
+  "HTTP/1.1 {status} X\r\n{headers}content-length: 0\r\nconnection: close\r\n\r\n"
 }
 
 fn answer(client: net.Conn) {
@@ -102,6 +104,14 @@ test "an early success to a repeat is accepted, by a rerun too, and even on the 
     wait(1s)
     write_file("scans/a", contents)
     expect upload(1).stdout == "0 sent, 1 skipped, 0 failed\n"
+  })
+}
+
+test "a try from memory that's refused is made from memory again, and uses no try" {
+  with_scan(() => {
+    Uploads.script = [:lost_reply, :early, :early_refusal, :early]
+    expect upload(2).stdout == sent
+    expect Uploads.keys.size == 4 and Set.of(Uploads.keys).size == 1
   })
 }
 

@@ -3,13 +3,14 @@ import file_details
 import json
 import tasks
 import server/scenarios {
-  Behavior, CommandResult, Peers, checkpoint, main_host, peer_address, power_loss, read_file,
-  remove_file, run_command, set_disk_fault, set_peer, set_peer_behavior, start_command, wait,
-  write_file,
+  Behavior, CommandResult, FakeResponse, Peers, checkpoint, main_host, peer_address, power_loss,
+  read_file, remove_file, run_command, set_disk_fault, set_peer, set_peer_behavior, start_command,
+  wait, write_file,
 }
 import ./archive { Archive, Mishap, Pair }
 import ./damage { Damage }
 import ./ledger
+import ./scripted { Scripted }
 
 with scenarios, Peers = Archive {}
 
@@ -1156,7 +1157,7 @@ test "a request that gets no answer uses one too" {
   })
 }
 
-test "an ask that's lost on a reused connection isn't repeated uncounted" {
+test "an ask that's lost after an upload with no count uses a request too" {
   with_scans("a b", () => {
     count_requests(3, 60s)
     if each(false, true) {
@@ -1167,6 +1168,17 @@ test "an ask that's lost on a reused connection isn't repeated uncounted" {
     (Peers.counts_left_out, Peers.asks_lost) = ([false, true], [false, true])
     expect upload("--batch 1 --profile profile").stdout == "2 sent, 0 skipped, 0 failed\n"
   })
+}
+
+fn counted(status: Int, remaining: Int, limit: Int, reset: Int) -> FakeResponse {
+  FakeResponse {
+    status,
+    headers: [
+      ("x-ratelimit-remaining", "{remaining}"),
+      ("x-ratelimit-limit", "{limit}"),
+      ("x-ratelimit-reset", "{reset}"),
+    ],
+  }
 }
 
 test "a limit of fewer than 2 requests stops the run at once" {
@@ -1228,6 +1240,22 @@ test "after --tries asks in a row that waited and left no request, the run stops
     expect run.stdout()
       == "failed a: the server's quota has too few requests\n0 sent, 0 skipped, 1 failed\n"
     expect run.stderr().lines().map(line => line.words().list()[1]).join(" ") == "2s 4s 9s 18s"
+  })
+}
+
+test "a refusal ends a row of asks that left no request" with Peers = Scripted {} {
+  with_scans("a.txt", () => {
+    write_file("profile", rate_limited)
+    Peers.replies =
+      [200, 200, 429, 200, 200].map(status => counted(status, remaining: 0, limit: 5, reset: 1))
+
+    run = upload("--tries 2 --profile profile")
+    expect Peers.calls() == ["GET 0", "GET 1", "GET 3", "GET 4", "GET 6"]
+    expect run.exit_code == 1 and run.stdout == """
+      failed a.txt: the server's quota has too few requests
+      0 sent, 0 skipped, 1 failed
+
+      """
   })
 }
 
@@ -1712,17 +1740,27 @@ test "whatever is lost, no request has an excluded file, and no file is stored t
   })
 }
 
+// A card may go bad between two runs.
+port CardState {
+  damage() -> Damage
+}
+
+shared data FailingCard { lookups: Map<Text, system.FsError> = Map() }
+
+FailingCard is CardState {
+  fn damage(self) -> Damage { Damage { lookups: @lookups } }
+}
+
+with CardState = FailingCard {}
+
 fn main_on_damaged_card() -> u8 {
-  with Fs, FileInfo = Damage {
-    lookups: Map.of_pairs([("bad.tif", :missing), ("bad.tmp", :other)]),
-  } {
-    main()
-  }
+  with Fs, FileInfo = CardState.damage() { main() }
 }
 
 test "a name that can't be looked up counts once, and the rest of its folder goes up" {
   _ = peer_address("archive")
   scenarios.run(main_on_damaged_card, autostart: false, () => {
+    CardState.lookups = Map.of_pairs([("bad.tif", :missing), ("bad.tmp", :other)])
     junk = each("box/bad.tmp", "bad.tmp")
     for name in "bad.tif box/a.tif {junk} box/c.tif z.tif".words() {
       write_file("scans/{name}", name)
@@ -1760,6 +1798,27 @@ test "a name that can't be looked up fails even if it's accepted or in doubt, an
     main_host().edit_disk((edit disk) => { disk.denied = [] })
     expect upload().stdout == "2 sent, 1 skipped, 0 failed\n"
     expect Peers.batches() == ["a b", "c", "a b"] and Peers.stored_names() == ["a", "b", "c"]
+  })
+}
+
+test "an open request isn't repeated if a name is said to be missing, though it could be opened" {
+  _ = peer_address("archive")
+  scenarios.run(main_on_damaged_card, autostart: false, () => {
+    for name in ["a.tif", "bad.tif"] { write_file("scans/{name}", "scan") }
+    Peers.mishaps = [:lost_reply]
+    _ = upload("--tries 1")
+    expect Peers.batches() == ["a.tif bad.tif"]
+
+    CardState.lookups["bad.tif"] = :missing
+    since = checkpoint()
+    run = upload()
+    expect run.exit_code == 1 and run.stdout == """
+      failed a.tif: its request can't be repeated: bad.tif: it can't be looked up (it may have arrived)
+      failed bad.tif: it can't be looked up: scans/bad.tif: no such file or folder (it may have arrived)
+      0 sent, 0 skipped, 2 failed
+
+      """
+    expect since.outgoing_calls("").is_empty()
   })
 }
 
@@ -1825,6 +1884,63 @@ test "an old log's open request outlasts a --resend that excludes all of it" {
     expect run.exit_code == 1 and run.stderr.contains("--resend") and run.stdout == """
       failed a.txt: its request can't be repeated: b.tmp: it's excluded (it may have arrived)
       0 sent, 0 skipped, 1 failed, 1 excluded
+
+      """
+  })
+}
+
+fn unread_line(key: Str) -> Text { `{"type":"unread","key":"` + key + `"}` }
+
+test "a log opens if a request went unread, and was accepted under a new field" {
+  with_scans("", () => {
+    write_log([
+      old_heading,
+      old_request,
+      unread_line(first_key),
+      `{"type":"field","name":"scan"}`,
+      acceptance_line(first_key, ["a.txt"]),
+    ])
+
+    write_file("scans/a.txt", "one")
+    expect run_command("scans {old_url}")
+      == CommandResult { stdout: "0 sent, 1 skipped, 0 failed\n" }
+  })
+}
+
+test "a log is damaged if it says that a request went unread after it ended" {
+  with_scans("", () => {
+    acceptance = acceptance_line(first_key, ["a.txt"])
+    write_log([old_heading, old_request, acceptance, unread_line(first_key)])
+    write_file("scans/a.txt", "one")
+    expect run_command("scans {old_url}")
+      == CommandResult { exit_code: 2, stderr: "bulk-upload: the log is damaged at line 4\n" }
+  })
+}
+
+test "of the files that hold up a repeat, the token file is named before an excluded one" {
+  with_scans("", () => {
+    write_log([old_heading, request_line(first_key, ["a.tmp", "b.txt", "key.txt"])])
+    write_file("scans/a.tmp", "one")
+    write_file("scans/b.txt", "two")
+    write_file("scans/key.txt", "k3y")
+    run = run_command("--token-file scans/key.txt --exclude '*.tmp' scans {old_url}")
+    expect run.exit_code == 1 and run.stderr.contains("--resend") and run.stdout == """
+      failed b.txt: its request can't be repeated: key.txt: it's the token file (it may have arrived)
+      0 sent, 0 skipped, 1 failed, 1 excluded
+
+      """
+  })
+}
+
+test "a request whose acceptance was cut short is still open" {
+  with_scans("", () => {
+    cut_short = `{"type":"accepted","key":"87bd1825-2f88-`
+    write_file("scans/.upload-log.jsonl", "{old_heading}\n{old_request}\n{cut_short}")
+    write_file("scans/a.txt", "one more")
+    run = run_command("scans {old_url}")
+    expect run.exit_code == 1 and run.stderr.contains("--resend") and run.stdout == """
+      failed a.txt: its request can't be repeated: a.txt: it changed after it was listed (it may have arrived)
+      0 sent, 0 skipped, 1 failed
 
       """
   })

@@ -35,14 +35,16 @@ class Archive(http.server.BaseHTTPRequestHandler):
             for at in range(0, size, MIB):
                 self.rfile.read(min(MIB, size - at))
                 time.sleep(0.2)
-        self.reply(201)
+        self.reply(429 if self.path == "/busy" and len(Archive.keys) == 3 else 201)
 
     def reply(self, status):
         Archive.calls += 1
         self.send_response(status)
+        if status == 429:
+            self.send_header("Retry-After", 1)
         self.send_header("Quota-Files-Remaining", 100)
         self.send_header("Quota-Files-Limit", 100)
-        self.send_header("Quota-Reset", 60)
+        self.send_header("Quota-Reset", 1)
         self.send_header("Content-Length", 0)
         self.end_headers()
 
@@ -109,3 +111,8 @@ expect(Archive.keys, Archive.keys[:1] * 6)
 Archive.keys = []
 expect(upload("scans", "/slow", "--tries", "2", "--timeout", "3s"), (0, "20 sent, 0 skipped, 0 failed"))
 expect(len(Archive.keys), 2)
+
+# A try from memory that's refused is made from memory again, and uses no try.
+Archive.keys = []
+expect(upload("scans", "/busy", "--tries", "2"), (0, "20 sent, 0 skipped, 0 failed"))
+expect(Archive.keys, Archive.keys[:1] * 4)
