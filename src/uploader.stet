@@ -1,18 +1,19 @@
 // Sends a folder's files, a batch at a time, and logs each request before it's sent.
 import backoff { Backoff }
 import io
-import printf
 import tasks
 import uuid { Uuid }
+import ./changes
 import ./exclude { Patterns }
 import ./folder { File, Listing }
 import ./form { Form }
 import ./journal { Journal }
-import ./ledger { Acceptance, Accepted, Ending, Field, Request, Unread, Wait }
+import ./ledger { Acceptance, Ending, Field, Request, Unread }
 import ./quota { Cost, Quota }
 import ./reply { Reply }
-import ./server { Pace, Server }
+import ./server { Server }
 import ./summary { Summary }
+import ./waits
 
 pub type Count = Int where it >= 1
 
@@ -57,17 +58,6 @@ spec fn has_never_arrived(key: Uuid) -> Bool {
     and newest == key
     and after Server.upload returned answer {
       answer.verdict is not (:accepted | :unknown) or Run.log_request called
-    }
-}
-
-// Whether all of a reply's wait is in the log. Under `after`, it starts no sooner than the reply.
-spec fn is_wait_logged(answer: Reply) -> Bool {
-  answer.wait is none
-    or any Journal.add(_, record) returned _ {
-      record is :wait(logged)
-        and answer.wait is some(wait)
-        and Duration.from_seconds(logged.seconds) >= wait
-        and Clock.now returned logged.from
     }
 }
 
@@ -123,11 +113,12 @@ pub fn upload(
   }
 
   // A wait that an earlier run logged is taken up before any call, or any change to the log.
-  claim before Server.ask_quota(_) { Run.resume_wait returned _ }
-  claim before Server.upload(_, _, _, _) { Run.resume_wait returned _ }
-  claim before Journal.add(_, _) { Run.resume_wait returned _ }
+  claim before Server.ask_quota(_) { waits.resume returned _ }
+  claim before Server.upload(_, _, _, _) { waits.resume returned _ }
+  claim before Journal.add(_, _) { waits.resume returned _ }
 
   earlier = Set.of(journal.ledger.accepted.keys())
+  findings = changes.find(folder, listing.files, journal.ledger.accepted)
   var run = Run {
     folder,
     server,
@@ -138,7 +129,7 @@ pub fn upload(
     reasons: listing.unusable,
   }
 
-  unchanged = run.find_unchanged(listing.files)
+  for name, reason in findings.failed { run.reasons[name] = reason }
 
   var why_stopped: Text? = none
   run.send_listed(listing.files) catch e {
@@ -151,7 +142,7 @@ pub fn upload(
   outcome = summary.of(
     listing.names(),
     earlier,
-    unchanged,
+    findings.unchanged,
     run.journal.ledger,
     name => run.reason_for(name, why_stopped),
   )
@@ -167,46 +158,8 @@ fn Run.reason_for(self, name: Str, why_stopped: Text?) -> Text {
   if error == reason { reason } else { "{reason}, after {error}" }
 }
 
-// Returns the names of the accepted files that are as they were sent. The other accepted ones fail.
-fn Run.find_unchanged(edit self, files: [File]) -> Set<Text> {
-  claim every name in result {
-    any is_as_accepted(_, file, accepted) returned true {
-      file.name == name and @journal.ledger.accepted.get(name) == accepted
-    }
-  }
-
-  var unchanged = Set<Text>()
-  for file in files {
-    accepted = @journal.ledger.accepted.get(file.name) else continue
-    is_same = is_as_accepted(@folder, file, accepted) catch unreadable {
-      @mark_failed([file], if tasks.is_canceled() { "interrupted" } else { unreadable.reason })
-      continue
-    }
-
-    if is_same {
-      unchanged.add(file.name)
-    } else {
-      @mark_failed([file], "it has changed since it was accepted")
-    }
-  }
-
-  unchanged
-}
-
-// A file with the logged size and time is trusted unread.
-fn is_as_accepted(folder: io.Folder, file: File, accepted: Accepted) -> Bool {
-  claim if file == accepted.file { succeeds and result and form.digest_of never called }
-  claim if succeeds and result and file != accepted.file {
-    accepted.digest is some(digest) and form.digest_of(_, file) returned digest
-  }
-
-  if file == accepted.file { return true }
-  digest = accepted.digest else return false
-  file.size == accepted.file.size and form.digest_of(folder, file) == digest
-}
-
 fn Run.send_listed(edit self, files: [File]) {
-  wait = @resume_wait()
+  wait = waits.resume(edit @server, @journal)
 
   // A request with only excluded files is left for a later run, so it keeps its key.
   open_keys = @journal.ledger.open.keys().filter(key => {
@@ -214,7 +167,7 @@ fn Run.send_listed(edit self, files: [File]) {
   })
 
   if not open_keys.is_empty() or files.any(file => @journal.ledger.is_unsent(file.name)) {
-    tell_of_wait(wait, "the server, as it asked an earlier run to")
+    waits.tell(wait, "the server, as it asked an earlier run to")
   }
 
   field = @server.profile.field
@@ -232,16 +185,6 @@ fn Run.send_listed(edit self, files: [File]) {
   @send_new(
     files.filter(file => @journal.ledger.is_unsent(file.name) and not @reasons.has(file.name))
   )
-}
-
-fn Run.resume_wait(edit self) -> Duration {
-  claim any Pace.pause(duration) returned _ {
-    any Clock.now returned now { duration == @journal.ledger.wait_left(now) }
-  }
-
-  wait = @journal.ledger.wait_left(Clock.now())
-  @server.pause(wait)
-  wait
 }
 
 // Sends the files in order, in batches that are as large as the quota allows.
@@ -445,9 +388,9 @@ fn Run.post(edit self, key: Uuid, edit body: Form, this_try: Try) -> Reply {
   }
 
   claim Server.upload.calls.size <= 1 and Server.ask_quota never called
-  claim Journal.add failed _ or after Server.upload returned answer { is_wait_logged(answer) }
+  claim Journal.add failed _ or after Server.upload returned answer { waits.is_logged(answer) }
   claim Journal.add failed _
-    or after Server.upload returned _ { Run.note_spent_requests returned _ }
+    or after Server.upload returned _ { waits.note_spent_requests returned _ }
 
   // A success is recorded, unless it's an early one and the first try got one too.
   claim if succeeds
@@ -472,7 +415,7 @@ fn Run.post(edit self, key: Uuid, edit body: Form, this_try: Try) -> Reply {
   }
 
   var answer = @server.upload(edit body, key, this_try is :repeat_from_memory) catch unsendable {
-    @note_spent_requests()
+    waits.note_spent_requests(edit @journal, @server)
     fail unsendable
   }
 
@@ -489,8 +432,8 @@ fn Run.post(edit self, key: Uuid, edit body: Form, this_try: Try) -> Reply {
   }
 
   // The waits go before an acceptance, so that a run that's killed in between doesn't lose them.
-  @note_wait(answer)
-  @note_spent_requests()
+  waits.note_reply(edit @journal, answer)
+  waits.note_spent_requests(edit @journal, @server)
   if answer.verdict is :accepted {
     @journal.add(:accepted(Acceptance { key, reason: answer.reason, sha256: body.digests() }))
   }
@@ -514,7 +457,7 @@ fn Run.wait_for_room(edit self, cost: Cost) -> Quota {
     latest = @current_quota()
     if latest.has_room_for(cost) { return latest }
     if latest.why_never(cost) is some(reason) { fail OverQuota { reason } }
-    tell_of_wait(@server.pause_until_reset(), "the quota to reset")
+    waits.tell(@server.pause_until_reset(), "the quota to reset")
   }
 }
 
@@ -546,7 +489,7 @@ fn Run.current_quota(edit self) -> Quota {
       if empty_asks >= @choices.max_tries { fail Stopped { reason: too_few_requests } }
       longer_wait = max(waited * 2, latest.reset)
       @server.pause(longer_wait)
-      tell_of_wait(longer_wait, "the quota to have more requests")
+      waits.tell(longer_wait, "the quota to have more requests")
       continue
     }
 
@@ -575,55 +518,20 @@ fn no_quota(answer: Reply) -> Stopped {
 fn Run.ask_quota(edit self) -> Reply {
   claim before Server.ask_quota(_) { Server.pause_for_requests returned _ }
   claim Server.ask_quota.calls.size <= 1 and Server.upload never called
-  claim Journal.add failed _ or after Server.ask_quota returned answer { is_wait_logged(answer) }
+  claim Journal.add failed _ or after Server.ask_quota returned answer { waits.is_logged(answer) }
   claim Journal.add failed _
-    or after Server.ask_quota returned _ { Run.note_spent_requests returned _ }
+    or after Server.ask_quota returned _ { waits.note_spent_requests returned _ }
 
-  tell_of_wait(@server.pause_for_requests(), "the quota to reset")
+  waits.tell(@server.pause_for_requests(), "the quota to reset")
   answer = @server.ask_quota()
-  @note_wait(answer)
-  @note_spent_requests()
+  waits.note_reply(edit @journal, answer)
+  waits.note_spent_requests(edit @journal, @server)
   @server.renew_token(answer)
   answer
-}
-
-// The server's module has already paused. This makes the next run wait too, if this one is killed.
-fn Run.note_wait(edit self, answer: Reply) {
-  wait = answer.wait else return
-  @log_wait(wait, Clock.now())
-  tell_of_wait(wait, "the server ({answer.reason})")
-}
-
-// With no request left, the next run has to wait, though this one may have nothing more to send.
-fn Run.note_spent_requests(edit self) {
-  // The log's wait covers the tally's, and is no shorter than it was.
-  claim if succeeds {
-    any Clock.now returned now {
-      @journal.ledger.wait_left(now) >= (old @journal.ledger).wait_left(now)
-        and any Clock.monotonic returned moment {
-          @journal.ledger.wait_left(now) >= @server.tally.wait_left(moment)
-        }
-    }
-  }
-
-  wait = @server.tally.wait_left(Clock.monotonic())
-  now = Clock.now()
-  if wait > @journal.ledger.wait_left(now) { @log_wait(wait, now) }
-}
-
-fn Run.log_wait(edit self, wait: Duration, from: Moment) {
-  claim identical(@journal.ledger.unread, old @journal.ledger.unread)
-
-  @journal.add(:wait(Wait { from, seconds: wait.micros().ceil_div(1_000_000) }))
 }
 
 fn Run.new_tries(self) -> Backoff { Backoff.new(@choices.max_tries, 1s, 1m) }
 
 fn Run.mark_failed(edit self, files: [File], reason: Str) {
   for file in files { @reasons[file.name] = reason }
-}
-
-fn tell_of_wait(wait: Duration, what: Str) {
-  if wait <= 0s { return }
-  io.print_error(printf.replace_control_chars("waiting {wait.round_up(1s)} for {what}"))
 }
