@@ -9,6 +9,7 @@ import settings
 import sockets
 import system
 import web
+import ./choices { AtLeastOne, Choices }
 import ./exclude { Patterns }
 import ./folder
 import ./journal
@@ -16,7 +17,7 @@ import ./profile { Profile }
 import ./server { Pace }
 import ./summary { Summary }
 import ./token { Token }
-import ./uploader { Count }
+import ./uploader
 
 // No code goes around the functions whose claims say what may be sent and logged.
 claim never uses network except [server.Server.upload, server.Server.ask_quota]
@@ -33,9 +34,9 @@ data Options {
   token_file: cli.File?,   // sign in with the token in this file
   profile: cli.File?,      // a JSON file that describes the server
   exclude: Excludes,       // leave out what has this name, in which * and ? are wildcards
-  batch: Count = 20,       // the most files in a request
+  batch: AtLeastOne = 20,  // the most files in a request
   rate: Rate = 50,         // the most requests in a second
-  tries: Count = 6,        // how often to try a request that fails
+  tries: AtLeastOne = 6,   // how often to try a request that fails
   timeout: Timeout = 60s,  // how long the server may be silent
   resend: Bool,            // send files that may have arrived as if they hadn't
 }
@@ -116,7 +117,7 @@ fn run(options: Options) -> Summary {
   patterns = Patterns(options.exclude.map(pattern => pattern.text()))
   listing = folder.list(top, io.stat(log_path), options.token_file?.path(), patterns)
 
-  choices = uploader.Choices {
+  choices = Choices {
     max_batch: options.batch,
     max_tries: options.tries,
     resends: options.resend,

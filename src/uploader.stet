@@ -4,22 +4,17 @@ import io
 import tasks
 import uuid { Uuid }
 import ./changes
-import ./exclude { Patterns }
+import ./choices { Choices }
 import ./folder { File, Listing }
 import ./form { Form }
 import ./journal { Journal }
 import ./ledger { Acceptance, Ending, Field, Request, Unread }
-import ./quota { Cost, Quota }
+import ./quota { Cost }
 import ./reply { Reply }
+import ./room { OverQuota, Stopped }
 import ./server { Server }
 import ./summary { Summary }
 import ./waits
-
-pub type Count = Int where it >= 1
-
-// With `resends`, the requests that earlier runs left open are given up, in place of being
-// repeated.
-pub data Choices { max_batch: Count, max_tries: Count, resends: Bool, patterns: Patterns }
 
 // `reasons` says why each file failed, for those whose turn came. `last_errors` has the server's
 // latest reply to a failed upload of each file, other than a refusal, which is just waited out.
@@ -39,14 +34,6 @@ type Try = first | repeat | repeat_from_memory
 
 // No request whose files come to more than this is sent from memory.
 const max_memory_bytes = 64 << 20
-
-// Nothing more can be sent in this run.
-data Stopped { reason: Text }
-
-const too_few_requests = "the server's quota has too few requests"
-
-// Not even a full burst has room for the request.
-data OverQuota { reason: Text }
 
 spec fn is_rejected(key: Uuid) -> Bool {
   last Server.upload(_, _, key, _) returned answer and answer.verdict is :rejected
@@ -69,7 +56,7 @@ pub fn upload(
   choices: Choices,
 ) -> Summary {
   claim never uses Server.upload except [Run.post]
-  claim never uses Server.ask_quota except [Run.ask_quota]
+  claim never uses Server.ask_quota except [room.ask]
 
   claim result.sent + result.skipped + result.failed.size
     == listing.files.size + listing.unusable.size
@@ -189,7 +176,7 @@ fn Run.send_listed(edit self, files: [File]) {
 
 // Sends the files in order, in batches that are as large as the quota allows.
 fn Run.send_new(edit self, files: [File]) {
-  var rest = files, tries = @new_tries()
+  var rest = files, tries = @choices.new_tries()
   while not rest.is_empty() {
     size = @next_batch_size(rest) catch e {
       match e {
@@ -212,7 +199,8 @@ fn Run.send_new(edit self, files: [File]) {
 // Waits until there's room for the first file, and returns how many there's room for.
 fn Run.next_batch_size(edit self, files: [File]) -> Size {
   field = @server.profile.field
-  latest = @wait_for_room(Cost { files: 1, bytes: form.size_alone(files[0], field) })
+  first_cost = Cost { files: 1, bytes: form.size_alone(files[0], field) }
+  latest = room.wait_for(first_cost, edit @server, edit @journal, @choices)
 
   candidates = files.first_items(@choices.max_batch)
   var sizes = List<Size>()
@@ -284,7 +272,7 @@ fn Run.log_request(edit self, key: Uuid, files: [File]) {
 // rejection, if they may have had another field. `first_failure` is why this run's first try
 // failed, or none if an earlier run made the request.
 fn Run.settle(edit self, key: Uuid, take first_failure: Text?) {
-  var failure = first_failure, tries = @new_tries(), next = Try.repeat, is_owed_try = false
+  var failure = first_failure, tries = @choices.new_tries(), next = Try.repeat, is_owed_try = false
   loop {
     if failure is some(reason) and not tries.wait() and not is_owed_try {
       return @mark_failed(copy @files_of(key), reason)
@@ -375,7 +363,7 @@ fn Run.form_with_room(edit self, key: Uuid, files: [File]) -> Form {
   }
 
   body = form.open(@folder, files, @server.profile.field, key)
-  _ = @wait_for_room(body.cost())
+  _ = room.wait_for(body.cost(), edit @server, edit @journal, @choices)
   body
 }
 
@@ -445,92 +433,6 @@ fn Run.post(edit self, key: Uuid, edit body: Form, this_try: Try) -> Reply {
 fn Run.files_of(self, key: Uuid) -> [File] {
   @journal.ledger.open.get(key) else panic("the request isn't open")
 }
-
-// Returns the latest quota once it has room, however many resets that takes.
-fn Run.wait_for_room(edit self, cost: Cost) -> Quota {
-  claim if succeeds { @server.quota == result and result.has_room_for(cost) }
-  claim @journal.ledger.open == old @journal.ledger.open
-
-  loop {
-    invariant @journal.ledger.open == old @journal.ledger.open
-
-    latest = @current_quota()
-    if latest.has_room_for(cost) { return latest }
-    if latest.why_never(cost) is some(reason) { fail OverQuota { reason } }
-    waits.tell(@server.pause_until_reset(), "the quota to reset")
-  }
-}
-
-fn Run.current_quota(edit self) -> Quota {
-  claim if succeeds { @server.quota == result }
-  claim @journal.ledger.open == old @journal.ledger.open
-
-  // `empty_asks` counts the latest asks that each waited for a request, and then left none.
-  var tries = @new_tries(), empty_asks = 0, longer_wait = 0s
-  loop {
-    invariant @journal.ledger.open == old @journal.ledger.open
-
-    if tasks.is_canceled() { fail Stopped { reason: "interrupted" } }
-    if @server.tally.has_too_few() { fail Stopped { reason: too_few_requests } }
-    if @server.quota is some(latest) { return latest }
-
-    waited = if empty_asks > 0 { longer_wait } else { @server.wait_for_request() }
-    answer = @ask_quota()
-    empty_before = replace(edit empty_asks, 0)
-    if @server.has_new_token(answer) { continue }
-    if answer.status == 401 and @server.token is not none {
-      fail if answer.quota is none { no_quota(answer) } else { Stopped { reason: answer.reason } }
-    }
-
-    // A server may give requests back one at a time, so wait long enough for more than the ask's
-    // own.
-    if waited > 0s and @server.quota is some(latest) and latest.has_no_request() {
-      empty_asks = empty_before + 1
-      if empty_asks >= @choices.max_tries { fail Stopped { reason: too_few_requests } }
-      longer_wait = max(waited * 2, latest.reset)
-      @server.pause(longer_wait)
-      waits.tell(longer_wait, "the quota to have more requests")
-      continue
-    }
-
-    if @server.quota is not none or answer.verdict is :refused or @server.tally.has_too_few() {
-      continue
-    }
-
-    // This is a refusal too, but waiting only helps if the reset will give something back.
-    if answer.spent_quota(quota.least_cost) is some(spent) {
-      reason = spent.why_closed() else continue
-      fail Stopped { reason }
-    }
-
-    // Whoever answers with a success and no quota would only do so again.
-    is_success = answer.status is some(200 | 201 | 202 | 204)
-    if is_success or answer.verdict is not (:unknown | :not_taken) or not tries.wait() {
-      fail no_quota(answer)
-    }
-  }
-}
-
-fn no_quota(answer: Reply) -> Stopped {
-  Stopped { reason: "the server gave no quota: {answer.reason}" }
-}
-
-fn Run.ask_quota(edit self) -> Reply {
-  claim before Server.ask_quota(_) { Server.pause_for_requests returned _ }
-  claim Server.ask_quota.calls.size <= 1 and Server.upload never called
-  claim Journal.add failed _ or after Server.ask_quota returned answer { waits.is_logged(answer) }
-  claim Journal.add failed _
-    or after Server.ask_quota returned _ { waits.note_spent_requests returned _ }
-
-  waits.tell(@server.pause_for_requests(), "the quota to reset")
-  answer = @server.ask_quota()
-  waits.note_reply(edit @journal, answer)
-  waits.note_spent_requests(edit @journal, @server)
-  @server.renew_token(answer)
-  answer
-}
-
-fn Run.new_tries(self) -> Backoff { Backoff.new(@choices.max_tries, 1s, 1m) }
 
 fn Run.mark_failed(edit self, files: [File], reason: Str) {
   for file in files { @reasons[file.name] = reason }
