@@ -1,4 +1,7 @@
-// Sends a folder's files, a batch at a time, and logs each request before it's sent.
+// Sends a folder's files, and logs each request before it's sent. batches.stet makes the new
+// requests, and repeats.stet settles those that may have arrived. Both send them by `Run.post`.
+part batches, repeats
+
 import backoff { Backoff }
 import io
 import tasks
@@ -31,9 +34,6 @@ unique type Run {
 
 // A body is streamed, unless it's a repeat that has to be sent from memory.
 type Try = first | repeat | repeat_from_memory
-
-// No request whose files come to more than this is sent from memory.
-const max_memory_bytes = 64 << 20
 
 spec fn is_rejected(key: Uuid) -> Bool {
   last Server.upload(_, _, key, _) returned answer and answer.verdict is :rejected
@@ -172,169 +172,6 @@ fn Run.send_listed(edit self, files: [File]) {
   @send_new(
     files.filter(file => @journal.ledger.is_unsent(file.name) and not @reasons.has(file.name))
   )
-}
-
-// Sends the files in order, in batches that are as large as the quota allows.
-fn Run.send_new(edit self, files: [File]) {
-  var rest = files, tries = @choices.new_tries()
-  while not rest.is_empty() {
-    size = @next_batch_size(rest) catch e {
-      match e {
-        OverQuota(over) => @mark_failed(rest[..1], over.reason)
-        form.Unsendable(unsendable) => @mark_failed(rest[..1], unsendable.reason)
-        else => fail e
-      }
-
-      rest = rest[1..]
-      continue
-    }
-
-    if @send_batch(rest[..size], edit tries) {
-      rest = rest[size..]
-      tries.reset()
-    }
-  }
-}
-
-// Waits until there's room for the first file, and returns how many there's room for.
-fn Run.next_batch_size(edit self, files: [File]) -> Size {
-  field = @server.profile.field
-  first_cost = Cost { files: 1, bytes: form.size_alone(files[0], field) }
-  latest = room.wait_for(first_cost, edit @server, edit @journal, @choices)
-
-  candidates = files.first_items(@choices.max_batch)
-  var sizes = List<Size>()
-  for file in candidates[..form.capacity(candidates)] {
-    sizes.push(form.size_alone(file, field) catch _ { break })  // It fails once it comes first.
-  }
-
-  latest.batch_size(sizes)
-}
-
-// Returns false if the files have to be batched again, by a quota that may have changed.
-fn Run.send_batch(edit self, files: [File], edit tries: Backoff) -> Bool {
-  // A batch is only taken up again by halves, so the recursion is shallow however many files fail.
-  claim never uses Run.send_new except [Run.narrow_down]
-
-  key = uuid.v4(Random.bytes(16))
-  answer = @post_new(key, files) catch e {
-    match e {
-      OverQuota(over) => @mark_failed(files, over.reason)
-      form.Unsendable(unsendable) => @narrow_down(files, unsendable.reason)
-      else => fail e
-    }
-
-    return true
-  }
-
-  ending = Ending { key, reason: answer.reason }
-  match answer.verdict {
-    :accepted => {}  // `post` has recorded it.
-    :unknown => @settle(key, first_failure: answer.reason)
-    :rejected | :denied => {
-      @journal.add(:not_stored(ending))
-      @narrow_down(files, answer.reason)
-    }
-    :refused | :not_taken | :barred => {
-      @journal.add(:not_stored(ending))
-      can_go_on = answer.verdict is :refused
-        or @server.has_new_token(answer)
-        or (answer.verdict is :not_taken and tries.wait())
-      if not can_go_on { fail Stopped { reason: answer.reason } }
-      return false
-    }
-  }
-
-  true
-}
-
-// Logs a new request, and sends it once. If its body breaks off, it's recorded as not stored.
-fn Run.post_new(edit self, key: Uuid, files: [File]) -> Reply {
-  var body = @form_with_room(key, files)
-  @log_request(key, files)
-  @post(key, edit body, :first) catch form.Unsendable(unsendable) {
-    @journal.add(:not_stored(Ending { key, reason: "{unsendable.name}: {unsendable.reason}" }))
-    fail unsendable
-  }
-}
-
-fn Run.log_request(edit self, key: Uuid, files: [File]) {
-  // This record clears the log's wait, and the quota is only known while there's none.
-  proved require @server.quota is not none
-  claim if succeeds { not (old @journal.ledger.open).has(key) }
-  claim if succeeds { @journal.ledger.open.get(key) == files }
-
-  @journal.add(:request(Request { key, files }))
-}
-
-// Repeats a request that may have arrived, until the server says what became of it. A reply such as
-// a 429 or a 401 says nothing of the earlier tries, so the request stays open after one. Nor does a
-// rejection, if they may have had another field. `first_failure` is why this run's first try
-// failed, or none if an earlier run made the request.
-fn Run.settle(edit self, key: Uuid, take first_failure: Text?) {
-  var failure = first_failure, tries = @choices.new_tries(), next = Try.repeat, is_owed_try = false
-  loop {
-    if failure is some(reason) and not tries.wait() and not is_owed_try {
-      return @mark_failed(copy @files_of(key), reason)
-    }
-
-    answer = @repeat(key, next) else return
-
-    // A streamed try can't tell whose an early success is, so one from memory has to follow it,
-    // even if no tries are left.
-    needs_memory = answer.is_early_success() and @can_settle_from_memory(key)
-    is_owed_try = needs_memory and next is :repeat
-    if answer.verdict is :unknown {
-      next = if needs_memory { :repeat_from_memory } else { :repeat }
-    }
-
-    match answer.verdict {
-      :accepted => return
-      :rejected if not @journal.ledger.renamed.has(key) => {
-        files = copy @files_of(key)
-        @journal.add(:not_stored(Ending { key, reason: answer.reason }))
-        return @narrow_down(files, answer.reason)
-      }
-      :refused => failure = none
-      :barred if @server.has_new_token(answer) => failure = none
-      :barred => fail Stopped { reason: answer.reason }
-      :unknown | :rejected | :denied | :not_taken => failure = answer.reason
-    }
-  }
-}
-
-fn Run.can_settle_from_memory(self, key: Uuid) -> Bool {
-  @journal.ledger.open.get(key) is some(files)
-    and files.sum(file => file.size) <= max_memory_bytes
-    and not @journal.ledger.unread.has(key)
-}
-
-// Sends an open request again, once there's room for all of it. If it can't be sent as it was, its
-// files fail and this returns none.
-fn Run.repeat(edit self, key: Uuid, this_try: Try) -> Reply? {
-  files = copy @files_of(key)
-  {
-    var body = @form_with_room(key, files)
-    some(@post(key, edit body, this_try))
-  } catch e {
-    obstacle = match e {
-      OverQuota(over) => over.reason
-      form.Unsendable(unsendable) => "{unsendable.name}: {unsendable.reason}"
-      else => fail e
-    }
-
-    // A name that couldn't be looked up has its reason already.
-    seen = files.filter(file => not @unseen.has(file.name))
-    @mark_failed(seen, "its request can't be repeated: {obstacle}")
-    none
-  }
-}
-
-// A batch fails whole, so halve it until the files at fault are alone.
-fn Run.narrow_down(edit self, files: [File], reason: Str) {
-  if files.size == 1 { return @mark_failed(files, reason) }
-  @send_new(files[..files.size / 2])
-  @send_new(files[files.size / 2..])
 }
 
 // Makes a request's form, and waits until the quota has room for its real size. A new batch was
