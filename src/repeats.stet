@@ -9,7 +9,10 @@ const max_memory_bytes = 64 << 20
 // rejection, if they may have had another field. `first_failure` is why this run's first try
 // failed, or none if an earlier run made the request.
 fn Run.settle(edit self, key: Uuid, take first_failure: Text?) {
-  var failure = first_failure, tries = @choices.new_tries(), next = Try.repeat, is_owed_try = false
+  var failure = first_failure
+  var tries = @choices.new_tries()
+  var next = TryKind.repeat
+  var is_owed_try = false
   loop {
     if failure is some(reason) and not tries.wait() and not is_owed_try {
       return @mark_failed(copy @files_of(key), reason)
@@ -48,11 +51,11 @@ fn Run.can_settle_from_memory(self, key: Uuid) -> Bool {
 
 // Sends an open request again, once there's room for all of it. If it can't be sent as it was, its
 // files fail and this returns none.
-fn Run.repeat(edit self, key: Uuid, this_try: Try) -> Reply? {
+fn Run.repeat(edit self, key: Uuid, kind: TryKind) -> Reply? {
   files = copy @files_of(key)
   {
     var body = @form_with_room(key, files)
-    some(@post(key, edit body, this_try))
+    some(@post(key, edit body, kind))
   } catch e {
     obstacle = match e {
       OverQuota(over) => over.reason

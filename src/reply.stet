@@ -20,12 +20,18 @@ pub type Verdict =
   | not_taken  // It has stored none, and another try may work.
   | unknown  // It may have stored them.
 
+// A body is streamed, unless it's a repeat that has to be sent from memory.
+pub type TryKind = first | repeat | repeat_from_memory
+
+// One sending of a request. With `follows_unread`, the request's first try got an early success.
+pub data Try { kind: TryKind, follows_unread: Bool = false }
+
 // `Cost` is what the upload would take from the quota.
-pub type Call = ask | upload(Cost)
+pub type Call = ask | upload(Cost, Try)
 
 // For an ask, that's the least that any upload would.
 fn Call.cost(self) -> Cost {
-  if self is :upload(cost) { cost } else { quota.least_cost }
+  if self is :upload(cost, _) { cost } else { quota.least_cost }
 }
 
 // `status` is none if the server didn't answer. `wait` is how long it asked to be left alone. An
@@ -64,6 +70,14 @@ pub spec fn is_from_server(sent: web.SendResult, names: Names) -> Bool {
       or (names.requests is some(pair)
         and (response.headers.has(pair.remaining) or response.headers.has(pair.limit)))
       or response.headers.has(names.reset))
+}
+
+// Whether a call was answered early by a server that has said yes to files which it never had.
+spec fn is_said_blind(sent: web.SendResult, call: Call) -> Bool {
+  sent is :response(response)
+    and response.upload_incomplete
+    and call is :upload(_, this_try)
+    and (this_try.follows_unread or (this_try.kind is :first and 200 <= response.status <= 299))
 }
 
 // Whether `wait` is as long as an error's Retry-After, and as a 429's reset.
@@ -111,10 +125,11 @@ pub fn of(sent: web.SendResult, names: Names, token: Token?, call: Call, now: Mo
   claim if result.verdict is :rejected { sent.status() is some(400 | 415 | 422) }
   claim if result.verdict is :accepted | :rejected { is_from_server(sent, names) }
   claim if is_from_server(sent, names) and sent.status() is some(200 | 201 | 202 | 204) {
-    result.verdict is :accepted
+    result.verdict is :accepted or is_said_blind(sent, call)
   }
 
-  claim if call is :upload(_) and result.verdict is not (:accepted | :unknown) {
+  claim if is_said_blind(sent, call) { result.verdict is not (:accepted | :rejected) }
+  claim if call is :upload(_, _) and result.verdict is not (:accepted | :unknown) {
     is_turned_down(sent, names)
   }
 
@@ -136,24 +151,15 @@ pub fn of(sent: web.SendResult, names: Names, token: Token?, call: Call, now: Mo
   }
 
   :response(response) = sent else {
-    verdict =
-      verdict_of(sent.status(), has_quota_header: false, sent.shows_not_done(), names_time: false)
+    verdict = verdict_of(sent.status(), :anyone, call, sent.shows_not_done(), names_time: false)
     is_early = sent is :lost(:early_success(_))
     return Reply { verdict, reason: sent.describe(), status: sent.status(), is_early }
   }
 
   asked = wait_asked(response, names, now)
-  has_quota_header = quota.has_any_header(response.headers, names)
-
-  // A gateway that gives up on a slow server may say when to come back, though the files arrived.
-  may_hide_upload = call is :upload(_) and response.status >= 500 and not has_quota_header
+  source = source_of(response, names, call)
   var answer = Reply {
-    verdict: verdict_of(
-      response.status,
-      has_quota_header,
-      sent.shows_not_done() and not may_hide_upload,
-      names_time: asked is not none,
-    ),
+    verdict: verdict_of(response.status, source, call, sent.shows_not_done(), asked is not none),
     reason: reason_in(response, token),
     status: response.status,
     quota: quota.of_headers(response.headers, names, now),
@@ -171,29 +177,46 @@ pub fn of(sent: web.SendResult, names: Names, token: Token?, call: Call, now: Mo
   answer
 }
 
+// Whose word a reply is.
+type Source =
+  | server  // It has a quota header.
+  | blind   // It has one, but it's early, and the server has never read the request's files.
+  | anyone  // It has none, so it may be from something in between, which hasn't looked at the key.
+
+// A server that has said yes to files which it never had can't be believed until it reads them.
+fn source_of(response: web.Response, names: Names, call: Call) -> Source {
+  if not quota.has_any_header(response.headers, names) { return :anyone }
+  :upload(_, this_try) = call else return :server
+  is_unread = this_try.follows_unread or (this_try.kind is :first and response.status is 200..=299)
+  if response.upload_incomplete and is_unread { :blind } else { :server }
+}
+
 // Any other 2xx is unknown, since a 207, for one, says that some files may have failed. So is a
-// redirect, which may lead to a page of thanks or to one for signing in. A reply with no quota
-// header may be from something in between, which hasn't looked at the key.
+// redirect, which may lead to a page of thanks or to one for signing in. So is anyone's 5xx to an
+// upload, since a gateway that gives up on a slow server may name a time, though the files arrived.
 table verdict_of(
   status: u16?,
-  has_quota_header: Bool,
+  source: Source,
+  call: Call,
   is_not_done: Bool,
   names_time: Bool,
 ) -> Verdict {
-  some(200 | 201 | 202 | 204)       | true | _     | _    => :accepted
-  _                                 | _    | false | _    => :unknown
-  some(403 | 413 | 429 | 503 | 507) | _    | _     | true => :refused
-  some(400 | 415 | 422)             | true | _     | _    => :rejected
-  some(401 | 404 | 405 | 410)       | _    | _     | _    => :barred
-  some(429)                         | _    | _     | _    => :not_taken
-  some(400..=499)                   | _    | _     | _    => :denied
-  _                                 | _    | _     | _    => :not_taken
+  some(200 | 201 | 202 | 204)       | :server | _             | _     | _    => :accepted
+  some(200..=299 | 400 | 415 | 422) | :blind  | _             | _     | _    => :unknown
+  some(500..=65535)                 | :anyone | :upload(_, _) | _     | _    => :unknown
+  _                                 | _       | _             | false | _    => :unknown
+  some(403 | 413 | 429 | 503 | 507) | _       | _             | _     | true => :refused
+  some(400 | 415 | 422)             | :server | _             | _     | _    => :rejected
+  some(401 | 404 | 405 | 410)       | _       | _             | _     | _    => :barred
+  some(429)                         | _       | _             | _     | _    => :not_taken
+  some(400..=499)                   | _       | _             | _     | _    => :denied
+  _                                 | _       | _             | _     | _    => :not_taken
 }
 
 // A rejection settles a repeat, so it can't have a status that may only mean "not now".
-claim every status: u16?, has_quota_header: Bool {
-  if verdict_of(status, has_quota_header, true, names_time: true) is :refused {
-    verdict_of(status, has_quota_header, true, names_time: false) is not :rejected
+claim every status: u16?, source: Source, call: Call {
+  if verdict_of(status, source, call, true, names_time: true) is :refused {
+    verdict_of(status, source, call, true, names_time: false) is not :rejected
   }
 }
 

@@ -5,7 +5,7 @@ fn reply_to(status: u16, headers: [(Str, Str)] = [], body: Str = "") -> Reply {
 }
 
 fn read(sent: web.SendResult, names: Names = Names {}) -> Reply {
-  of(sent, names, none, :upload(one_file), Moment.epoch())
+  of(sent, names, none, :upload(one_file, Try { kind: :first }), Moment.epoch())
 }
 
 test "what each status means, with no quota header" {
@@ -82,6 +82,19 @@ test "another status only waits for the reset if its quota has no room, and isn'
 
   expect answer.wait == if left == "200" or status is 422 | 500 { none } else { some(9s) }
   expect answer.verdict == reply_to(status, [("quota-reset", "9")]).verdict
+}
+
+test "an early reply settles nothing once the first try has got an early success" {
+  (status, usual) = each((u16(201), Verdict.accepted), (u16(422), Verdict.rejected))
+  :response(whole) = web.reply(status, "", [("quota-reset", "9")]) else panic("it's a response")
+  early = web.Response { ..whole, upload_incomplete: true }
+  this_try = Try { kind: each(TryKind.all), follows_unread: each(false, true) }
+  call = Call.upload(one_file, this_try)
+
+  is_blind = this_try.follows_unread or (this_try.kind is :first and status == 201)
+  expect of(:response(whole), Names {}, none, call, Moment.epoch()).verdict == usual
+  expect of(:response(early), Names {}, none, call, Moment.epoch()).verdict
+    == if is_blind { :unknown } else { usual }
 }
 
 test "a call with no reply may have arrived, unless it was never sent" {

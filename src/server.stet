@@ -5,7 +5,7 @@ import web
 import ./form { Form }
 import ./profile { Profile }
 import ./quota { Cost, Quota, shortest_wait }
-import ./reply { Call, Reply }
+import ./reply { Call, Reply, Try, TryKind }
 import ./tally { Tally }
 import ./token { Token }
 
@@ -116,19 +116,15 @@ pub spec fn Server.has_room_for(self, form: Form) -> Bool {
 }
 
 // Sends the form once. If it fails, the server didn't get a whole request.
-pub fn Server.upload(
-  edit self,
-  edit form: Form,
-  key: uuid.Uuid,
-  from_memory: Bool = false,
-) -> Reply {
+pub fn Server.upload(edit self, edit form: Form, key: uuid.Uuid, this_try: Try) -> Reply {
   proved require @has_room_for(form)
   claim before Server.send_form(_, _, _, _) { rate_limit.wait_for_turn returned _ }
   claim before Server.send_form(_, _, _, _) { Tally.use_one.calls.size == 1 }
-  claim before Server.send_form(server, body, sent_key, _) {
+  claim before Server.send_form(server, body, sent_key, kind) {
     identical((server.token, server.site, server.origin), old (@token, @site, @origin))
       and identical(body, old form)
       and sent_key == key
+      and kind == this_try.kind
   }
 
   claim if succeeds {
@@ -162,7 +158,9 @@ pub fn Server.upload(
   claim never uses web.Client.upload except [Server.send_form]
   claim never uses web.Client.send except [Server.send_form]
   claim if succeeds {
-    after Server.send_form returned sent { @is_read_from(result, sent, :upload(form.cost())) }
+    after Server.send_form returned sent {
+      @is_read_from(result, sent, :upload(form.cost(), this_try))
+    }
   }
 
   claim if succeeds {
@@ -177,8 +175,8 @@ pub fn Server.upload(
   earlier = @quota.take()  // Even a request that breaks off may have used some of it.
   @tally.use_one(Clock.monotonic())
 
-  sent = @send_form(edit form, key, from_memory)
-  answer = @heed(sent, :upload(form.cost()))
+  sent = @send_form(edit form, key, this_try.kind)
+  answer = @heed(sent, :upload(form.cost(), this_try))
   if earlier is some(known) and @quota is some(latest) and latest.drops_limit_of(known) {
     @quota = none
   }
@@ -192,21 +190,26 @@ spec fn has_key(call: web.Request, key: uuid.Uuid) -> Bool {
 
 // The HTTP client only hands over the headers of an early success if the body is in memory. But the
 // timeout is then for the whole call, and not for each silence, so that won't do for every upload.
-fn Server.send_form(self, edit form: Form, key: uuid.Uuid, from_memory: Bool) -> web.SendResult {
+fn Server.send_form(self, edit form: Form, key: uuid.Uuid, kind: TryKind) -> web.SendResult {
   // The client's `upload` begins with a `send` of its own, so these two cover both ways to send.
   claim before web.Client.send(api, _, call) { @is_signed_in(api, call) and has_key(call, key) }
   claim before web.Client.send(_, _, _) { web.Client.send never called }
 
   claim before web.Client.upload(_, _, _, size, _, _) { size == old form.encoded.size }
   claim before web.Client.send(_, _, call) {
-    not from_memory
+    kind is not :repeat_from_memory
       or (call.body is :bytes(_, bytes)
         and Form.whole returned bytes
         and bytes.size == old form.encoded.size)
   }
 
-  claim if succeeds and from_memory { last web.Client.send returned sent and result == sent }
-  claim if succeeds and not from_memory { last web.Client.upload returned sent and result == sent }
+  claim if succeeds and kind is :repeat_from_memory {
+    last web.Client.send returned sent and result == sent
+  }
+
+  claim if succeeds and kind is not :repeat_from_memory {
+    last web.Client.upload returned sent and result == sent
+  }
 
   // It only fails if the body broke off, so that the server can't have got all of it.
   claim if fails {
@@ -223,7 +226,7 @@ fn Server.send_form(self, edit form: Form, key: uuid.Uuid, from_memory: Bool) ->
     allow_close_delimited: true,  // The body is only a reason, so even part of one is of use.
   }
 
-  if from_memory {
+  if kind is :repeat_from_memory {
     body = form.whole()
     return @client(@site).send("/", web.Request { ..call, body: :bytes(content_type, body) })
   }

@@ -30,7 +30,7 @@ fn one_file() -> Form {
 
 fn Server.upload_one(edit self) -> Reply {
   var body = one_file()
-  @upload(edit body, uuid.nil)
+  @upload(edit body, uuid.nil, Try { kind: :first })
 }
 
 // Gives these responses in turn. Returns each request's method, and the second in which it came.
@@ -148,7 +148,7 @@ test "the quota is forgotten if an upload breaks off" {
     _ = server.ask_quota()
     var body = one_file()
     io.append_lines("scans/a", "more\n")
-    expect server.upload(edit body, uuid.nil) fails form.Unsendable { .. }
+    expect server.upload(edit body, uuid.nil, Try { kind: :first }) fails form.Unsendable { .. }
     expect server.quota is none
   })
 }

@@ -13,7 +13,7 @@ import ./form { Form }
 import ./journal { Journal }
 import ./ledger { Acceptance, Ending, Field, Request, Unread }
 import ./quota { Cost }
-import ./reply { Reply }
+import ./reply { Reply, Try, TryKind }
 import ./room { OverQuota, Stopped }
 import ./server { Server }
 import ./summary { Summary }
@@ -31,9 +31,6 @@ unique type Run {
   reasons: Map<Text, Text>,
   last_errors: Map<Text, Text> = Map(),
 }
-
-// A body is streamed, unless it's a repeat that has to be sent from memory.
-type Try = first | repeat | repeat_from_memory
 
 spec fn is_rejected(key: Uuid) -> Bool {
   last Server.upload(_, _, key, _) returned answer and answer.verdict is :rejected
@@ -205,11 +202,13 @@ fn Run.form_with_room(edit self, key: Uuid, files: [File]) -> Form {
 }
 
 // Sends an open request once, and records it if it's accepted.
-fn Run.post(edit self, key: Uuid, edit body: Form, this_try: Try) -> Reply {
+fn Run.post(edit self, key: Uuid, edit body: Form, kind: TryKind) -> Reply {
   proved require @server.has_room_for(body)
   proved require @journal.ledger.open.get(key) == body.files
-  claim before Server.upload(_, sent, sent_key, _) {
-    sent_key == key and sent.files == old body.files
+  claim before Server.upload(_, sent, sent_key, sent_try) {
+    sent_key == key
+      and sent.files == old body.files
+      and sent_try == Try { kind, follows_unread: (old @journal.ledger.unread).has(key) }
   }
 
   claim Server.upload.calls.size <= 1 and Server.ask_quota never called
@@ -217,19 +216,14 @@ fn Run.post(edit self, key: Uuid, edit body: Form, this_try: Try) -> Reply {
   claim Journal.add failed _
     or after Server.upload returned _ { waits.note_spent_requests returned _ }
 
-  // A success is recorded, unless it's an early one and the first try got one too.
-  claim if succeeds
-      and (any Server.upload returned answer {
-        answer.verdict is :accepted
-          and not (answer.is_early
-            and (this_try is :first or (old @journal.ledger.unread).has(key)))
-      }) {
+  // An acceptance is recorded.
+  claim if succeeds and (any Server.upload returned answer { answer.verdict is :accepted }) {
     every file in body.files { @journal.ledger.accepted.has(file.name) }
   }
 
   // An early success to a first try is logged.
   claim if succeeds
-      and this_try is :first
+      and kind is :first
       and (any Server.upload returned answer { answer.is_early_success() }) {
     @journal.ledger.unread.has(key)
   }
@@ -239,19 +233,13 @@ fn Run.post(edit self, key: Uuid, edit body: Form, this_try: Try) -> Reply {
     not result.is_early
   }
 
-  var answer = @server.upload(edit body, key, this_try is :repeat_from_memory) catch unsendable {
+  this_try = Try { kind, follows_unread: @journal.ledger.unread.has(key) }
+  answer = @server.upload(edit body, key, this_try) catch unsendable {
     waits.note_spent_requests(edit @journal, @server)
     fail unsendable
   }
 
-  // A server that has said yes to files which it never had can't be believed until it reads them.
-  if this_try is :first and answer.is_early_success() { @journal.add(:unread(Unread { key })) }
-  if answer.is_early
-      and @journal.ledger.unread.has(key)
-      and answer.verdict is :accepted | :rejected {
-    answer.verdict = :unknown
-  }
-
+  if kind is :first and answer.is_early_success() { @journal.add(:unread(Unread { key })) }
   if answer.status is not none and answer.verdict is not (:accepted | :refused) {
     for file in body.files { @last_errors[file.name] = answer.reason }
   }
