@@ -1,4 +1,4 @@
-// Repeats a request that may have arrived, under its key.
+// Settles the requests that may have arrived, by repeating each under its key.
 part of uploader
 
 // No request whose files come to more than this is sent from memory.
@@ -8,26 +8,13 @@ const max_memory_bytes = 64 << 20
 // a 429 or a 401 says nothing of the earlier tries, so the request stays open after one. Nor does a
 // rejection, if they may have had another field. `first_failure` is why this run's first try
 // failed, or none if an earlier run made the request.
-fn Run.settle(edit self, key: Uuid, take first_failure: Text?) {
-  var failure = first_failure
-  var tries = @choices.new_tries()
-  var next = TryKind.repeat
-  var is_owed_try = false
+fn Run.settle(edit self, key: Uuid, first_failure: Text?) {
+  var tries = @choices.new_tries(), kind = TryKind.repeat
+  if first_failure is some(reason) and not tries.wait() { return @leave_in_doubt(key, reason) }
+
   loop {
-    if failure is some(reason) and not tries.wait() and not is_owed_try {
-      return @mark_failed(copy @files_of(key), reason)
-    }
-
-    answer = @repeat(key, next) else return
-
-    // A streamed try can't tell whose an early success is, so one from memory has to follow it,
-    // even if no tries are left.
-    needs_memory = answer.is_early_success() and @can_settle_from_memory(key)
-    is_owed_try = needs_memory and next is :repeat
-    if answer.verdict is :unknown {
-      next = if needs_memory { :repeat_from_memory } else { :repeat }
-    }
-
+    answer = @repeat(key, kind) else return
+    next = @kind_after(kind, answer, key)
     match answer.verdict {
       :accepted => return
       :rejected if not @journal.ledger.renamed.has(key) => {
@@ -35,18 +22,37 @@ fn Run.settle(edit self, key: Uuid, take first_failure: Text?) {
         @journal.add(:not_stored(Ending { key, reason: answer.reason }))
         return @narrow_down(files, answer.reason)
       }
-      :refused => failure = none
-      :barred if @server.has_new_token(answer) => failure = none
-      :barred => fail Stopped { reason: answer.reason }
-      :unknown | :rejected | :denied | :not_taken => failure = answer.reason
+      :refused => {}  // It has a wait of its own, and uses no try.
+      :barred => if not @server.has_new_token(answer) { fail Stopped { reason: answer.reason } }
+      :unknown | :rejected | :denied | :not_taken => {
+        can_go_on = tries.wait() or is_owed(kind, next)
+        if not can_go_on { return @leave_in_doubt(key, answer.reason) }
+      }
     }
+
+    kind = next
   }
 }
 
+// A streamed try can't tell whose an early success is, so one from memory follows it. A try that's
+// turned down is made the same way again.
+fn Run.kind_after(self, kind: TryKind, answer: Reply, key: Uuid) -> TryKind {
+  if answer.verdict is not :unknown { return kind }
+  needs_memory = answer.is_early_success() and @can_settle_from_memory(key)
+  if needs_memory { :repeat_from_memory } else { :repeat }
+}
+
+// The try that reads a streamed one's early success is made even if no tries are left.
+fn is_owed(latest: TryKind, next: TryKind) -> Bool {
+  latest is :repeat and next is :repeat_from_memory
+}
+
 fn Run.can_settle_from_memory(self, key: Uuid) -> Bool {
-  @journal.ledger.open.get(key) is some(files)
-    and files.sum(file => file.size) <= max_memory_bytes
-    and not @journal.ledger.unread.has(key)
+  @files_of(key).sum(file => file.size) <= max_memory_bytes and not @journal.ledger.unread.has(key)
+}
+
+fn Run.leave_in_doubt(edit self, key: Uuid, reason: Str) {
+  @mark_failed(copy @files_of(key), reason)
 }
 
 // Sends an open request again, once there's room for all of it. If it can't be sent as it was, its
