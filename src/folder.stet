@@ -20,24 +20,75 @@ pub fn File.matches(self, stat: io.Stat) -> Bool {
   stat.size == @size and stat.modified == @modified
 }
 
-// `unusable` has the name of each entry that can't be sent, and the reason. `unseen` has those of
-// them that couldn't be looked up. `token_names` has the token file's names, which are neither
-// files nor unusable. Nor are the `excluded` entries, which are only counted.
-pub data Listing {
-  files: List<File> = [],
-  unusable: Map<Text, Text> = Map(),
-  unseen: Set<Text> = Set(),
-  token_names: Set<Text> = Set(),
-  excluded: Size = 0,
+// Why a name isn't sent, and whether it then counts as failed. If several names keep a request from
+// being repeated, the user is told of the one whose cause comes first here.
+pub table Cause | words: Str                  | is_failure: Bool {
+  token_file    | "it's the token file"       | false
+  excluded      | "it's excluded"             | false
+  unseen        | "it can't be looked up"     | true
+  unlisted      | "can't list the folder"     | true
+  not_regular   | "it isn't a regular file"   | true
+  too_large     | "it's too large for a form" | true
 }
 
-// Returns the name of each file and each unusable entry, in order.
-pub fn Listing.names(self) -> List<Text> {
-  claim result.size == @files.size + @unusable.size
-  claim every file in @files { result.has(file.name) }
-  claim every name, _ in @unusable { result.has(name) }
+// `detail` is what the system said, if the cause is an error.
+pub data Obstacle { cause: Cause, detail: Text? = none }
 
-  (@files.map(file => file.name) + @unusable.keys()).sorted()
+pub fn Obstacle.reason(self) -> Text {
+  if @detail is some(detail) { "{@cause.words}: {detail}" } else { @cause.words }
+}
+
+// `obstacles` has each name that isn't one of the `files`, apart from the logs and the subfolders
+// that were entered. It has nothing from inside an excluded folder.
+pub data Listing { files: List<File>, obstacles: Map<Text, Obstacle>, patterns: Patterns }
+
+// Returns the name of each file, and each other name that counts as failed, in order.
+pub fn Listing.names(self) -> List<Text> {
+  claim result.size == @files.size + @obstacles.count((_, obstacle) => obstacle.cause.is_failure)
+  claim every file in @files { result.has(file.name) }
+  claim every name, obstacle in @obstacles {
+    if obstacle.cause.is_failure { result.has(name) }
+  }
+
+  var names = @files.map(file => file.name)
+  for name, obstacle in @obstacles {
+    if obstacle.cause.is_failure { names.push(name) }
+  }
+
+  names.sorted()
+}
+
+// Returns none if there are no patterns.
+pub fn Listing.excluded_count(self) -> Size? {
+  if @patterns.is_empty() { return none }
+  @obstacles.count((_, obstacle) => obstacle.cause is :excluded)
+}
+
+// A request that an earlier run left open may have a name that this run mustn't even open. Returns
+// that name, and why.
+pub fn Listing.first_barred(self, files: [File]) -> (Text, Cause)? {
+  claim if result is none {
+    every file in files {
+      not @patterns.cover(file.name)
+        and @obstacles.get(file.name)?.cause is not some(:token_file | :unseen)
+    }
+  }
+
+  for cause in Cause.all {
+    if files.first_where(file => @bar_on(file.name) == cause) is some(file) {
+      return (file.name, cause)
+    }
+  }
+
+  none
+}
+
+// Nothing is known of an unseen name, not even whether it's the token file. A pattern also covers
+// names that weren't listed, such as those in an excluded folder.
+fn Listing.bar_on(self, name: Str) -> Cause? {
+  cause = @obstacles.get(name)?.cause
+  if cause is some(:token_file | :unseen) { return cause }
+  if @patterns.cover(name) { :excluded } else { none }
 }
 
 // Lists the files in a folder and below it, in order of name. It leaves out this run's log, and
@@ -49,80 +100,87 @@ pub fn list(
   patterns: Patterns = Patterns([]),
 ) -> Listing {
   claim if succeeds {
-    every file in result.files { not patterns.cover(file.name) }
+    result.patterns == patterns and every file in result.files { not patterns.cover(file.name) }
   }
 
   // The token file may be replaced during the walk, so it's looked at before and after.
-  var listing = Listing {}, token_ids = identities(token_file)
-  entries = listing.walk(folder, patterns)
+  var token_ids = identities(token_file)
+  entries = walk(folder, patterns)
   token_ids.append(identities(token_file))
+
+  var listing = Listing { files: [], obstacles: Map(), patterns }
   for entry in entries {
-    if entry.stat.kind is :folder {
-      if patterns.cover(entry.name) { listing.excluded += 1 }
-      continue
-    }
-
-    if is_log(entry, log) { continue }
-
-    if token_ids.has((entry.stat.device, entry.stat.inode)) {
-      listing.token_names.add(entry.name)
-    } else if patterns.cover(entry.name) {
-      listing.excluded += 1
-    } else if entry.stat.kind is not :file {
-      listing.unusable[entry.name] = "it isn't a regular file"
-    } else if SendableSize.of(entry.stat.size) is some(size) {
-      listing.files.push(File { name: entry.name, size, modified: entry.stat.modified })
-    } else {
-      listing.unusable[entry.name] = "it's too large for a form"
+    match entry.fate(log, token_ids) {
+      :sent(file) => listing.files.push(file)
+      :held_back(obstacle) => listing.obstacles[entry.name] = obstacle
+      :ignored => {}
     }
   }
 
+  listing.files.sort_by(file => file.name[..])
   listing
 }
 
-// Returns the entries that can be looked up, in order of name, and counts each other name. The
+// A name that a folder lists, and what the walk found under it.
+data Entry { name: Text, is_excluded: Bool, found: Found }
+type Found = stat(io.Stat) | error(Obstacle)
+type Fate = sent(File) | held_back(Obstacle) | ignored
+
+// The logs and the token file are in no count, even if they're excluded. Nothing else that's
+// excluded fails.
+fn Entry.fate(self, log: io.Stat?, token_ids: [(Int, Int)]) -> Fate {
+  if @found is :stat(stat) and stat.kind is not :folder {
+    if is_log(@name, stat, log) { return :ignored }
+    if token_ids.has((stat.device, stat.inode)) { return held_back(:token_file) }
+  }
+
+  if @is_excluded { return held_back(:excluded) }
+  match @found {
+    :error(obstacle) => :held_back(obstacle)
+    :stat(stat) if stat.kind is :folder => :ignored
+    :stat(stat) if stat.kind is not :file => held_back(:not_regular)
+    :stat(stat) => {
+      size = SendableSize.of(stat.size) else return held_back(:too_large)
+      :sent(File { name: @name, size, modified: stat.modified })
+    }
+  }
+}
+
+fn held_back(cause: Cause) -> Fate { :held_back(Obstacle { cause }) }
+
+// Returns an entry for each name in the folder, or in one below it that isn't excluded. The
 // library's own walk won't do on a damaged card. It passes over what's said to be missing, and
 // gives up a whole folder for any other failed lookup.
-fn Listing.walk(edit self, folder: io.Folder, patterns: Patterns) -> List<io.Entry> {
-  var entries = @entries_in(folder, "", patterns), at = 0
-  while entries.get(at) is some(entry) {
-    at += 1
-    if entry.stat.kind is not :folder or patterns.cover(entry.name) { continue }
-    below = @entries_in(folder.subfolder(entry.name), "{entry.name}/", patterns) catch e {
+fn walk(folder: io.Folder, patterns: Patterns) -> List<Entry> {
+  var entries = entries_in(folder, "", patterns), next = 0
+  while entries.get(next) is some(entry) {
+    at = next
+    next += 1
+    :stat(stat) = entry.found else continue
+    if stat.kind is not :folder or entry.is_excluded { continue }
+    below = entries_in(folder.subfolder(entry.name), "{entry.name}/", patterns) catch e {
       if e.reason is :canceled { fail e }
-      @unusable[entry.name] = "can't list the folder: {e.unquoted()}"
+      entries[at].found = :error(Obstacle { cause: :unlisted, detail: e.unquoted() })
       continue
     }
 
     entries.append(below)
   }
 
-  entries.sort_by(entry => entry.name[..])
   entries
 }
 
 // Does that for one folder, whose entries' names begin with `prefix`.
-fn Listing.entries_in(
-  edit self,
-  folder: io.Folder,
-  prefix: Str,
-  patterns: Patterns,
-) -> List<io.Entry> {
-  var entries = List<io.Entry>()
+fn entries_in(folder: io.Folder, prefix: Str, patterns: Patterns) -> List<Entry> {
+  var entries = List<Entry>()
   for own_name in folder.list_names() {
     name: Text = "{prefix}{own_name}"
-    stat = look_up(folder, own_name) catch e {
-      if patterns.cover(name) {
-        @excluded += 1
-      } else {
-        @unusable[name] = "it can't be looked up: {e.unquoted()}"
-        @unseen.add(name)
-      }
-
-      continue
+    is_excluded = patterns.cover(name)
+    found = Found.stat(look_up(folder, own_name)) catch e {
+      :error(Obstacle { cause: :unseen, detail: e.unquoted() })
     }
 
-    entries.push(io.Entry { name, stat })
+    entries.push(Entry { name, is_excluded, found })
   }
 
   entries
@@ -140,8 +198,8 @@ fn identities(path: Path?) -> List<(Int, Int)> {
     .map(found => (found.device, found.inode))
 }
 
-fn is_log(entry: io.Entry, log: io.Stat?) -> Bool {
-  entry.name == log_name
-    or entry.name.ends_with("/{log_name}")
-    or (log is some(stat) and stat.is_same_file(entry.stat))
+fn is_log(name: Str, stat: io.Stat, log: io.Stat?) -> Bool {
+  name == log_name
+    or name.ends_with("/{log_name}")
+    or (log is some(own_log) and own_log.is_same_file(stat))
 }

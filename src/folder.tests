@@ -6,6 +6,10 @@ with Fs, Disk, FileInfo, FileControl = FakeDisk.new()
 
 fn listed(log: io.Stat? = none) -> Listing { list(io.Folder.open_to_read("scans"), log) }
 
+fn Listing.names_with(self, cause: Cause) -> List<Text> {
+  @obstacles.keys().filter(name => @obstacles[name].cause == cause).sorted()
+}
+
 test "files are listed at any depth, in order, with hidden and empty ones" {
   for name in ["b", "a/z", ".hidden", "a/deep/y"] { Fs.files["scans/{name}"] = [] }
   Fs.files["scans/b"] = "four".bytes
@@ -25,7 +29,9 @@ test "a link isn't followed, and a folder that can't be read isn't passed over i
 
   listing = listed()
   expect listing.files.map(file => file.name) == ["a"]
-  expect listing.unusable.keys() == ["locked", "link"]
+  expect listing.names_with(:unlisted) == ["locked"]
+    and listing.names_with(:not_regular) == ["link"]
+  expect listing.obstacles.size == 2
 }
 
 test "a token file is left out under each of its names, and so is a link that's given for it" {
@@ -35,7 +41,7 @@ test "a token file is left out under each of its names, and so is a link that's 
 
   listing = list(io.Folder.open_to_read("scans"), none, "scans/link")
   expect listing.names() == ["a", "token"]
-  expect listing.token_names == Set.of(["copy", "keys/token", "link"])
+  expect listing.names_with(:token_file) == ["copy", "keys/token", "link"]
 }
 
 fn listed_without(patterns: List<Text>, log: io.Stat? = none, token_file: Path? = none) -> Listing {
@@ -52,13 +58,13 @@ test "an excluded link or folder counts as one, even if it's empty or can't be r
   file_details.chmod("scans/x.locked", 0)
 
   listing = listed_without(["x.*", "*.link"])
-  expect listing.names() == ["a", "box/b"] and listing.excluded == 4
+  expect listing.names() == ["a", "box/b"] and listing.excluded_count() == 4
 }
 
 test "the logs and the token file aren't counted as excluded" {
   for name in ["a", log_name, "my.log", "token"] { Fs.files["scans/{name}"] = [] }
   listing = listed_without(["*"], io.stat("scans/my.log"), "scans/token")
-  expect listing.names().is_empty() and listing.excluded == 1
+  expect listing.names().is_empty() and listing.excluded_count() == 1
 }
 
 // Each entry of a card, in order of name, and the folder that it's in.
@@ -102,7 +108,7 @@ test "whatever a damaged card answers, each name that it lists counts once" (
   var entered: List<Text> = [""], files = List<Text>(), failed = 0, left_out = 0
   for place in Place.all {
     if not entered.has(place.parent) { continue }
-    reason = listing.unusable.get(place.path) else ""
+    reason = listing.obstacles.get(place.path)?.reason() else ""
     if excluded.has(place) {
       left_out += 1
     } else if damage.lookups.has(place.own_name()) {
@@ -119,5 +125,6 @@ test "whatever a damaged card answers, each name that it lists counts once" (
   }
 
   expect listing.files.map(file => file.name) == files
-  expect listing.unusable.size == failed and listing.excluded == left_out
+  expect listing.names().size == files.size + failed
+  expect listing.names_with(:excluded).size == left_out
 }

@@ -185,7 +185,8 @@ fn listed_with_size(size: Int) -> folder.Listing {
 
 test "a file that's too large for any form is counted as failed" {
   listing = listed_with_size(each((1 << 56) + 1, 1 << 56))
-  expect listing.files.is_empty() and listing.unusable.get("a") == "it's too large for a form"
+  expect listing.files.is_empty()
+    and listing.obstacles.get("a")?.reason() == "it's too large for a form"
 }
 
 type SizeBits = Int where 48 <= it <= 63
@@ -196,7 +197,7 @@ test "a file of any size is either counted as failed, or can go in a form behind
 ) {
   listing = listed_with_size(Int((i128(1) << bits) - 1 - i128(shortfall)))
   [file] = listing.files else {
-    expect listing.unusable.has("a") and bits > 50
+    expect listing.names() == ["a"] and bits > 50
     return
   }
 

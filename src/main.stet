@@ -117,13 +117,7 @@ fn run(options: Options) -> Summary {
   patterns = Patterns(options.exclude.map(pattern => pattern.text()))
   listing = folder.list(top, io.stat(log_path), options.token_file?.path(), patterns)
 
-  choices = Choices {
-    max_batch: options.batch,
-    max_tries: options.tries,
-    resends: options.resend,
-    patterns,
-  }
-
+  choices = Choices { max_batch: options.batch, max_tries: options.tries, resends: options.resend }
   limiter = rate_limit.Limiter.new(rate_limit.WindowLimit { n: options.rate, per: 1s })
   with Pace = take limiter, Http = client.new_pool(quiet: true) {
     uploader.upload(top, listing, destination, log, choices)

@@ -69,9 +69,7 @@ fn Run.repeat(edit self, key: Uuid, kind: TryKind) -> Reply? {
       else => fail e
     }
 
-    // A name that couldn't be looked up has its reason already.
-    seen = files.filter(file => not @unseen.has(file.name))
-    @mark_failed(seen, "its request can't be repeated: {obstacle}")
+    @mark_failed(files, "its request can't be repeated: {obstacle}")
     none
   }
 }

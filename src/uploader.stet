@@ -23,11 +23,10 @@ import ./waits
 // latest reply to a failed upload of each file, other than a refusal, which is just waited out.
 unique type Run {
   folder: io.Folder,
+  listing: read Listing,
   server: Server,
   journal: Journal,
   choices: Choices,
-  token_names: Set<Text>,
-  unseen: Set<Text>,
   reasons: Map<Text, Text>,
   last_errors: Map<Text, Text> = Map(),
 }
@@ -56,12 +55,17 @@ pub fn upload(
   claim never uses Server.ask_quota except [room.ask]
 
   claim result.sent + result.skipped + result.failed.size
-    == listing.files.size + listing.unusable.size
-  claim result.excluded == if choices.patterns.is_empty() { none } else { some(listing.excluded) }
+    == listing.files.size + listing.obstacles.count((_, obstacle) => obstacle.cause.is_failure)
+  claim result.excluded
+    == if listing.patterns.is_empty() {
+      none
+    } else {
+      some(listing.obstacles.count((_, obstacle) => obstacle.cause is :excluded))
+    }
 
   // No request carries an excluded file, whether it's new or an earlier run left it open.
   claim before Server.upload(_, body, _, _) {
-    every file in body.files { not choices.patterns.cover(file.name) }
+    every file in body.files { not listing.patterns.cover(file.name) }
   }
 
   // A request is only recorded as accepted on the server's word.
@@ -103,20 +107,10 @@ pub fn upload(
 
   earlier = Set.of(journal.ledger.accepted.keys())
   findings = changes.find(folder, listing.files, journal.ledger.accepted)
-  var run = Run {
-    folder,
-    server,
-    journal,
-    choices,
-    token_names: listing.token_names,
-    unseen: listing.unseen,
-    reasons: listing.unusable,
-  }
-
-  for name, reason in findings.failed { run.reasons[name] = reason }
+  var run = Run { folder, listing, server, journal, choices, reasons: findings.failed }
 
   var why_stopped: Text? = none
-  run.send_listed(listing.files) catch e {
+  run.send_listed() catch e {
     why_stopped = match e {
       Stopped(stopped) => if tasks.is_canceled() { "interrupted" } else { stopped.reason }
       io.Error(error) => "can't write the log: {error.unquoted()}"
@@ -131,23 +125,27 @@ pub fn upload(
     name => run.reason_for(name, why_stopped),
   )
 
-  if choices.patterns.is_empty() { return outcome }
-  Summary { ..outcome, excluded: listing.excluded }
+  Summary { ..outcome, excluded: listing.excluded_count() }
 }
 
 // Whatever made a file fail in the end, the user is told what the server said of it.
 fn Run.reason_for(self, name: Str, why_stopped: Text?) -> Text {
-  reason = @reasons.get(name) else why_stopped else panic("a file failed for no reason")
+  obstacle = @listing.obstacles.get(name)
+
+  // The run may have found out more than the listing did, but not of a name that it can't look up.
+  found = if obstacle?.cause == :unseen { none } else { @reasons.get(name) }
+  reason = found else obstacle?.reason() else why_stopped else panic("a file failed for no reason")
   error = @last_errors.get(name) else return reason
   if error == reason { reason } else { "{reason}, after {error}" }
 }
 
-fn Run.send_listed(edit self, files: [File]) {
+fn Run.send_listed(edit self) {
+  files = @listing.files
   wait = waits.resume(edit @server, @journal)
 
   // A request with only excluded files is left for a later run, so it keeps its key.
   open_keys = @journal.ledger.open.keys().filter(key => {
-    @files_of(key).any(file => not @choices.patterns.cover(file.name))
+    @files_of(key).any(file => not @listing.patterns.cover(file.name))
   })
 
   if not open_keys.is_empty() or files.any(file => @journal.ledger.is_unsent(file.name)) {
@@ -176,24 +174,14 @@ fn Run.send_listed(edit self, files: [File]) {
 fn Run.form_with_room(edit self, key: Uuid, files: [File]) -> Form {
   claim if succeeds { @server.has_room_for(result) and result.files == files }
   claim if succeeds {
-    every file in result.files { not @token_names.has(file.name) }
+    every file in result.files { @listing.obstacles.get(file.name)?.cause != :token_file }
   }
 
   claim @journal.ledger.open == old @journal.ledger.open
 
-  // A run without the token may have left a request open that has its file.
-  if files.first_where(file => @token_names.has(file.name)) is some(file) {
-    fail form.Unsendable { name: file.name, reason: "it's the token file" }
-  }
-
-  // So may a run with other patterns. The request can't go without the file, under the same key.
-  if files.first_where(file => @choices.patterns.cover(file.name)) is some(file) {
-    fail form.Unsendable { name: file.name, reason: "it's excluded" }
-  }
-
-  // Nothing is known of such a name now, not even whether it's the token file.
-  if files.first_where(file => @unseen.has(file.name)) is some(file) {
-    fail form.Unsendable { name: file.name, reason: "it can't be looked up" }
+  // A request can't go without one of its files, under the same key.
+  if @listing.first_barred(files) is some((name, cause)) {
+    fail form.Unsendable { name, reason: cause.words }
   }
 
   body = form.open(@folder, files, @server.profile.field, key)
