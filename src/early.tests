@@ -5,7 +5,7 @@ import tasks
 import server/scenarios { CommandResult, run_command, wait, write_file }
 import ./main
 
-with scenarios, Uploads = Archive {}
+with scenarios, Uploads = EarlyServer {}
 
 // What the server does with an upload. A status of 0 is no reply, and a bare reply has no quota
 // headers.
@@ -21,7 +21,7 @@ table Handling    | reads: Bool | stores: Bool | status: Int | is_bare: Bool {
 }
 
 // Once `script` is used up, it answers a key that it has seen early, and stores any other upload.
-shared data Archive {
+shared data EarlyServer {
   script: List<Handling> = [],
   keys: List<Text> = [],
   handled: List<Handling> = [],
@@ -31,7 +31,7 @@ port Uploads {
   handle(key: Str) -> Handling
 }
 
-Archive is Uploads {
+EarlyServer is Uploads {
   fn handle(edit self, key: Str) -> Handling {
     usual: Handling = if @keys.has(key) { :early } else { :stored }
     handling = if @script.is_empty() { usual } else { @script.remove(0) }

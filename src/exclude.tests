@@ -34,7 +34,7 @@ test "a path is covered if any pattern matches any of its names" {
   expect not Patterns([]).cover(".Trashes")
 }
 
-// The ticket's words, a character at a time.
+// README.md's rule for a pattern, applied a character at a time.
 fn model_matches(pattern: [Char], name: [Char]) -> Bool {
   first = pattern.first() else return name.is_empty()
   if first == '*' {

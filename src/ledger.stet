@@ -33,16 +33,16 @@ pub Record is Json {
 pub data Accepted { file: File, digest: Text? }
 
 // A request is open from its record until one that ends it, and its files may have arrived.
-// `key_of` has the open request that each such file is in. `renamed` has each request that was open
-// when the field changed, so that its tries may differ. `unread` has each whose first try got an
-// early success.
+// `key_of` has the open request that each such file is in. `field_changed` has each request that
+// was open when the field changed, so that its tries may differ. `unread` has each whose first try
+// got an early success.
 pub type Ledger {
   pub readonly accepted: Map<Text, Accepted> = Map(),
   pub readonly open: Map<Uuid, List<File>> = Map(),
   key_of: Map<Text, Uuid> = Map(),
   pub readonly wait: Wait? = none,
   pub readonly field: Text = default_field,
-  pub readonly renamed: Set<Uuid> = Set(),
+  pub readonly field_changed: Set<Uuid> = Set(),
   pub readonly unread: Set<Uuid> = Set(),
 }
   // No file is in two open requests, and no accepted file is in any.
@@ -113,7 +113,8 @@ pub fn Ledger.apply(edit self, record: Record) {
 
   // A request that was open when the field changed is marked for good.
   claim every key: Uuid {
-    @renamed.has(key) == ((old @renamed).has(key) or (record is :field(_) and @open.has(key)))
+    @field_changed.has(key)
+      == ((old @field_changed).has(key) or (record is :field(_) and @open.has(key)))
   }
 
   // So is one whose first try went unread.
@@ -144,7 +145,7 @@ pub fn Ledger.apply(edit self, record: Record) {
     :wait(wait) => @wait = wait
     :field(field) => {
       @field = field.name
-      @renamed.extend(@open.keys())
+      @field_changed.extend(@open.keys())
     }
   }
 }

@@ -49,5 +49,5 @@ test "a wait runs down, and a clock that's set back doesn't lengthen it" {
 test "a new field marks just the requests that are open" {
   field = Record.field(Field { name: "scan" })
   ledger = after([request(1, ["a"]), accept(1), request(2, ["b"]), field, request(3, ["c"])])
-  expect ledger.field == "scan" and ledger.renamed.keys() == [key(2)]
+  expect ledger.field == "scan" and ledger.field_changed.keys() == [key(2)]
 }

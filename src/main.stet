@@ -60,7 +60,7 @@ data CannotStart { message: Text }
 
 const bad_url = "URL has to be an http:// or https:// address"
 
-const unconfirmed_advice = """
+const in_doubt_advice = """
   Some files may have arrived. A rerun repeats their requests, which is safe. If that doesn't help,
   --resend sends them afresh, and the server may then have them twice.
   """
@@ -138,7 +138,7 @@ fn run_and_report(options: Options) -> u8 {
     return io.report(3, "bulk-upload: the summary was lost: {e}")
   }
 
-  if outcome.failed.any(failure => failure.is_unconfirmed) { io.print_error(unconfirmed_advice) }
+  if outcome.failed.any(failure => failure.is_in_doubt) { io.print_error(in_doubt_advice) }
   if outcome.failed.is_empty() { 0 } else { 1 }
 }
 

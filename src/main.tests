@@ -1025,17 +1025,17 @@ test "nothing is sent that can't be logged" {
   })
 }
 
-const renamed = `{"files": ["X-Files-Remaining", "X-Files-Limit"], "reset": "X-Reset",`
+const x_headers = `{"files": ["X-Files-Remaining", "X-Files-Limit"], "reset": "X-Reset",`
   + `"bytes": ["X-Bytes-Remaining", "X-Bytes-Limit"]}`
 
 test "a profile names the quota's headers, and a typo in it lifts no limit" {
   with_scans("a b c", () => {
     (Peers.prefix, Peers.file_limit) = ("x", 2)
-    write_file("profile", renamed.replace("X-Bytes", "X-Byte"))
+    write_file("profile", x_headers.replace("X-Bytes", "X-Byte"))
     expect upload(each("", "--profile profile")).stdout
       .starts_with("failed a: the server gave no quota: HTTP 200\n")
 
-    write_file("profile", renamed)
+    write_file("profile", x_headers)
     expect upload("--profile profile").stdout == "3 sent, 0 skipped, 0 failed\n"
     expect Peers.batches() == ["a b", "c"]
   })

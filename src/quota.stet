@@ -17,7 +17,7 @@ pub data Quota {
 }
 
 // As much as a reply says of the requests that are left, even if that makes no quota.
-pub data Count { remaining: Int? = none, limit: Int? = none, reset: Duration? = none }
+pub data RequestCount { remaining: Int? = none, limit: Int? = none, reset: Duration? = none }
 
 // The headers of one allowance. If it's required, a reply that lacks them gives no quota.
 pub data Pair { remaining: Text, limit: Text, is_required: Bool = false }
@@ -152,7 +152,7 @@ pub fn of_headers(headers: web.Headers, names: Names, now: Moment) -> Quota? {
   Quota { files, bytes, requests, reset: try wait_in(headers, names.reset, :reset, now) }
 }
 
-pub fn count_in(headers: web.Headers, names: Names, now: Moment) -> Count {
+pub fn count_in(headers: web.Headers, names: Names, now: Moment) -> RequestCount {
   // If the headers can be read, the count is the least of them.
   claim every needed: Int {
     if names.requests is some(pair) and headers.all(pair.remaining).size > 0 {
@@ -165,8 +165,8 @@ pub fn count_in(headers: web.Headers, names: Names, now: Moment) -> Count {
     covers_times(result.reset, headers, names.reset, :reset, now)
   }
 
-  pair = names.requests else return Count {}
-  Count {
+  pair = names.requests else return RequestCount {}
+  RequestCount {
     remaining: amount(headers, pair.remaining) catch _ { none },
     limit: amount(headers, pair.limit) catch _ { none },
     reset: wait_in(headers, names.reset, :reset, now),

@@ -17,7 +17,7 @@ fn Run.settle(edit self, key: Uuid, first_failure: Text?) {
     next = @kind_after(kind, answer, key)
     match answer.verdict {
       :accepted => return
-      :rejected if not @journal.ledger.renamed.has(key) => {
+      :rejected if not @journal.ledger.field_changed.has(key) => {
         files = copy @files_of(key)
         @journal.add(:not_stored(Ending { key, reason: answer.reason }))
         return @narrow_down(files, answer.reason)

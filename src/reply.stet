@@ -1,6 +1,6 @@
 // What the result of a call means for the upload.
 import web
-import ./quota { Cost, Count, Names, Quota }
+import ./quota { Cost, RequestCount, Names, Quota }
 import ./token { Token }
 
 // The rest of a long body, such as an error page, is left out of a reason.
@@ -41,7 +41,7 @@ pub data Reply {
   reason: Text,
   status: u16? = none,
   quota: Quota? = none,
-  count: Count = Count {},
+  count: RequestCount = RequestCount {},
   wait: Duration? = none,
   is_early: Bool = false,
 }

@@ -58,7 +58,7 @@ fn check_can_go_on(server: Server) {
 fn ask_with_longer_waits(edit server: Server, edit journal: Journal, choices: Choices) -> Reply {
   claim journal.ledger.open == old journal.ledger.open
 
-  var waited = server.wait_for_request()
+  var waited = server.delay_for_request()
   for asks in 1..=choices.max_tries {
     invariant journal.ledger.open == old journal.ledger.open
 

@@ -118,8 +118,11 @@ pub spec fn Server.has_room_for(self, form: Form) -> Bool {
 // Sends the form once. If it fails, the server didn't get a whole request.
 pub fn Server.upload(edit self, edit form: Form, key: uuid.Uuid, this_try: Try) -> Reply {
   proved require @has_room_for(form)
-  claim before Server.send_form(_, _, _, _) { rate_limit.wait_for_turn returned _ }
-  claim before Server.send_form(_, _, _, _) { Tally.use_one.calls.size == 1 }
+
+  // It makes at most one call, and that has this form and key, and goes to this server.
+  claim Server.send_form.calls.size <= 1
+  claim never uses web.Client.upload except [Server.send_form]
+  claim never uses web.Client.send except [Server.send_form]
   claim before Server.send_form(server, body, sent_key, kind) {
     identical((server.token, server.site, server.origin), old (@token, @site, @origin))
       and identical(body, old form)
@@ -127,10 +130,22 @@ pub fn Server.upload(edit self, edit form: Form, key: uuid.Uuid, this_try: Try) 
       and kind == this_try.kind
   }
 
+  // The call waits its turn and uses a request, and then the tally takes the reply's count.
+  claim before Server.send_form(_, _, _, _) { rate_limit.wait_for_turn returned _ }
+  claim before Server.send_form(_, _, _, _) { Tally.use_one.calls.size == 1 }
   claim if succeeds {
     after Server.send_form returned _ { is_counted(result) }
   }
 
+  // It only fails if the body broke off. Otherwise it returns what the call's result means.
+  claim if fails { Server.send_form failed _ }
+  claim if succeeds {
+    after Server.send_form returned sent {
+      @is_read_from(result, sent, :upload(form.cost(), this_try))
+    }
+  }
+
+  // Only the server's own success is an acceptance, and only its 400, 415 or 422 is a rejection.
   claim if succeeds and result.verdict is :accepted {
     last Server.send_form returned sent and sent.status() is some(status) and 200 <= status <= 299
   }
@@ -143,32 +158,33 @@ pub fn Server.upload(edit self, edit form: Form, key: uuid.Uuid, this_try: Try) 
     last Server.send_form returned sent and reply.is_from_server(sent, @profile.names)
   }
 
+  // No early reply is either of those if the first try got an early success.
+  claim if succeeds and result.is_early and this_try.follows_unread {
+    result.verdict is not (:accepted | :rejected)
+  }
+
+  claim if succeeds and result.is_early_success() and this_try.kind is :first {
+    result.verdict is not (:accepted | :rejected)
+  }
+
+  // The files are only said not to have been stored if the result rules that out.
   claim if succeeds and result.verdict is not (:accepted | :unknown) {
     every Server.send_form returned sent { reply.is_turned_down(sent, @profile.names) }
   }
 
-  // No upload's reply lifts a limit. Only the answer to `ask_quota` can.
-  claim if old @quota is some(known) and @quota is some(latest) {
-    (known.files is none or latest.files is not none)
-      and (known.bytes is none or latest.bytes is not none)
-  }
-
-  claim if fails { Server.send_form failed _ }
-  claim Server.send_form.calls.size <= 1
-  claim never uses web.Client.upload except [Server.send_form]
-  claim never uses web.Client.send except [Server.send_form]
-  claim if succeeds {
-    after Server.send_form returned sent {
-      @is_read_from(result, sent, :upload(form.cost(), this_try))
-    }
-  }
-
+  // If it's turned away with no room, its wait covers the reset. Later calls keep to any wait.
   claim if succeeds {
     result.covers_reset(Cost { files: form.files.size, bytes: form.encoded.size })
   }
 
   claim if succeeds and result.wait is some(wait) {
     any Pace.pause(duration) returned _ { duration >= wait }
+  }
+
+  // No upload's reply lifts a limit. Only the answer to `ask_quota` can.
+  claim if old @quota is some(known) and @quota is some(latest) {
+    (known.files is none or latest.files is not none)
+      and (known.bytes is none or latest.bytes is not none)
   }
 
   rate_limit.wait_for_turn(Pace) catch _ { return interrupted() }
@@ -269,7 +285,7 @@ pub fn Server.pause_for_requests(edit self) -> Duration {
 }
 
 // Returns how long the next call has to wait for a request, from the end of the latest one.
-pub fn Server.wait_for_request(self) -> Duration { @tally.wait_left(@replied_at).round_up(1s) }
+pub fn Server.delay_for_request(self) -> Duration { @tally.wait_left(@replied_at).round_up(1s) }
 
 // Sends nothing until the latest quota is reset. Returns how long that is from now.
 pub fn Server.pause_until_reset(edit self) -> Duration {

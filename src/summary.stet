@@ -2,8 +2,8 @@
 import printf
 import ./ledger { Ledger }
 
-// An unconfirmed file is in a request whose outcome the server never gave.
-pub data Failure { name: Text, reason: Text, is_unconfirmed: Bool }
+// A file in doubt is in a request whose outcome the server never gave.
+pub data Failure { name: Text, reason: Text, is_in_doubt: Bool }
 
 // `excluded` is none if the run had no patterns.
 pub data Summary {
@@ -29,15 +29,13 @@ pub fn of(
   })
 
   // A file that may have arrived is never reported as if it hadn't.
-  claim every failure in result.failed {
-    failure.is_unconfirmed == ledger.is_in_doubt(failure.name)
-  }
+  claim every failure in result.failed { failure.is_in_doubt == ledger.is_in_doubt(failure.name) }
 
   var summary = Summary {}
   for name in names {
     if not ledger.accepted.has(name) or (earlier.has(name) and not unchanged.has(name)) {
-      is_unconfirmed = ledger.is_in_doubt(name)
-      summary.failed.push(Failure { name, reason: reason_for(name), is_unconfirmed })
+      is_in_doubt = ledger.is_in_doubt(name)
+      summary.failed.push(Failure { name, reason: reason_for(name), is_in_doubt })
     } else if earlier.has(name) {
       summary.skipped += 1
     } else {
@@ -52,7 +50,7 @@ pub fn of(
 pub fn Summary.text(self) -> Text {
   var text = ""
   for failure in @failed {
-    doubt = if failure.is_unconfirmed { " (it may have arrived)" } else { "" }
+    doubt = if failure.is_in_doubt { " (it may have arrived)" } else { "" }
     text.add(printf.replace_control_chars("failed {failure.name}: {failure.reason}{doubt}"))
     text.add("\n")
   }

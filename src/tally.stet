@@ -1,5 +1,5 @@
 // Counts requests between the server's own counts, since one that gets no answer is used too.
-import ./quota { Count }
+import ./quota { RequestCount }
 
 // `window` is the longest reset that the server has given. With no count, nothing is held up.
 pub type Tally {
@@ -12,7 +12,7 @@ pub type Tally {
 pub fn new() -> Tally { Tally {} }
 
 // Takes what a reply says. Whatever that leaves out stays as it was.
-pub fn Tally.heed(edit self, count: Count, now: MonotonicTime) {
+pub fn Tally.heed(edit self, count: RequestCount, now: MonotonicTime) {
   claim @left == (count.remaining else old @left) and @limit == (count.limit else old @limit)
   claim if count.remaining is not none and count.reset is some(reset) {
     @resets_at >= now + reset

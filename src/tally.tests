@@ -2,7 +2,7 @@ fn at(seconds: Int) -> MonotonicTime { MonotonicTime.distant_past() + 1s * (1000
 
 fn told(remaining: Int) -> Tally {
   var tally = new()
-  tally.heed(Count { remaining, limit: 3, reset: 60s }, at(0))
+  tally.heed(RequestCount { remaining, limit: 3, reset: 60s }, at(0))
   tally
 }
 
@@ -10,7 +10,7 @@ test "nothing is held up until there's a count" {
   var tally = new()
   for _ in 0..3 {
     tally.use_one(at(0))
-    tally.heed(Count { reset: 60s }, at(0))
+    tally.heed(RequestCount { reset: 60s }, at(0))
     expect tally.wait_left(at(0)) == 0s and not tally.has_too_few()
   }
 }
@@ -25,7 +25,7 @@ test "each request since the latest count uses one" {
 
 test "a count with no reset keeps the one before" {
   var tally = told(2)
-  tally.heed(Count { remaining: 0 }, at(20))
+  tally.heed(RequestCount { remaining: 0 }, at(20))
   expect tally.wait_left(at(20)) == 40s
 }
 

@@ -83,7 +83,7 @@ pub fn upload(
 
   // A new field can't cost a file its key.
   claim before Journal.add(log, record) {
-    if record is :not_stored(ending) and log.ledger.renamed.has(ending.key) {
+    if record is :not_stored(ending) and log.ledger.field_changed.has(ending.key) {
       has_never_arrived(ending.key)
     }
   }
