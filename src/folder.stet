@@ -110,6 +110,9 @@ pub fn list(
 
   var listing = Listing { files: [], obstacles: Map(), patterns }
   for entry in entries {
+    invariant listing.patterns == patterns
+      and every file in listing.files { not patterns.cover(file.name) }
+
     match entry.fate(log, token_ids) {
       :sent(file) => listing.files.push(file)
       :held_back(obstacle) => listing.obstacles[entry.name] = obstacle
@@ -129,6 +132,8 @@ type Fate = sent(File) | held_back(Obstacle) | ignored
 // The logs and the token file are in no count, even if they're excluded. Nothing else that's
 // excluded fails.
 fn Entry.fate(self, log: io.Stat?, token_ids: [(Int, Int)]) -> Fate {
+  claim if result is :sent(file) { file.name == @name and not @is_excluded }
+
   if @found is :stat(stat) and stat.kind is not :folder {
     if is_log(@name, stat, log) { return :ignored }
     if token_ids.has((stat.device, stat.inode)) { return held_back(:token_file) }
@@ -148,12 +153,20 @@ fn Entry.fate(self, log: io.Stat?, token_ids: [(Int, Int)]) -> Fate {
 
 fn held_back(cause: Cause) -> Fate { :held_back(Obstacle { cause }) }
 
+spec fn are_matched(entries: [Entry], patterns: Patterns) -> Bool {
+  every entry in entries { entry.is_excluded == patterns.cover(entry.name) }
+}
+
 // Returns an entry for each name in the folder, or in one below it that isn't excluded. The
 // library's own walk won't do on a damaged card. It passes over what's said to be missing, and
 // gives up a whole folder for any other failed lookup.
 fn walk(folder: io.Folder, patterns: Patterns) -> List<Entry> {
+  claim if succeeds { are_matched(result, patterns) }
+
   var entries = entries_in(folder, "", patterns), next = 0
   while entries.get(next) is some(entry) {
+    invariant are_matched(entries, patterns)
+
     at = next
     next += 1
     :stat(stat) = entry.found else continue
@@ -172,6 +185,8 @@ fn walk(folder: io.Folder, patterns: Patterns) -> List<Entry> {
 
 // Does that for one folder, whose entries' names begin with `prefix`.
 fn entries_in(folder: io.Folder, prefix: Str, patterns: Patterns) -> List<Entry> {
+  claim if succeeds { are_matched(result, patterns) }
+
   var entries = List<Entry>()
   for own_name in folder.list_names() {
     name: Text = "{prefix}{own_name}"

@@ -96,6 +96,7 @@ fn back_off(answer: Reply, edit tries: Backoff) {
 
 // Asks once, and logs any wait. It stops the run if the token is refused and there's no new one.
 fn ask(edit server: Server, edit journal: Journal) -> Reply {
+  claim journal.ledger.open == old journal.ledger.open
   claim before Server.ask_quota(_) { Server.pause_for_requests returned _ }
   claim Server.ask_quota.calls.size <= 1 and Server.upload never called
   claim Journal.add failed _ or after Server.ask_quota returned answer { waits.is_logged(answer) }

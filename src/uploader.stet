@@ -227,6 +227,23 @@ fn Run.post(edit self, key: Uuid, edit body: Form, kind: TryKind) -> Reply {
     fail unsendable
   }
 
+  @record_reply(key, body, kind, answer)
+  @server.renew_token(answer)
+  answer
+}
+
+// Logs what an upload's reply says, and keeps its words for the summary.
+fn Run.record_reply(edit self, key: Uuid, body: Form, kind: TryKind, answer: Reply) {
+  proved require @journal.ledger.open.get(key) == body.files
+  claim if succeeds and answer.verdict is :accepted {
+    every file in body.files { @journal.ledger.accepted.has(file.name) }
+  }
+
+  claim if succeeds {
+    @journal.ledger.unread.has(key)
+      == ((old @journal.ledger.unread).has(key) or (kind is :first and answer.is_early_success()))
+  }
+
   if kind is :first and answer.is_early_success() { @journal.add(:unread(Unread { key })) }
   if answer.status is not none and answer.verdict is not (:accepted | :refused) {
     for file in body.files { @last_errors[file.name] = answer.reason }
@@ -238,9 +255,6 @@ fn Run.post(edit self, key: Uuid, edit body: Form, kind: TryKind) -> Reply {
   if answer.verdict is :accepted {
     @journal.add(:accepted(Acceptance { key, reason: answer.reason, sha256: body.digests() }))
   }
-
-  @server.renew_token(answer)
-  answer
 }
 
 fn Run.files_of(self, key: Uuid) -> [File] {

@@ -2,7 +2,7 @@
 import io
 import printf
 import ./journal { Journal }
-import ./ledger { Wait }
+import ./ledger { Ledger, Wait }
 import ./reply { Reply }
 import ./server { Pace, Server }
 
@@ -15,6 +15,10 @@ pub spec fn is_logged(answer: Reply) -> Bool {
         and Duration.from_seconds(logged.seconds) >= wait
         and Clock.now returned logged.from
     }
+}
+
+spec fn has_same_requests(ledger: Ledger, earlier: Ledger) -> Bool {
+  identical(ledger.open, earlier.open) and identical(ledger.unread, earlier.unread)
 }
 
 // Sends nothing for what's left of the wait that an earlier run logged. Returns how long that is.
@@ -30,6 +34,8 @@ pub fn resume(edit server: Server, journal: Journal) -> Duration {
 
 // The server's module has already paused. This makes the next run wait too, if this one is killed.
 pub fn note_reply(edit journal: Journal, answer: Reply) {
+  claim has_same_requests(journal.ledger, old journal.ledger)
+
   wait = answer.wait else return
   log(edit journal, wait, Clock.now())
   tell(wait, "the server ({answer.reason})")
@@ -37,6 +43,8 @@ pub fn note_reply(edit journal: Journal, answer: Reply) {
 
 // With no request left, the next run has to wait, though this one may have nothing more to send.
 pub fn note_spent_requests(edit journal: Journal, server: Server) {
+  claim has_same_requests(journal.ledger, old journal.ledger)
+
   // The log's wait covers the tally's, and is no shorter than it was.
   claim if succeeds {
     any Clock.now returned now {
@@ -53,7 +61,7 @@ pub fn note_spent_requests(edit journal: Journal, server: Server) {
 }
 
 fn log(edit journal: Journal, wait: Duration, from: Moment) {
-  claim identical(journal.ledger.unread, old journal.ledger.unread)
+  claim has_same_requests(journal.ledger, old journal.ledger)
 
   journal.add(:wait(Wait { from, seconds: wait.micros().ceil_div(1_000_000) }))
 }
