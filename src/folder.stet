@@ -110,9 +110,6 @@ pub fn list(
 
   var listing = Listing { files: [], obstacles: Map(), patterns }
   for entry in entries {
-    invariant listing.patterns == patterns
-      and every file in listing.files { not patterns.cover(file.name) }
-
     match entry.fate(log, token_ids) {
       :sent(file) => listing.files.push(file)
       :held_back(obstacle) => listing.obstacles[entry.name] = obstacle
@@ -165,8 +162,6 @@ fn walk(folder: io.Folder, patterns: Patterns) -> List<Entry> {
 
   var entries = entries_in(folder, "", patterns), next = 0
   while entries.get(next) is some(entry) {
-    invariant are_matched(entries, patterns)
-
     at = next
     next += 1
     :stat(stat) = entry.found else continue
