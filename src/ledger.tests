@@ -2,16 +2,16 @@ import system
 
 fn key(number: u64) -> Uuid { Uuid { high: 0, low: number } }
 
-fn request(number: u64, names: [Str]) -> Record {
+pub fn request(number: u64, names: [Str]) -> Record {
   modified = system.FileTime.from_seconds(0)
   :request(Request { key: key(number), files: names.map(name => File { name, size: 1, modified }) })
 }
 
 fn ending(number: u64) -> Ending { Ending { key: key(number), reason: "" } }
 
-fn accept(number: u64) -> Record { :accepted(Acceptance { key: key(number), reason: "" }) }
+pub fn accept(number: u64) -> Record { :accepted(Acceptance { key: key(number), reason: "" }) }
 
-fn after(records: [Record]) -> Ledger {
+pub fn after(records: [Record]) -> Ledger {
   var ledger = new()
   for record in records { ledger.apply(record) }
   ledger

@@ -2,14 +2,19 @@
 import file_details
 import json
 import tasks
+import unix
 import server/scenarios {
-  Behavior, CommandResult, FakeResponse, Peers, checkpoint, main_host, peer_address, power_loss,
-  read_file, remove_file, run_command, set_disk_fault, set_peer, set_peer_behavior, start_command,
-  wait, write_file,
+  Behavior, CommandResult, FakeResponse, HostProcess, Peers, checkpoint, main_host, peer_address,
+  power_loss, read_file, remove_file, run_command, set_disk_fault, set_peer, set_peer_behavior,
+  start_command, wait, write_file,
 }
 import ./archive { Archive, Mishap, Pair }
 import ./damage { Damage }
 import ./ledger
+import ./old_logs {
+  acceptance_line, endless_wait_line, not_stored_line, old_heading, old_url, other_heading,
+  request_line, unread_line, wait_line,
+}
 import ./scripted { Scripted }
 
 with scenarios, Peers = Archive {}
@@ -32,6 +37,31 @@ fn with_scans(names: Str, story: fn()) {
 fn command(options: Str = "") -> Text { "scans {peer_address("archive")}/in {options}" }
 
 fn upload(options: Str = "") -> CommandResult { run_command(command(options)) }
+
+// Sends the run a signal, and waits for it to end.
+fn stop(run: HostProcess, signal: unix.SignalKind = :kill) {
+  run.signal(signal)
+  _ = run.wait_for_exit(1s)
+}
+
+// Starts a run, and kills it after this long.
+fn kill_after(time: Duration, arguments: Str) {
+  run = start_command(arguments)
+  wait(time)
+  stop(run)
+}
+
+// Presses Ctrl-C, and expects the run to end at once.
+fn interrupt(run: HostProcess) {
+  stop(run, :int)
+  expect run.exit_code() == 130
+}
+
+const log_path = "scans/.upload-log.jsonl"
+
+fn write_log(lines: [Str]) { write_file(log_path, lines.join("\n") + "\n") }
+
+fn read_log() -> Text { read_file(log_path) else panic("there's no log") }
 
 test "files go several to a request, and a rerun sends only the new ones" {
   with_scans("a b c", () => {
@@ -98,10 +128,7 @@ test "a refused batch is sent after the reset" {
 test "a rerun waits out the refusal that a killed run got" {
   with_scans("a", () => {
     Peers.crowding = [true]
-    first = start_command(command())
-    wait(20s)
-    first.signal(:kill)
-    _ = first.wait_for_exit(1s)
+    kill_after(20s, command())
 
     expect upload().stdout == "1 sent, 0 skipped, 0 failed\n"
     expect Peers.resets_at - Peers.window < Peers.quiet_until + 1s  // It wasn't late either.
@@ -112,12 +139,7 @@ test "a refusal for quota is waited out whatever its status, by a rerun too" {
   with_scans("a b", () => {
     (Peers.crowding, Peers.left_by_crowd) = ([true], 1)
     Peers.refusal_status = each(403, 413, 503, 507)
-    if each(false, true) {
-      first = start_command(command())
-      wait(20s)
-      first.signal(:kill)
-      _ = first.wait_for_exit(1s)
-    }
+    if each(false, true) { kill_after(20s, command()) }
 
     expect upload().stdout == "2 sent, 0 skipped, 0 failed\n"
     expect Peers.resets_at - Peers.window < Peers.quiet_until + 1s
@@ -131,8 +153,7 @@ test "a refusal outlasts any number of runs that are stopped during it, with --r
     for run_options in ["", options, options] {
       run = start_command(command(run_options))
       wait(10s)
-      run.signal(each(:kill, :int))
-      _ = run.wait_for_exit(1s)
+      stop(run, each(:kill, :int))
       power_loss()
     }
 
@@ -253,8 +274,8 @@ test "a long reason is cut" {
 test "nothing is sent if the log is damaged" {
   with_scans("a", () => {
     _ = upload()
-    log = read_file("scans/.upload-log.jsonl") else panic("there's no log")
-    write_file("scans/.upload-log.jsonl", log.replace(`"request"`, `"requesT"`))
+    log = read_log()
+    write_file(log_path, log.replace(`"request"`, `"requesT"`))
     expect upload()
       == CommandResult { exit_code: 2, stderr: "bulk-upload: the log is damaged at line 2\n" }
     expect Peers.uploads.size == 1
@@ -264,12 +285,12 @@ test "nothing is sent if the log is damaged" {
 test "nothing is sent or erased if the log's last lines are all damaged" {
   with_scans("a", () => {
     _ = upload()
-    log = read_file("scans/.upload-log.jsonl") else panic("there's no log")
+    log = read_log()
     damaged = log.replace(`"key"`, `"keY"`)
-    write_file("scans/.upload-log.jsonl", damaged)
+    write_file(log_path, damaged)
     expect upload()
       == CommandResult { exit_code: 2, stderr: "bulk-upload: the log is damaged at line 2\n" }
-    expect Peers.uploads.size == 1 and read_file("scans/.upload-log.jsonl") == damaged
+    expect Peers.uploads.size == 1 and read_file(log_path) == damaged
   })
 }
 
@@ -277,8 +298,8 @@ test "a request isn't forgotten if an editor drops the log's last line break" {
   with_scans("a", () => {
     Peers.mishaps = [:lost_reply]
     _ = upload("--tries 1")
-    log = read_file("scans/.upload-log.jsonl") else panic("there's no log")
-    write_file("scans/.upload-log.jsonl", log.trim_end())
+    log = read_log()
+    write_file(log_path, log.trim_end())
     expect upload().stdout == "1 sent, 0 skipped, 0 failed\n"
     expect upload().stdout == "0 sent, 1 skipped, 0 failed\n"
     expect Peers.stored_names() == ["a"]
@@ -354,22 +375,6 @@ test "a file with the logged size and time isn't read, and any other fails if it
   })
 }
 
-// These are lines of a log from before logs had digests. Nothing listens at its URL.
-const old_url = "http://localhost:9/upload"
-
-const old_heading =
-  `{"upload_log_for":"169ee8aeab4fbad7954d4994abb3a33a3a0d8f2d6f4003f54aceeaf404850499"}`
-
-const old_request = `{"type":"request","key":"87bd1825-2f88-4a36-8737-5b538c75ff63",`
-  + `"files":[{"name":"a.txt","size":3,"modified":"1700000000000000000"}]}`
-
-const old_acceptance =
-  `{"type":"accepted","key":"87bd1825-2f88-4a36-8737-5b538c75ff63","reason":"HTTP 201"}`
-
-fn write_log(lines: [Str]) {
-  write_file("scans/.upload-log.jsonl", lines.join("\n") + "\n")
-}
-
 fn set_time(path: Path, seconds: Int) {
   time = system.FileTime.from_seconds(seconds)
   main_host().edit_disk((edit disk) => {
@@ -381,7 +386,7 @@ fn set_time(path: Path, seconds: Int) {
 
 test "a file that an old log accepted has changed if its size or its time has" {
   with_scans("", () => {
-    write_log([old_heading, old_request, old_acceptance])
+    write_log([old_heading, request_line(["a.txt"]), acceptance_line(digested: [])])
     write_file("scans/a.txt", each("one more", "uno", "one"))
     expect run_command("{each("", "--resend")} scans {old_url}") == CommandResult {
       exit_code: 1,
@@ -407,10 +412,7 @@ test "a mistyped address doesn't tie up the log" {
 test "a log that takes a new URL keeps its wait" {
   with_scans("a", () => {
     Peers.crowding = [true]
-    first = start_command("scans {peer_address("archive")}/in?token=old")
-    wait(20s)
-    first.signal(:kill)
-    _ = first.wait_for_exit(1s)
+    kill_after(20s, "scans {peer_address("archive")}/in?token=old")
 
     expect upload() == CommandResult {
       stdout: "1 sent, 0 skipped, 0 failed\n",
@@ -419,14 +421,9 @@ test "a log that takes a new URL keeps its wait" {
   })
 }
 
-const other_heading =
-  `{"upload_log_for":"a25d102f97e6907756fc3823ea4fffbbf7851985b64430d1615f0d44950eba93"}`
-
 test "an old log takes a new URL if its request wasn't stored" {
   with_scans("", () => {
-    ending =
-      `{"type":"not_stored","key":"87bd1825-2f88-4a36-8737-5b538c75ff63","reason":"HTTP 404"}`
-    write_log([other_heading, old_request, ending])
+    write_log([other_heading, request_line(["a.txt"]), not_stored_line("HTTP 404")])
     expect run_command("scans {old_url}")
       == CommandResult { stdout: "0 sent, 0 skipped, 0 failed\n" }
   })
@@ -434,7 +431,7 @@ test "an old log takes a new URL if its request wasn't stored" {
 
 test "an old log with a file in doubt is refused for a new URL" {
   with_scans("a.txt", () => {
-    write_log([other_heading, old_request])
+    write_log([other_heading, request_line(["a.txt"])])
     expect run_command("{each("", "--resend")} scans {old_url}") == CommandResult {
       exit_code: 2,
       stderr: "bulk-upload: the log is for another URL, so choose a new one with --log\n",
@@ -516,7 +513,7 @@ test "a server that takes nothing from us stops the run" {
 test "a log of the user's choice isn't uploaded" {
   with_scans("a", () => {
     expect upload("--log scans/my.log").stdout == "1 sent, 0 skipped, 0 failed\n"
-    expect read_file("scans/.upload-log.jsonl") is none
+    expect read_file(log_path) is none
   })
 }
 
@@ -547,8 +544,9 @@ test "a rejected file fails with the server's reason, and the rest of its batch 
 }
 
 fn logged_records() -> List<ledger.Record> {
-  text = read_file("scans/.upload-log.jsonl") else panic("there's no log")
-  text.lines()[1..].map(line => json.try_decode<ledger.Record>(line) else panic("a bad record"))
+  read_log()
+    .lines()[1..]
+    .map(line => json.try_decode<ledger.Record>(line) else panic("a bad record"))
 }
 
 // Returns the key and the names of each request in the log, as the fake keeps them.
@@ -574,7 +572,7 @@ test "under any quota, good files are stored once, and the log lists each reques
   with_scans("", () => {
     (Peers.file_limit, Peers.byte_limit, Peers.crowding) = (file_limit, byte_limit, crowding)
     Peers.pairs_left_out = pairs_left_out
-    write_file("scans/.upload-log.jsonl", "")  // This makes the folder.
+    write_file(log_path, "")  // This makes the folder.
     var good = List<(Text, List<u8>)>(), failed = List<Text>()
     for index, scan in scans {
       name = index.zero_pad(4)
@@ -809,8 +807,7 @@ test "Ctrl-C during a wait prints the summary" {
     Peers.file_limit = 1
     run = start_command(command())
     wait(20s)
-    run.signal(:int)
-    expect run.wait_for_exit(1s) == 130
+    interrupt(run)
     expect run.stdout() == "failed b: interrupted\n1 sent, 0 skipped, 1 failed\n"
   })
 }
@@ -819,8 +816,7 @@ test "Ctrl-C while a request waits its turn doesn't leave it in doubt" {
   with_scans("a", () => {
     run = start_command(command("--rate 1"))
     wait(500ms)
-    run.signal(:int)
-    expect run.wait_for_exit(1s) == 130
+    interrupt(run)
     expect run.stdout() == "failed a: interrupted\n0 sent, 0 skipped, 1 failed\n"
     expect logged_records().last() is some(:not_stored(_))
   })
@@ -869,8 +865,7 @@ test "each way to give a refusal's time is obeyed to the second, by a rerun too"
     var run = start_command(command())
     wait(30s)
     if each(false, true) {
-      run.signal(:kill)
-      _ = run.wait_for_exit(1s)
+      stop(run)
       run = start_command(command())
     }
 
@@ -878,8 +873,7 @@ test "each way to give a refusal's time is obeyed to the second, by a rerun too"
     expect since.outgoing_calls("").size == 1
     wait(200ms)
     expect since.outgoing_calls("").size == 2
-    run.signal(:int)
-    expect run.wait_for_exit(1s) == 130
+    interrupt(run)
   })
 }
 
@@ -895,8 +889,7 @@ test "a reset in Unix milliseconds is obeyed to the second, by a rerun too" {
     wait(1s)
     expect run.stderr().starts_with("waiting 2s for the server")
     if each(false, true) {
-      run.signal(:kill)
-      _ = run.wait_for_exit(1s)
+      stop(run)
       run = start_command(command())
     }
 
@@ -911,16 +904,15 @@ test "a wait that's logged stands however long it is, until its line is deleted"
   with_scans("a", () => {
     _ = upload()
     write_file("scans/b", "b")
-    log = read_file("scans/.upload-log.jsonl") else panic("there's no log")
-    mistake = `{"type":"wait","from":"2026-01-05T10:00:06Z","seconds":576460751855}`
-    write_file("scans/.upload-log.jsonl", "{log}{mistake}\n")
+    log = read_log()
+    write_file(log_path, "{log}{endless_wait_line}\n")
 
     since = checkpoint()
     run = upload()  // The limiter gives up on a wait that it can't ever see the end of.
     expect run.exit_code == 1 and run.stderr.contains("as it asked an earlier run to")
     expect since.outgoing_calls("").is_empty()
 
-    write_file("scans/.upload-log.jsonl", log)
+    write_file(log_path, log)
     expect upload() == CommandResult { stdout: "1 sent, 1 skipped, 0 failed\n" }
   })
 }
@@ -944,8 +936,7 @@ test "a HEAD that's turned away with nothing remaining is waited out each time, 
     var run = start_command(command("--tries 1"))
     wait(1s)
     if each(false, true) {
-      run.signal(:kill)
-      _ = run.wait_for_exit(1s)
+      stop(run)
       run = start_command(command("--tries 1"))
     }
 
@@ -963,10 +954,7 @@ test "any other HEAD leaves a rerun nothing to wait for" {
   with_scans("a", () => {
     (status, remaining) = each((200, 0), (500, 0), (403, 1))
     state_quota(status, :bytes, remaining, limit: 900)
-    run = start_command(command())
-    wait(1s)
-    run.signal(:kill)
-    _ = run.wait_for_exit(1s)
+    kill_after(1s, command())
     expect logged_records().is_empty()
   })
 }
@@ -1004,8 +992,7 @@ test "a reset that's ages away is still obeyed, by a rerun too" {
     for _ in 0..2 {
       run = start_command(command())
       wait(48h)
-      run.signal(:int)
-      expect run.wait_for_exit(1s) == 130
+      interrupt(run)
     }
 
     expect since.outgoing_calls("").size == 1
@@ -1046,7 +1033,7 @@ fn expect_bad_setting(arguments: Str, message: Str) {
   since = checkpoint()
   expect run_command(arguments)
     == CommandResult { exit_code: 2, stderr: "bulk-upload: {message}\n" }
-  expect since.outgoing_calls("").is_empty() and read_file("scans/.upload-log.jsonl") is none
+  expect since.outgoing_calls("").is_empty() and read_file(log_path) is none
 }
 
 test "a bad profile stops a run before it starts" {
@@ -1266,8 +1253,8 @@ test "an ask that's refused with no request left is only waited out, however oft
     since = checkpoint()
     run = start_command(command("--tries 1 --profile profile"))
     wait(9s)
-    run.signal(:int)
-    expect run.wait_for_exit(1s) == 130 and since.outgoing_calls("").size == 5
+    interrupt(run)
+    expect since.outgoing_calls("").size == 5
   })
 }
 
@@ -1330,8 +1317,7 @@ test "the reset of the requests doesn't cut short a longer refusal, for a rerun 
     for _ in 0..3 {
       run = start_command(command("--profile profile"))
       wait(each(10s, 200s))
-      run.signal(:int)
-      expect run.wait_for_exit(1s) == 130
+      interrupt(run)
     }
 
     expect since.outgoing_calls("").size == 1
@@ -1439,7 +1425,7 @@ test "a bad token stops a run before it starts" {
 }
 
 fn expect_no_token(run: CommandResult) {
-  log = read_file("scans/.upload-log.jsonl") else panic("there's no log")
+  log = read_log()
   expect not [run.stdout, run.stderr, log].any(
     text => text.contains("s3") or text.contains("fresh")
   )
@@ -1625,7 +1611,7 @@ test "an excluded folder counts as one, whatever it holds" {
 
 test "an accepted file that has changed doesn't fail while it's excluded, and isn't forgotten" {
   with_scans("", () => {
-    write_log([old_heading, old_request, old_acceptance])
+    write_log([old_heading, request_line(["a.txt"]), acceptance_line(digested: [])])
     write_file("scans/a.txt", "one more")
     expect run_command("--exclude 'a.*' --exclude '*.txt' --exclude '.*' scans {old_url}")
       == CommandResult { stdout: "0 sent, 0 skipped, 0 failed, 1 excluded\n" }
@@ -1686,10 +1672,7 @@ test "--resend sends the rest of an open request without its excluded file" {
 test "an open request with only excluded files keeps its key, and holds up no run" {
   with_scans("a.tmp b.tmp", () => {
     Peers.mishaps = [:lost_reply, :too_many]
-    first = start_command(command())
-    wait(20s)
-    first.signal(:kill)
-    _ = first.wait_for_exit(1s)
+    kill_after(20s, command())
 
     since = checkpoint()
     expect upload("--exclude '*.tmp' {each("", "--resend")}")
@@ -1822,25 +1805,10 @@ test "an open request isn't repeated if a name is said to be missing, though it 
   })
 }
 
-// The rest of these tests open logs as the version before `unread` records wrote them.
-const digest_of_one = "7692c3ad3540bb803c020b3aee66cd8887123234ea0c6e7143c0add73ff431ed"
-const first_key = "87bd1825-2f88-4a36-8737-5b538c75ff63"
-const old_wait = `{"type":"wait","from":"2026-01-05T10:00:00Z","seconds":5}`
-
-fn request_line(key: Str, names: [Str]) -> Text {
-  files = names.map(name => `{"name":"` + name + `","size":3,"modified":"1700000000000000000"}`)
-  `{"type":"request","key":"` + key + `","files":[` + files.join(",") + "]}"
-}
-
-fn acceptance_line(key: Str, names: [Str]) -> Text {
-  digests = names.map(name => "\"{name}\":\"{digest_of_one}\"").join(",")
-  `{"type":"accepted","key":"` + key + `","reason":"HTTP 201","sha256":{` + digests + "}}"
-}
-
 test "a tree is reported in order of whole name, without its logs and its junk" {
   with_scans("a/deep/.upload-log.jsonl a/deep/t.tmp a/junk/1.txt a/junk/2.tmp", () => {
     names: [Str] = ["a b/x.txt", "a.txt", "a/.hidden", "a/deep/er/y.txt", "a0.txt", "z.txt"]
-    write_log([old_heading, request_line(first_key, names), acceptance_line(first_key, names)])
+    write_log([old_heading, request_line(names), acceptance_line(digested: names)])
     for name in names {
       write_file("scans/{name}", if name == "a/.hidden" { "one" } else { "uno" })
     }
@@ -1858,12 +1826,12 @@ test "a log opens if it took a gateway's 503 for not stored, or milliseconds for
     second_key = "1c0e3f52-6b7d-4e19-9a44-0d5f2b8c7e61"
     write_log([
       old_heading,
-      old_request,
-      old_wait,
-      `{"type":"not_stored","key":"` + first_key + `","reason":"HTTP 503: Backend fetch failed"}`,
-      request_line(second_key, ["a.txt"]),
-      `{"type":"wait","from":"2026-01-05T10:00:06Z","seconds":576460751855}`,
-      acceptance_line(second_key, ["a.txt"]),
+      request_line(["a.txt"]),
+      wait_line,
+      not_stored_line("HTTP 503: Backend fetch failed"),
+      request_line(["a.txt"], second_key),
+      endless_wait_line,
+      acceptance_line(digested: ["a.txt"], second_key),
     ])
 
     write_file("scans/a.txt", "one")
@@ -1874,7 +1842,7 @@ test "a log opens if it took a gateway's 503 for not stored, or milliseconds for
 
 test "an old log's open request outlasts a --resend that excludes all of it" {
   with_scans("", () => {
-    write_log([old_heading, request_line(first_key, ["a.txt", "b.tmp"]), old_wait])
+    write_log([old_heading, request_line(["a.txt", "b.tmp"]), wait_line])
     write_file("scans/a.txt", "one")
     write_file("scans/b.tmp", "two")
     expect run_command("--resend --exclude '*.txt' --exclude '*.tmp' scans {old_url}")
@@ -1889,16 +1857,14 @@ test "an old log's open request outlasts a --resend that excludes all of it" {
   })
 }
 
-fn unread_line(key: Str) -> Text { `{"type":"unread","key":"` + key + `"}` }
-
 test "a log opens if a request went unread, and was accepted under a new field" {
   with_scans("", () => {
     write_log([
       old_heading,
-      old_request,
-      unread_line(first_key),
+      request_line(["a.txt"]),
+      unread_line,
       `{"type":"field","name":"scan"}`,
-      acceptance_line(first_key, ["a.txt"]),
+      acceptance_line(digested: ["a.txt"]),
     ])
 
     write_file("scans/a.txt", "one")
@@ -1909,8 +1875,8 @@ test "a log opens if a request went unread, and was accepted under a new field" 
 
 test "a log is damaged if it says that a request went unread after it ended" {
   with_scans("", () => {
-    acceptance = acceptance_line(first_key, ["a.txt"])
-    write_log([old_heading, old_request, acceptance, unread_line(first_key)])
+    acceptance = acceptance_line(digested: ["a.txt"])
+    write_log([old_heading, request_line(["a.txt"]), acceptance, unread_line])
     write_file("scans/a.txt", "one")
     expect run_command("scans {old_url}")
       == CommandResult { exit_code: 2, stderr: "bulk-upload: the log is damaged at line 4\n" }
@@ -1919,7 +1885,7 @@ test "a log is damaged if it says that a request went unread after it ended" {
 
 test "of the files that hold up a repeat, the token file is named before an excluded one" {
   with_scans("", () => {
-    write_log([old_heading, request_line(first_key, ["a.tmp", "b.txt", "key.txt"])])
+    write_log([old_heading, request_line(["a.tmp", "b.txt", "key.txt"])])
     write_file("scans/a.tmp", "one")
     write_file("scans/b.txt", "two")
     write_file("scans/key.txt", "k3y")
@@ -1935,7 +1901,7 @@ test "of the files that hold up a repeat, the token file is named before an excl
 test "a request whose acceptance was cut short is still open" {
   with_scans("", () => {
     cut_short = `{"type":"accepted","key":"87bd1825-2f88-`
-    write_file("scans/.upload-log.jsonl", "{old_heading}\n{old_request}\n{cut_short}")
+    write_file(log_path, [old_heading, request_line(["a.txt"]), cut_short].join("\n"))
     write_file("scans/a.txt", "one more")
     run = run_command("scans {old_url}")
     expect run.exit_code == 1 and run.stderr.contains("--resend") and run.stdout == """

@@ -1,18 +1,7 @@
-import system
-import uuid
-import ./folder { File }
-
-fn request(key: uuid.Uuid, names: [Str]) -> ledger.Record {
-  modified = system.FileTime.from_seconds(0)
-  :request(ledger.Request { key, files: names.map(name => File { name, size: 1, modified }) })
-}
+import ./ledger { accept, after, request }
 
 test "each file is sent, skipped or failed" {
-  var log = ledger.new()
-  log.apply(request(uuid.nil, ["edited", "old", "new"]))
-  log.apply(:accepted(ledger.Acceptance { key: uuid.nil, reason: "HTTP 200" }))
-  log.apply(request(uuid.max_value, ["lost"]))
-
+  log = after([request(1, ["edited", "old", "new"]), accept(1), request(2, ["lost"])])
   (earlier, unchanged) = (Set.of<Text>(["edited", "old"]), Set.of<Text>(["old"]))
   summary =
     of(["bad", "edited", "lost", "new", "old"], earlier, unchanged, log, name => "why {name}")
