@@ -1,67 +1,104 @@
-// These tests run the real main against a fake server, on a simulated disk, network and clock.
+// These tests run the real main, for what concerns a run as a whole. Those for each rule are in
+// runs/, with the helpers and the fake servers.
 import file_details
-import json
+import system
 import tasks
-import unix
 import server/scenarios {
-  Behavior, CommandResult, FakeResponse, HostProcess, Peers, checkpoint, main_host, peer_address,
-  power_loss, read_file, remove_file, run_command, set_disk_fault, set_peer, set_peer_behavior,
-  start_command, wait, write_file,
+  Behavior, CommandResult, FakeResponse, Peers, checkpoint, main_host, peer_address, power_loss,
+  read_file, remove_file, run_command, set_disk_fault, set_peer, set_peer_behavior, start_command,
+  wait, write_file,
 }
-import ./archive { Archive, Mishap, Pair }
 import ./damage { Damage }
-import ./ledger
-import ./old_logs {
+import ./runs/archive { Archive, Mishap, Pair }
+import ./runs/old_logs {
   acceptance_line, endless_wait_line, not_stored_line, old_heading, old_url, other_heading,
   request_line, unread_line, wait_line,
 }
-import ./scripted { Scripted }
+import ./runs/scripted { Scripted }
+import ./runs/story {
+  Attempt, FileLimit, Mishaps, Tries, ample_quota, changed, command, count_requests,
+  expect_bad_setting, expect_each_stored_once, expect_true_summary, interrupt, kill_after, log_path,
+  logged_records, logged_requests, make_link, rate_limited, read_log, stop, upload, with_scans,
+  write_log, write_one_and_two,
+}
 
 with scenarios, Peers = Archive {}
 
-const ample_quota: List<(Text, Text)> = [
-  ("quota-files-remaining", "9"),
-  ("quota-files-limit", "9"),
-  ("quota-reset", "9"),
-]
-
-// Runs a story in which scans/ has a file for each of the names, which holds its own name.
-fn with_scans(names: Str, story: fn()) {
-  _ = peer_address("archive")
-  scenarios.run(main, autostart: false, () => {
-    for name in names.words() { write_file("scans/{name}", name) }
-    story()
+fn set_time(path: Path, seconds: Int) {
+  time = system.FileTime.from_seconds(seconds)
+  main_host().edit_disk((edit disk) => {
+    with Fs, Disk, FileInfo, FileControl = edit disk {
+      file_details.set_times(path, time, time) catch e { panic("{e}") }
+    }
   })
 }
 
-fn command(options: Str = "") -> Text { "scans {peer_address("archive")}/in {options}" }
-
-fn upload(options: Str = "") -> CommandResult { run_command(command(options)) }
-
-// Sends the run a signal, and waits for it to end.
-fn stop(run: HostProcess, signal: unix.SignalKind = :kill) {
-  run.signal(signal)
-  _ = run.wait_for_exit(1s)
+// Answers every call with this status, and a quota of one pair that's reset in 5 seconds.
+fn state_quota(status: Int, pair: Pair, remaining: Int, limit: Int) {
+  set_peer_behavior("archive", Behavior {
+    response: :status(status),
+    headers: [
+      ("quota-{pair.name}-remaining", "{remaining}"),
+      ("quota-{pair.name}-limit", "{limit}"),
+      ("quota-reset", "5"),
+    ],
+  })
 }
 
-// Starts a run, and kills it after this long.
-fn kill_after(time: Duration, arguments: Str) {
-  run = start_command(arguments)
-  wait(time)
-  stop(run)
+const x_headers = `{"files": ["X-Files-Remaining", "X-Files-Limit"], "reset": "X-Reset",`
+  + `"bytes": ["X-Bytes-Remaining", "X-Bytes-Limit"]}`
+
+fn counted(status: Int, remaining: Int, limit: Int, reset: Int) -> FakeResponse {
+  FakeResponse {
+    status,
+    headers: [
+      ("x-ratelimit-remaining", "{remaining}"),
+      ("x-ratelimit-limit", "{limit}"),
+      ("x-ratelimit-reset", "{reset}"),
+    ],
+  }
 }
 
-// Presses Ctrl-C, and expects the run to end at once.
-fn interrupt(run: HostProcess) {
-  stop(run, :int)
-  expect run.exit_code() == 130
+// Answers every call with this status, and with no request left until the reset.
+fn state_no_request(status: Int, reset: Int) {
+  set_peer_behavior("archive", Behavior {
+    response: :status(status),
+    headers: [
+      ("x-ratelimit-remaining", "0"),
+      ("x-ratelimit-limit", "5"),
+      ("x-ratelimit-reset", "{reset}"),
+    ],
+  })
 }
 
-const log_path = "scans/.upload-log.jsonl"
+fn require_token() {
+  Peers.token = "s3cret"
+  write_file("key", "s3cret\n")
+}
 
-fn write_log(lines: [Str]) { write_file(log_path, lines.join("\n") + "\n") }
+fn expect_no_token(run: CommandResult) {
+  log = read_log()
+  expect not [run.stdout, run.stderr, log].any(
+    text => text.contains("s3") or text.contains("fresh")
+  )
+}
 
-fn read_log() -> Text { read_file(log_path) else panic("there's no log") }
+// A card may go bad between two runs.
+port CardState {
+  damage() -> Damage
+}
+
+shared data FailingCard { lookups: Map<Text, system.FsError> = Map() }
+
+FailingCard is CardState {
+  fn damage(self) -> Damage { Damage { lookups: @lookups } }
+}
+
+with CardState = FailingCard {}
+
+fn main_on_damaged_card() -> u8 {
+  with Fs, FileInfo = CardState.damage() { main() }
+}
 
 test "files go several to a request, and a rerun sends only the new ones" {
   with_scans("a b c", () => {
@@ -195,14 +232,6 @@ test "a file that can't be put in a form doesn't hold up the others" {
   })
 }
 
-fn make_link(target: Path, link: Path) {
-  main_host().edit_disk((edit disk) => {
-    with Fs, Disk, FileInfo, FileControl = edit disk {
-      file_details.make_symlink(target, link) catch e { panic("{e}") }
-    }
-  })
-}
-
 test "a link that was planted as the log doesn't lead a write out of the folder" {
   with_scans("a", () => {
     write_file("profile", "")
@@ -306,13 +335,6 @@ test "a request isn't forgotten if an editor drops the log's last line break" {
   })
 }
 
-const changed = "it has changed since it was accepted"
-
-fn write_one_and_two() {
-  write_file("scans/a.txt", "one")
-  write_file("scans/b.txt", "two")
-}
-
 test "an accepted file fails while its contents differ, and is skipped if only its time does" {
   with_scans("", () => {
     write_one_and_two()
@@ -375,15 +397,6 @@ test "a file with the logged size and time isn't read, and any other fails if it
   })
 }
 
-fn set_time(path: Path, seconds: Int) {
-  time = system.FileTime.from_seconds(seconds)
-  main_host().edit_disk((edit disk) => {
-    with Fs, Disk, FileInfo, FileControl = edit disk {
-      file_details.set_times(path, time, time) catch e { panic("{e}") }
-    }
-  })
-}
-
 test "a file that an old log accepted has changed if its size or its time has" {
   with_scans("", () => {
     write_log([old_heading, request_line(["a.txt"]), acceptance_line(digested: [])])
@@ -441,7 +454,9 @@ test "an old log with a file in doubt is refused for a new URL" {
 
 // What a name is on one of the cards that share a log. A copy differs from its original in time.
 type Entry = absent | link | file(contents: Contents, is_copy: Bool)
+
 data Card { entries: [Entry; 3], mishaps: Mishaps }
+
 type Cards = List<Card> where it.size <= 4
 
 table Contents | text: Str {
@@ -543,22 +558,8 @@ test "a rejected file fails with the server's reason, and the rest of its batch 
   })
 }
 
-fn logged_records() -> List<ledger.Record> {
-  read_log()
-    .lines()[1..]
-    .map(line => json.try_decode<ledger.Record>(line) else panic("a bad record"))
-}
-
-// Returns the key and the names of each request in the log, as the fake keeps them.
-fn logged_requests() -> List<(Text, List<Text>)> {
-  logged_records().filter_map(record => {
-    :request(request) = record else return none
-    ("{request.key}", request.files.map(file => file.name))
-  })
-}
-
 data Scan { padding: u8, is_bad: Bool, is_huge: Bool }
-type FileLimit = Int where 1 <= it <= 6
+
 type ByteLimit = Int where 500 <= it <= 2000
 
 test "under any quota, good files are stored once, and the log lists each request's parts" (
@@ -730,25 +731,6 @@ test "a repeat that's rejected is settled, and its good files are sent" {
   })
 }
 
-// The summary has to agree with what the server holds, for each file that it doesn't put in doubt.
-// A failed file has the last thing that the server said of it.
-fn expect_true_summary(run: CommandResult, names: Str) {
-  lines = run.stdout.lines()
-  for name in names.words() {
-    copies = Peers.stored_names().count(stored => stored == name)
-    match lines.first_where(line => line.starts_with("failed {name}: ")) {
-      none => expect copies == 1
-      some(line) => {
-        expect copies == 0 or (copies == 1 and line.ends_with("(it may have arrived)"))
-        if Peers.last_words.get(name) is some(words) { expect line.contains(words) }
-      }
-    }
-  }
-}
-
-data Attempt { mishaps: Mishaps, batch: FileLimit, tries: Tries, quotas_to_state: FileLimit? }
-type Mishaps = List<Mishap?> where it.size <= 6
-type Tries = Int where 1 <= it <= 3
 type Attempts = List<Attempt> where it.size <= 3
 
 test "whatever a gateway answers, each summary is true, and no file is stored twice" (
@@ -820,11 +802,6 @@ test "Ctrl-C while a request waits its turn doesn't leave it in doubt" {
     expect run.stdout() == "failed a: interrupted\n0 sent, 0 skipped, 1 failed\n"
     expect logged_records().last() is some(:not_stored(_))
   })
-}
-
-fn expect_each_stored_once(names: [Str]) {
-  expect Peers.stored_names().sorted().join(" ") == names.join(" ")
-  expect logged_requests().size > 0 and Peers.uploads.all(sent => logged_requests().has(sent))
 }
 
 test "whatever fails, a rerun ends with each good file stored once" {
@@ -917,18 +894,6 @@ test "a wait that's logged stands however long it is, until its line is deleted"
   })
 }
 
-// Answers every call with this status, and a quota of one pair that's reset in 5 seconds.
-fn state_quota(status: Int, pair: Pair, remaining: Int, limit: Int) {
-  set_peer_behavior("archive", Behavior {
-    response: :status(status),
-    headers: [
-      ("quota-{pair.name}-remaining", "{remaining}"),
-      ("quota-{pair.name}-limit", "{limit}"),
-      ("quota-reset", "5"),
-    ],
-  })
-}
-
 test "a HEAD that's turned away with nothing remaining is waited out each time, by a rerun too" {
   with_scans("a", () => {
     state_quota(each(403, 413, 503, 507), each(Pair.all), remaining: 0, limit: 900)
@@ -1012,9 +977,6 @@ test "nothing is sent that can't be logged" {
   })
 }
 
-const x_headers = `{"files": ["X-Files-Remaining", "X-Files-Limit"], "reset": "X-Reset",`
-  + `"bytes": ["X-Bytes-Remaining", "X-Bytes-Limit"]}`
-
 test "a profile names the quota's headers, and a typo in it lifts no limit" {
   with_scans("a b c", () => {
     (Peers.prefix, Peers.file_limit) = ("x", 2)
@@ -1026,14 +988,6 @@ test "a profile names the quota's headers, and a typo in it lifts no limit" {
     expect upload("--profile profile").stdout == "3 sent, 0 skipped, 0 failed\n"
     expect Peers.batches() == ["a b", "c"]
   })
-}
-
-// Expects a run to stop with this message, before any request and before it makes a log.
-fn expect_bad_setting(arguments: Str, message: Str) {
-  since = checkpoint()
-  expect run_command(arguments)
-    == CommandResult { exit_code: 2, stderr: "bulk-upload: {message}\n" }
-  expect since.outgoing_calls("").is_empty() and read_file(log_path) is none
 }
 
 test "a bad profile stops a run before it starts" {
@@ -1109,16 +1063,6 @@ test "a GET that gives no quota has its body as the reason" {
   })
 }
 
-const rate_limited = `{"field": "upload", "ask": "/limits", "reset": "X-RateLimit-Reset",`
-  + `"requests": ["X-RateLimit-Remaining", "X-RateLimit-Limit"]}`
-
-// Makes the server count requests, and writes a profile for it.
-fn count_requests(limit: Int, window: Duration) {
-  (Peers.request_limit, Peers.window, Peers.file_limit) = (limit, window, 100)
-  (Peers.field, Peers.ask_path) = ("upload", "/limits")
-  write_file("profile", rate_limited)
-}
-
 test "with no request left, nothing is sent until the reset, not even an ask" {
   with_scans("a b c", () => {
     count_requests(3, 2s)
@@ -1157,17 +1101,6 @@ test "an ask that's lost after an upload with no count uses a request too" {
   })
 }
 
-fn counted(status: Int, remaining: Int, limit: Int, reset: Int) -> FakeResponse {
-  FakeResponse {
-    status,
-    headers: [
-      ("x-ratelimit-remaining", "{remaining}"),
-      ("x-ratelimit-limit", "{limit}"),
-      ("x-ratelimit-reset", "{reset}"),
-    ],
-  }
-}
-
 test "a limit of fewer than 2 requests stops the run at once" {
   with_scans("a b", () => {
     write_file("profile", rate_limited)
@@ -1197,18 +1130,6 @@ test "if requests come back one at a time, the wait is doubled until an ask leav
     expect Peers.call_seconds() == [0, 0, 0, 0, 0, 2, 6, 6, 8, 12, 12]
     expect Peers.quota_requests == 5 and Peers.stored.size == 6
     expect run.wait_for_exit(1s) == 0 and run.stdout() == "6 sent, 0 skipped, 0 failed\n"
-  })
-}
-
-// Answers every call with this status, and with no request left until the reset.
-fn state_no_request(status: Int, reset: Int) {
-  set_peer_behavior("archive", Behavior {
-    response: :status(status),
-    headers: [
-      ("x-ratelimit-remaining", "0"),
-      ("x-ratelimit-limit", "5"),
-      ("x-ratelimit-reset", "{reset}"),
-    ],
   })
 }
 
@@ -1325,6 +1246,7 @@ test "the reset of the requests doesn't cut short a longer refusal, for a rerun 
 }
 
 type Losses = List<Bool> where it.size <= 4
+
 type RequestLimit = Int where 2 <= it <= 5
 
 test "whatever is lost, a run keeps to the requests that remain, and stores no file twice" (
@@ -1352,6 +1274,7 @@ test "whatever is lost, a run keeps to the requests that remain, and stores no f
 }
 
 type Seconds = Int where 1 <= it <= 3
+
 type Crowds = List<Bool> where it.size <= 8
 
 test "however requests come back, a run sends its files or says why not, and never asks on and on" (
@@ -1375,11 +1298,6 @@ test "however requests come back, a run sends its files or says why not, and nev
         + "{Peers.stored.size} sent, 0 skipped, {unsent.size} failed\n"
     if tries == 3 and not crowds.has(true) { expect unsent.is_empty() }
   })
-}
-
-fn require_token() {
-  Peers.token = "s3cret"
-  write_file("key", "s3cret\n")
 }
 
 test "every request has the token, with a profile or without" {
@@ -1422,13 +1340,6 @@ test "a bad token stops a run before it starts" {
     write_file("profile", `{"token_header": "X-Api-Key"}`)
     expect_bad_setting(command("--profile profile"), "--profile: `token_header` needs --token-file")
   })
-}
-
-fn expect_no_token(run: CommandResult) {
-  log = read_log()
-  expect not [run.stdout, run.stderr, log].any(
-    text => text.contains("s3") or text.contains("fresh")
-  )
 }
 
 test "a reply that quotes the token is printed and logged without it" {
@@ -1693,6 +1604,7 @@ table Exclusion | pattern: Str | names: Str {
 }
 
 type Exclusions = List<Exclusion> where it.size <= 2
+
 type ExcludingAttempts = List<(Attempt, Exclusions)> where it.size <= 3
 
 test "whatever is lost, no request has an excluded file, and no file is stored twice" (
@@ -1721,23 +1633,6 @@ test "whatever is lost, no request has an excluded file, and no file is stored t
     expect_true_summary(upload(), names)
     expect_each_stored_once(["a", "b.tmp", "box/c", "box/d.tmp"])
   })
-}
-
-// A card may go bad between two runs.
-port CardState {
-  damage() -> Damage
-}
-
-shared data FailingCard { lookups: Map<Text, system.FsError> = Map() }
-
-FailingCard is CardState {
-  fn damage(self) -> Damage { Damage { lookups: @lookups } }
-}
-
-with CardState = FailingCard {}
-
-fn main_on_damaged_card() -> u8 {
-  with Fs, FileInfo = CardState.damage() { main() }
 }
 
 test "a name that can't be looked up counts once, and the rest of its folder goes up" {

@@ -4,7 +4,7 @@
 import net
 import tasks
 import server/scenarios { run_command, write_file }
-import ./main
+import ../main
 
 with scenarios, Calls = CountingServer {}
 

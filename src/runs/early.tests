@@ -3,7 +3,7 @@
 import net
 import tasks
 import server/scenarios { CommandResult, run_command, wait, write_file }
-import ./main
+import ../main
 
 with scenarios, Uploads = EarlyServer {}
 
