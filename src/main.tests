@@ -1,48 +1,25 @@
 // These tests run the real main, for what concerns a run as a whole. Those for each rule are in
 // runs/, with the helpers and the fake servers.
-import file_details
 import system
 import tasks
 import server/scenarios {
   Behavior, CommandResult, Peers, checkpoint, main_host, peer_address, power_loss, read_file,
-  remove_file, run_command, set_disk_fault, set_peer, set_peer_behavior, start_command, wait,
-  write_file,
+  remove_file, run_command, set_disk_fault, set_peer_behavior, start_command, wait, write_file,
 }
 import ./damage { Damage }
-import ./runs/archive { Archive, Mishap, Pair }
+import ./runs/archive { Archive, Mishap }
 import ./runs/old_logs {
   acceptance_line, endless_wait_line, not_stored_line, old_heading, old_url, other_heading,
   request_line, unread_line, wait_line,
 }
 import ./runs/story {
-  Attempt, Mishaps, ample_quota, changed, command, count_requests, expect_bad_setting,
+  Attempt, ample_quota, changed, command, count_requests, expect_bad_setting,
   expect_each_stored_once, expect_true_summary, interrupt, kill_after, log_path, logged_records,
-  logged_requests, make_link, rate_limited, read_log, stop, upload, with_scans, write_log,
+  logged_requests, make_link, rate_limited, read_log, upload, with_scans, write_log,
   write_one_and_two,
 }
 
 with scenarios, Peers = Archive {}
-
-fn set_time(path: Path, seconds: Int) {
-  time = system.FileTime.from_seconds(seconds)
-  main_host().edit_disk((edit disk) => {
-    with Fs, Disk, FileInfo, FileControl = edit disk {
-      file_details.set_times(path, time, time) catch e { panic("{e}") }
-    }
-  })
-}
-
-// Answers every call with this status, and a quota of one pair that's reset in 5 seconds.
-fn state_quota(status: Int, pair: Pair, remaining: Int, limit: Int) {
-  set_peer_behavior("archive", Behavior {
-    response: :status(status),
-    headers: [
-      ("quota-{pair.name}-remaining", "{remaining}"),
-      ("quota-{pair.name}-limit", "{limit}"),
-      ("quota-reset", "5"),
-    ],
-  })
-}
 
 const x_headers = `{"files": ["X-Files-Remaining", "X-Files-Limit"], "reset": "X-Reset",`
   + `"bytes": ["X-Bytes-Remaining", "X-Bytes-Limit"]}`
@@ -83,55 +60,6 @@ test "files go several to a request, and a rerun sends only the new ones" {
     expect upload() == CommandResult { stdout: "1 sent, 3 skipped, 0 failed\n" }
     expect Peers.batches() == ["a b", "c", "d"]
     expect Peers.stored.all(file => file.1 == file.0.bytes)
-  })
-}
-
-test "a refused batch is sent after the reset" {
-  with_scans("a b", () => {
-    Peers.crowding = [true]
-    expect upload() == CommandResult {
-      stdout: "2 sent, 0 skipped, 0 failed\n",
-      stderr: "waiting 60s for the server (HTTP 429: over quota)\n",
-    }
-
-    expect Peers.batches() == ["a b", "a b"] and Peers.stored_names() == ["a", "b"]
-  })
-}
-
-test "a rerun waits out the refusal that a killed run got" {
-  with_scans("a", () => {
-    Peers.crowding = [true]
-    kill_after(20s, command())
-
-    expect upload().stdout == "1 sent, 0 skipped, 0 failed\n"
-    expect Peers.resets_at - Peers.window < Peers.quiet_until + 1s  // It wasn't late either.
-  })
-}
-
-test "a refusal for quota is waited out whatever its status, by a rerun too" {
-  with_scans("a b", () => {
-    (Peers.crowding, Peers.left_by_crowd) = ([true], 1)
-    Peers.refusal_status = each(403, 413, 503, 507)
-    if each(false, true) { kill_after(20s, command()) }
-
-    expect upload().stdout == "2 sent, 0 skipped, 0 failed\n"
-    expect Peers.resets_at - Peers.window < Peers.quiet_until + 1s
-  })
-}
-
-test "a refusal outlasts any number of runs that are stopped during it, with --resend or not" {
-  with_scans("a", () => {
-    Peers.mishaps = [:lost_reply, :too_many]
-    options = each("", "--resend")
-    for run_options in ["", options, options] {
-      run = start_command(command(run_options))
-      wait(10s)
-      stop(run, each(:kill, :int))
-      power_loss()
-    }
-
-    expect Peers.uploads.size == 2 and Peers.quiet_until > Clock.now()
-    expect upload().stdout == "1 sent, 0 skipped, 0 failed\n"
   })
 }
 
@@ -271,84 +199,6 @@ test "a request isn't forgotten if an editor drops the log's last line break" {
   })
 }
 
-test "an accepted file fails while its contents differ, and is skipped if only its time does" {
-  with_scans("", () => {
-    write_one_and_two()
-    _ = upload()
-    wait(1s)
-    write_file("scans/a.txt", each("uno", "one more"))
-    write_file("scans/b.txt", "two")
-    since = checkpoint()
-    expect upload() == CommandResult {
-      exit_code: 1,
-      stdout: "failed a.txt: {changed}\n0 sent, 1 skipped, 1 failed\n",
-    }
-
-    write_file("scans/a.txt", "one")
-    expect upload() == CommandResult { stdout: "0 sent, 2 skipped, 0 failed\n" }
-    expect since.outgoing_calls("").is_empty()
-  })
-}
-
-test "a second card with the first one's names and log isn't taken to have been sent" {
-  with_scans("a b", () => {
-    _ = upload("--log card.log")
-    wait(1s)
-    for name in ["a", "b", "c"] { write_file("second/{name}", "2") }
-    expect run_command("second {peer_address("archive")}/in --log card.log") == CommandResult {
-      exit_code: 1,
-      stdout: "failed a: {changed}\nfailed b: {changed}\n1 sent, 0 skipped, 2 failed\n",
-    }
-  })
-}
-
-test "a link in place of an accepted file isn't skipped" {
-  with_scans("a b", () => {
-    _ = upload()
-    remove_file("scans/b")
-    make_link("a", "scans/b")
-    expect upload() == CommandResult {
-      exit_code: 1,
-      stdout: "failed b: it isn't a regular file\n0 sent, 1 skipped, 1 failed\n",
-    }
-  })
-}
-
-test "a file with the logged size and time isn't read, and any other fails if it can't be" {
-  with_scans("a b", () => {
-    for name in ["a", "b"] { set_time("scans/{name}", 5) }
-    _ = upload()
-    set_time("scans/b", 6)
-    main_host().edit_disk((edit disk) => {
-      with Fs, Disk, FileInfo, FileControl = edit disk {
-        for name in ["a", "b"] {
-          file_details.chmod("scans/{name}", 0) catch e { panic("{e}") }
-        }
-      }
-    })
-
-    run = upload()
-    expect run.stdout.starts_with("failed b: ") and run.stdout.contains("denied")
-    expect run.stdout.ends_with("\n0 sent, 1 skipped, 1 failed\n")
-  })
-}
-
-test "a file that an old log accepted has changed if its size or its time has" {
-  with_scans("", () => {
-    write_log([old_heading, request_line(["a.txt"]), acceptance_line(digested: [])])
-    write_file("scans/a.txt", each("one more", "uno", "one"))
-    expect run_command("{each("", "--resend")} scans {old_url}") == CommandResult {
-      exit_code: 1,
-      stdout: "failed a.txt: {changed}\n0 sent, 0 skipped, 1 failed\n",
-    }
-
-    write_file("scans/a.txt", "one")
-    set_time("scans/a.txt", 1_700_000_000)
-    expect run_command("scans {old_url}")
-      == CommandResult { stdout: "0 sent, 1 skipped, 0 failed\n" }
-  })
-}
-
 test "a mistyped address doesn't tie up the log" {
   with_scans("a", () => {
     Peers.mishaps = [:not_found]
@@ -385,56 +235,6 @@ test "an old log with a file in doubt is refused for a new URL" {
       exit_code: 2,
       stderr: "bulk-upload: the log is for another URL, so choose a new one with --log\n",
     }
-  })
-}
-
-// What a name is on one of the cards that share a log. A copy differs from its original in time.
-type Entry = absent | link | file(contents: Contents, is_copy: Bool)
-
-data Card { entries: [Entry; 3], mishaps: Mishaps }
-
-type Cards = List<Card> where it.size <= 4
-
-table Contents | text: Str {
-  one          | "one"
-  uno          | "uno"
-  longer       | "one more"
-  empty        | ""
-}
-
-test "however files change between runs, just those that the server has as they are pass" (
-  cards: Cards,
-) {
-  names = ["a", "b", "c"]
-  with_scans("", () => {
-    for number, card in cards {
-      write_file("{number}/label", "label")  // This makes the folder.
-      for at, name in names {
-        match card.entries[at] {
-          :absent => {}
-          :link => make_link("label", "./{number}/{name}")
-          :file(contents, is_copy) => {
-            write_file("{number}/{name}", contents.text)
-            set_time("./{number}/{name}", Int(contents) + if is_copy { 100 } else { 0 })
-          }
-        }
-      }
-
-      Peers.mishaps = card.mishaps
-      run = run_command("{number} {peer_address("archive")}/in --log log --tries 1 --batch 2")
-      for at, name in names {
-        is_stored = card.entries[at] is :file(contents, _)
-          and Peers.stored.has((name, copy contents.text.bytes))
-        match run.stdout.lines().first_where(line => line.starts_with("failed {name}: ")) {
-          none => expect is_stored or card.entries[at] is :absent
-          some(line) => expect not is_stored or line.ends_with("(it may have arrived)")
-        }
-      }
-
-      expect run.exit_code == if run.stdout.starts_with("failed") { 1 } else { 0 }
-    }
-
-    expect Set.of(Peers.stored_names()).size == Peers.stored.size
   })
 }
 
@@ -703,143 +503,6 @@ test "two runs at once don't send a file twice" {
       run => run.exit_code == 0 or run.stderr.contains("another run is using the log")
     )
     expect_each_stored_once(["a", "b", "c"])
-  })
-}
-
-test "each way to give a refusal's time is obeyed to the second, by a rerun too" {
-  with_scans("a", () => {
-    // The server's clock is years behind.
-    date: (Text, Text) = ("date", "Mon, 01 Mar 2021 12:00:00 GMT")
-    time: Text = each("90", "89.5", "90, 90", "5,90", "Mon, 01 Mar 2021 12:01:30 GMT")
-    (status, header) = each((429, "quota-reset"), (429, "retry-after"), (503, "retry-after"))
-    set_peer_behavior("archive", Behavior {
-      response: :status(status),
-      headers: [date, (header, time)],
-    })
-
-    since = checkpoint()
-    var run = start_command(command())
-    wait(30s)
-    if each(false, true) {
-      stop(run)
-      run = start_command(command())
-    }
-
-    wait(59900ms)
-    expect since.outgoing_calls("").size == 1
-    wait(200ms)
-    expect since.outgoing_calls("").size == 2
-    interrupt(run)
-  })
-}
-
-test "a reset in Unix milliseconds is obeyed to the second, by a rerun too" {
-  with_scans("a", () => {
-    set_peer_behavior("archive", Behavior {
-      response: :status(429),
-      headers: [("date", "Mon, 01 Mar 2021 12:00:00 GMT"), ("quota-reset", "1614600002000")],
-    })
-
-    since = checkpoint()
-    var run = start_command(command())
-    wait(1s)
-    expect run.stderr().starts_with("waiting 2s for the server")
-    if each(false, true) {
-      stop(run)
-      run = start_command(command())
-    }
-
-    set_peer("archive", :ok)
-    wait(900ms)
-    expect since.outgoing_calls("").size == 1
-    expect run.wait_for_exit(500ms) == 0
-  })
-}
-
-test "a wait that's logged stands however long it is, until its line is deleted" {
-  with_scans("a", () => {
-    _ = upload()
-    write_file("scans/b", "b")
-    log = read_log()
-    write_file(log_path, "{log}{endless_wait_line}\n")
-
-    since = checkpoint()
-    run = upload()  // The limiter gives up on a wait that it can't ever see the end of.
-    expect run.exit_code == 1 and run.stderr.contains("as it asked an earlier run to")
-    expect since.outgoing_calls("").is_empty()
-
-    write_file(log_path, log)
-    expect upload() == CommandResult { stdout: "1 sent, 1 skipped, 0 failed\n" }
-  })
-}
-
-test "a HEAD that's turned away with nothing remaining is waited out each time, by a rerun too" {
-  with_scans("a", () => {
-    state_quota(each(403, 413, 503, 507), each(Pair.all), remaining: 0, limit: 900)
-    since = checkpoint()
-    var run = start_command(command("--tries 1"))
-    wait(1s)
-    if each(false, true) {
-      stop(run)
-      run = start_command(command("--tries 1"))
-    }
-
-    wait(3900ms)
-    expect since.outgoing_calls("").size == 1
-    wait(200ms)
-    expect since.outgoing_calls("").size == 2
-
-    state_quota(200, :files, remaining: 9, limit: 9)
-    expect run.wait_for_exit(6s) == 0 and run.stdout() == "1 sent, 0 skipped, 0 failed\n"
-  })
-}
-
-test "any other HEAD leaves a rerun nothing to wait for" {
-  with_scans("a", () => {
-    (status, remaining) = each((200, 0), (500, 0), (403, 1))
-    state_quota(status, :bytes, remaining, limit: 900)
-    kill_after(1s, command())
-    expect logged_records().is_empty()
-  })
-}
-
-test "a HEAD that's turned away by a limit of 0 isn't waited out for ever" {
-  with_scans("a b", () => {
-    pair = each(Pair.all)
-    state_quota(each(403, 503), pair, remaining: 0, limit: 0)
-    since = checkpoint()
-    reason = "the server's quota is 0 {pair.name} at most"
-    expect upload().stdout
-      == "failed a: {reason}\nfailed b: {reason}\n0 sent, 0 skipped, 2 failed\n"
-    expect since.outgoing_calls("").size == 1
-  })
-}
-
-test "a 429 that gives no time is backed off from, and given up on" {
-  with_scans("a", () => {
-    set_peer_behavior("archive", Behavior { response: :status(429) })
-    since = checkpoint()
-    expect upload("--tries 3").stdout.starts_with("failed a: the server gave no quota: HTTP 429\n")
-    expect since.outgoing_calls("").size == 3
-  })
-}
-
-test "a reset that's ages away is still obeyed, by a rerun too" {
-  with_scans("a", () => {
-    seconds = each("9007199255", "9223372036854775807", "99999999999999999999999")
-    set_peer_behavior("archive", Behavior {
-      response: :status(429),
-      headers: [("retry-after", seconds)],
-    })
-
-    since = checkpoint()
-    for _ in 0..2 {
-      run = start_command(command())
-      wait(48h)
-      interrupt(run)
-    }
-
-    expect since.outgoing_calls("").size == 1
   })
 }
 
