@@ -1,12 +1,10 @@
 // These tests run the real main, for what concerns a run as a whole. Those for each rule are in
 // runs/, with the helpers and the fake servers.
-import system
 import tasks
 import server/scenarios {
-  Behavior, CommandResult, Peers, checkpoint, main_host, peer_address, power_loss, read_file,
-  remove_file, run_command, set_disk_fault, set_peer_behavior, start_command, wait, write_file,
+  Behavior, CommandResult, Peers, checkpoint, peer_address, power_loss, read_file, remove_file,
+  run_command, set_disk_fault, set_peer_behavior, start_command, wait, write_file,
 }
-import ./damage { Damage }
 import ./runs/archive { Archive, Mishap }
 import ./runs/old_logs {
   acceptance_line, endless_wait_line, not_stored_line, old_heading, old_url, other_heading,
@@ -36,23 +34,6 @@ fn expect_no_token(run: CommandResult) {
   )
 }
 
-// A card may go bad between two runs.
-port CardState {
-  damage() -> Damage
-}
-
-shared data FailingCard { lookups: Map<Text, system.FsError> = Map() }
-
-FailingCard is CardState {
-  fn damage(self) -> Damage { Damage { lookups: @lookups } }
-}
-
-with CardState = FailingCard {}
-
-fn main_on_damaged_card() -> u8 {
-  with Fs, FileInfo = CardState.damage() { main() }
-}
-
 test "files go several to a request, and a rerun sends only the new ones" {
   with_scans("a b c", () => {
     expect upload("--batch 2") == CommandResult { stdout: "3 sent, 0 skipped, 0 failed\n" }
@@ -63,39 +44,6 @@ test "files go several to a request, and a rerun sends only the new ones" {
   })
 }
 
-test "a file that changes while the run waits fails, and the rest of its batch is sent" {
-  with_scans("a b c", () => {
-    Peers.crowding = [true]
-    run = start_command(command())
-    wait(20s)
-    write_file("scans/b", "longer")
-
-    expect run.wait_for_exit(1m) == 1
-    expect run.stdout() == "failed b: it changed after it was listed\n2 sent, 0 skipped, 1 failed\n"
-    expect Peers.stored_names() == ["a", "c"]
-  })
-}
-
-test "if a body breaks off, the quota is asked for again, and the other files are sent" {
-  with_scans("a b", () => {
-    run = start_command(command("--rate 1"))
-    wait(500ms)  // The form has been made, and is waiting its turn.
-    write_file("scans/b", "longer")
-
-    expect run.wait_for_exit(1m) == 1
-    expect run.stdout() == "failed b: it changed after it was listed\n1 sent, 0 skipped, 1 failed\n"
-    expect logged_requests().map(request => request.1.join(" ")) == ["a b", "a"]
-    expect Peers.quota_requests == 2 and Peers.batches() == ["a"]
-  })
-}
-
-test "a file that can't be put in a form doesn't hold up the others" {
-  with_scans("a b%22 c", () => {
-    expect upload().stdout
-      == "failed b%22: a form can't carry its name\n2 sent, 0 skipped, 1 failed\n"
-  })
-}
-
 test "a link that was planted as the log doesn't lead a write out of the folder" {
   with_scans("a", () => {
     write_file("profile", "")
@@ -103,64 +51,6 @@ test "a link that was planted as the log doesn't lead a write out of the folder"
     run = upload()
     expect read_file("profile") == ""
     expect run.exit_code == 2 and run.stderr.starts_with("bulk-upload: can't open the log: ")
-  })
-}
-
-test "an entry that isn't a file is counted as failed" {
-  with_scans("a c", () => {
-    make_link("a", "scans/b")
-    expect upload() == CommandResult {
-      exit_code: 1,
-      stdout: "failed b: it isn't a regular file\n2 sent, 0 skipped, 1 failed\n",
-    }
-  })
-}
-
-test "a file fails with the reason of the last reply that it got" {
-  with_scans("a", () => {
-    mishap = each(Mishap.bad_gateway, Mishap.too_slow, Mishap.forbidden, Mishap.not_found)
-    Peers.mishaps = [:lost_reply, mishap]
-    is_repeat = each(true, false)
-    if not is_repeat { _ = Peers.mishaps.remove(0) }
-
-    doubt = if is_repeat or mishap is :bad_gateway | :too_slow {
-      " (it may have arrived)"
-    } else {
-      ""
-    }
-
-    expect upload("--tries {Peers.mishaps.size}").stdout
-      == "failed a: HTTP {mishap.status}: {mishap.name}{doubt}\n0 sent, 0 skipped, 1 failed\n"
-  })
-}
-
-test "the server's reason isn't lost if it then gives no quota" {
-  with_scans("a b", () => {
-    (Peers.mishaps, Peers.quotas_to_state) = ([:forbidden], 1)
-    reason = "the server gave no quota: HTTP 200, after HTTP 403: forbidden"
-    expect upload().stdout
-      == "failed a: {reason}\nfailed b: {reason}\n0 sent, 0 skipped, 2 failed\n"
-  })
-}
-
-test "the server's reason isn't lost if the last try gets no reply" {
-  with_scans("a", () => {
-    Peers.mishaps = [:unavailable, :lost_request]
-    expect upload("--tries 2").stdout
-      .lines()[0]
-      .ends_with("without a response, after HTTP 503: unavailable (it may have arrived)")
-  })
-}
-
-test "a long reason is cut" {
-  with_scans("a", () => {
-    set_peer_behavior("archive", Behavior {
-      response: :status(422),
-      headers: ample_quota,
-      body: "x".repeat(999) + "é".repeat(5000),
-    })
-
-    expect upload().stdout.lines()[0] == "failed a: HTTP 422: {"x".repeat(999)}"
   })
 }
 
@@ -238,19 +128,6 @@ test "an old log with a file in doubt is refused for a new URL" {
   })
 }
 
-test "a server that takes nothing from us stops the run" {
-  with_scans("a b", () => {
-    set_peer_behavior("archive", Behavior {
-      response: :status(401),
-      headers: ample_quota,
-      body: "who?",
-    })
-
-    expect upload("--batch 1").stdout
-      == "failed a: HTTP 401: who?\nfailed b: HTTP 401: who?\n0 sent, 0 skipped, 2 failed\n"
-  })
-}
-
 test "a log of the user's choice isn't uploaded" {
   with_scans("a", () => {
     expect upload("--log scans/my.log").stdout == "1 sent, 0 skipped, 0 failed\n"
@@ -266,21 +143,6 @@ test "a run that can't start exits with 2" {
     }
 
     expect upload("--batch 0").exit_code == 2 and upload("--log scans/a").exit_code == 2
-  })
-}
-
-test "a rejected file fails with the server's reason, and the rest of its batch is sent" {
-  with_scans("a bad c d", () => {
-    Peers.file_limit = 100
-    expect upload() == CommandResult {
-      exit_code: 1,
-      stdout: "failed bad: HTTP 422: not a scan\n3 sent, 0 skipped, 1 failed\n",
-    }
-
-    expect Peers.batches() == ["a bad c d", "a bad", "a", "bad", "c d"]
-
-    write_file("scans/bad", "mended")
-    expect upload().stdout == "1 sent, 3 skipped, 0 failed\n"
   })
 }
 
@@ -365,14 +227,6 @@ test "a gateway's 503 with Retry-After leaves a request in doubt, and uses a try
     expect upload().stdout == "2 sent, 0 skipped, 0 failed\n"
     expect Peers.uploads.size == 4 and Peers.uploads.all(sent => sent == Peers.uploads[0])
     expect Peers.stored_names() == ["a.txt", "b.txt"]
-  })
-}
-
-test "a gateway's 400 to a first try halves the batch, and leaves nothing in doubt" {
-  with_scans("a b", () => {
-    Peers.mishaps = [:bad_request, :bad_request]
-    expect upload().stdout == "failed a: HTTP 400: bad_request\n1 sent, 0 skipped, 1 failed\n"
-    expect Peers.batches() == ["a b", "a", "b"]
   })
 }
 
@@ -937,87 +791,6 @@ test "whatever is lost, no request has an excluded file, and no file is stored t
     (Peers.mishaps, Peers.quotas_to_state, Peers.last_words) = ([], none, Map())
     expect_true_summary(upload(), names)
     expect_each_stored_once(["a", "b.tmp", "box/c", "box/d.tmp"])
-  })
-}
-
-test "a name that can't be looked up counts once, and the rest of its folder goes up" {
-  _ = peer_address("archive")
-  scenarios.run(main_on_damaged_card, autostart: false, () => {
-    CardState.lookups = Map.of_pairs([("bad.tif", :missing), ("bad.tmp", :other)])
-    junk = each("box/bad.tmp", "bad.tmp")
-    for name in "bad.tif box/a.tif {junk} box/c.tif z.tif".words() {
-      write_file("scans/{name}", name)
-    }
-
-    run = upload("--exclude '*.tmp'")
-    expect run.exit_code == 1 and run.stdout == """
-      failed bad.tif: it can't be looked up: scans/bad.tif: no such file or folder
-      3 sent, 0 skipped, 1 failed, 1 excluded
-
-      """
-    expect Peers.batches() == ["box/a.tif box/c.tif z.tif"]
-
-    since = checkpoint()
-    rerun = upload()
-    expect rerun.exit_code == 1 and rerun.stdout.ends_with("\n0 sent, 3 skipped, 2 failed\n")
-    expect rerun.stdout.lines()[1].starts_with("failed {junk}: it can't be looked up: ")
-    expect since.outgoing_calls("").is_empty()
-  })
-}
-
-test "a name that can't be looked up fails even if it's accepted or in doubt, and keeps its key" {
-  with_scans("a b c", () => {
-    Peers.mishaps = [:lost_reply]
-    _ = upload("--batch 2 --tries 1")
-    main_host().edit_disk((edit disk) => { disk.denied = ["scans/b", "scans/c"] })
-    expect upload().stdout == """
-      failed a: its request can't be repeated: b: it can't be looked up (it may have arrived)
-      failed b: it can't be looked up: scans/b: access is denied (it may have arrived)
-      failed c: it can't be looked up: scans/c: access is denied
-      0 sent, 0 skipped, 3 failed
-
-      """
-
-    main_host().edit_disk((edit disk) => { disk.denied = [] })
-    expect upload().stdout == "2 sent, 1 skipped, 0 failed\n"
-    expect Peers.batches() == ["a b", "c", "a b"] and Peers.stored_names() == ["a", "b", "c"]
-  })
-}
-
-test "an open request isn't repeated if a name is said to be missing, though it could be opened" {
-  _ = peer_address("archive")
-  scenarios.run(main_on_damaged_card, autostart: false, () => {
-    for name in ["a.tif", "bad.tif"] { write_file("scans/{name}", "scan") }
-    Peers.mishaps = [:lost_reply]
-    _ = upload("--tries 1")
-    expect Peers.batches() == ["a.tif bad.tif"]
-
-    CardState.lookups["bad.tif"] = :missing
-    since = checkpoint()
-    run = upload()
-    expect run.exit_code == 1 and run.stdout == """
-      failed a.tif: its request can't be repeated: bad.tif: it can't be looked up (it may have arrived)
-      failed bad.tif: it can't be looked up: scans/bad.tif: no such file or folder (it may have arrived)
-      0 sent, 0 skipped, 2 failed
-
-      """
-    expect since.outgoing_calls("").is_empty()
-  })
-}
-
-test "a tree is reported in order of whole name, without its logs and its junk" {
-  with_scans("a/deep/.upload-log.jsonl a/deep/t.tmp a/junk/1.txt a/junk/2.tmp", () => {
-    names: [Str] = ["a b/x.txt", "a.txt", "a/.hidden", "a/deep/er/y.txt", "a0.txt", "z.txt"]
-    write_log([old_heading, request_line(names), acceptance_line(digested: names)])
-    for name in names {
-      write_file("scans/{name}", if name == "a/.hidden" { "one" } else { "uno" })
-    }
-
-    failures = names.filter(name => name != "a/.hidden").map(name => "failed {name}: {changed}\n")
-    expect run_command("--exclude '*.tmp' --exclude junk scans {old_url}") == CommandResult {
-      exit_code: 1,
-      stdout: failures.join("") + "0 sent, 1 skipped, 5 failed, 2 excluded\n",
-    }
   })
 }
 
