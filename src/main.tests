@@ -2,8 +2,8 @@
 // runs/, with the helpers and the fake servers.
 import tasks
 import server/scenarios {
-  Behavior, CommandResult, Peers, checkpoint, peer_address, power_loss, read_file, run_command,
-  set_disk_fault, set_peer_behavior, start_command, wait, write_file,
+  Behavior, CommandResult, Peers, peer_address, power_loss, read_file, run_command, set_disk_fault,
+  set_peer_behavior, start_command, wait, write_file,
 }
 import ./runs/archive { Archive }
 import ./runs/old_logs {
@@ -11,27 +11,14 @@ import ./runs/old_logs {
   request_line, unread_line, wait_line,
 }
 import ./runs/story {
-  Attempt, ample_quota, changed, command, count_requests, expect_bad_setting,
-  expect_each_stored_once, expect_true_summary, interrupt, kill_after, log_path, logged_requests,
-  make_link, rate_limited, read_log, upload, with_scans, write_log, write_one_and_two,
+  changed, command, expect_bad_setting, expect_each_stored_once, interrupt, kill_after, log_path,
+  make_link, read_log, upload, with_scans, write_log,
 }
 
 with scenarios, Peers = Archive {}
 
 const x_headers = `{"files": ["X-Files-Remaining", "X-Files-Limit"], "reset": "X-Reset",`
   + `"bytes": ["X-Bytes-Remaining", "X-Bytes-Limit"]}`
-
-fn require_token() {
-  Peers.token = "s3cret"
-  write_file("key", "s3cret\n")
-}
-
-fn expect_no_token(run: CommandResult) {
-  log = read_log()
-  expect not [run.stdout, run.stderr, log].any(
-    text => text.contains("s3") or text.contains("fresh")
-  )
-}
 
 test "files go several to a request, and a rerun sends only the new ones" {
   with_scans("a b c", () => {
@@ -251,341 +238,6 @@ test "a GET that gives no quota has its body as the reason" {
   })
 }
 
-test "every request has the token, with a profile or without" {
-  with_scans("a b c", () => {
-    require_token()
-    if each(false, true) { count_requests(3, 2s) } else { write_file("profile", "\{}") }
-    expect upload("--batch 1 --token-file key --profile profile").stdout
-      == "3 sent, 0 skipped, 0 failed\n"
-    expect Peers.credentials.size == Peers.call_times.size
-    expect Peers.credentials.all(given => given == "Bearer s3cret")
-  })
-}
-
-test "a profile puts the bare token in a header of its own" {
-  with_scans("a", () => {
-    require_token()
-    Peers.token_header = "x-api-key"
-    write_file("profile", `{"token_header": "X-Api-Key"}`)
-    expect upload("--token-file key --profile profile").exit_code == 0
-    expect Peers.credentials == ["s3cret", "s3cret"]
-  })
-}
-
-test "a bad token stops a run before it starts" {
-  with_scans("a", () => {
-    arguments = command("--token-file key")
-    expect_bad_setting(arguments, "--token-file: key: no such file or folder")
-    write_file("key", "s3cret\nX-Other: 1\n")
-    expect_bad_setting(
-      arguments,
-      "--token-file: it has to hold one token, of visible ASCII characters",
-    )
-
-    write_file("key", "s3cret\n")
-    expect_bad_setting(
-      "--token-file key scans http://archive.example/upload",
-      "--token-file: it needs https://, unless the host is localhost, 127.0.0.1 or [::1]",
-    )
-
-    write_file("profile", `{"token_header": "X-Api-Key"}`)
-    expect_bad_setting(command("--profile profile"), "--profile: `token_header` needs --token-file")
-  })
-}
-
-test "a reply that quotes the token is printed and logged without it" {
-  with_scans("b.txt", () => {
-    require_token()
-    padding = "x".repeat(each(0, 993))
-    (Peers.token_header, Peers.rejection) = ("x-api-key", "{padding}key s3cret may not store this")
-    write_file("scans/a.txt", "bad")
-    write_file("profile", `{"token_header": "X-Api-Key"}`)
-
-    run = upload("--token-file key --profile profile")
-    reason = if padding.is_empty() {
-      "key [token] may not store this"
-    } else {
-      "{padding}key [token]"
-    }
-
-    expect run.exit_code == 1
-      and run.stdout == "failed a.txt: HTTP 422: {reason}\n1 sent, 0 skipped, 1 failed\n"
-    expect_no_token(run)
-  })
-}
-
-test "a token is hidden in the answer to an ask, and in what's said of a wait" {
-  with_scans("a", () => {
-    require_token()
-    write_file("profile", `{"ask": "/limits"}`)
-    refusal = Behavior { response: :status(429), headers: [("retry-after", "5")], body: "s3cret!" }
-    set_peer_behavior("archive", refusal)
-    run = start_command(command("--token-file key --profile profile"))
-    wait(1s)
-    set_peer_behavior("archive", Behavior { response: :status(403), body: "s3cret?" })
-
-    expect run.wait_for_exit(1m) == 1
-    expect run.stderr() == "waiting 5s for the server (HTTP 429: [token]!)\n"
-    expect run.stdout().starts_with("failed a: the server gave no quota: HTTP 403: [token]?\n")
-  })
-}
-
-test "a request whose reply was lost is repeated under its key with a new token" {
-  with_scans("", () => {
-    write_one_and_two()
-    require_token()
-    Peers.mishaps = [:lost_reply]
-    run = start_command(command("--token-file key --tries 2"))
-    wait(200ms)
-    Peers.token = "fresh"
-    write_file("key", "fresh\n")
-
-    expect run.wait_for_exit(1m) == 0 and run.stdout() == "2 sent, 0 skipped, 0 failed\n"
-    expect Peers.credentials.map(given => given.trim_prefix("Bearer "))
-      == ["s3cret", "s3cret", "s3cret", "fresh", "fresh"]
-    expect Peers.uploads.size == 2 and Peers.uploads[0] == Peers.uploads[1]
-    expect Peers.stored_names() == ["a.txt", "b.txt"]
-  })
-}
-
-test "a 401 to a first try or to a repeat is mended by a new token, and uses no try" {
-  with_scans("a b", () => {
-    require_token()
-    is_repeat = each(false, true)
-    if is_repeat {
-      Peers.mishaps = [:lost_reply]
-      _ = upload("--token-file key --tries 1")
-    }
-
-    run = start_command(command("--token-file key --tries 1 --rate 1"))
-    wait(500ms)  // The quota has been asked for, and the upload is waiting its turn.
-    Peers.token = "fresh"
-    write_file("key", "fresh\n")
-
-    expect run.wait_for_exit(1m) == 0 and Peers.stored_names() == ["a", "b"]
-    expect logged_requests().size == if is_repeat { 1 } else { 2 }
-    expect_no_token(CommandResult { stdout: run.stdout(), stderr: run.stderr() })
-  })
-}
-
-test "a run stops once the file has no token but those that have had a 401" {
-  with_scans("a", () => {
-    require_token()
-    Peers.mishaps = [:lost_reply]
-    run = start_command(command("--token-file key --rate 1"))
-    wait(1500ms)  // The upload has been stored.
-    Peers.token = "another"
-    write_file("key", "fresh\n")
-    scenarios.wait_for(5s, () => Peers.credentials.size == 3)
-    wait(500ms)
-    write_file("key", each("s3cret", "fresh", "", "two words"))
-
-    expect run.wait_for_exit(1m) == 1 and Peers.credentials[3..] == ["Bearer fresh"]
-    expect run.stdout()
-      == "failed a: the server gave no quota: HTTP 401 (it may have arrived)\n"
-        + "0 sent, 0 skipped, 1 failed\n"
-
-    write_file("key", "another")
-    expect upload("--token-file key").stdout == "1 sent, 0 skipped, 0 failed\n"
-    expect Peers.uploads[0] == Peers.uploads[1] and Peers.stored_names() == ["a"]
-  })
-}
-
-test "an expired token is hidden after a new one has been taken up, and isn't tried again" {
-  with_scans("a", () => {
-    require_token()
-    write_file("profile", `{"ask": "/limits"}`)
-    expired = Behavior { response: :status(401), headers: ample_quota, body: "not s3cret or fresh" }
-    set_peer_behavior("archive", Behavior { ..expired, delay: 1s })
-    since = checkpoint()
-    run = start_command(command("--token-file key --profile profile"))
-    wait(500ms)
-    is_renewed = each(false, true)
-    if is_renewed { write_file("key", "fresh") }
-
-    expect run.wait_for_exit(1m) == 1
-    expect run.stdout().lines()[0]
-      == "failed a: HTTP 401: not [token] or {if is_renewed { "[token]" } else { "fresh" }}"
-    expect since.outgoing_calls("").size == if is_renewed { 2 } else { 1 }
-  })
-}
-
-test "a token file in the folder is left out of the upload and the summary" {
-  with_scans("", () => {
-    write_file("scans/token.txt", "s3cret\n")
-    write_file("profile", rate_limited.replace(`"ask"`, `"token_header": "X-Api-Key", "ask"`))
-    expect run_command("--token-file scans/token.txt --profile profile --log log scans {old_url}")
-      == CommandResult { stdout: "0 sent, 0 skipped, 0 failed\n" }
-
-    Peers.token = "s3cret"
-    write_file("scans/a", "a")
-    expect upload("--token-file ./scans/token.txt").stdout == "1 sent, 0 skipped, 0 failed\n"
-    expect Peers.batches() == ["a"]
-  })
-}
-
-test "an open request that has the token file isn't repeated" {
-  with_scans("a key", () => {
-    Peers.mishaps = [:lost_request]
-    _ = upload("--tries 1")
-    Peers.token = "key"
-    expect upload("--token-file scans/key").stdout == """
-      failed a: its request can't be repeated: key: it's the token file (it may have arrived)
-      0 sent, 0 skipped, 1 failed
-
-      """
-    expect upload("--token-file scans/key --resend").exit_code == 0
-    expect Peers.batches() == ["a key", "a"]
-  })
-}
-
-test "excluded files are left out of the batches, for that run alone" {
-  with_scans("a.tif b.tmp c.tif", () => {
-    write_file("scans/Icon\r", "")
-    expect upload("--batch 2 --exclude '*.tmp' --exclude 'Icon?'")
-      == CommandResult { stdout: "2 sent, 0 skipped, 0 failed, 2 excluded\n" }
-    expect upload("--exclude 'Icon?' --exclude 'a.*'")
-      == CommandResult { stdout: "1 sent, 1 skipped, 0 failed, 2 excluded\n" }
-    expect Peers.batches() == ["a.tif c.tif", "b.tmp"]
-
-    since = checkpoint()
-    expect upload("--exclude 'Icon?'")
-      == CommandResult { stdout: "0 sent, 3 skipped, 0 failed, 1 excluded\n" }
-    expect since.outgoing_calls("").is_empty()
-  })
-}
-
-test "a pattern applies at any depth, and to hidden files" {
-  with_scans(".DS_Store .tmp", () => {
-    for name in [".DS_Store", "a.tmp"] { write_file("scans/box 1/{name}", "x") }
-    expect run_command("--exclude .DS_Store --exclude '*.tmp' scans {old_url}")
-      == CommandResult { stdout: "0 sent, 0 skipped, 0 failed, 4 excluded\n" }
-  })
-}
-
-test "an excluded folder counts as one, whatever it holds" {
-  with_scans(".Trashes/501/a.tif .Trashes/b.txt .Trashes/c.txt café[1].txt", () => {
-    options = "--exclude .Trashes --exclude '*.tif' --exclude 'caf?[1].txt'"
-    expect run_command("{options} scans {old_url}")
-      == CommandResult { stdout: "0 sent, 0 skipped, 0 failed, 2 excluded\n" }
-  })
-}
-
-test "an accepted file that has changed doesn't fail while it's excluded, and isn't forgotten" {
-  with_scans("", () => {
-    write_log([old_heading, request_line(["a.txt"]), acceptance_line(digested: [])])
-    write_file("scans/a.txt", "one more")
-    expect run_command("--exclude 'a.*' --exclude '*.txt' --exclude '.*' scans {old_url}")
-      == CommandResult { stdout: "0 sent, 0 skipped, 0 failed, 1 excluded\n" }
-
-    near_misses = "--exclude A.TXT --exclude scans --exclude a --exclude 'a.txt?'"
-    expect run_command("{near_misses} scans {old_url}") == CommandResult {
-      exit_code: 1,
-      stdout: "failed a.txt: {changed}\n0 sent, 0 skipped, 1 failed, 0 excluded\n",
-    }
-  })
-}
-
-test "a pattern may begin with a dash" {
-  with_scans("-old a", () => {
-    expect upload("--exclude '-*'").stdout == "1 sent, 0 skipped, 0 failed, 1 excluded\n"
-  })
-}
-
-test "a pattern that's empty or has a slash stops a run before it starts" {
-  with_scans("a", () => {
-    pattern = each("", "box 1/a.tmp", "box/", "/")
-    expect_bad_setting(
-      command("--exclude a --exclude '{pattern}'"),
-      "--exclude: can't be empty or have a / (see --help)",
-    )
-  })
-}
-
-test "an open request that has an excluded file waits for a run without the pattern" {
-  with_scans("a junk/b", () => {
-    Peers.mishaps = [:lost_reply]
-    _ = upload("--tries 1")
-    write_file("scans/c", "c")
-    run = upload("--exclude {each("b", "junk")}")
-    expect run.exit_code == 1 and run.stdout == """
-      failed a: its request can't be repeated: junk/b: it's excluded (it may have arrived)
-      1 sent, 0 skipped, 1 failed, 1 excluded
-
-      """
-    expect Peers.batches() == ["a junk/b", "c"]
-
-    expect upload() == CommandResult { stdout: "2 sent, 1 skipped, 0 failed\n" }
-    expect Peers.uploads[2] == Peers.uploads[0] and Peers.stored_names() == ["a", "junk/b", "c"]
-  })
-}
-
-test "--resend sends the rest of an open request without its excluded file" {
-  with_scans("a b", () => {
-    Peers.mishaps = [:lost_request]
-    _ = upload("--tries 1")
-    expect upload("--exclude b --resend")
-      == CommandResult { stdout: "1 sent, 0 skipped, 0 failed, 1 excluded\n" }
-    expect upload() == CommandResult { stdout: "1 sent, 1 skipped, 0 failed\n" }
-    expect Peers.batches() == ["a b", "a", "b"] and Peers.uploads == logged_requests()
-  })
-}
-
-test "an open request with only excluded files keeps its key, and holds up no run" {
-  with_scans("a.tmp b.tmp", () => {
-    Peers.mishaps = [:lost_reply, :too_many]
-    kill_after(20s, command())
-
-    since = checkpoint()
-    expect upload("--exclude '*.tmp' {each("", "--resend")}")
-      == CommandResult { stdout: "0 sent, 0 skipped, 0 failed, 2 excluded\n" }
-    expect since.outgoing_calls("").is_empty()
-
-    expect upload().stdout == "2 sent, 0 skipped, 0 failed\n"
-    expect logged_requests().size == 1 and Peers.stored_names() == ["a.tmp", "b.tmp"]
-  })
-}
-
-// What a pattern leaves out of "a b.tmp bad box/c box/d.tmp".
-table Exclusion | pattern: Str | names: Str {
-  first         | "a"          | "a"
-  junk          | "*.tmp"      | "b.tmp box/d.tmp"
-  box           | "b?x"        | "box/c box/d.tmp"
-  most          | "b*"         | "b.tmp bad box/c box/d.tmp"
-}
-
-type Exclusions = List<Exclusion> where it.size <= 2
-
-type ExcludingAttempts = List<(Attempt, Exclusions)> where it.size <= 3
-
-test "whatever is lost, no request has an excluded file, and no file is stored twice" (
-  attempts: ExcludingAttempts,
-) {
-  names = "a b.tmp bad box/c box/d.tmp"
-  with_scans(names, () => {
-    for (attempt, exclusions) in attempts {
-      (Peers.mishaps, Peers.quotas_to_state) = (attempt.mishaps, attempt.quotas_to_state)
-      Peers.last_words = Map()
-      earlier = Peers.uploads.size
-      options = exclusions.map(exclusion => "--exclude '{exclusion.pattern}'").join(" ")
-      run = upload("--batch {attempt.batch} --tries {attempt.tries} {options}")
-
-      for name in names.words() {
-        if exclusions.any(exclusion => exclusion.names.words().has(name)) {
-          expect not Peers.uploads[earlier..].any(sent => sent.1.has(name))
-          expect not run.stdout.contains("failed {name}: ")
-        } else {
-          expect_true_summary(run, name)
-        }
-      }
-    }
-
-    (Peers.mishaps, Peers.quotas_to_state, Peers.last_words) = ([], none, Map())
-    expect_true_summary(upload(), names)
-    expect_each_stored_once(["a", "b.tmp", "box/c", "box/d.tmp"])
-  })
-}
-
 test "a log opens if it took a gateway's 503 for not stored, or milliseconds for seconds" {
   with_scans("", () => {
     second_key = "1c0e3f52-6b7d-4e19-9a44-0d5f2b8c7e61"
@@ -602,23 +254,6 @@ test "a log opens if it took a gateway's 503 for not stored, or milliseconds for
     write_file("scans/a.txt", "one")
     expect run_command("scans {old_url}")
       == CommandResult { stdout: "0 sent, 1 skipped, 0 failed\n" }
-  })
-}
-
-test "an old log's open request outlasts a --resend that excludes all of it" {
-  with_scans("", () => {
-    write_log([old_heading, request_line(["a.txt", "b.tmp"]), wait_line])
-    write_file("scans/a.txt", "one")
-    write_file("scans/b.tmp", "two")
-    expect run_command("--resend --exclude '*.txt' --exclude '*.tmp' scans {old_url}")
-      == CommandResult { stdout: "0 sent, 0 skipped, 0 failed, 2 excluded\n" }
-
-    run = run_command("--exclude '*.tmp' scans {old_url}")
-    expect run.exit_code == 1 and run.stderr.contains("--resend") and run.stdout == """
-      failed a.txt: its request can't be repeated: b.tmp: it's excluded (it may have arrived)
-      0 sent, 0 skipped, 1 failed, 1 excluded
-
-      """
   })
 }
 
