@@ -42,6 +42,8 @@ class Call(http.server.BaseHTTPRequestHandler):
         self.protocol_version = "HTTP/1.0" if self.server.closes_to_end_reply else "HTTP/1.1"
 
     def do_GET(self):
+        if self.command != self.server.ask_method:
+            self.server.broken_rules.append(f"an ask was a {self.command}")
         self.server.on_ask(self)
 
     do_HEAD = do_GET
@@ -75,7 +77,7 @@ class Call(http.server.BaseHTTPRequestHandler):
 
 # It serves from the moment that it's made. A script adds `on_upload`, and may replace the quota.
 class Server(http.server.ThreadingHTTPServer):
-    host = "127.0.0.1"
+    host, ask_method = "127.0.0.1", "HEAD"
     closes_to_end_reply = False
 
     def __init__(self, tls=None):
