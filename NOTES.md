@@ -57,7 +57,8 @@
   or was just removed.
 - An accepted file whose time alone differs is read again by every run, and fails if it can't be.
 - In a name that isn't UTF-8, each stray byte is sent as a private-use character. To a pattern, such
-  a byte is one character, as is each code point, so an accent that's stored apart takes its own `?`.
+  a byte is one character, as is each code point, so an accent that's stored apart takes its own
+  `?`.
 - The argument after `--exclude` is its pattern, even if it begins with a dash.
 - A batch ends with the file that takes it past 32 MiB, since only its last file is streamed.
 - A failed file is tried again by the next run.

@@ -41,6 +41,14 @@ test "an excluded folder counts as one, whatever it holds" {
   })
 }
 
+test "a carriage return in a pattern leaves out a Mac's Icon file, and not a folder named Icons" {
+  with_scans("Icons/a", () => {
+    write_file("scans/Icon\r", "")
+    expect upload("--exclude 'Icon\r'").stdout == "1 sent, 0 skipped, 0 failed, 1 excluded\n"
+    expect Peers.stored_names() == ["Icons/a"]
+  })
+}
+
 test "a pattern may begin with a dash" {
   with_scans("-old a", () => {
     expect upload("--exclude '-*'").stdout == "1 sent, 0 skipped, 0 failed, 1 excluded\n"
