@@ -11,27 +11,14 @@ import ./story {
 
 with scenarios, Peers = Archive {}
 
-fn counted(status: Int, remaining: Int, limit: Int, reset: Int) -> FakeResponse {
-  FakeResponse {
-    status,
-    headers: [
-      ("x-ratelimit-remaining", "{remaining}"),
-      ("x-ratelimit-limit", "{limit}"),
-      ("x-ratelimit-reset", "{reset}"),
-    ],
-  }
+// Returns the headers of a reply that leaves none of 5 requests until the reset.
+fn no_request(reset: Int) -> List<(Text, Text)> {
+  [("x-ratelimit-remaining", "0"), ("x-ratelimit-limit", "5"), ("x-ratelimit-reset", "{reset}")]
 }
 
 // Answers every call with this status, and with no request left until the reset.
 fn state_no_request(status: Int, reset: Int) {
-  set_peer_behavior("archive", Behavior {
-    response: :status(status),
-    headers: [
-      ("x-ratelimit-remaining", "0"),
-      ("x-ratelimit-limit", "5"),
-      ("x-ratelimit-reset", "{reset}"),
-    ],
-  })
+  set_peer_behavior("archive", Behavior { response: :status(status), headers: no_request(reset) })
 }
 
 test "with no request left, nothing is sent until the reset, not even an ask" {
@@ -219,8 +206,10 @@ test "after --tries asks in a row that waited and left no request, the run stops
 test "a refusal ends a row of asks that left no request" with Peers = Scripted {} {
   with_scans("a.txt", () => {
     write_file("profile", rate_limited)
-    Peers.replies =
-      [200, 200, 429, 200, 200].map(status => counted(status, remaining: 0, limit: 5, reset: 1))
+    Peers.replies = [200, 200, 429, 200, 200].map(status => FakeResponse {
+      status,
+      headers: no_request(reset: 1),
+    })
 
     run = upload("--tries 2 --profile profile")
     expect Peers.calls() == ["GET 0", "GET 1", "GET 3", "GET 4", "GET 6"]
