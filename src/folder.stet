@@ -31,6 +31,9 @@ pub table Cause | words: Str                  | is_failure: Bool {
   too_large     | "it's too large for a form" | true
 }
 
+// No other name can go unsent without the run failing.
+claim every cause: Cause { cause.is_failure or cause is :token_file | :excluded }
+
 // `detail` is what the system said, if the cause is an error.
 pub data Obstacle { cause: Cause, detail: Text? = none }
 
@@ -38,9 +41,14 @@ pub fn Obstacle.reason(self) -> Text {
   if @detail is some(detail) { "{@cause.words}: {detail}" } else { @cause.words }
 }
 
-// `obstacles` has each name that isn't one of the `files`, apart from the logs and the subfolders
-// that were entered. It has nothing from inside an excluded folder.
-pub data Listing { files: List<File>, obstacles: Map<Text, Obstacle>, patterns: Patterns }
+// `obstacles` has each name that isn't one of the `files`, apart from the logs, the subfolders that
+// were entered, and the `excluded` entries. Those are only counted, as there may be very many.
+pub data Listing {
+  files: List<File> = [],
+  obstacles: Map<Text, Obstacle> = Map(),
+  excluded: Size = 0,
+  patterns: Patterns,
+}
 
 // Returns the name of each file, and each other name that counts as failed, in order.
 pub fn Listing.names(self) -> List<Text> {
@@ -56,12 +64,6 @@ pub fn Listing.names(self) -> List<Text> {
   }
 
   names.sorted()
-}
-
-// Returns none if there are no patterns.
-pub fn Listing.excluded_count(self) -> Size? {
-  if @patterns.is_empty() { return none }
-  @obstacles.count((_, obstacle) => obstacle.cause is :excluded)
 }
 
 // A request that an earlier run left open may have a name that this run mustn't even open. Returns
@@ -83,8 +85,8 @@ pub fn Listing.first_barred(self, files: [File]) -> (Text, Cause)? {
   none
 }
 
-// Nothing is known of an unseen name, not even whether it's the token file. A pattern also covers
-// names that weren't listed, such as those in an excluded folder.
+// Nothing is known of an unseen name, not even whether it's the token file. Excluded names aren't
+// kept, and those in an excluded folder weren't even listed, so the patterns are asked.
 fn Listing.bar_on(self, name: Str) -> Cause? {
   cause = @obstacles.get(name)?.cause
   if cause is some(:token_file | :unseen) { return cause }
@@ -108,11 +110,12 @@ pub fn list(
   entries = walk(folder, patterns)
   token_ids.append(identities(token_file))
 
-  var listing = Listing { files: [], obstacles: Map(), patterns }
+  var listing = Listing { patterns }
   for entry in entries {
     match entry.fate(log, token_ids) {
       :sent(file) => listing.files.push(file)
       :held_back(obstacle) => listing.obstacles[entry.name] = obstacle
+      :excluded => listing.excluded += 1
       :ignored => {}
     }
   }
@@ -124,7 +127,7 @@ pub fn list(
 // A name that a folder lists, and what the walk found under it.
 data Entry { name: Text, is_excluded: Bool, found: Found }
 type Found = stat(io.Stat) | error(Obstacle)
-type Fate = sent(File) | held_back(Obstacle) | ignored
+type Fate = sent(File) | held_back(Obstacle) | excluded | ignored
 
 // The logs and the token file are in no count, even if they're excluded. Nothing else that's
 // excluded fails.
@@ -136,7 +139,7 @@ fn Entry.fate(self, log: io.Stat?, token_ids: [(Int, Int)]) -> Fate {
     if token_ids.has((stat.device, stat.inode)) { return held_back(:token_file) }
   }
 
-  if @is_excluded { return held_back(:excluded) }
+  if @is_excluded { return :excluded }
   match @found {
     :error(obstacle) => :held_back(obstacle)
     :stat(stat) if stat.kind is :folder => :ignored

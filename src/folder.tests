@@ -58,13 +58,13 @@ test "an excluded link or folder counts as one, even if it's empty or can't be r
   file_details.chmod("scans/x.locked", 0)
 
   listing = listed_without(["x.*", "*.link"])
-  expect listing.names() == ["a", "box/b"] and listing.excluded_count() == 4
+  expect listing.names() == ["a", "box/b"] and listing.excluded == 4
 }
 
 test "the logs and the token file aren't counted as excluded" {
   for name in ["a", log_name, "my.log", "token"] { Fs.files["scans/{name}"] = [] }
   listing = listed_without(["*"], io.stat("scans/my.log"), "scans/token")
-  expect listing.names().is_empty() and listing.excluded_count() == 1
+  expect listing.names().is_empty() and listing.excluded == 1
 }
 
 // Each entry of a card, in order of name, and the folder that it's in.
@@ -126,5 +126,5 @@ test "whatever a damaged card answers, each name that it lists counts once" (
 
   expect listing.files.map(file => file.name) == files
   expect listing.names().size == files.size + failed
-  expect listing.names_with(:excluded).size == left_out
+  expect listing.excluded == left_out
 }

@@ -56,12 +56,7 @@ pub fn upload(
 
   claim result.sent + result.skipped + result.failed.size
     == listing.files.size + listing.obstacles.count((_, obstacle) => obstacle.cause.is_failure)
-  claim result.excluded
-    == if listing.patterns.is_empty() {
-      none
-    } else {
-      some(listing.obstacles.count((_, obstacle) => obstacle.cause is :excluded))
-    }
+  claim result.excluded == if listing.patterns.is_empty() { none } else { some(listing.excluded) }
 
   // No request carries an excluded file, whether it's new or an earlier run left it open.
   claim before Server.upload(_, body, _, _) {
@@ -125,7 +120,8 @@ pub fn upload(
     name => run.reason_for(name, why_stopped),
   )
 
-  Summary { ..outcome, excluded: listing.excluded_count() }
+  if listing.patterns.is_empty() { return outcome }
+  Summary { ..outcome, excluded: listing.excluded }
 }
 
 // Whatever made a file fail in the end, the user is told what the server said of it.
