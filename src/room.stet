@@ -19,6 +19,10 @@ const too_few_requests = "the server's quota has too few requests"
 // Returns the latest quota once it has room, however many resets that takes.
 pub fn wait_for(cost: Cost, edit server: Server, edit journal: Journal, choices: Choices) -> Quota {
   claim if succeeds { server.quota == result and result.has_room_for(cost) }
+
+  // It sends no file, and logs nothing but waits.
+  claim Server.upload never called
+  claim before Journal.add(_, record) { record is :wait(_) }
   claim journal.ledger.open == old journal.ledger.open
 
   loop {
