@@ -115,6 +115,14 @@ test "a try from memory that's refused is made from memory again, and uses no tr
   })
 }
 
+test "a first try that's refused early is made again as a new request" {
+  with_scan(() => {
+    Uploads.script = [:early_refusal]
+    expect upload(1).stdout == sent
+    expect Uploads.handled == [:early_refusal, :stored] and Set.of(Uploads.keys).size == 2
+  })
+}
+
 test "an early success with no quota header settles nothing, and uses a try" {
   with_scan(() => {
     Uploads.script = [:lost_reply, :early_page, :early_page, :early_page]
@@ -154,7 +162,10 @@ test "an early success settles a repeat just if it's the server's own, and the f
       Uploads.script = script
       run = upload(tries)
 
-      handled = copy Uploads.handled
+      // A refusal of a first try ends its request, so the one to follow is the first that got past.
+      refused = Uploads.handled.find_where(handling => handling is not :early_refusal)
+        else panic("a refusal is always waited out")
+      handled = copy Uploads.handled[refused..]
       counts_early = handled[0] is not (:early | :early_page)
       if run.exit_code == 0 {
         expect handled.has(:stored) or (counts_early and handled.last() is some(:early))
@@ -163,7 +174,7 @@ test "an early success settles a repeat just if it's the server's own, and the f
         expect not handled.has(:stored) and not (counts_early and handled.last() is some(:early))
       }
 
-      expect Set.of(Uploads.keys).size == 1
+      expect Set.of(Uploads.keys[refused..]).size == 1 and Set.of(Uploads.keys).size == refused + 1
     }
   })
 }
