@@ -76,13 +76,8 @@ pub fn Listing.first_barred(self, files: [File]) -> (Text, Cause)? {
     }
   }
 
-  for cause in Cause.all {
-    if files.first_where(file => @bar_on(file.name) == cause) is some(file) {
-      return (file.name, cause)
-    }
-  }
-
-  none
+  barred = files.filter_map(file => @bar_on(file.name).map(cause => (copy file.name, cause)))
+  barred.min_by(((_, cause)) => Int(cause))
 }
 
 // Nothing is known of an unseen name, not even whether it's the token file. Excluded names aren't
